@@ -1,0 +1,21 @@
+# Notes
+
+## Open questions
+SPEC.md is a brief, so these were decided here. README.md gives each answer in full.
+- **What does a transcript look like?** It's taken to be lines of `START END WORD`, in seconds.
+- **What are the scores?** A match earns 4, a misheard word costs 2, and a run of skipped or extra
+  words costs 5 however long it is.
+- **Which take of a retake gets the highlight?** The last one.
+- **Is a misheard word "a word with no match"?** Yes. It's marked as estimated, although it gets the
+  times of the word that was heard in its place.
+- **May a transcript's own times run backward?** No. It's refused, since the usual cause is chapters
+  whose clocks each start at zero, and no repair would give right times. Words may overlap.
+
+## Rules that must always hold
+1. No other alignment of my book and transcript has a better score.
+2. I get the same output, ties included, however many threads I use.
+3. Every word of my book appears once, and in order.
+4. The highlight never goes back in time: no word ends before it starts, or starts before the word
+   before it has ended.
+5. A word is marked as estimated unless the narrator was heard to say that very word at that time.
+6. A whole book fits in a small memory, because the table itself is never kept.
