@@ -1,0 +1,81 @@
+// Slow and obvious aligners, written from README.md's rules. They call none of the program's code,
+// and spell out the scores for themselves.
+import ./alignment { Pair, WordId }
+
+pub data Answer { score: Int, pairs: List<Pair> }
+
+// These are in the order that ties prefer them.
+type Move = pair | skip | extra
+
+// Returns what a move at the end of these words scores, or none if there are no words for it.
+fn move_score(book: [WordId], heard: [WordId], move: Move, following: Move) -> Int? {
+  match move {
+    :pair => if try book.last() == try heard.last() { 4 } else { -2 }
+    :skip => if book.is_empty() { none } else if following == :skip { 0 } else { -5 }
+    :extra => if heard.is_empty() { none } else if following == :extra { 0 } else { -5 }
+  }
+}
+
+fn Move.book_words(self) -> Int { Int(self != :extra) }
+
+fn Move.heard_words(self) -> Int { Int(self != :skip) }
+
+// Tries every alignment, from the last move back, and keeps the first that has the best score.
+pub fn by_search(book: [WordId], heard: [WordId]) -> Answer { search(book, heard, :pair) }
+
+fn search(book: [WordId], heard: [WordId], following: Move) -> Answer {
+  var best: Answer? = none
+  for move in Move.all {
+    gain = move_score(book, heard, move, following) else continue
+    (rows, columns) = (book.size - move.book_words(), heard.size - move.heard_words())
+    var answer = search(book[..rows], heard[..columns], move)
+    answer.score += gain
+    if move == :pair { answer.pairs.push(Pair { book: rows, heard: columns }) }
+    if best is some(earlier) and earlier.score >= answer.score { continue }
+    best = answer
+  }
+
+  best else Answer { score: 0, pairs: [] }
+}
+
+data Choice { score: Int, move: Move }
+
+// The same search, with its answers remembered in a whole table.
+pub fn by_table(book: [WordId], heard: [WordId]) -> Answer {
+  start = Choice { score: 0, move: :pair }
+  var best = List.filled(book.size + 1, List.filled(heard.size + 1, [start; 3]))
+  for i in 0..=book.size {
+    for j in 0..=heard.size {
+      for following in Move.all {
+        var choice: Choice? = none
+        for move in Move.all {
+          gain = move_score(book[..i], heard[..j], move, following) else continue
+          score = gain + best[i - move.book_words()][j - move.heard_words()][Int(move)].score
+          if choice is some(earlier) and earlier.score >= score { continue }
+          choice = Choice { score, move }
+        }
+
+        best[i][j][Int(following)] = choice else start
+      }
+    }
+  }
+
+  var pairs = List<Pair>(), row = book.size, column = heard.size, taken = Move.pair
+  while row > 0 or column > 0 {
+    taken = best[row][column][Int(taken)].move
+    (row, column) = (row - taken.book_words(), column - taken.heard_words())
+    if taken == :pair { pairs.push(Pair { book: row, heard: column }) }
+  }
+
+  Answer { score: best[book.size][heard.size][Int(Move.pair)].score, pairs: pairs.reversed() }
+}
+
+// With so few words, most inputs have ties.
+pub type FewWords = WordId where it < 3
+pub type Phrase = List<FewWords> where it.size <= 6
+
+pub fn ids(words: [FewWords]) -> List<WordId> { words.map(word => WordId(word)) }
+
+test "the table gives the answer that trying every alignment does" (book: Phrase, heard: Phrase) {
+  expect by_table(ids(book), ids(heard)) == by_search(ids(book), ids(heard))
+}
