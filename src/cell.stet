@@ -1,0 +1,52 @@
+// One cell of the scoring table.
+//
+// The table has a row for each book word and a column for each heard word. A cell's corners stand
+// for the best scores of the words up to there, and its diagonal pairs its two words. The scores
+// themselves are never stored, only the differences between neighbors (Gotoh's recurrence, in
+// Suzuki and Kasahara's form). Those fit in a byte for a book of any length, so a vector holds
+// many.
+import ./alignment { gap_cost, match_score, misheard_score }
+
+// One side of a cell. Both numbers are relative to the score at the side's top or left end.
+pub data Border {
+  rise: i8,  // the best score at its other end
+  gap: i8,   // the best score that a gap has after going on from there, across the next cell
+}
+
+// The ways to cross a cell. A skip goes down, and an extra word goes right.
+pub type Move = pair | skip | extra
+
+// Returns the borders along the table's top or left edge, where the only alignment is one gap.
+pub fn outer_edge(size: Size) -> List<Border> {
+  List.filled_by(size, i => {
+    rise: i8 = if i == 0 { -gap_cost } else { 0 }
+    Border { rise, gap: rise - gap_cost }
+  })
+}
+
+// Returns a cell's bottom and right borders.
+//
+// Nothing wraps on a real table. One more word can only lose a gap's cost, or gain that and a
+// match, so a rise is from -5 to 9, and a `gap` is at most 5 below its rise. The operators wrap
+// only to keep overflow tests out of the vector loop.
+pub inline fn cross(is_match: Bool, top: Border, left: Border) -> (Border, Border) {
+  best = max(max(pair_score(is_match), left.gap), top.gap)
+  new_gap = best -% gap_cost
+  bottom = Border { rise: best -% left.rise, gap: max(top.gap, new_gap) -% left.rise }
+  right = Border { rise: best -% top.rise, gap: max(left.gap, new_gap) -% top.rise }
+  (bottom, right)
+}
+
+// Returns the best move into a cell's bottom right corner, given the move that leaves that corner.
+// Every tie is settled here: a pair comes before a skip, and a skip before an extra word.
+pub fn best_move(is_match: Bool, top: Border, left: Border, following: Move) -> Move {
+  // Two moves of one kind share a gap, which has been paid for twice.
+  pair = Int(pair_score(is_match))
+  skip = Int(top.gap) + if following == :skip { gap_cost } else { 0 }
+  extra = Int(left.gap) + if following == :extra { gap_cost } else { 0 }
+  if pair >= max(skip, extra) { :pair } else if skip >= extra { :skip } else { :extra }
+}
+
+inline fn pair_score(is_match: Bool) -> i8 {
+  if is_match { match_score } else { misheard_score }
+}
