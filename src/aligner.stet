@@ -1,28 +1,80 @@
 // Finds the best alignment, by filling the scoring table and walking back through it.
+//
+// Filling the table leaves only the edges of its tiles. So each tile that the walk enters is filled
+// again, as a grid of smaller tiles, and so on until one is small enough to keep every cell. The
+// walk meets few of the tiles, so that adds little time, and memory grows only with the number of
+// words.
+//
+// A cell has the same borders however the table is cut, so tiles and threads can't change a tie.
 import ./alignment { Alignment, Pair, WordId }
 import ./cell { Border, Move }
+import ./wavefront { Grid, Side, TileSize }
+
+// These choose the speed and the memory, and never the answer.
+pub data Tiling {
+  threads: Int where it > 0,
+  tiles_per_side: Int where it >= 2 = 32,
+  smallest_tile: TileSize = 64,  // Tile sizes are multiples of this, to fill the vectors.
+}
+
+// A region with fewer cells is done before other threads could help.
+const min_threaded_cells = 1 << 22
+
+fn Tiling.tile_size(self, side: Side) -> TileSize {
+  max(side.words.size.ceil_div(@tiles_per_side), 1).round_up(@smallest_tile)
+}
+
+fn Tiling.fill(self, top: Side, left: Side) -> Grid {
+  threads = if top.words.size * left.words.size < min_threaded_cells { 1 } else { @threads }
+  wavefront.fill(top, left, @tile_size(left), @tile_size(top), threads)
+}
+
+pub fn align(book: [WordId], heard: [WordId], tiling: Tiling) -> Alignment {
+  (top_borders, left_borders) = (cell.outer_edge(heard.size), cell.outer_edge(book.size))
+  top = Side { words: heard, borders: top_borders }
+  left = Side { words: book, borders: left_borders }
+  grid = tiling.fill(top, left)
+
+  var walk = Walk { row: book.size, column: heard.size }
+  walk.cross_grid(grid, top, left, tiling)
+
+  // The walk has reached the top or the left edge, so the rest is one gap.
+  walk.pairs.reverse()
+  found = Alignment { book_size: book.size, heard_size: heard.size, pairs: walk.pairs }
+
+  best_score = total_rise(left_borders) + total_rise(grid.bottom())
+  if found.score(book, heard) != best_score { panic("the alignment misses the table's best score") }
+  found
+}
+
+fn total_rise(borders: [Border]) -> Int { borders.sum(border => Int(border.rise)) }
 
 // A walk from the table's bottom right corner. It has yet to cross `row` rows and `column` columns.
 type Walk { row: Size, column: Size, last_move: Move = :pair, pairs: List<Pair> = [] }
 
-pub fn align(book: [WordId], heard: [WordId]) -> Alignment {
-  var walk = Walk { row: book.size, column: heard.size }
-  walk.cross_cells(book, heard, cell.outer_edge(heard.size), cell.outer_edge(book.size))
-
-  // The walk has reached the top or the left edge, so the rest is one gap.
-  walk.pairs.reverse()
-  Alignment { book_size: book.size, heard_size: heard.size, pairs: walk.pairs }
+// Walks to the top or left edge of a region that ends where the walk stands.
+fn Walk.cross_region(edit self, top: Side, left: Side, tiling: Tiling) {
+  if max(top.words.size, left.words.size) <= tiling.smallest_tile {
+    @cross_cells(top, left)
+  } else {
+    @cross_grid(tiling.fill(top, left), top, left, tiling)
+  }
 }
 
-// Walks to the top or left edge of the region that ends where the walk stands, and has these words
-// and edges. It keeps every cell of the region.
-fn Walk.cross_cells(edit self, book: [WordId], heard: [WordId], top: [Border], left: [Border]) {
-  require top.size == heard.size, left.size == book.size
+fn Walk.cross_grid(edit self, grid: Grid, top: Side, left: Side, tiling: Tiling) {
+  (first_row, first_column) = (@row - left.words.size, @column - top.words.size)
+  while @row > first_row and @column > first_column {
+    (tile_top, tile_left) = grid.tile_up_to(top, left, @row - first_row, @column - first_column)
+    @cross_region(tile_top, tile_left, tiling)
+  }
+}
 
-  var above = copy top, inputs = List<(Border, Border)>()
+fn Walk.cross_cells(edit self, top: Side, left: Side) {
+  (book, heard) = (left.words, top.words)
+  var above = copy top.borders, inputs = List<(Border, Border)>()
   inputs.reserve(book.size * heard.size)
   for row, word in book {
-    var beside = left[row]
+    var beside = left.borders[row]
     for column, other in heard {
       inputs.push((above[column], beside))
       (above[column], beside) = cell.cross(word == other, above[column], beside)

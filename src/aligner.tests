@@ -1,14 +1,18 @@
+import random
 import ./models { Answer, FewWords, Phrase, ids }
 
-fn answer(book: [WordId], heard: [WordId]) -> Answer {
-  found = align(book, heard)
+const usual = Tiling { threads: 4 }
+
+fn answer(book: [WordId], heard: [WordId], tiling: Tiling = usual) -> Answer {
+  found = align(book, heard, tiling)
   Answer { score: found.score(book, heard), pairs: found.pairs }
 }
 
 // Each letter is a word. Returns the book's letters, each replaced by its partner's position, or by
 // a hyphen if it was skipped.
 fn partners(book: Str, heard: Str) -> Text {
-  found = align(book.bytes.map(letter => WordId(letter)), heard.bytes.map(letter => WordId(letter)))
+  found =
+    answer(book.bytes.map(letter => WordId(letter)), heard.bytes.map(letter => WordId(letter)))
   var shown = List<Text>.filled(book.size, "-")
   for pair in found.pairs { shown[pair.book] = "{pair.heard}" }
   shown.join("")
@@ -31,4 +35,43 @@ test "it gives the answer that trying every alignment does" (book: Phrase, heard
 
 test "it gives the answer that a whole table does" (book: List<FewWords>, heard: List<FewWords>) {
   expect answer(ids(book), ids(heard)) == models.by_table(ids(book), ids(heard))
+}
+
+type Small = Int where 1 <= it <= 4
+
+test "the way that the table is cut changes nothing, even in a tie" (
+  book: List<FewWords>,
+  heard: List<FewWords>,
+  cuts: Small,
+  smallest_tile: Small,
+) {
+  tiling = Tiling { threads: 3, tiles_per_side: cuts + 1, smallest_tile }
+  expect answer(ids(book), ids(heard), tiling) == models.by_table(ids(book), ids(heard))
+}
+
+// Returns a reading of the book with skips, retakes and misheard words.
+fn narration(book: [WordId], edit rng: random.Rng) -> List<WordId> {
+  var heard = List<WordId>(), at = 0
+  while at < book.size {
+    match rng.below(60) {
+      0 => at += rng.below(80)
+      1 => at = max(at - rng.below(40), 0)
+      luck => {
+        heard.push(if luck < 8 { WordId(rng.below(9)) } else { book[at] })
+        at += 1
+      }
+    }
+  }
+
+  heard
+}
+
+test "a reading whose gaps cross several tiles" (seed: u64) {
+  set_time_limit(120s)
+  var rng = random.new(seed)
+  book = List.filled_by(200, _ => WordId(rng.below(9)))
+  heard = narration(book, edit rng)
+  expected = models.by_table(book, heard)
+  expect answer(book, heard) == expected
+  expect answer(book, heard, Tiling { threads: 1, tiles_per_side: 3, smallest_tile: 7 }) == expected
 }

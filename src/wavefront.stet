@@ -84,9 +84,22 @@ fn Agenda.finish(edit self, job: Job) {
 }
 
 // Returns the borders along the top of a row of tiles, all the way across the region.
-pub fn Grid.above(self, tile_row: Size) -> [Border] { @across.borders[tile_row] }
+fn Grid.above(self, tile_row: Size) -> [Border] { @across.borders[tile_row] }
 
 // Returns the borders down the left of a column of tiles.
-pub fn Grid.left_of(self, tile_column: Size) -> [Border] { @down.borders[tile_column] }
+fn Grid.left_of(self, tile_column: Size) -> [Border] { @down.borders[tile_column] }
 
 pub fn Grid.bottom(self) -> [Border] { @above(@across.tile_count()) }
+
+// Returns the top and left of the tile that has the last of the region's first `rows` rows and
+// `columns` columns, without the part of that tile which comes after them.
+pub fn Grid.tile_up_to(self, top: Side, left: Side, rows: Size, columns: Size) -> (Side, Side) {
+  require 0 < rows <= left.words.size, 0 < columns <= top.words.size
+
+  (tile_row, tile_column) = ((rows - 1) / @across.spacing, (columns - 1) / @down.spacing)
+  (row, column) = (tile_row * @across.spacing, tile_column * @down.spacing)
+  (
+    Side { words: top.words[column..columns], borders: @above(tile_row)[column..columns] },
+    Side { words: left.words[row..rows], borders: @left_of(tile_column)[row..rows] },
+  )
+}
