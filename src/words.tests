@@ -1,0 +1,56 @@
+fn pieces(text: Str) -> Text { split(text).map(word => word.text).join("|") }
+
+test pieces {
+  ""                                    => ""
+  " ... * -- "                          => ""
+  "\"Stop!\" said Mr. Fox."             => "Stop|said|Mr|Fox"
+  "'Don't,' the dogs' owner’s son said" => "Don't|the|dogs|owner’s|son|said"
+  "ice-cream—and _cake_"                => "ice|cream|and|cake"
+  "1,000 or 3.14, then 2.So"            => "1,000|or|3.14|then|2|So"
+  "\u{feff}cafe\u{301} hip\u{ad}po \u{2764}\u{fe0f}" => "cafe\u{301}|hip\u{ad}po"
+  "Привет, नमस्ते"                        => "Привет|नमस्ते"
+  "小猫ok了。ねこ"                      => "小|猫|ok|了|ね|こ"
+}
+
+test "a word knows its byte offset and its line" {
+  expect split("é b\r\n\n c").map(word => (word.offset, word.line)) == [(0, 1), (3, 1), (8, 3)]
+}
+
+test "the words are in order, and no letter or digit is outside them" (text: Text) {
+  var at = 0
+  for word in split(text) {
+    expect word.offset >= at and not word.text.is_empty()
+    expect text[word.offset..].starts_with(word.text)
+    expect not has_letter_or_digit(text[at..word.offset])
+    at = word.offset + word.text.size
+  }
+
+  expect not has_letter_or_digit(text[at..])
+}
+
+fn has_letter_or_digit(text: Str) -> Bool {
+  text.char_list().any(char => unicode.is_letter(char) or unicode.is_digit(char))
+}
+
+fn matches(book_word: Str, heard_word: Str) -> Bool {
+  (book, heard) = number([book_word], [heard_word])
+  book == heard
+}
+
+test matches {
+  "The", "the"           => true
+  "Don’t", "don't"       => true
+  "dog's", "dogs"        => true
+  "1,000", "1000"        => true
+  "Café", "cafe\u{301}"  => true
+  "ﬁsh", "FISH"          => true
+  "Straße", "STRASSE"    => true
+  "hip\u{ad}po", "hippo" => true
+  "cat", "cap"           => false
+  "3.14", "314"          => false
+  "año", "ano"           => false
+}
+
+test "ids count the book's distinct words" {
+  expect number(["a", "b", "A"], ["b", "x", "y", "a"]) == ([1, 2, 1], [2, 0, 0, 1])
+}
