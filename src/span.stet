@@ -1,0 +1,32 @@
+// Stretches of the recording.
+
+// This is just under 2^53, above which a JSON reader could round the number.
+pub const max_millis = 9_000_000_000_000_000
+
+pub type Millis = Int where 0 <= it <= max_millis
+
+pub data Span { start: Millis, end: Millis } where start <= end
+
+pub spec fn in_order(spans: [Span]) -> Bool {
+  every i in 1..spans.size { spans[i - 1].end <= spans[i].start }
+}
+
+// Divides a span into `count` equal ones, as nearly as whole milliseconds allow.
+pub fn Span.divide(self, count: Size) -> List<Span> {
+  claim result.size == count and in_order(result)
+  claim every part in result { @start <= part.start and part.end <= @end }
+
+  List.filled_by(count, i => Span { start: @point(i, count), end: @point(i + 1, count) })
+}
+
+fn Span.point(self, parts: Size, count: Size) -> Millis {
+  require 0 < count, parts <= count
+
+  @start + ((@end - @start).mul_div(parts, count, :floor) else never)
+}
+
+test "the parts cover the whole" {
+  parts = Span { start: 100, end: 110 }.divide(3)
+  expect parts.map(part => (part.start, part.end)) == [(100, 103), (103, 106), (106, 110)]
+  expect Span { start: 0, end: max_millis }.divide(5000)[4999].end == max_millis
+}

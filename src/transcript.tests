@@ -1,0 +1,43 @@
+fn shown(text: Str) -> Text {
+  parsed = parse(text)
+  List
+    .filled_by(parsed.words.size, i => {
+      "{parsed.words[i]} {parsed.spans[i].start}-{parsed.spans[i].end}"
+    })
+    .join(", ")
+}
+
+test shown {
+  ""                                         => ""
+  "0 0.5 The\n0.75 1 cat."                   => "The 0-500, cat 750-1000"
+  "\u{feff}0\t1\ta\r\n\r\n  2   3   b  \r\n" => "a 0-1000, b 2000-3000"
+  "1.2000000000000002 1.2996 a"              => "a 1200-1300"
+  "0 1 ice-cream cone"                       => "ice 0-333, cream 333-666, cone 666-1000"
+  "0 9 a\n1 2 b\n1 3 c"                      => "a 0-1000, b 1000-1000, c 1000-3000"
+  "0 2 a\n1 1 ♪\n3 4 b"                      => "a 0-2000, b 3000-4000"
+  "0 9e12 a"                                 => "a 0-9000000000000000"
+}
+
+test "a bad line is refused, with its number" {
+  expect parse(each("cat", "0 cat", "0 1 ")) fails BadLine { line: 1, problem: :missing_field }
+  expect parse("2 1 a") fails BadLine { line: 1, problem: :ends_early }
+  expect parse("2 3 a\n\n1 4 b") fails BadLine { line: 3, problem: :starts_early }
+}
+
+test "a time must be a number of seconds" {
+  time = each("x", "-1", "-0.0001", "nan", "inf", "1e13", "1e308", "0:01", "1,5")
+  expect parse("0 {time} a") fails BadLine { line: 1, problem: :bad_time }
+  expect parse("{time} 5 a") fails BadLine { line: 1, problem: :bad_time }
+}
+
+test "times that don't overlap are read exactly" (steps: List<(u16, u16)>) {
+  var text = "", spans = List<Span>(), now = 0
+  for (pause, length) in steps {
+    (start, end) = (now + pause, now + pause + length)
+    text.add("{start / 1000}.{(start % 1000).zero_pad(3)} {end}e-3 word\n")
+    spans.push(Span { start, end })
+    now = end
+  }
+
+  expect parse(text).spans == spans
+}
