@@ -1,0 +1,80 @@
+// Gives each book word its time in the recording.
+import ./alignment { Alignment, Pair, WordId }
+import ./span { Millis, Span, in_order }
+
+pub data Timing { span: Span, is_estimated: Bool }
+
+pub spec fn never_backward(timings: [Timing]) -> Bool {
+  every i in 1..timings.size { timings[i - 1].span.end <= timings[i].span.start }
+}
+
+// A paired word gets its partner's span. Skipped words share the time between the pairs around
+// them.
+pub fn time_words(
+  aligned: Alignment,
+  book: [WordId],
+  heard: [WordId],
+  spans: [Span],
+) -> List<Timing> {
+  require book.size == aligned.book_size, heard.size == aligned.heard_size, spans.size == heard.size
+  proved require in_order(spans)
+
+  claim result.size == book.size and never_backward(result)
+  claim every pair in aligned.pairs {
+    has_partners_time(result[pair.book], pair, book, heard, spans)
+  }
+
+  claim every i, timing in result { timing.is_estimated or is_paired(aligned, i) }
+
+  // A word that isn't marked was really said, and at exactly that time.
+  claim every i, timing in result {
+    timing.is_estimated or any j, word in heard { word == book[i] and spans[j] == timing.span }
+  }
+
+  // No word is highlighted after the narrator has finished.
+  claim every timing in result { timing.span.end <= recording_end(spans) }
+
+  var timings = List<Timing>(), now: Millis = 0
+  for done, pair in aligned.pairs {
+    invariant timings.size == if done == 0 { 0 } else { aligned.pairs[done - 1].book + 1 }
+    invariant never_backward(timings) and now == (timings.last()?.span.end else 0)
+    invariant every earlier in aligned.pairs[..done] {
+      earlier.book < timings.size
+        and has_partners_time(timings[earlier.book], earlier, book, heard, spans)
+    }
+
+    invariant every i, timing in timings { timing.is_estimated or is_paired(aligned, i) }
+
+    span = spans[pair.heard]
+    timings.append(estimates(pair.book - timings.size, Span { start: now, end: span.start }))
+    timings.push(Timing { span, is_estimated: book[pair.book] != heard[pair.heard] })
+    now = span.end
+  }
+
+  timings.append(estimates(book.size - timings.size, Span {
+    start: now,
+    end: recording_end(spans),
+  }))
+
+  timings
+}
+
+fn recording_end(spans: [Span]) -> Millis { spans.last()?.end else 0 }
+
+fn estimates(count: Size, pause: Span) -> List<Timing> {
+  pause.divide(count).map(span => Timing { span, is_estimated: true })
+}
+
+spec fn is_paired(aligned: Alignment, word: Int) -> Bool {
+  any pair in aligned.pairs { pair.book == word }
+}
+
+spec fn has_partners_time(
+  timing: Timing,
+  pair: Pair,
+  book: [WordId],
+  heard: [WordId],
+  spans: [Span],
+) -> Bool {
+  timing.span == spans[pair.heard] and timing.is_estimated == (book[pair.book] != heard[pair.heard])
+}
