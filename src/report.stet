@@ -1,0 +1,61 @@
+// Puts the steps together, and writes the result as JSON.
+import json { Json }
+import ./aligner { Tiling }
+import ./span { Millis }
+import ./timing
+import ./transcript { Transcript }
+import ./words { Word }
+
+pub data TimedWord { text: Str, offset: Size, start_ms: Millis, end_ms: Millis, estimated: Bool }
+
+TimedWord is Json
+
+pub data Report { score: Int, words: List<TimedWord> }
+
+pub fn build(book: [Word], narration: Transcript, threads: Int) -> Report {
+  require threads > 0
+
+  // Every book word appears once, and in order.
+  claim result.words.size == book.size
+  claim every i, word in result.words {
+    word.text == book[i].text and word.offset == book[i].offset
+  }
+
+  // Times never run backward.
+  claim every word in result.words { word.start_ms <= word.end_ms }
+  claim every i in 1..book.size { result.words[i - 1].end_ms <= result.words[i].start_ms }
+
+  (book_ids, heard_ids) = words.number(book.map(word => word.text), narration.words)
+  aligned = aligner.align(book_ids, heard_ids, Tiling { threads })
+  timings = timing.time_words(aligned, book_ids, heard_ids, narration.spans)
+  Report { score: aligned.score(book_ids, heard_ids), words: timed_words(book, timings) }
+}
+
+fn timed_words(book: [Word], timings: [timing.Timing]) -> List<TimedWord> {
+  require timings.size == book.size
+
+  List.filled_by(book.size, i => TimedWord {
+    text: book[i].text,
+    offset: book[i].offset,
+    start_ms: timings[i].span.start,
+    end_ms: timings[i].span.end,
+    estimated: timings[i].is_estimated,
+  })
+}
+
+pub fn Report.write<E>(self, add: fn([u8]) fails E) {
+  add("\{\"score\":{@score},\n\"words\":")
+  write_list(@words, add)
+  add("}\n")
+}
+
+// Puts each item on a line of its own, so that the output suits grep and diff too.
+fn write_list<T: Json, E>(items: [T], add: fn([u8]) fails E) {
+  add("[")
+  for i, item in items {
+    add(if i == 0 { "\n" } else { ",\n" })
+    add(json.encode(item))
+  }
+
+  add("\n]")
+}
