@@ -1,0 +1,85 @@
+// Finds the places where the narration departs from the book, for a person to check.
+import ./alignment { Alignment, Pair, WordId }
+
+pub type Kind = skipped | retake | extra | misheard
+
+// It has the book words and the heard words from `start` up to `end`, which may be none of either.
+pub data Passage { kind: Kind, start: Pair, end: Pair }
+
+// It takes this many matches in a row to end a passage, since fewer may be chance.
+const matches_to_recover = 3
+
+// A stretch that starts and ends with words that have no match.
+data Departure { start: Pair, end: Pair, misheard: Size, matched: Size = 0 }
+
+fn Departure.unmatched_book_words(self) -> Int { @end.book - @start.book - @matched }
+
+fn Departure.unmatched_heard_words(self) -> Int { @end.heard - @start.heard - @matched }
+
+// Returns the passages that have at least `min_words` unmatched words in the book or the
+// transcript.
+pub fn find(aligned: Alignment, book: [WordId], heard: [WordId], min_words: Int) -> List<Passage> {
+  join_nearby(between_matches(aligned, book, heard))
+    .filter(found => max(found.unmatched_book_words(), found.unmatched_heard_words()) >= min_words)
+    .map(found => Passage { kind: found.kind(book, heard), start: found.start, end: found.end })
+}
+
+fn between_matches(aligned: Alignment, book: [WordId], heard: [WordId]) -> List<Departure> {
+  var found = List<Departure>(), start = Pair { book: 0, heard: 0 }, misheard: Size = 0
+  for pair in aligned.pairs {
+    if book[pair.book] != heard[pair.heard] {
+      misheard += 1
+      continue
+    }
+
+    if pair != start { found.push(Departure { start, end: pair, misheard }) }
+    (start, misheard) = (Pair { book: pair.book + 1, heard: pair.heard + 1 }, 0)
+  }
+
+  end = Pair { book: book.size, heard: heard.size }
+  if end != start { found.push(Departure { start, end, misheard }) }
+  found
+}
+
+fn join_nearby(departures: [Departure]) -> List<Departure> {
+  var joined = List<Departure>()
+  for next in departures {
+    if edit joined.last() is some(last) and next.start.book - last.end.book < matches_to_recover {
+      last.matched += next.start.book - last.end.book
+      last.misheard += next.misheard
+      last.end = next.end
+    } else {
+      joined.push(next)
+    }
+  }
+
+  joined
+}
+
+// A passage is named for what most of its unmatched words are.
+fn Departure.kind(self, book: [WordId], heard: [WordId]) -> Kind {
+  skipped = @unmatched_book_words() - @misheard
+  extra = @unmatched_heard_words() - @misheard
+  if skipped > extra + @misheard { return :skipped }
+  if extra <= skipped + @misheard { return :misheard }
+  if @repeats_book(book, heard) { :retake } else { :extra }
+}
+
+// Returns true if at least half of the heard words are next to a word that they're also next to in
+// the nearby part of the book. Single words would prove little, as the common ones are everywhere.
+fn Departure.repeats_book(self, book: [WordId], heard: [WordId]) -> Bool {
+  count = @end.heard - @start.heard
+  reach = count + 1
+  nearby = book[max(@start.book - reach, 0)..min(@end.book + reach, book.size)]
+  var neighbors = Set<(WordId, WordId)>()
+  for i in 1..nearby.size { neighbors.add((nearby[i - 1], nearby[i])) }
+
+  var repeated = 0
+  for at in @start.heard..@end.heard {
+    follows = at > 0 and neighbors.has((heard[at - 1], heard[at]))
+    leads = at + 1 < heard.size and neighbors.has((heard[at], heard[at + 1]))
+    if follows or leads { repeated += 1 }
+  }
+
+  2 * repeated >= count
+}
