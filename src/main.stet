@@ -11,15 +11,20 @@ import ./words
 
 type Count = Int where it >= 1
 
-// Aligns a book with a timed transcript of its narration, and prints each word's times as JSON.
+// Aligns a book with a timed transcript of its narration, and prints word timings and passages
+// to check, as JSON.
 data Options {
-  book: cli.File,        // the book, as UTF-8 text
-  transcript: cli.File,  // lines of START END WORD, with times in seconds
-  threads: Count?,       // use at most N threads (default: one for each core)
+  book: cli.File,          // the book, as UTF-8 text
+  transcript: cli.File,    // lines of START END WORD, with times in seconds
+  threads: Count?,         // use at most N threads (default: one for each core)
+  min_passage: Count = 3,  // list the passages that have at least N unmatched words
 }
 
 Options is cli.Cli {
-  book as "BOOK", transcript as "TRANSCRIPT", threads as "-j --threads N"
+  book as "BOOK"
+  transcript as "TRANSCRIPT"
+  threads as "-j --threads N"
+  min_passage as "--min-passage N"
 }
 
 // The ways that a run can fail. Each one holds the message for the user.
@@ -36,7 +41,8 @@ fn run(options: Options) {
     fail Failure.bad_transcript("line {e.line} of the transcript: {e.problem.message}")
   }
 
-  result = report.build(words.split(book_text), narration, options.threads else cores.count())
+  threads = options.threads else cores.count()
+  result = report.build(words.split(book_text), narration, threads, options.min_passage)
   io.with_stdout(add => result.write(add)) catch e {
     fail Failure.write_failed("the output is incomplete: {e.text()}")
   }

@@ -18,6 +18,8 @@ test "it prints each word's times" with scenarios {
     \{"text":"sat","offset":15,"start_ms":900,"end_ms":1200,"estimated":false},
     \{"text":"said","offset":23,"start_ms":1500,"end_ms":1800,"estimated":true},
     \{"text":"Zoë","offset":28,"start_ms":1800,"end_ms":2400,"estimated":false}
+    ],
+    "passages":[
     ]}
 
     """
@@ -27,10 +29,32 @@ test "it prints each word's times" with scenarios {
   })
 }
 
+test "--min-passage lists smaller passages" with scenarios {
+  with_tool(() => {
+    expect run_command("--min-passage 2 book heard").stdout.contains(
+      `{"kind":"misheard","line":1,"first_word":1,"word_count":4,"start_ms":300,"end_ms":1800,`
+        + `"book":"big cat sat said","heard":"cat sat sad"}`
+    )
+  })
+}
+
+const demo_book: [u8] = embed "../demo/book.txt"
+const demo_transcript: [u8] = embed "../demo/transcript.txt"
+const demo_report: [u8] = embed "../demo/report.json"
+
+test "the demo has a passage of each kind" with scenarios {
+  with_tool(() => {
+    write_file("book", demo_book)
+    write_file("heard", demo_transcript)
+    expect run_command("book heard") == CommandResult { stdout: demo_report.utf8_lossy() }
+  })
+}
+
 test "empty files give an empty report" with scenarios {
   with_tool(() => {
     write_file("empty", "")
-    expect run_command("empty empty").stdout == "\{\"score\":0,\n\"words\":[\n]}\n"
+    expect run_command("empty empty").stdout
+      == "\{\"score\":0,\n\"words\":[\n],\n\"passages\":[\n]}\n"
   })
 }
 

@@ -1,7 +1,10 @@
 // Finds the places where the narration departs from the book, for a person to check.
+import json { Json }
 import ./alignment { Alignment, Pair, WordId }
 
 pub type Kind = skipped | retake | extra | misheard
+
+pub Kind is Json
 
 // It has the book words and the heard words from `start` up to `end`, which may be none of either.
 pub data Passage { kind: Kind, start: Pair, end: Pair }

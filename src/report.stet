@@ -1,7 +1,8 @@
 // Puts the steps together, and writes the result as JSON.
 import json { Json }
 import ./aligner { Tiling }
-import ./span { Millis }
+import ./passages { Passage }
+import ./span { Millis, recording_end }
 import ./timing
 import ./transcript { Transcript }
 import ./words { Word }
@@ -10,9 +11,23 @@ pub data TimedWord { text: Str, offset: Size, start_ms: Millis, end_ms: Millis, 
 
 TimedWord is Json
 
-pub data Report { score: Int, words: List<TimedWord> }
+// `first_word` is a position in the report's words, and `line` is that word's line in the book.
+pub data TimedPassage {
+  kind: passages.Kind,
+  line: Size,
+  first_word: Size,
+  word_count: Size,
+  start_ms: Millis,
+  end_ms: Millis,
+  book: Text,
+  heard: Text,
+}
 
-pub fn build(book: [Word], narration: Transcript, threads: Int) -> Report {
+TimedPassage is Json
+
+pub data Report { score: Int, words: List<TimedWord>, passages: List<TimedPassage> }
+
+pub fn build(book: [Word], narration: Transcript, threads: Int, min_passage: Int) -> Report {
   require threads > 0
 
   // Every book word appears once, and in order.
@@ -28,7 +43,12 @@ pub fn build(book: [Word], narration: Transcript, threads: Int) -> Report {
   (book_ids, heard_ids) = words.number(book.map(word => word.text), narration.words)
   aligned = aligner.align(book_ids, heard_ids, Tiling { threads })
   timings = timing.time_words(aligned, book_ids, heard_ids, narration.spans)
-  Report { score: aligned.score(book_ids, heard_ids), words: timed_words(book, timings) }
+  to_check = passages.find(aligned, book_ids, heard_ids, min_passage)
+  Report {
+    score: aligned.score(book_ids, heard_ids),
+    words: timed_words(book, timings),
+    passages: to_check.map(passage => timed_passage(passage, book, narration)),
+  }
 }
 
 fn timed_words(book: [Word], timings: [timing.Timing]) -> List<TimedWord> {
@@ -43,9 +63,26 @@ fn timed_words(book: [Word], timings: [timing.Timing]) -> List<TimedWord> {
   })
 }
 
+// A passage lasts from the match before it to the match after it, which is the part to listen to.
+fn timed_passage(passage: Passage, book: [Word], narration: Transcript) -> TimedPassage {
+  (start, end, spans) = (passage.start, passage.end, narration.spans[..])
+  TimedPassage {
+    kind: passage.kind,
+    line: (book.get(start.book) else book.last())?.line else 1,
+    first_word: start.book,
+    word_count: end.book - start.book,
+    start_ms: recording_end(spans[..start.heard]),
+    end_ms: spans.get(end.heard)?.start else recording_end(spans),
+    book: book[start.book..end.book].map(word => word.text).join(" "),
+    heard: narration.words[start.heard..end.heard].join(" "),
+  }
+}
+
 pub fn Report.write<E>(self, add: fn([u8]) fails E) {
   add("\{\"score\":{@score},\n\"words\":")
   write_list(@words, add)
+  add(",\n\"passages\":")
+  write_list(@passages, add)
   add("}\n")
 }
 

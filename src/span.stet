@@ -11,6 +11,8 @@ pub spec fn in_order(spans: [Span]) -> Bool {
   every i in 1..spans.size { spans[i - 1].end <= spans[i].start }
 }
 
+pub fn recording_end(spans: [Span]) -> Millis { spans.last()?.end else 0 }
+
 // Divides a span into `count` equal ones, as nearly as whole milliseconds allow.
 pub fn Span.divide(self, count: Size) -> List<Span> {
   claim result.size == count and in_order(result)

@@ -1,6 +1,6 @@
 // Gives each book word its time in the recording.
 import ./alignment { Alignment, Pair, WordId }
-import ./span { Millis, Span, in_order }
+import ./span { Millis, Span, in_order, recording_end }
 
 pub data Timing { span: Span, is_estimated: Bool }
 
@@ -58,8 +58,6 @@ pub fn time_words(
 
   timings
 }
-
-fn recording_end(spans: [Span]) -> Millis { spans.last()?.end else 0 }
 
 fn estimates(count: Size, pause: Span) -> List<Timing> {
   pause.divide(count).map(span => Timing { span, is_estimated: true })
