@@ -1,0 +1,125 @@
+#!/usr/bin/env python3
+"""Runs the built program on long books, with real threads and real vector instructions."""
+import itertools
+import json
+import os
+import random
+import subprocess
+import time
+
+
+def make_book(size, vocabulary, rng):
+    """Returns words whose frequencies follow Zipf's law, as a language's do."""
+    weights = list(itertools.accumulate(1 / rank for rank in range(1, vocabulary + 1)))
+    return [f"w{rank}" for rank in rng.choices(range(vocabulary), cum_weights=weights, k=size)]
+
+
+def narrate(book, rng):
+    """Returns what was heard, and the position in that of each book word's last take."""
+    heard, takes, at = [], {}, 0
+    while at < len(book):
+        luck = rng.random()
+        if luck < 0.0002:
+            at += rng.randrange(10, 600)
+        elif luck < 0.002:
+            at = max(at - rng.randrange(1, 20), 0)
+        elif luck < 0.01:
+            at += 1
+        elif luck < 0.02:
+            heard.append("um")
+        else:
+            takes[at] = len(heard)
+            heard.append(rng.choice(book) if luck < 0.07 else book[at])
+            at += 1
+    return heard, takes
+
+
+def write_inputs(book, heard):
+    with open("book", "w") as file:
+        file.writelines(" ".join(book[i : i + 12]) + ".\n" for i in range(0, len(book), 12))
+    with open("heard", "w") as file:
+        file.writelines(f"{j * 0.4:.1f} {j * 0.4 + 0.3:.1f} {w}\n" for j, w in enumerate(heard))
+
+
+def run(*options):
+    command = [os.environ["PROGRAM"], *options, "book", "heard"]
+    env = dict(os.environ, STET_CORES="8")  # This gives 8 threads even on a small machine.
+    return subprocess.run(command, env=env, check=True, stdout=subprocess.PIPE, timeout=600).stdout
+
+
+def check_rules(words, book, heard):
+    assert [word["text"] for word in words] == book
+    now = 0
+    for word in words:
+        assert now <= word["start_ms"] <= word["end_ms"], word
+        now = word["end_ms"]
+        if not word["estimated"]:
+            j = word["start_ms"] // 400
+            assert (word["text"], word["start_ms"], now) == (heard[j], 400 * j, 400 * j + 300), word
+
+
+def best_score(book, heard):
+    """Gotoh's algorithm as it's usually written, on whole scores."""
+    best = [0] + [-5] * len(heard)
+    skipping = [score - 5 for score in best]
+    for word in book:
+        diagonal, best[0], extra = best[0], -5, -10
+        for j, other in enumerate(heard, 1):
+            score = max(diagonal + (4 if word == other else -2), skipping[j], extra)
+            diagonal, best[j] = best[j], score
+            skipping[j], extra = max(skipping[j], score - 5), max(extra, score - 5)
+    return best[-1]
+
+
+def check_thread_counts(book, heard):
+    write_inputs(book, heard)
+    output = run("--threads", "1")
+    for threads in ["2", "3", "8", "1000"]:
+        assert run("--threads", threads) == output, f"{threads} threads give another output"
+    report = json.loads(output)
+    check_rules(report["words"], book, heard)
+    return report
+
+
+def test_best_score(rng):
+    # This is just large enough to get threads, and the texts are unrelated, so ties are everywhere.
+    book, heard = make_book(2300, 5, rng), make_book(1900, 5, rng)
+    assert check_thread_counts(book, heard)["score"] == best_score(book, heard)
+
+
+def test_ties_in_a_long_book(rng):
+    # Here the tiles that are filled again get threads too.
+    check_thread_counts(make_book(70_000, 3, rng), make_book(68_000, 3, rng))
+
+
+def test_more_words_than_two_bytes_can_number(_):
+    book = [f"w{i}" for i in range(70_000)]
+    words = check_thread_counts(book, book[65_536:])["words"]
+    assert [word["estimated"] for word in words] == [i < 65_536 for i in range(len(book))]
+
+
+def test_a_book_as_long_as_war_and_peace(rng):
+    book = make_book(600_000, 20_000, rng)
+    heard, takes = narrate(book, rng)
+    write_inputs(book, heard)
+    start = time.monotonic()
+    output = run()
+    print(f"{len(book)} by {len(heard)} words took {time.monotonic() - start:.1f} s")
+
+    words = json.loads(output)["words"]
+    check_rules(words, book, heard)
+
+    # A tie may give the start of a retake to an earlier take, so only nearly all will be exact.
+    exact = sum(words[at]["start_ms"] == 400 * j for at, j in takes.items())
+    print(f"{exact / len(takes):.2%} of the spoken words have the time of their last take")
+    assert exact >= 0.99 * len(takes)
+
+
+if __name__ == "__main__":
+    for test in [
+        test_best_score,
+        test_ties_in_a_long_book,
+        test_more_words_than_two_bytes_can_number,
+        test_a_book_as_long_as_war_and_peace,
+    ]:
+        test(random.Random(1))
