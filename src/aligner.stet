@@ -21,6 +21,9 @@ pub data Tiling {
 const min_threaded_cells = 1 << 22
 
 fn Tiling.tile_size(self, side: Side) -> TileSize {
+  // However long the book is, a grid has only so many lines, and that's what keeps memory small.
+  claim result * @tiles_per_side >= side.words.size
+
   max(side.words.size.ceil_div(@tiles_per_side), 1).round_up(@smallest_tile)
 }
 

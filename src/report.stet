@@ -53,6 +53,11 @@ pub fn build(book: [Word], narration: Transcript, threads: Int, min_passage: Int
 
 fn timed_words(book: [Word], timings: [timing.Timing]) -> List<TimedWord> {
   require timings.size == book.size
+  claim every i, word in result {
+    word.estimated == timings[i].is_estimated
+      and word.start_ms == timings[i].span.start
+      and word.end_ms == timings[i].span.end
+  }
 
   List.filled_by(book.size, i => TimedWord {
     text: book[i].text,

@@ -8,6 +8,10 @@ data Progress { finished: Size = 0, is_running: Bool = false }
 pub type Schedule { columns: Size, rows: List<Progress> }
 
 pub fn Schedule.new(rows: Size, columns: Size) -> Schedule {
+  claim every row in 0..rows {
+    not result.has_finished(row, 0) and not result.is_running(row, 0)
+  }
+
   Schedule { columns, rows: List.filled(rows, Progress {}) }
 }
 
@@ -23,6 +27,11 @@ pub fn Schedule.start_next(edit self) -> Place? {
     every row in 0..@rows.size {
       every column in 0..@columns { not @can_start(row, column) }
     }
+  }
+
+  // Starting a tile finishes none.
+  claim every row: Size, column: Size {
+    @has_finished(row, column) == (old self).has_finished(row, column)
   }
 
   var next: Place? = none
@@ -41,6 +50,12 @@ pub fn Schedule.start_next(edit self) -> Place? {
 pub fn Schedule.finish(edit self, place: Place) {
   require place.row < @rows.size
   require @rows[place.row] == Progress { finished: place.column, is_running: true }
+
+  // This tile, and no other, becomes finished.
+  claim every row: Size, column: Size {
+    @has_finished(row, column)
+      == ((old self).has_finished(row, column) or (row == place.row and column == place.column))
+  }
 
   @rows[place.row] = Progress { finished: place.column + 1 }
 }
