@@ -1,5 +1,8 @@
 #!/usr/bin/env python3
-"""Runs the built program on long books, with real threads and real vector instructions."""
+"""Runs the built program on long books, with real threads and real vector instructions.
+
+It takes about 15 seconds on an optimized build, and runs out of time on any other.
+"""
 import itertools
 import json
 import os
@@ -44,7 +47,7 @@ def write_inputs(book, heard):
 def run(*options):
     command = [os.environ["PROGRAM"], *options, "book", "heard"]
     env = dict(os.environ, STET_CORES="8")  # This gives 8 threads even on a small machine.
-    return subprocess.run(command, env=env, check=True, stdout=subprocess.PIPE, timeout=600).stdout
+    return subprocess.run(command, env=env, check=True, stdout=subprocess.PIPE, timeout=180).stdout
 
 
 def check_rules(words, book, heard):
