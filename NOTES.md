@@ -19,3 +19,17 @@ SPEC.md is a brief, so these were decided here. README.md gives each answer in f
    before it has ended.
 5. A word is marked as estimated unless the narrator was heard to say that very word at that time.
 6. A whole book fits in a small memory, because the table itself is never kept.
+
+## Other rules
+- A transcript's times are rounded to the nearest millisecond, and can't be over 9 trillion seconds,
+  so that any JSON reader gets them exactly.
+- Both files may have a byte-order mark and CR LF line ends. A word's `offset` counts those bytes.
+- A transcript's blank lines are ignored, and so are the times of a line whose text has no word, such
+  as `♪`. A line with no text at all is refused.
+- Two transcript lines may start at the same time. The first one then lasts no time.
+- Soft hyphens and other invisible joiners don't split a word, and don't count in a match.
+- Skipped words before the first pair share the time from 0, and those after the last pair share the
+  time up to the transcript's end. With an empty transcript, every time is 0.
+- A passage is `skipped` if most of its unmatched words were skipped, `retake` or `extra` if most are
+  extra, and otherwise `misheard`. It's a `retake` if at least half of its heard words are next to a
+  word that they're also next to in the nearby part of the book.
