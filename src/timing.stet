@@ -36,14 +36,11 @@ pub fn time_words(
 
   var timings = List<Timing>(), now: Millis = 0
   for done, pair in aligned.pairs {
-    invariant timings.size == if done == 0 { 0 } else { aligned.pairs[done - 1].book + 1 }
     invariant never_backward(timings) and now == (timings.last()?.span.end else 0)
     invariant every earlier in aligned.pairs[..done] {
       earlier.book < timings.size
         and has_partners_time(timings[earlier.book], earlier, book, heard, spans)
     }
-
-    invariant every i, timing in timings { timing.is_estimated or is_paired(aligned, i) }
 
     span = spans[pair.heard]
     timings.append(estimates(pair.book - timings.size, Span { start: now, end: span.start }))

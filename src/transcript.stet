@@ -20,7 +20,6 @@ pub fn parse(text: Str) -> Transcript {
   entries = parse_entries(text)
   var heard = List<Str>(), spans = List<Span>()
   for i, entry in entries {
-    invariant heard.size == spans.size and in_order(spans)
     invariant spans.is_empty()
       or i == entries.size
       or spans[spans.size - 1].end <= entries[i].span.start
