@@ -9,7 +9,6 @@
 //              . . x
 //     lane 2   . x
 //              . x
-import arrays
 import ./alignment { WordId }
 import ./cell { Border }
 
@@ -61,7 +60,7 @@ fn Columns.new<n>(heard: [WordId], top: [Border]) -> Columns<n> {
   size = heard.size + 2 * lanes
   var columns = Columns<n> {
     width: heard.size,
-    ids: arrays.map([0; n], _ => List<u8>.filled(size, 0)),
+    ids: [List<u8>.filled(size, 0); n],
     rises: List.filled(size, 0),
     gaps: List.filled(size, 0),
   }
