@@ -85,8 +85,8 @@ hand on four 2.1 GHz cores with AVX-512. With only AVX2, the second takes 9 s.
 Splitting text into words, giving matching words one id, reading the times and writing the JSON are only
 tested.
 
-**Checked on every run:** the pairs are in order, every tile was filled, and the alignment's score, added
-up afresh, equals the table's best score.
+**Checked on every run:** there's one id for each word, the pairs are in order, every tile was filled,
+and the alignment's score, added up afresh, equals the table's best score.
 
 **Only tested:**
 - That the score is the best possible, and that ties follow the rule. Both are compared with a search of

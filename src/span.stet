@@ -1,4 +1,5 @@
 // Stretches of the recording.
+must only panic explicitly
 
 // This is just under 2^53, above which a JSON reader could round the number.
 pub const max_millis = 9_000_000_000_000_000

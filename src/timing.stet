@@ -1,4 +1,6 @@
 // Gives each book word its time in the recording.
+must only panic explicitly
+
 import ./alignment { Alignment, Pair, WordId }
 import ./span { Millis, Span, in_order, recording_end }
 

@@ -1,4 +1,6 @@
 // Reads a timed transcript, whose lines are START END WORD.
+must only panic explicitly
+
 import ./span { Millis, Span, in_order, max_millis }
 import ./words
 
