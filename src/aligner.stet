@@ -6,7 +6,7 @@
 // words.
 //
 // A cell has the same borders however the table is cut, so tiles and threads can't change a tie.
-import ./alignment { Alignment, Pair, WordId }
+import ./alignment { Alignment, Pair, Run, WordId }
 import ./cell { Border, Move }
 import ./wavefront { Grid, Side, TileSize }
 
@@ -42,8 +42,8 @@ pub fn align(book: [WordId], heard: [WordId], tiling: Tiling) -> Alignment {
   walk.cross_grid(grid, top, left, tiling)
 
   // The walk has reached the top or the left edge, so the rest is one gap.
-  walk.pairs.reverse()
-  found = Alignment { book_size: book.size, heard_size: heard.size, pairs: walk.pairs }
+  walk.runs.reverse()
+  found = Alignment { book_size: book.size, heard_size: heard.size, runs: walk.runs }
 
   best_score = total_rise(left_borders) + total_rise(grid.bottom())
   if found.score(book, heard) != best_score { panic("the alignment misses the table's best score") }
@@ -53,7 +53,7 @@ pub fn align(book: [WordId], heard: [WordId], tiling: Tiling) -> Alignment {
 fn total_rise(borders: [Border]) -> Int { borders.sum(border => Int(border.rise)) }
 
 // A walk from the table's bottom right corner. It has yet to cross `row` rows and `column` columns.
-type Walk { row: Size, column: Size, last_move: Move = :pair, pairs: List<Pair> = [] }
+type Walk { row: Size, column: Size, last_move: Move = :pair, runs: List<Run> = [] }
 
 // Walks to the top or left edge of a region that ends where the walk stands.
 fn Walk.cross_region(edit self, top: Side, left: Side, tiling: Tiling) {
@@ -95,6 +95,14 @@ fn Walk.cross_cells(edit self, top: Side, left: Side) {
 fn Walk.step(edit self, move: Move) {
   if move != :extra { @row -= 1 }
   if move != :skip { @column -= 1 }
-  if move == :pair { @pairs.push(Pair { book: @row, heard: @column }) }
+  if move == :pair {
+    start = Pair { book: @row, heard: @column }
+    if @last_move == :pair and edit @runs.last() is some(run) {
+      run = Run { start, size: run.size + 1 }
+    } else {
+      @runs.push(Run { start, size: 1 })
+    }
+  }
+
   @last_move = move
 }

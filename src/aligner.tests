@@ -5,7 +5,7 @@ const usual = Tiling { threads: 4 }
 
 fn answer(book: [WordId], heard: [WordId], tiling: Tiling = usual) -> Answer {
   found = align(book, heard, tiling)
-  Answer { score: found.score(book, heard), pairs: found.pairs }
+  Answer { score: found.score(book, heard), pairs: models.pairs_of(found) }
 }
 
 // Each letter is a word. Returns the book's letters, each replaced by its partner's position, or by

@@ -15,24 +15,46 @@ pub const gap_cost = 5
 // Says that the book's word at one position was heard as the transcript's word at another.
 pub data Pair { book: Size, heard: Size }
 
-// Book words that are in no pair were skipped, and heard words that are in none are extra.
-pub data Alignment { book_size: Size, heard_size: Size, pairs: List<Pair> }
-  where every pair in pairs { pair.book < book_size and pair.heard < heard_size },
-    every i in 1..pairs.size {
-      pairs[i - 1].book < pairs[i].book and pairs[i - 1].heard < pairs[i].heard
+pub fn Pair.plus(self, words: Int) -> Pair { Pair { book: @book + words, heard: @heard + words } }
+
+// Pairs in a row, with no gap between them.
+pub data Run { start: Pair, size: Size }
+
+pub fn Run.end(self) -> Pair { @start.plus(@size) }
+
+// Book words that are in no run were skipped, and heard words that are in none are extra.
+pub data Alignment { book_size: Size, heard_size: Size, runs: List<Run> }
+  where every run in runs {
+    run.size > 0
+      and run.start.book + run.size <= book_size
+      and run.start.heard + run.size <= heard_size
+  },
+    every i in 1..runs.size {
+      runs[i - 1].start.book + runs[i - 1].size <= runs[i].start.book
+        and runs[i - 1].start.heard + runs[i - 1].size <= runs[i].start.heard
     }
 
 pub fn Alignment.score(self, book: [WordId], heard: [WordId]) -> Int {
   require book.size == @book_size, heard.size == @heard_size
 
   var total = 0, next = Pair { book: 0, heard: 0 }
-  for pair in @pairs {
-    total -= cost_of_gaps(next, pair)
-    total += if book[pair.book] == heard[pair.heard] { match_score } else { misheard_score }
-    next = Pair { book: pair.book + 1, heard: pair.heard + 1 }
+  for run in @runs {
+    matches =
+      count_matches(book[run.start.book..][..run.size], heard[run.start.heard..][..run.size])
+    total += match_score * matches + misheard_score * (run.size - matches)
+    total -= cost_of_gaps(next, run.start)
+    next = run.end()
   }
 
   total - cost_of_gaps(next, Pair { book: book.size, heard: heard.size })
+}
+
+simd fn count_matches(book: [WordId], heard: [WordId]) -> Size {
+  require book.size == heard.size
+
+  var matches: Size = 0
+  for i in 0..book.size { matches += Int(book[i] == heard[i]) }
+  matches
 }
 
 fn cost_of_gaps(start: Pair, end: Pair) -> Int {

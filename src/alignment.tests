@@ -1,6 +1,7 @@
+import ./models
+
 fn score_of(book: [WordId], heard: [WordId], positions: [(Size, Size)]) -> Int {
-  pairs = positions.map(((row, column)) => Pair { book: row, heard: column })
-  Alignment { book_size: book.size, heard_size: heard.size, pairs }.score(book, heard)
+  models.alignment_of(book.size, heard.size, positions).score(book, heard)
 }
 
 test "a match earns 4, and a misheard word costs 2" {

@@ -1,6 +1,6 @@
 // Slow and obvious aligners, written from README.md's rules. They call none of the program's code,
 // and spell out the scores for themselves.
-import ./alignment { Pair, WordId }
+import ./alignment { Alignment, Pair, Run, WordId }
 
 pub data Answer { score: Int, pairs: List<Pair> }
 
@@ -68,6 +68,23 @@ pub fn by_table(book: [WordId], heard: [WordId]) -> Answer {
   }
 
   Answer { score: best[book.size][heard.size][Int(Move.pair)].score, pairs: pairs.reversed() }
+}
+
+pub fn pairs_of(aligned: Alignment) -> List<Pair> {
+  aligned.runs.flat_map(run => List.filled_by(run.size, i => run.start.plus(i)))
+}
+
+pub fn alignment_of(book_size: Size, heard_size: Size, positions: [(Size, Size)]) -> Alignment {
+  var runs = List<Run>()
+  for (book, heard) in positions {
+    if edit runs.last() is some(last) and last.end() == (Pair { book, heard }) {
+      last.size += 1
+    } else {
+      runs.push(Run { start: Pair { book, heard }, size: 1 })
+    }
+  }
+
+  Alignment { book_size, heard_size, runs }
 }
 
 // With so few words, most inputs have ties.

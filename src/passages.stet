@@ -29,14 +29,21 @@ pub fn find(aligned: Alignment, book: [WordId], heard: [WordId], min_words: Int)
 
 fn between_matches(aligned: Alignment, book: [WordId], heard: [WordId]) -> List<Departure> {
   var found = List<Departure>(), start = Pair { book: 0, heard: 0 }, misheard: Size = 0
-  for pair in aligned.pairs {
-    if book[pair.book] != heard[pair.heard] {
-      misheard += 1
-      continue
-    }
+  for run in aligned.runs {
+    var pair = run.start
+    end = run.end()
+    loop {
+      matches = book[pair.book..end.book].common_prefix(heard[pair.heard..end.heard]).size
+      if matches > 0 {
+        if pair != start { found.push(Departure { start, end: pair, misheard }) }
+        pair = pair.plus(matches)
+        (start, misheard) = (pair, 0)
+      }
 
-    if pair != start { found.push(Departure { start, end: pair, misheard }) }
-    (start, misheard) = (Pair { book: pair.book + 1, heard: pair.heard + 1 }, 0)
+      if pair == end { break }
+      misheard += 1
+      pair = pair.plus(1)
+    }
   }
 
   end = Pair { book: book.size, heard: heard.size }

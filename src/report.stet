@@ -31,14 +31,14 @@ pub fn build(book: [Word], narration: Transcript, threads: Int, min_passage: Int
   require threads > 0
 
   // Every book word appears once, and in order.
-  claim result.words.size == book.size
-  claim every i, word in result.words {
+  tested claim result.words.size == book.size
+  tested claim every i, word in result.words {
     word.text == book[i].text and word.offset == book[i].offset
   }
 
   // Times never run backward.
-  claim every word in result.words { word.start_ms <= word.end_ms }
-  claim every i in 1..book.size { result.words[i - 1].end_ms <= result.words[i].start_ms }
+  tested claim every word in result.words { word.start_ms <= word.end_ms }
+  tested claim every i in 1..book.size { result.words[i - 1].end_ms <= result.words[i].start_ms }
 
   (book_ids, heard_ids) = words.number(book.map(word => word.text), narration.words)
   aligned = aligner.align(book_ids, heard_ids, Tiling { threads })

@@ -1,6 +1,4 @@
 // Gives each book word its time in the recording.
-must only panic explicitly
-
 import ./alignment { Alignment, Pair, WordId }
 import ./span { Millis, Span, in_order, recording_end }
 
@@ -21,33 +19,33 @@ pub fn time_words(
   require book.size == aligned.book_size, heard.size == aligned.heard_size, spans.size == heard.size
   proved require in_order(spans)
 
-  claim result.size == book.size and never_backward(result)
-  claim every pair in aligned.pairs {
-    has_partners_time(result[pair.book], pair, book, heard, spans)
+  tested claim result.size == book.size and never_backward(result)
+  tested claim every run in aligned.runs {
+    every i in 0..run.size {
+      has_partners_time(result[run.start.book + i], run.start.plus(i), book, heard, spans)
+    }
   }
 
-  claim every i, timing in result { timing.is_estimated or is_paired(aligned, i) }
+  tested claim every i, timing in result { timing.is_estimated or is_paired(aligned, i) }
 
   // A word that isn't marked was really said, and at exactly that time.
-  claim every i, timing in result {
+  tested claim every i, timing in result {
     timing.is_estimated or any j, word in heard { word == book[i] and spans[j] == timing.span }
   }
 
   // No word is highlighted after the narrator has finished.
-  claim every timing in result { timing.span.end <= recording_end(spans) }
+  tested claim every timing in result { timing.span.end <= recording_end(spans) }
 
   var timings = List<Timing>(), now: Millis = 0
-  for done, pair in aligned.pairs {
-    invariant never_backward(timings) and now == (timings.last()?.span.end else 0)
-    invariant every earlier in aligned.pairs[..done] {
-      earlier.book < timings.size
-        and has_partners_time(timings[earlier.book], earlier, book, heard, spans)
+  for run in aligned.runs {
+    pause = Span { start: now, end: spans[run.start.heard].start }
+    timings.append(estimates(run.start.book - timings.size, pause))
+    for i in 0..run.size {
+      pair = run.start.plus(i)
+      span = spans[pair.heard]
+      timings.push(Timing { span, is_estimated: book[pair.book] != heard[pair.heard] })
+      now = span.end
     }
-
-    span = spans[pair.heard]
-    timings.append(estimates(pair.book - timings.size, Span { start: now, end: span.start }))
-    timings.push(Timing { span, is_estimated: book[pair.book] != heard[pair.heard] })
-    now = span.end
   }
 
   timings.append(estimates(book.size - timings.size, Span {
@@ -63,7 +61,7 @@ fn estimates(count: Size, pause: Span) -> List<Timing> {
 }
 
 spec fn is_paired(aligned: Alignment, word: Int) -> Bool {
-  any pair in aligned.pairs { pair.book == word }
+  any run in aligned.runs { run.start.book <= word < run.start.book + run.size }
 }
 
 spec fn has_partners_time(

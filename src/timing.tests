@@ -1,11 +1,9 @@
-import ./alignment { Pair }
+import ./models
 
 // Heard word j lasts from 100j + 10 to 100j + 70. An estimate is shown with a tilde.
 fn shown(book: [WordId], heard: [WordId], positions: [(Size, Size)]) -> Text {
-  pairs = positions.map(((row, column)) => Pair { book: row, heard: column })
   spans = List.filled_by(heard.size, j => Span { start: 100 * j + 10, end: 100 * j + 70 })
-  aligned = Alignment { book_size: book.size, heard_size: heard.size, pairs }
-  time_words(aligned, book, heard, spans)
+  time_words(models.alignment_of(book.size, heard.size, positions), book, heard, spans)
     .map(
       timing => "{if timing.is_estimated { "~" } else { "" }}{timing.span.start}-{timing.span.end}"
     )
