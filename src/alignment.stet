@@ -34,6 +34,13 @@ pub data Alignment { book_size: Size, heard_size: Size, runs: List<Run> }
         and runs[i - 1].start.heard + runs[i - 1].size <= runs[i].start.heard
     }
 
+pub fn Alignment.end(self) -> Pair { Pair { book: @book_size, heard: @heard_size } }
+
+// Returns the runs that have a book word or any after it.
+pub fn Alignment.runs_from(self, word: Size) -> [Run] {
+  @runs[@runs.partition_point(run => run.end().book <= word)..]
+}
+
 pub fn Alignment.score(self, book: [WordId], heard: [WordId]) -> Int {
   require book.size == @book_size, heard.size == @heard_size
 
@@ -46,7 +53,7 @@ pub fn Alignment.score(self, book: [WordId], heard: [WordId]) -> Int {
     next = run.end()
   }
 
-  total - cost_of_gaps(next, Pair { book: book.size, heard: heard.size })
+  total - cost_of_gaps(next, @end())
 }
 
 simd fn count_matches(book: [WordId], heard: [WordId]) -> Size {
@@ -57,6 +64,6 @@ simd fn count_matches(book: [WordId], heard: [WordId]) -> Size {
   matches
 }
 
-fn cost_of_gaps(start: Pair, end: Pair) -> Int {
+pub fn cost_of_gaps(start: Pair, end: Pair) -> Int {
   gap_cost * (Int(start.book < end.book) + Int(start.heard < end.heard))
 }
