@@ -1,108 +1,190 @@
-// Finds the best alignment, by filling the scoring table and walking back through it.
+// Finds the best alignment, and fills only the parts of the scoring table that it could cross.
 //
-// Filling the table leaves only the edges of its tiles. So each tile that the walk enters is filled
-// again, as a grid of smaller tiles, and so on until one is small enough to keep every cell. The
-// walk meets few of the tiles, so that adds little time, and memory grows only with the number of
-// words.
+// Pins cut the table into a chain of pieces, corner to corner, and the tiles outside those can't
+// matter. It takes a draft to find pins, so the table is first cut at landmarks, which are guesses.
+// Most of them turn out to be pins. Where some don't, their pieces are joined and filled again.
+// With no pins at all, the whole table is one piece.
 //
-// A cell has the same borders however the table is cut, so tiles and threads can't change a tie.
+// Every best alignment has every pin, so cutting there can't change the score or a tie.
+import parallel
 import ./alignment { Alignment, Pair, Run, WordId }
-import ./cell { Border, Move }
-import ./wavefront { Grid, Side, TileSize }
+import ./landmarks
+import ./phrases { Phrases }
+import ./pins { Evidence, Rule }
+import ./walk { Tiling, min_threaded_cells }
 
-// These choose the speed and the memory, and never the answer.
-pub data Tiling {
-  threads: Int where it > 0,
-  tiles_per_side: Int where it >= 2 = 32,
-  smallest_tile: TileSize = 64,  // Tile sizes are multiples of this, to fill the vectors.
+// Most landmarks are then less than a smallest tile apart.
+const landmark_spacing = 32
+
+// A draft that fills more than one cell in this many would likely be wasted.
+const min_draft_saving = 8
+
+// Trying a rule takes about as long as filling this many cells for each word.
+const rule_cost = 200
+
+// Small pieces are shared among the threads in this many batches.
+const max_batches = 128
+
+// The rows and columns from `start` up to `end`.
+data Piece { start: Pair, end: Pair }
+
+fn Piece.cells(self) -> i128 {
+  i128(@end.book - @start.book) * i128(@end.heard - @start.heard)
 }
 
-// A region with fewer cells is done before other threads could help.
-const min_threaded_cells = 1 << 22
-
-fn Tiling.tile_size(self, side: Side) -> TileSize {
-  // However long the book is, a grid has only so many lines, and that's what keeps memory small.
-  claim result * @tiles_per_side >= side.words.size
-
-  max(side.words.size.ceil_div(@tiles_per_side), 1).round_up(@smallest_tile)
+fn total_cells(pieces: [Piece]) -> i128 {
+  var total: i128 = 0
+  for piece in pieces { total += piece.cells() }
+  total
 }
 
-fn Tiling.fill(self, top: Side, left: Side) -> Grid {
-  threads = if top.words.size * left.words.size < min_threaded_cells { 1 } else { @threads }
-  wavefront.fill(top, left, @tile_size(left), @tile_size(top), threads)
+// The table's rows and columns, and how to fill it.
+data Table { book: [WordId], heard: [WordId], tiling: Tiling }
+
+fn Table.whole(self) -> Piece {
+  Piece { start: Pair { book: 0, heard: 0 }, end: Pair { book: @book.size, heard: @heard.size } }
 }
 
 pub fn align(book: [WordId], heard: [WordId], tiling: Tiling) -> Alignment {
-  (top_borders, left_borders) = (cell.outer_edge(heard.size), cell.outer_edge(book.size))
-  top = Side { words: heard, borders: top_borders }
-  left = Side { words: book, borders: left_borders }
-  grid = tiling.fill(top, left)
+  problem = Table { book, heard, tiling }
+  if problem.whole().cells() < min_threaded_cells { return walk.align(book, heard, tiling) }
 
-  var walk = Walk { row: book.size, column: heard.size }
-  walk.cross_grid(grid, top, left, tiling)
+  (guesses, phrases) = parallel.both_complete(
+    () => landmarks.find(book, heard, landmark_spacing),
+    () => Phrases.of(book, Rule.usual.phrase_size),
+  )
 
-  // The walk has reached the top or the left edge, so the rest is one gap.
-  walk.runs.reverse()
-  found = Alignment { book_size: book.size, heard_size: heard.size, runs: walk.runs }
+  if min_draft_saving * total_cells(problem.cut(guesses)) > problem.whole().cells() {
+    return walk.align(book, heard, tiling)
+  }
 
-  best_score = total_rise(left_borders) + total_rise(grid.bottom())
-  if found.score(book, heard) != best_score { panic("the alignment misses the table's best score") }
-  found
+  problem.align_near(guesses, phrases)
 }
 
-fn total_rise(borders: [Border]) -> Int { borders.sum(border => Int(border.rise)) }
+// The guesses can be any pairs that rise in both texts. `usual_phrases` are for the usual rule.
+fn Table.align_near(self, guesses: [Pair], take usual_phrases: Phrases) -> Alignment {
+  runs = guesses.map(start => Run { start, size: 1 })
+  pieces = @cut(guesses)
+  draft = @refill(Alignment { book_size: @book.size, heard_size: @heard.size, runs }, pieces)
 
-// A walk from the table's bottom right corner. It has yet to cross `row` rows and `column` columns.
-type Walk { row: Size, column: Size, last_move: Move = :pair, runs: List<Run> = [] }
+  var is_pin = @find_pins(draft, guesses, :usual, usual_phrases)
+  var joined = join_doubtful(pieces, is_pin)
+  for rule in [Rule.long, Rule.short] {
+    if total_cells(joined) <= rule_cost * i128(@book.size + @heard.size) { break }
+    phrases = Phrases.of(@book, rule.phrase_size)
+    for i, is_found in @find_pins(draft, guesses, rule, phrases) { is_pin[i] |= is_found }
+    joined = join_doubtful(pieces, is_pin)
+  }
 
-// Walks to the top or left edge of a region that ends where the walk stands.
-fn Walk.cross_region(edit self, top: Side, left: Side, tiling: Tiling) {
-  if max(top.words.size, left.words.size) <= tiling.smallest_tile {
-    @cross_cells(top, left)
+  @refill(draft, joined)
+}
+
+fn Table.find_pins(
+  self,
+  draft: Alignment,
+  guesses: [Pair],
+  rule: Rule,
+  take phrases: Phrases,
+) -> List<Bool> {
+  pins.find(draft, guesses, Evidence { book: @book, heard: @heard, rule, phrases })
+}
+
+// Returns the pieces before, between and after some pairs.
+fn Table.cut(self, pairs: [Pair]) -> List<Piece> {
+  whole = @whole()
+  List.filled_by(pairs.size + 1, i => Piece {
+    start: if i == 0 { whole.start } else { pairs[i - 1].plus(1) },
+    end: if i == pairs.size { whole.end } else { pairs[i] },
+  })
+}
+
+// Joins the pieces on either side of each cut that isn't at a pin, and leaves out the others.
+fn join_doubtful(pieces: [Piece], is_pin: [Bool]) -> List<Piece> {
+  require pieces.size == is_pin.size + 1
+
+  var joined = List<Piece>()
+  for i, is_sure in is_pin {
+    if is_sure { continue }
+    if i == 0 or is_pin[i - 1] { joined.push(pieces[i]) }
+    joined[joined.size - 1].end = pieces[i + 1].end
+  }
+
+  joined
+}
+
+// Returns the draft, with its part in each of the pieces replaced by that piece's best alignment.
+fn Table.refill(self, take draft: Alignment, pieces: [Piece]) -> Alignment {
+  // A piece that would hold up the rest gets a wavefront of all the threads.
+  share = max(total_cells(pieces) / i128(@tiling.threads) / 4, min_threaded_cells)
+  large = pieces.filter(piece => piece.cells() >= share)
+  var refilled = draft
+  if not large.is_empty() {
+    refilled = refilled.with_runs(@splice(refilled, large, 0, @book.size, (book, heard) => {
+      walk.align(book, heard, @tiling)
+    }))
+  }
+
+  small = pieces.filter(piece => piece.cells() < share)
+  if small.is_empty() { return refilled }
+  size = small.size.ceil_div(max_batches)
+  batches = parallel.filled_by(small.size.ceil_div(size), k => {
+    start = if k == 0 { 0 } else { small[k * size].start.book }
+    end = small.get((k + 1) * size)?.start.book else @book.size
+    @splice(refilled, small.chunk_up_to(k, size), start, end, (book, heard) => {
+      walk.align_alone(book, heard, @tiling)
+    })
+  })
+
+  refilled.with_runs(batches.flatten())
+}
+
+// Does that for the book words from `start` up to `end`, and returns their runs.
+fn Table.splice(
+  self,
+  draft: Alignment,
+  pieces: [Piece],
+  start: Size,
+  end: Size,
+  align_piece: fn([WordId], [WordId]) -> Alignment,
+) -> List<Run> {
+  var runs = List<Run>(), rest = draft.runs_from(start), at = start
+  for piece in pieces {
+    rest = copy_runs(rest, at, piece.start.book, edit runs)
+    best = align_piece(
+      @book[piece.start.book..piece.end.book],
+      @heard[piece.start.heard..piece.end.heard],
+    )
+
+    for run in best.runs {
+      (book, heard) = (piece.start.book + run.start.book, piece.start.heard + run.start.heard)
+      add_run(edit runs, Run { start: Pair { book, heard }, size: run.size })
+    }
+
+    at = piece.end.book
+  }
+
+  _ = copy_runs(rest, at, end, edit runs)
+  runs
+}
+
+// Copies the pairs of the book words from `start` up to `end`. Returns the runs that go on past it.
+fn copy_runs(runs: [Run], start: Size, end: Size, edit to: List<Run>) -> [Run] {
+  for i, run in runs {
+    (first, last) = (max(run.start.book, start), min(run.end().book, end))
+    if first < last {
+      add_run(edit to, Run { start: run.start.plus(first - run.start.book), size: last - first })
+    }
+
+    if run.end().book > end { return runs[i..] }
+  }
+
+  runs[runs.size..]
+}
+
+fn add_run(edit runs: List<Run>, run: Run) {
+  if edit runs.last() is some(last) and last.end() == run.start {
+    last.size += run.size
   } else {
-    @cross_grid(tiling.fill(top, left), top, left, tiling)
+    runs.push(run)
   }
-}
-
-fn Walk.cross_grid(edit self, grid: Grid, top: Side, left: Side, tiling: Tiling) {
-  (first_row, first_column) = (@row - left.words.size, @column - top.words.size)
-  while @row > first_row and @column > first_column {
-    (tile_top, tile_left) = grid.tile_up_to(top, left, @row - first_row, @column - first_column)
-    @cross_region(tile_top, tile_left, tiling)
-  }
-}
-
-fn Walk.cross_cells(edit self, top: Side, left: Side) {
-  (book, heard) = (left.words, top.words)
-  var above = copy top.borders, inputs = List<(Border, Border)>()
-  inputs.reserve(book.size * heard.size)
-  for row, word in book {
-    var beside = left.borders[row]
-    for column, other in heard {
-      inputs.push((above[column], beside))
-      (above[column], beside) = cell.cross(word == other, above[column], beside)
-    }
-  }
-
-  (first_row, first_column) = (@row - book.size, @column - heard.size)
-  while @row > first_row and @column > first_column {
-    (row, column) = (@row - first_row - 1, @column - first_column - 1)
-    (cell_top, cell_left) = inputs[row * heard.size + column]
-    @step(cell.best_move(book[row] == heard[column], cell_top, cell_left, @last_move))
-  }
-}
-
-fn Walk.step(edit self, move: Move) {
-  if move != :extra { @row -= 1 }
-  if move != :skip { @column -= 1 }
-  if move == :pair {
-    start = Pair { book: @row, heard: @column }
-    if @last_move == :pair and edit @runs.last() is some(run) {
-      run = Run { start, size: run.size + 1 }
-    } else {
-      @runs.push(Run { start, size: 1 })
-    }
-  }
-
-  @last_move = move
 }

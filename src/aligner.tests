@@ -50,12 +50,12 @@ test "the way that the table is cut changes nothing, even in a tie" (
 }
 
 // Returns a reading of the book with skips, retakes and misheard words.
-fn narration(book: [WordId], edit rng: random.Rng) -> List<WordId> {
+fn narration(book: [WordId], edit rng: random.Rng, longest_slip: Int = 80) -> List<WordId> {
   var heard = List<WordId>(), at = 0
   while at < book.size {
     match rng.below(60) {
-      0 => at += rng.below(80)
-      1 => at = max(at - rng.below(40), 0)
+      0 => at += rng.below(longest_slip)
+      1 => at = max(at - rng.below(longest_slip.ceil_div(2)), 0)
       luck => {
         heard.push(if luck < 8 { WordId(rng.below(9)) } else { book[at] })
         at += 1
@@ -74,4 +74,45 @@ test "a reading whose gaps cross several tiles" (seed: u64) {
   expected = models.by_table(book, heard)
   expect answer(book, heard) == expected
   expect answer(book, heard, Tiling { threads: 1, tiles_per_side: 3, smallest_tile: 7 }) == expected
+}
+
+fn answer_near(book: [WordId], heard: [WordId], guesses: [Pair]) -> Answer {
+  phrases = Phrases.of(book, Rule.usual.phrase_size)
+  found = Table { book, heard, tiling: usual }.align_near(guesses, phrases)
+  Answer { score: found.score(book, heard), pairs: models.pairs_of(found) }
+}
+
+test "wrong guesses change nothing, even in a tie" (
+  book: List<FewWords>,
+  heard: List<FewWords>,
+  steps: List<(Small, Small)>,
+) {
+  var guesses = List<Pair>(), at = Pair { book: 0, heard: 0 }
+  for (down, across) in steps {
+    guess = Pair { book: at.book + down - 1, heard: at.heard + across - 1 }
+    if guess.book < book.size and guess.heard < heard.size { guesses.push(guess) }
+    at = guess.plus(1)
+  }
+
+  expect answer_near(ids(book), ids(heard), guesses) == models.by_table(ids(book), ids(heard))
+}
+
+test "cutting a reading at its landmarks changes nothing" (seed: u64, spacing: Small) {
+  set_time_limit(120s)
+  var rng = random.new(seed)
+  vocabulary = 2 + rng.below(30)
+  book = List.filled_by(200, _ => WordId(rng.below(vocabulary)))
+  heard = narration(book, edit rng, longest_slip: 1 + rng.below(12))
+  guesses = landmarks.find(book, heard, spacing * spacing)
+  expect answer_near(book, heard, guesses) == answer(book, heard)
+}
+
+test "a book that's long enough to be cut gets the whole table's answer" {
+  set_time_limit(120s)
+  var rng = random.new(1)
+  vocabulary = each(3, 8, 500)
+  book = List.filled_by(2500, _ => WordId(rng.below(vocabulary)))
+  heard = narration(book, edit rng, longest_slip: 8)
+  expect book.size * heard.size >= min_threaded_cells
+  expect answer(book, heard).pairs == models.pairs_of(walk.align(book, heard, usual))
 }

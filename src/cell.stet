@@ -24,6 +24,8 @@ pub fn outer_edge(size: Size) -> List<Border> {
   })
 }
 
+pub fn total_rise(borders: [Border]) -> Int { borders.sum(border => Int(border.rise)) }
+
 // Returns a cell's bottom and right borders.
 //
 // Nothing wraps on a real table. One more word can only lose a gap's cost, or gain that and a

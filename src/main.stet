@@ -42,6 +42,7 @@ fn run(options: Options) {
   }
 
   threads = options.threads else cores.count()
+  cores.at_most(threads)
   result = report.build(words.split(book_text), narration, threads, options.min_passage)
   io.with_stdout(add => result.write(add)) catch e {
     fail Failure.write_failed("the output is incomplete: {e.text()}")

@@ -1,5 +1,6 @@
-import ./aligner { Tiling }
+import ./aligner
 import ./models { FewWords, ids }
+import ./walk { Tiling }
 
 // Each letter is a word. A passage is shown as its kind, its book words and its heard words.
 fn shown(book: Str, heard: Str, min_words: Int) -> Text {

@@ -1,10 +1,11 @@
 // Puts the steps together, and writes the result as JSON.
 import json { Json }
-import ./aligner { Tiling }
+import ./aligner
 import ./passages { Passage }
 import ./span { Millis, recording_end }
 import ./timing
 import ./transcript { Transcript }
+import ./walk { Tiling }
 import ./words { Word }
 
 pub data TimedWord { text: Str, offset: Size, start_ms: Millis, end_ms: Millis, estimated: Bool }

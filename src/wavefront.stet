@@ -42,26 +42,46 @@ pub fn fill(
 ) -> Grid {
   require threads > 0
 
-  across = Lines.new(tile_height, left.words.size, top.borders)
-  down = Lines.new(tile_width, top.words.size, left.borders)
-  schedule = Schedule.new(across.tile_count(), down.tile_count())
   done = parallel.work_through(
-    Agenda { grid: Grid { across, down }, schedule },
+    Agenda.new(top, left, tile_height, tile_width),
     at_once: threads,
     next: (edit agenda) => agenda.start_next(),
-    run: (take job) => {
-      Job { place, horizontal, vertical } = take job
-      var bottom = horizontal, right = vertical
-      book = left.words[place.row * tile_height..][..right.size]
-      heard = top.words[place.column * tile_width..][..bottom.size]
-      tile.fill(book, heard, edit bottom, edit right)
-      Job { place, horizontal: bottom, vertical: right }
-    },
+    run: (take job) => job.run(top, left, tile_height, tile_width),
     finish: (edit agenda, take job) => agenda.finish(job),
   )
 
-  if not done.schedule.is_complete() { panic("the wavefront stopped before its last tile") }
-  take done.grid
+  done.into_grid()
+}
+
+// The same wavefront on just this thread, so that other threads can have regions of their own.
+pub fn fill_alone(top: Side, left: Side, tile_height: TileSize, tile_width: TileSize) -> Grid {
+  var agenda = Agenda.new(top, left, tile_height, tile_width)
+  while agenda.start_next() is some(job) {
+    agenda.finish(job.run(top, left, tile_height, tile_width))
+  }
+
+  agenda.into_grid()
+}
+
+fn Job.run(take self, top: Side, left: Side, tile_height: TileSize, tile_width: TileSize) -> Job {
+  Job { place, horizontal, vertical } = take self
+  var bottom = horizontal, right = vertical
+  book = left.words[place.row * tile_height..][..right.size]
+  heard = top.words[place.column * tile_width..][..bottom.size]
+  tile.fill(book, heard, edit bottom, edit right)
+  Job { place, horizontal: bottom, vertical: right }
+}
+
+fn Agenda.new(top: Side, left: Side, tile_height: TileSize, tile_width: TileSize) -> Agenda {
+  across = Lines.new(tile_height, left.words.size, top.borders)
+  down = Lines.new(tile_width, top.words.size, left.borders)
+  schedule = Schedule.new(across.tile_count(), down.tile_count())
+  Agenda { grid: Grid { across, down }, schedule }
+}
+
+fn Agenda.into_grid(take self) -> Grid {
+  if not @schedule.is_complete() { panic("the wavefront stopped before its last tile") }
+  take @grid
 }
 
 fn Agenda.start_next(edit self) -> Job? {

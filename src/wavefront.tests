@@ -10,8 +10,9 @@ test "each line of the grid is the edge of one large tile that ends there" (
 ) {
   (book, heard) = (ids(book_words), ids(heard_words))
   (top, left) = (cell.outer_edge(heard.size), cell.outer_edge(book.size))
-  grid =
-    fill(Side { words: heard, borders: top }, Side { words: book, borders: left }, height, width, 4)
+  (top_side, left_side) = (Side { words: heard, borders: top }, Side { words: book, borders: left })
+  grid = fill(top_side, left_side, height, width, 4)
+  expect fill_alone(top_side, left_side, height, width) == grid
 
   for line in 0..=book.size.ceil_div(height) {
     expect grid.above(line) == far_edges(book.first_items(line * height), heard).0

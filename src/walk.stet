@@ -1,0 +1,126 @@
+// Finds the best alignment of one piece of the table, by filling it and walking back through it.
+//
+// Filling a piece leaves only the edges of its tiles. So each tile that the walk enters is filled
+// again, as a grid of smaller tiles, and so on until one is small enough to keep every cell. The
+// walk meets few of the tiles, so that adds little time, and memory grows only with the number of
+// words.
+//
+// A cell has the same borders however the piece is cut, so tiles and threads can't change a tie.
+import ./alignment { Alignment, Pair, Run, WordId }
+import ./cell { Border, Move }
+import ./wavefront { Grid, Side, TileSize }
+
+// These choose the speed and the memory, and never the answer.
+pub data Tiling {
+  threads: Int where it > 0,
+  tiles_per_side: Int where it >= 2 = 32,
+  smallest_tile: TileSize = 64,  // Tile sizes are multiples of this, to fill the vectors.
+}
+
+// A region with fewer cells is done before other threads could help.
+pub const min_threaded_cells = 1 << 22
+
+fn Tiling.tile_size(self, side: Side) -> TileSize {
+  // However long the book is, a grid has only so many lines, and that's what keeps memory small.
+  claim result * @tiles_per_side >= side.words.size
+
+  max(side.words.size.ceil_div(@tiles_per_side), 1).round_up(@smallest_tile)
+}
+
+fn Tiling.fill_alone(self, top: Side, left: Side) -> Grid {
+  wavefront.fill_alone(top, left, @tile_size(left), @tile_size(top))
+}
+
+fn Tiling.fill(self, top: Side, left: Side) -> Grid {
+  if top.words.size * left.words.size < min_threaded_cells { return @fill_alone(top, left) }
+  wavefront.fill(top, left, @tile_size(left), @tile_size(top), @threads)
+}
+
+pub fn align(book: [WordId], heard: [WordId], tiling: Tiling) -> Alignment {
+  align_by(book, heard, tiling, (top, left) => tiling.fill(top, left))
+}
+
+// The same on just this thread, for when the others have pieces of their own.
+pub fn align_alone(book: [WordId], heard: [WordId], tiling: Tiling) -> Alignment {
+  align_by(book, heard, tiling, (top, left) => tiling.fill_alone(top, left))
+}
+
+fn align_by(
+  book: [WordId],
+  heard: [WordId],
+  tiling: Tiling,
+  fill: fn(Side, Side) -> Grid,
+) -> Alignment {
+  (top_borders, left_borders) = (cell.outer_edge(heard.size), cell.outer_edge(book.size))
+  top = Side { words: heard, borders: top_borders }
+  left = Side { words: book, borders: left_borders }
+  var walk = Walk { row: book.size, column: heard.size, smallest_tile: tiling.smallest_tile }
+  best_score = cell.total_rise(left_borders) + walk.cross_region(top, left, fill)
+
+  // The walk has reached the top or the left edge, so the rest is one gap.
+  walk.runs.reverse()
+  found = Alignment { book_size: book.size, heard_size: heard.size, runs: take walk.runs }
+  if found.score(book, heard) != best_score { panic("the alignment misses the table's best score") }
+  found
+}
+
+// A walk from the piece's bottom right corner. It has yet to cross `row` rows and `column` columns.
+type Walk {
+  row: Size,
+  column: Size,
+  smallest_tile: TileSize,
+  last_move: Move = :pair,
+  runs: List<Run> = [],
+}
+
+// Walks to the top or left edge of a region that ends where the walk stands. Returns the rise along
+// the region's bottom.
+fn Walk.cross_region(edit self, top: Side, left: Side, fill: fn(Side, Side) -> Grid) -> Int {
+  if max(top.words.size, left.words.size) <= @smallest_tile { return @cross_cells(top, left) }
+
+  grid = fill(top, left)
+  (first_row, first_column) = (@row - left.words.size, @column - top.words.size)
+  while @row > first_row and @column > first_column {
+    (tile_top, tile_left) = grid.tile_up_to(top, left, @row - first_row, @column - first_column)
+    _ = @cross_region(tile_top, tile_left, fill)
+  }
+
+  cell.total_rise(grid.bottom())
+}
+
+fn Walk.cross_cells(edit self, top: Side, left: Side) -> Int {
+  (book, heard) = (left.words, top.words)
+  var above = copy top.borders, inputs = List<(Border, Border)>()
+  inputs.reserve(book.size * heard.size)
+  for row, word in book {
+    var beside = left.borders[row]
+    for column, other in heard {
+      inputs.push((above[column], beside))
+      (above[column], beside) = cell.cross(word == other, above[column], beside)
+    }
+  }
+
+  (first_row, first_column) = (@row - book.size, @column - heard.size)
+  while @row > first_row and @column > first_column {
+    (row, column) = (@row - first_row - 1, @column - first_column - 1)
+    (cell_top, cell_left) = inputs[row * heard.size + column]
+    @step(cell.best_move(book[row] == heard[column], cell_top, cell_left, @last_move))
+  }
+
+  cell.total_rise(above)
+}
+
+fn Walk.step(edit self, move: Move) {
+  if move != :extra { @row -= 1 }
+  if move != :skip { @column -= 1 }
+  if move == :pair {
+    start = Pair { book: @row, heard: @column }
+    if @last_move == :pair and edit @runs.last() is some(run) {
+      run = Run { start, size: run.size + 1 }
+    } else {
+      @runs.push(Run { start, size: 1 })
+    }
+  }
+
+  @last_move = move
+}
