@@ -41,11 +41,11 @@ pub inline fn cross(is_match: Bool, top: Border, left: Border) -> (Border, Borde
 
 // Returns the best move into a cell's bottom right corner, given the move that leaves that corner.
 // Every tie is settled here: a pair comes before a skip, and a skip before an extra word.
-pub fn best_move(is_match: Bool, top: Border, left: Border, following: Move) -> Move {
+pub inline fn best_move(is_match: Bool, top_gap: i8, left_gap: i8, following: Move) -> Move {
   // Two moves of one kind share a gap, which has been paid for twice.
   pair = Int(pair_score(is_match))
-  skip = Int(top.gap) + if following == :skip { gap_cost } else { 0 }
-  extra = Int(left.gap) + if following == :extra { gap_cost } else { 0 }
+  skip = Int(top_gap) + if following == :skip { gap_cost } else { 0 }
+  extra = Int(left_gap) + if following == :extra { gap_cost } else { 0 }
   if pair >= max(skip, extra) { :pair } else if skip >= extra { :skip } else { :extra }
 }
 

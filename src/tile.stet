@@ -11,6 +11,7 @@
 //              . x
 import ./alignment { WordId }
 import ./cell { Border }
+import ./small_tile { id_byte }
 
 const lanes = 64
 
@@ -22,7 +23,9 @@ pub fn fill(book: [WordId], heard: [WordId], edit top: [Border], edit left: [Bor
   require top.size == heard.size, left.size == book.size
   tested claim same as plain_fill
 
-  if fit_two_bytes(book) and fit_two_bytes(heard) {
+  if max(book.size, heard.size) <= small_tile.max_size {
+    small_tile.fill(book, heard, edit top, edit left)
+  } else if fit_two_bytes(book) and fit_two_bytes(heard) {
     fill_strips<2>(book, heard, edit top, edit left)
   } else {
     fill_strips<4>(book, heard, edit top, edit left)
@@ -40,8 +43,6 @@ fn plain_fill(book: [WordId], heard: [WordId], edit top: [Border], edit left: [B
 }
 
 fn fit_two_bytes(words: [WordId]) -> Bool { words.all(word => word < 1 << 16) }
-
-inline fn id_byte(word: WordId, byte: Int) -> u8 { u8.wrap(word >> (8 * byte)) }
 
 // A word and a border for each lane. An id is split into its n bytes, so that all are byte vectors.
 type Vectors<n> { ids: [[u8; lanes]; n], rises: [i8; lanes], gaps: [i8; lanes] }

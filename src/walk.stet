@@ -7,14 +7,17 @@
 //
 // A cell has the same borders however the piece is cut, so tiles and threads can't change a tie.
 import ./alignment { Alignment, Pair, Run, WordId }
-import ./cell { Border, Move }
+import ./cell { Move }
+import ./small_tile
 import ./wavefront { Grid, Side, TileSize }
+
+type SmallSize = TileSize where it <= small_tile.max_size
 
 // These choose the speed and the memory, and never the answer.
 pub data Tiling {
   threads: Int where it > 0,
   tiles_per_side: Int where it >= 2 = 32,
-  smallest_tile: TileSize = 64,  // Tile sizes are multiples of this, to fill the vectors.
+  smallest_tile: SmallSize = small_tile.max_size,  // Tile sizes are multiples of this.
 }
 
 // A region with fewer cells is done before other threads could help.
@@ -68,7 +71,7 @@ fn align_by(
 type Walk {
   row: Size,
   column: Size,
-  smallest_tile: TileSize,
+  smallest_tile: SmallSize,
   last_move: Move = :pair,
   runs: List<Run> = [],
 }
@@ -90,37 +93,32 @@ fn Walk.cross_region(edit self, top: Side, left: Side, fill: fn(Side, Side) -> G
 
 fn Walk.cross_cells(edit self, top: Side, left: Side) -> Int {
   (book, heard) = (left.words, top.words)
-  var above = copy top.borders, inputs = List<(Border, Border)>()
-  inputs.reserve(book.size * heard.size)
-  for row, word in book {
-    var beside = left.borders[row]
-    for column, other in heard {
-      inputs.push((above[column], beside))
-      (above[column], beside) = cell.cross(word == other, above[column], beside)
+  cells = small_tile.cells(book, heard, top.borders, left.borders)
+  var rows = book.size, columns = heard.size, move = @last_move, pairs: Size = 0
+  corner = Pair { book: @row - rows, heard: @column - columns }
+  while rows > 0 and columns > 0 {
+    (top_gap, left_gap) = cells.gaps_at(rows - 1, columns - 1)
+    move = cell.best_move(book[rows - 1] == heard[columns - 1], top_gap, left_gap, move)
+    if move == :pair {
+      (rows, columns, pairs) = (rows - 1, columns - 1, pairs + 1)
+      continue
     }
+
+    @add_pairs(Pair { book: corner.book + rows, heard: corner.heard + columns }, pairs)
+    pairs = 0
+    if move == :skip { rows -= 1 } else { columns -= 1 }
   }
 
-  (first_row, first_column) = (@row - book.size, @column - heard.size)
-  while @row > first_row and @column > first_column {
-    (row, column) = (@row - first_row - 1, @column - first_column - 1)
-    (cell_top, cell_left) = inputs[row * heard.size + column]
-    @step(cell.best_move(book[row] == heard[column], cell_top, cell_left, @last_move))
-  }
-
-  cell.total_rise(above)
+  (@row, @column, @last_move) = (corner.book + rows, corner.heard + columns, move)
+  @add_pairs(Pair { book: @row, heard: @column }, pairs)
+  cells.bottom_rise
 }
 
-fn Walk.step(edit self, move: Move) {
-  if move != :extra { @row -= 1 }
-  if move != :skip { @column -= 1 }
-  if move == :pair {
-    start = Pair { book: @row, heard: @column }
-    if @last_move == :pair and edit @runs.last() is some(run) {
-      run = Run { start, size: run.size + 1 }
-    } else {
-      @runs.push(Run { start, size: 1 })
-    }
+inline fn Walk.add_pairs(edit self, start: Pair, count: Size) {
+  if count == 0 { return }
+  if edit @runs.last() is some(later) and later.start == start.plus(count) {
+    later = Run { start, size: count + later.size }
+  } else {
+    @runs.push(Run { start, size: count })
   }
-
-  @last_move = move
 }
