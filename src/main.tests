@@ -1,5 +1,8 @@
 // These tests run the real main on a simulated machine.
+import random
 import server/scenarios { CommandResult, run_command, start_command, write_file }
+import ./plain_report
+import ./samples
 
 const book = "“The big cat sat,”\nsaid Zoë."
 const heard = "0.1 0.3 the\n0.5 0.9 cat\n0.9 1.2 sat\n1.5 1.8 sad\n1.8 2.4 zoë\n"
@@ -82,5 +85,18 @@ test "a reader that goes away ends the tool with 141" with scenarios {
     process = start_command("book heard")
     process.close_output()
     expect process.wait_for_exit(1m) == 141
+  })
+}
+
+test "it prints what the plain version does" (seed: u64) with scenarios {
+  set_time_limit(120s)
+  var rng = random.new(seed)
+  book_text = samples.book(rng.below(60), edit rng)
+  heard_text = samples.transcript(rng.below(60), 1_000_000_000, edit rng)
+  stdout = plain_report.report(book_text, heard_text, 1)
+  with_tool(() => {
+    write_file("book", book_text)
+    write_file("heard", heard_text)
+    expect run_command("--min-passage 1 book heard") == CommandResult { stdout }
   })
 }

@@ -1,0 +1,148 @@
+// Plain and slow readers of the two files, for the fast ones to be compared with.
+import unicode
+import ./alignment { WordId }
+import ./span { Millis, Span, max_millis }
+import ./transcript { BadLine, Problem }
+
+// `offset` counts bytes from 0, and `line` counts from 1.
+pub data Word { text: Str, offset: Size, line: Size }
+
+pub fn split(text: Str) -> List<Word> {
+  var words = List<Word>(), at: Size = 0, line: Size = 1
+  while char_at(text, at) is some(char) {
+    if is_letter_or_number(char) {
+      end = word_end(text, at, char)
+      words.push(Word { text: text[at..end], offset: at, line })
+      at = end
+    } else {
+      if char == '\n' { line += 1 }
+      at += char.utf8_size()
+    }
+  }
+
+  words
+}
+
+fn word_end(text: Str, start: Size, first: Char) -> Size {
+  var end = start + first.utf8_size(), previous = first
+  while char_at(text, end) is some(char) {
+    after = end + char.utf8_size()
+    if not is_mark(char) {
+      is_inside = can_join(previous, char)
+        or (char_at(text, after) is some(next) and is_bridge(previous, char, next))
+      if not is_inside { break }
+      if is_letter_or_number(char) { previous = char }
+    }
+
+    end = after
+  }
+
+  end
+}
+
+fn char_at(text: Str, at: Size) -> Char? { text.bytes.decode_char(at).map(((char, _)) => char) }
+
+fn can_join(previous: Char, next: Char) -> Bool {
+  is_letter_or_number(next) and not stands_alone(previous) and not stands_alone(next)
+}
+
+// Returns true for a character that's part of a word only between two others, as in don't or 1,000.
+fn is_bridge(previous: Char, char: Char, next: Char) -> Bool {
+  if char is '.' | ',' { return previous.is_digit() and next.is_digit() }
+  (is_apostrophe(char) or is_invisible_joiner(char)) and can_join(previous, next)
+}
+
+fn is_letter_or_number(char: Char) -> Bool { unicode.category(char).label[0] is 'L' | 'N' }
+
+fn is_mark(char: Char) -> Bool { unicode.category(char).label[0] == 'M' }
+
+fn is_apostrophe(char: Char) -> Bool { char is '\'' | '\u{2019}' | '\u{2bc}' }
+
+// These are the soft hyphen, the zero-width non-joiner and joiner, and the word joiner.
+fn is_invisible_joiner(char: Char) -> Bool {
+  char is '\u{ad}' | '\u{200c}' | '\u{200d}' | '\u{2060}'
+}
+
+// Chinese and Japanese have no spaces, so each of their characters is taken as a word.
+fn stands_alone(char: Char) -> Bool { unicode.script(char) is :han | :hiragana | :katakana }
+
+// Returns a word without the differences that can't be heard. Two words match if their keys do.
+pub fn key(word: Str) -> Text {
+  var kept = ""
+  for char in word.chars {
+    is_silent = is_apostrophe(char) or char == ',' or unicode.is_default_ignorable(char)
+    if not is_silent { kept.push_char(char) }
+  }
+
+  if kept.is_ascii() { return kept.lower_ascii() }
+  unicode.nfkd(unicode.fold_full(unicode.nfkd(kept)))
+}
+
+// Heard words that aren't in the book share this id, since they're only compared with the book's.
+const not_in_book: WordId = 0
+
+// Returns an id for each book word and each heard word.
+pub fn number(book: [Str], heard: [Str]) -> (List<WordId>, List<WordId>) {
+  var ids = Map<Text, WordId>()
+  book_ids = book.map(word => {
+    unused = WordId(ids.size + 1)
+    ids.get_or_insert(key(word), unused)
+  })
+
+  (book_ids, heard.map(word => ids.get(key(word)) else not_in_book))
+}
+
+pub data Transcript { words: List<Str>, spans: List<Span> }
+
+data Entry { span: Span, words: List<Str> }
+
+pub fn parse(text: Str) -> Transcript {
+  entries = parse_entries(text)
+  var heard = List<Str>(), spans = List<Span>()
+  for i, entry in entries {
+    // Recognizers let words overlap a little, but only one can be highlighted.
+    var end = entry.span.end
+    if entries.get(i + 1) is some(next) { end = min(end, next.span.start) }
+    spans.append(Span { start: entry.span.start, end }.divide(entry.words.size))
+    heard.extend(entry.words)
+  }
+
+  Transcript { words: heard, spans }
+}
+
+fn parse_entries(text: Str) -> List<Entry> {
+  var entries = List<Entry>()
+  for index, line in text.trim_prefix("\u{feff}").lines() {
+    if line.is_blank() { continue }
+    entry = parse_entry(line) catch problem { fail BadLine { line: index + 1, problem } }
+    if entry.words.is_empty() { continue }
+    if entries.last() is some(last) and entry.span.start < last.span.start {
+      fail BadLine { line: index + 1, problem: :starts_early }
+    }
+
+    entries.push(entry)
+  }
+
+  entries
+}
+
+fn parse_entry(line: Str) -> Entry {
+  (start_field, after_start) = cut_field(line.trim())
+  (end_field, said) = cut_field(after_start)
+  (start, end) = (parse_time(start_field), parse_time(end_field))
+  if end < start { fail Problem.ends_early }
+  Entry { span: Span { start, end }, words: split(said).map(word => word.text) }
+}
+
+const blank = ascii_set(" \t")
+
+fn cut_field(line: Str) -> (Str, Str) {
+  end = line.find_in(blank) else fail Problem.missing_field
+  (line[..end], line[end..].trim_start())
+}
+
+fn parse_time(field: Str) -> Millis {
+  seconds = field.to_float() else fail Problem.bad_time
+  if seconds < 0.0 { fail Problem.bad_time }
+  (seconds * 1000.0).round().to_int(0, max_millis) else fail Problem.bad_time
+}

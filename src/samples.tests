@@ -1,0 +1,133 @@
+// Makes books and transcripts that have all that the readers treat specially.
+import random
+
+const words: List<Text> = [
+  "the",
+  "The",
+  "THE",
+  "tHe",
+  "cat",
+  "Cat",
+  "I",
+  "a",
+  "don't",
+  "Don’t",
+  "dont",
+  "dogs'",
+  "'tis",
+  "1,000",
+  "1000",
+  "3.14",
+  "7",
+  "2nd",
+  "fifteen15letter",
+  "Sixteen16letters",
+  "sixteen16letters",
+  "seventeen17letter",
+  "Seventeen17letter",
+  "seventeen17lettex",
+  "Zoë",
+  "zoe\u{308}",
+  "ﬁsh",
+  "fish",
+  "hip\u{ad}po",
+  "hippo",
+  "Привет",
+  "привет",
+  "здравствуйте",
+  "小猫",
+  "\u{2bc}",
+  "@[`\{/:",
+  "♪",
+]
+
+const marks: List<Text> = [
+  ".",
+  ",",
+  "”",
+  "“",
+  "—",
+  "-",
+  "'",
+  "’",
+  "\u{301}",
+  "\u{0}",
+  "",
+  "\t",
+  "\r",
+]
+
+const odd_lines: List<Text> = ["", " \t", "\u{a0}", "\r", "9 9 ♪"]
+
+const bad_lines: List<Text> = [
+  "cat",
+  "1.0 2.0",
+  "1.0 2.0 ",
+  "1.0 2.0 \r",
+  "2.5 1.5 a",
+  "0.0 0.0 a",
+  "1.0 2.0a b",
+  "1.0 x.0 a",
+  "1..0 2.0 a",
+  ". . a",
+  "1.0\u{c}2.0 a",
+  "\u{feff}0.0 1.0 a",
+]
+
+fn pick(choices: [Text], edit rng: random.Rng) -> Str { choices[rng.below(choices.size)] }
+
+fn word(edit rng: random.Rng) -> Text {
+  if rng.below(4) > 0 {
+    pick(words, edit rng)
+  } else {
+    pick(words, edit rng) + pick(marks, edit rng)
+  }
+}
+
+pub fn book(size: Int, edit rng: random.Rng) -> Text {
+  var text = ""
+  for _ in 0..size {
+    text.add(word(edit rng))
+    text.add(match rng.below(8) {
+      0 => ""
+      1 => "\n"
+      else => " "
+    })
+  }
+
+  text
+}
+
+fn seconds(millis: Int, edit rng: random.Rng) -> Text {
+  (whole, part) = (millis / 1000, (millis % 1000).zero_pad(3))
+  match rng.below(16) {
+    0 => "{millis}e-3"
+    1 => "{whole}.{part}4"
+    2 => "0{whole}.{part}"
+    3..=6 => "{whole}.{part.trim_end_chars("0")}".trim_suffix(".")
+    else => "{whole}.{part}"
+  }
+}
+
+// About one line in `bad_odds` is one that's refused.
+pub fn transcript(size: Int, bad_odds: Int, edit rng: random.Rng) -> Text {
+  var text = "\u{feff}".repeat(rng.below(6) / 4 * (1 + rng.below(2)))
+  var now = max(Int(10).pow(rng.below(14)) - 2000, 0)
+  line_end = if rng.below(4) == 0 { "\r\n" } else { "\n" }
+  for _ in 0..size {
+    now += rng.below(9) * Int(10).pow(rng.below(5))
+    (start, end) = (seconds(now, edit rng), seconds(now + rng.below(900), edit rng))
+    text.add(match rng.below(16) {
+      _ if rng.below(bad_odds) == 0 => pick(bad_lines, edit rng)
+      0 => pick(odd_lines, edit rng)
+      1 => " {start}  {end} \t{word(edit rng)} "
+      2 => "{start}\t{end}\t{word(edit rng)}"
+      3 => "{start} {end} {word(edit rng)} {word(edit rng)}"
+      else => "{start} {end} {word(edit rng)}"
+    })
+
+    text.add(line_end)
+  }
+
+  if rng.below(2) == 0 { text.trim_suffix(line_end) } else { text }
+}
