@@ -1,24 +1,100 @@
 // Splits text into words, and decides which words match.
+import hint
+import masks
 import unicode
 import ./alignment { WordId }
+import ./vocabulary { Key, Vocabulary, max_key_size }
 
 // `offset` counts bytes from 0, and `line` counts from 1.
 pub data Word { text: Str, offset: Size, line: Size }
 
 pub fn split(text: Str) -> List<Word> {
   var words = List<Word>(), at: Size = 0, line: Size = 1
-  while char_at(text, at) is some(char) {
-    if is_letter_or_number(char) {
-      end = word_end(text, at, char)
-      words.push(Word { text: text[at..end], offset: at, line })
-      at = end
+  while next(text, at) is some(word) {
+    line += text[at..word.start].count("\n")
+    words.push(Word { text: text[word.start..word.end], offset: word.start, line })
+    at = word.end
+  }
+
+  words
+}
+
+// How to spell a word, given its key. It's the word's size, plus `capital` if its first letter is
+// one and the rest is as in the key. Any other word is `irregular`.
+pub type Form = u8
+
+pub const capital: Form = 'a' - 'A'
+pub const irregular: Form = 0
+
+// A word's place in a text, in bytes. `key` is `Key.too_long()` if `key_text` doesn't fit in one.
+pub data Found { start: Size, end: Size, key: Key, form: Form }
+
+// Returns the first word at or after `from`, which mustn't be inside a word.
+pub inline fn next(text: Str, from: Size) -> Found? {
+  bytes = text.bytes
+  var at = from
+  while at < bytes.size {
+    if is_simple(bytes[at]) {
+      if simple_word(bytes, at) is some(word) { return word }
+      return any_word(text, at)
+    }
+
+    if bytes[at] < 0x80 {
+      at += 1
     } else {
-      if char == '\n' { line += 1 }
+      char = char_at(text, at) else panic("a text has only whole characters")
+      if is_letter_or_number(char) { return any_word(text, at) }
       at += char.utf8_size()
     }
   }
 
-  words
+  none
+}
+
+inline fn is_simple(byte: u8) -> Bool { ((byte | capital) -% 'a' < 26) | (byte -% '0' < 10) }
+
+// For each size, a key that has every bit of that many bytes set.
+const byte_masks: List<Key> =
+  List.filled_by(max_key_size + 1, size => { Key.of(List<u8>.filled(size, 0xff)) })
+
+// Reads a short word of ASCII letters and digits, unless what comes next could be part of it.
+pub inline fn simple_word(bytes: [u8], start: Size) -> Found? {
+  if bytes.size - start < max_key_size + 2 { return none }
+  window = bytes[start..][..max_key_size + 2]
+  size = (~masks.bitmask_x16(k => is_simple(window[k]))).trailing_zeros()
+  after = window[size]
+  if after > ' ' and could_go_on(after, window[size + 1]) { return none }
+
+  // Digits already have the bit that makes a letter small.
+  (mask, small) = (byte_masks[size], u64(capital) * 0x0101_0101_0101_0101)
+  (low, high) = (window.load_le64(0), window.load_le64(8))
+  (low_capitals, high_capitals) = (~low & small & mask.low, ~high & small & mask.high)
+  is_regular = (low_capitals & ~u64(capital)) | high_capitals == 0
+  Found {
+    start,
+    end: start + size,
+    key: Key { low: (low | small) & mask.low, high: (high | small) & mask.high },
+    form: if is_regular { u8(size) | u8.wrap(low_capitals) } else { irregular },
+  }
+}
+
+inline fn could_go_on(after: u8, second: u8) -> Bool {
+  (after >= 0x80)
+    | (after == '\'')
+    | is_simple(after)
+    | (((after == '.') | (after == ',')) & second.is_digit())
+}
+
+fn any_word(text: Str, start: Size) -> Found {
+  hint.no_inline()
+  end = word_end(text, start, char_at(text, start) else panic("a word has a first character"))
+  word_key = key_text(text[start..end])
+  if word_key.size > max_key_size {
+    return Found { start, end, key: Key.too_long(), form: irregular }
+  }
+
+  form = if word_key == text[start..end] { u8(word_key.size) } else { irregular }
+  Found { start, end, key: Key.of(word_key), form }
 }
 
 fn word_end(text: Str, start: Size, first: Char) -> Size {
@@ -50,9 +126,17 @@ fn is_bridge(previous: Char, char: Char, next: Char) -> Bool {
   (is_apostrophe(char) or is_invisible_joiner(char)) and can_join(previous, next)
 }
 
-fn is_letter_or_number(char: Char) -> Bool { unicode.category(char).label[0] is 'L' | 'N' }
+fn is_letter_or_number(char: Char) -> Bool {
+  if Int(char) < 0x80 { return is_simple(u8(Int(char))) }
+  not is_dash_or_quote(char) and unicode.category(char).label[0] is 'L' | 'N'
+}
 
-fn is_mark(char: Char) -> Bool { unicode.category(char).label[0] == 'M' }
+fn is_mark(char: Char) -> Bool {
+  Int(char) >= 0x80 and not is_dash_or_quote(char) and unicode.category(char).label[0] == 'M'
+}
+
+// These are common enough in English to be worth knowing without Unicode's tables.
+fn is_dash_or_quote(char: Char) -> Bool { char is '\u{2010}'..='\u{2027}' }
 
 fn is_apostrophe(char: Char) -> Bool { char is '\'' | '\u{2019}' | '\u{2bc}' }
 
@@ -62,30 +146,38 @@ fn is_invisible_joiner(char: Char) -> Bool {
 }
 
 // Chinese and Japanese have no spaces, so each of their characters is taken as a word.
-fn stands_alone(char: Char) -> Bool { unicode.script(char) is :han | :hiragana | :katakana }
+fn stands_alone(char: Char) -> Bool {
+  Int(char) >= 0x80 and unicode.script(char) is :han | :hiragana | :katakana
+}
 
 // Returns a word without the differences that can't be heard. Two words match if their keys do.
-fn key(word: Str) -> Text {
+pub fn key_text(word: Str) -> Text {
   var kept = ""
+  kept.reserve(word.size)
   for char in word.chars {
-    is_silent = is_apostrophe(char) or char == ',' or unicode.is_default_ignorable(char)
+    is_silent = is_apostrophe(char)
+      or char == ','
+      or (Int(char) >= 0x80 and unicode.is_default_ignorable(char))
     if not is_silent { kept.push_char(char) }
   }
 
-  if kept.is_ascii() { return kept.lower_ascii() }
-  unicode.nfkd(unicode.fold_full(unicode.nfkd(kept)))
+  if not kept.is_ascii() { return unicode.nfkd(unicode.fold_full(unicode.nfkd(kept))) }
+  kept.lower_from(0)
+  kept
 }
-
-// Heard words that aren't in the book share this id, since they're only compared with the book's.
-const not_in_book: WordId = 0
 
 // Returns an id for each book word and each heard word.
 pub fn number(book: [Str], heard: [Str]) -> (List<WordId>, List<WordId>) {
-  var ids = Map<Text, WordId>()
+  var known = Vocabulary.new()
   book_ids = book.map(word => {
-    unused = WordId(ids.size + 1)
-    ids.get_or_insert(key(word), unused)
+    key = (next(word, 0) else panic("it's a word")).key
+    if key.is_too_long() { known.add_long(key_text(word)) } else { known.add(key) }
   })
 
-  (book_ids, heard.map(word => ids.get(key(word)) else not_in_book))
+  heard_ids = heard.map(word => {
+    key = (next(word, 0) else panic("it's a word")).key
+    if key.is_too_long() { known.find_long(key_text(word)) } else { known.find(key) }
+  })
+
+  (book_ids, heard_ids)
 }

@@ -1,3 +1,7 @@
+import random
+import ./plain_input
+import ./samples
+
 fn pieces(text: Str) -> Text { split(text).map(word => word.text).join("|") }
 
 test pieces {
@@ -53,4 +57,28 @@ test matches {
 
 test "ids count the book's distinct words" {
   expect number(["a", "b", "A"], ["b", "x", "y", "a"]) == ([1, 2, 1], [2, 0, 0, 1])
+}
+
+fn check_against_plain(text: Str) {
+  var at: Size = 0
+  for plain in plain_input.split(text) {
+    word = next(text, at) else panic("a word is missing")
+    expect word.start == plain.offset and text[word.start..word.end] == plain.text
+    key = plain_input.key(plain.text)
+    expect key_text(plain.text) == key
+    expect word.key == if key.size > max_key_size { Key.too_long() } else { Key.of(key) }
+    at = word.end
+  }
+
+  expect next(text, at) is none
+}
+
+test "it finds the words and keys that the plain version does" (seed: u64, text: Text) {
+  var rng = random.new(seed)
+  check_against_plain(samples.book(40, edit rng) + text + samples.book(5, edit rng))
+}
+
+test "each character that has a shortcut is treated as in the plain version" {
+  char = Char.of(u32(each(0..0x100) + each(0, 0x2000))) else panic("it's a character")
+  check_against_plain("a{char}b 1{char}2 {char}c 3{char} and then enough for a whole window")
 }
