@@ -1,5 +1,6 @@
 // Makes books and transcripts that have all that the readers treat specially.
 import random
+import ./book as books
 
 const words: List<Text> = [
   "the",
@@ -130,4 +131,24 @@ pub fn transcript(size: Int, bad_odds: Int, edit rng: random.Rng) -> Text {
   }
 
   if rng.below(2) == 0 { text.trim_suffix(line_end) } else { text }
+}
+
+// Cuts a text as chunks.stet does, and passes on each chunk and its offset.
+fn each_chunk<E>(text: Str, size: Size, ends: AsciiSet, visit: fn(Str, Size) fails E) {
+  var start: Size = 0
+  while start < text.size {
+    from = min(start + size, text.size)
+    end = min(from + text.bytes[from..].find_in_or_end(ends) + 1, text.size)
+    visit(text[start..end], start)
+    start = end
+  }
+}
+
+pub fn book_of(text: Str, chunk_size: Size = 1000) -> books.Book {
+  var whole = books.Book.new(text.size)
+  each_chunk(text, chunk_size, books.chunk_ends, (chunk, offset) => {
+    whole.add(books.scan(chunk, offset))
+  })
+
+  whole
 }

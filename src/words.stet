@@ -10,10 +10,12 @@ pub data Word { text: Str, offset: Size, line: Size }
 
 pub fn split(text: Str) -> List<Word> {
   var words = List<Word>(), at: Size = 0, line: Size = 1
-  while next(text, at) is some(word) {
-    line += text[at..word.start].count("\n")
-    words.push(Word { text: text[word.start..word.end], offset: word.start, line })
-    at = word.end
+  while at < text.size {
+    while next(text, edit at) is some(word) {
+      words.push(Word { text: text[word.start..word.end], offset: word.start, line })
+    }
+
+    (at, line) = (at + 1, line + 1)
   }
 
   words
@@ -29,23 +31,30 @@ pub const irregular: Form = 0
 // A word's place in a text, in bytes. `key` is `Key.too_long()` if `key_text` doesn't fit in one.
 pub data Found { start: Size, end: Size, key: Key, form: Form }
 
-// Returns the first word at or after `from`, which mustn't be inside a word.
-pub inline fn next(text: Str, from: Size) -> Found? {
+// Returns the line's next word, and moves `at` past it. Or moves `at` to the line's end.
+pub inline fn next(text: Str, edit at: Size) -> Found? {
   bytes = text.bytes
-  var at = from
   while at < bytes.size {
     if is_simple(bytes[at]) {
-      if simple_word(bytes, at) is some(word) { return word }
-      return any_word(text, at)
+      word = simple_word(bytes, at) else any_word(text, at)
+      at = word.end
+      return word
     }
 
+    if bytes[at] == '\n' { break }
     if bytes[at] < 0x80 {
       at += 1
-    } else {
-      char = char_at(text, at) else panic("a text has only whole characters")
-      if is_letter_or_number(char) { return any_word(text, at) }
-      at += char.utf8_size()
+      continue
     }
+
+    char = char_at(text, at) else panic("a text has only whole characters")
+    if is_letter_or_number(char) {
+      word = any_word(text, at)
+      at = word.end
+      return word
+    }
+
+    at += char.utf8_size()
   }
 
   none
@@ -58,7 +67,7 @@ const byte_masks: List<Key> =
   List.filled_by(max_key_size + 1, size => { Key.of(List<u8>.filled(size, 0xff)) })
 
 // Reads a short word of ASCII letters and digits, unless what comes next could be part of it.
-pub inline fn simple_word(bytes: [u8], start: Size) -> Found? {
+inline fn simple_word(bytes: [u8], start: Size) -> Found? {
   if bytes.size - start < max_key_size + 2 { return none }
   window = bytes[start..][..max_key_size + 2]
   size = (~masks.bitmask_x16(k => is_simple(window[k]))).trailing_zeros()
@@ -170,12 +179,12 @@ pub fn key_text(word: Str) -> Text {
 pub fn number(book: [Str], heard: [Str]) -> (List<WordId>, List<WordId>) {
   var known = Vocabulary.new()
   book_ids = book.map(word => {
-    key = (next(word, 0) else panic("it's a word")).key
+    key = any_word(word, 0).key
     if key.is_too_long() { known.add_long(key_text(word)) } else { known.add(key) }
   })
 
   heard_ids = heard.map(word => {
-    key = (next(word, 0) else panic("it's a word")).key
+    key = any_word(word, 0).key
     if key.is_too_long() { known.find_long(key_text(word)) } else { known.find(key) }
   })
 

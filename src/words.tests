@@ -59,18 +59,26 @@ test "ids count the book's distinct words" {
   expect number(["a", "b", "A"], ["b", "x", "y", "a"]) == ([1, 2, 1], [2, 0, 0, 1])
 }
 
+fn next_on_any_line(text: Str, edit at: Size) -> Found? {
+  while at < text.size {
+    if next(text, edit at) is some(word) { return word }
+    at += 1
+  }
+
+  none
+}
+
 fn check_against_plain(text: Str) {
   var at: Size = 0
   for plain in plain_input.split(text) {
-    word = next(text, at) else panic("a word is missing")
+    word = next_on_any_line(text, edit at) else panic("a word is missing")
     expect word.start == plain.offset and text[word.start..word.end] == plain.text
     key = plain_input.key(plain.text)
     expect key_text(plain.text) == key
     expect word.key == if key.size > max_key_size { Key.too_long() } else { Key.of(key) }
-    at = word.end
   }
 
-  expect next(text, at) is none
+  expect next_on_any_line(text, edit at) is none
 }
 
 test "it finds the words and keys that the plain version does" (seed: u64, text: Text) {
