@@ -1,13 +1,15 @@
 // readalong [OPTIONS] BOOK TRANSCRIPT
 //
-// Reads the two files, and prints the report. No other module does any input or output.
+// Reads the two files, and prints the report. Only this module and chunks.stet use any files.
 import cli
 import cores
 import io
 import system
+import ./book { Book }
+import ./chunks { Cuts }
 import ./report
-import ./transcript
-import ./words
+import ./transcript { Lines, Transcript }
+import ./vocabulary { Vocabulary }
 
 type Count = Int where it >= 1
 
@@ -30,20 +32,38 @@ Options is cli.Cli {
 // The ways that a run can fail. Each one holds the message for the user.
 type Failure = bad_transcript(Text) | read_failed(Text) | write_failed(Text)
 
-fn read_text(file: cli.File) -> Text {
-  io.read_text(file.path()) catch e { fail Failure.read_failed("{e}") }
+// A chunk, and what's made from it, should stay in the second-level cache.
+const book_cuts = Cuts { size: 1 << 15, ends: book.chunk_ends }
+const transcript_cuts = Cuts { size: 1 << 17, ends: transcript.chunk_ends }
+
+fn read_book(file: cli.File) -> Book {
+  chunks.fold(file.path(), book_cuts, Book.new, book.scan, Book.add) catch e {
+    fail Failure.read_failed("{e}")
+  }
+}
+
+fn read_transcript(file: cli.File, vocabulary: Vocabulary) -> Transcript {
+  lines = chunks.fold(
+    file.path(),
+    transcript_cuts,
+    Lines.new,
+    (text, offset) => transcript.scan(text, offset, vocabulary),
+    Lines.add,
+  ) catch e {
+    fail Failure.read_failed("{e}")
+  }
+
+  lines.finish() catch e {
+    fail Failure.bad_transcript("line {e.line} of the transcript: {e.problem.message}")
+  }
 }
 
 fn run(options: Options) {
-  book_text = read_text(options.book)
-  transcript_text = read_text(options.transcript)
-  narration = transcript.parse(transcript_text) catch e {
-    fail Failure.bad_transcript("line {e.line} of the transcript: {e.problem.message}")
-  }
-
   threads = options.threads else cores.count()
   cores.at_most(threads)
-  result = report.build(words.split(book_text), narration, threads, options.min_passage)
+  written = read_book(options.book)
+  narration = read_transcript(options.transcript, written.vocabulary)
+  result = report.build(written, narration, threads, options.min_passage)
   io.with_stdout(add => result.write(add)) catch e {
     fail Failure.write_failed("the output is incomplete: {e.text()}")
   }

@@ -4,11 +4,11 @@ import server/scenarios { CommandResult, run_command, start_command, write_file 
 import ./plain_report
 import ./samples
 
-const book = "“The big cat sat,”\nsaid Zoë."
+const sample_book = "“The big cat sat,”\nsaid Zoë."
 const heard = "0.1 0.3 the\n0.5 0.9 cat\n0.9 1.2 sat\n1.5 1.8 sad\n1.8 2.4 zoë\n"
 
 fn with_tool(scene: fn()) {
-  scenarios.run(main, autostart: false, files: [("book", book), ("heard", heard)], scene)
+  scenarios.run(main, autostart: false, files: [("book", sample_book), ("heard", heard)], scene)
 }
 
 test "it prints each word's times" with scenarios {

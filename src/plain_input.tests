@@ -2,7 +2,8 @@
 import unicode
 import ./alignment { WordId }
 import ./span { Millis, Span, max_millis }
-import ./transcript { BadLine, Problem }
+import ./time_fields { Problem }
+import ./transcript { BadLine }
 
 // `offset` counts bytes from 0, and `line` counts from 1.
 pub data Word { text: Str, offset: Size, line: Size }

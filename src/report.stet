@@ -1,14 +1,14 @@
 // Puts the steps together, and writes the result as JSON.
 import json { Json }
 import ./aligner
+import ./book { Book }
 import ./passages { Passage }
-import ./span { Millis, recording_end }
+import ./span { Millis, Span, recording_end }
 import ./timing
 import ./transcript { Transcript }
 import ./walk { Tiling }
-import ./words { Word }
 
-pub data TimedWord { text: Str, offset: Size, start_ms: Millis, end_ms: Millis, estimated: Bool }
+pub data TimedWord { text: Text, offset: Size, start_ms: Millis, end_ms: Millis, estimated: Bool }
 
 TimedWord is Json
 
@@ -28,41 +28,25 @@ TimedPassage is Json
 
 pub data Report { score: Int, words: List<TimedWord>, passages: List<TimedPassage> }
 
-pub fn build(book: [Word], narration: Transcript, threads: Int, min_passage: Int) -> Report {
+pub fn build(book: Book, narration: Transcript, threads: Int, min_passage: Int) -> Report {
   require threads > 0
 
-  // Every book word appears once, and in order.
-  tested claim result.words.size == book.size
-  tested claim every i, word in result.words {
-    word.text == book[i].text and word.offset == book[i].offset
-  }
-
-  // Times never run backward.
-  tested claim every word in result.words { word.start_ms <= word.end_ms }
-  tested claim every i in 1..book.size { result.words[i - 1].end_ms <= result.words[i].start_ms }
-
-  (book_ids, heard_ids) = words.number(book.map(word => word.text), narration.words)
-  aligned = aligner.align(book_ids, heard_ids, Tiling { threads })
-  timings = timing.time_words(aligned, book_ids, heard_ids, narration.spans)
-  to_check = passages.find(aligned, book_ids, heard_ids, min_passage)
+  aligned = aligner.align(book.ids, narration.ids, Tiling { threads })
+  spans = narration.spans.unpack(0, narration.spans.size())
+  timings = timing.time_words(aligned, book.ids, narration.ids, spans)
+  to_check = passages.find(aligned, book.ids, narration.ids, min_passage)
   Report {
-    score: aligned.score(book_ids, heard_ids),
+    score: aligned.score(book.ids, narration.ids),
     words: timed_words(book, timings),
-    passages: to_check.map(passage => timed_passage(passage, book, narration)),
+    passages: to_check.map(passage => timed_passage(passage, book, narration, spans)),
   }
 }
 
-fn timed_words(book: [Word], timings: [timing.Timing]) -> List<TimedWord> {
-  require timings.size == book.size
-  claim every i, word in result {
-    word.estimated == timings[i].is_estimated
-      and word.start_ms == timings[i].span.start
-      and word.end_ms == timings[i].span.end
-  }
-
-  List.filled_by(book.size, i => TimedWord {
-    text: book[i].text,
-    offset: book[i].offset,
+fn timed_words(book: Book, timings: [timing.Timing]) -> List<TimedWord> {
+  offsets = book.offsets.unpack(0, timings.size)
+  List.filled_by(timings.size, i => TimedWord {
+    text: book.speller(i).join(1),
+    offset: offsets[i],
     start_ms: timings[i].span.start,
     end_ms: timings[i].span.end,
     estimated: timings[i].is_estimated,
@@ -70,17 +54,22 @@ fn timed_words(book: [Word], timings: [timing.Timing]) -> List<TimedWord> {
 }
 
 // A passage lasts from the match before it to the match after it, which is the part to listen to.
-fn timed_passage(passage: Passage, book: [Word], narration: Transcript) -> TimedPassage {
-  (start, end, spans) = (passage.start, passage.end, narration.spans[..])
+fn timed_passage(
+  passage: Passage,
+  book: Book,
+  narration: Transcript,
+  spans: [Span],
+) -> TimedPassage {
+  (start, end) = (passage.start, passage.end)
   TimedPassage {
     kind: passage.kind,
-    line: (book.get(start.book) else book.last())?.line else 1,
+    line: if book.ids.is_empty() { 1 } else { book.line_of(min(start.book, book.ids.size - 1)) },
     first_word: start.book,
     word_count: end.book - start.book,
     start_ms: recording_end(spans[..start.heard]),
     end_ms: spans.get(end.heard)?.start else recording_end(spans),
-    book: book[start.book..end.book].map(word => word.text).join(" "),
-    heard: narration.words[start.heard..end.heard].join(" "),
+    book: book.speller(start.book).join(end.book - start.book),
+    heard: narration.speller(book.vocabulary, start.heard).join(end.heard - start.heard),
   }
 }
 

@@ -1,5 +1,12 @@
+import ./samples
+
+fn build_from(book_text: Str, heard: Str, threads: Int) -> Report {
+  book = samples.book_of(book_text)
+  build(book, samples.transcript_of(heard, book.vocabulary), threads, 1)
+}
+
 fn report_on(book: Str, heard: Str) -> List<(Size, Size, Millis, Millis)> {
-  build(words.split(book), transcript.parse(heard), 1, 1).passages.map(passage => {
+  build_from(book, heard, 1).passages.map(passage => {
     (passage.line, passage.first_word, passage.start_ms, passage.end_ms)
   })
 }
@@ -32,7 +39,7 @@ test "from text to report, a word is estimated unless it was said at that time" 
   }
 
   text = book.map(spelling => spelling.written).join(" ")
-  timed = build(words.split(text), transcript.parse(heard), 2, 1).words
+  timed = build_from(text, heard, 2).words
   expect timed.size == book.size
   for i, word in timed {
     expect book[i].written.contains(word.text)

@@ -1,6 +1,8 @@
 // Makes books and transcripts that have all that the readers treat specially.
 import random
 import ./book as books
+import ./transcript as transcripts
+import ./vocabulary { Vocabulary }
 
 const words: List<Text> = [
   "the",
@@ -151,4 +153,17 @@ pub fn book_of(text: Str, chunk_size: Size = 1000) -> books.Book {
   })
 
   whole
+}
+
+pub fn transcript_of(
+  text: Str,
+  vocabulary: Vocabulary,
+  chunk_size: Size = 1000,
+) -> transcripts.Transcript {
+  var whole = transcripts.Lines.new(text.size)
+  each_chunk(text, chunk_size, transcripts.chunk_ends, (chunk, offset) => {
+    whole.add(transcripts.scan(chunk, offset, vocabulary))
+  })
+
+  whole.finish()
 }

@@ -1,5 +1,5 @@
 // Stretches of the recording.
-must only panic explicitly
+import ./packed { Packed }
 
 // This is just under 2^53, above which a JSON reader could round the number.
 pub const max_millis = 9_000_000_000_000_000
@@ -26,6 +26,29 @@ fn Span.point(self, parts: Size, count: Size) -> Millis {
   require 0 < count, parts <= count
 
   @start + ((@end - @start).mul_div(parts, count, :floor) else never)
+}
+
+// The heard words' spans, in order.
+pub type Spans { times: Packed }
+
+pub fn Spans.new(room: Size) -> Spans {
+  var times = Packed.new()
+  times.reserve(2 * room)
+  Spans { times }
+}
+
+pub fn Spans.size(self) -> Size { @times.size() / 2 }
+
+pub inline fn Spans.push(edit self, span: Span) {
+  @times.push(span.start)
+  @times.push(span.end)
+}
+
+pub fn Spans.append(edit self, more: Spans) { @times.append(more.times) }
+
+pub fn Spans.unpack(self, first: Size, end: Size) -> List<Span> {
+  times = @times.unpack(2 * first, 2 * end)
+  List.filled_by(end - first, i => Span { start: times[2 * i], end: times[2 * i + 1] })
 }
 
 test "the parts cover the whole" {

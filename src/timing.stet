@@ -17,7 +17,7 @@ pub fn time_words(
   spans: [Span],
 ) -> List<Timing> {
   require book.size == aligned.book_size, heard.size == aligned.heard_size, spans.size == heard.size
-  proved require in_order(spans)
+  require every i in 1..spans.size { spans[i - 1].end <= spans[i].start }
 
   tested claim result.size == book.size and never_backward(result)
   tested claim every run in aligned.runs {

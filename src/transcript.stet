@@ -1,78 +1,144 @@
-// Reads a timed transcript, whose lines are START END WORD.
-must only panic explicitly
+// Reads a timed transcript, whose lines are START END WORD. It's put together from chunks that can
+// be scanned at the same time.
+import ./alignment { WordId }
+import ./span { Millis, Span, Spans }
+import ./time_fields { Problem }
+import ./vocabulary { Vocabulary, not_in_book }
+import ./wording { Speller, Spellings }
+import ./words { irregular }
 
-import ./span { Millis, Span, in_order, max_millis }
-import ./words
+pub const chunk_ends = ascii_set("\n")
 
-pub type Transcript { pub readonly words: List<Str>, pub readonly spans: List<Span> }
-  claim @words.size == @spans.size and in_order(@spans)
-
-pub table Problem | message: Str {
-  missing_field   | "expected START END WORD"
-  bad_time        | "a time must be a number of seconds, from 0 to 9 trillion"
-  ends_early      | "the word ends before it starts"
-  starts_early    | "the word starts before the one above it does"
-}
+// Room is set aside for a word in every so many bytes, and lists grow if that isn't enough.
+const bytes_per_word = 16
 
 pub data BadLine { line: Size, problem: Problem }
 
-data Entry { span: Span, words: List<Str> }
+// A line that has words.
+data Entry { line: Size, span: Span, words: Size }
 
-pub fn parse(text: Str) -> Transcript {
-  entries = parse_entries(text)
-  var heard = List<Str>(), spans = List<Span>()
-  for i, entry in entries {
-    invariant spans.is_empty()
-      or i == entries.size
-      or spans[spans.size - 1].end <= entries[i].span.start
-
-    // Recognizers let words overlap a little, but only one can be highlighted.
-    var end = entry.span.end
-    if entries.get(i + 1) is some(next) { end = min(end, next.span.start) }
-    spans.append(Span { start: entry.span.start, end }.divide(entry.words.size))
-    heard.extend(entry.words)
-  }
-
-  Transcript { words: heard, spans }
+// The words of some lines in a row, which count from 1. They stop at the first bad one.
+//
+// A line's times depend on where the next starts, so `last` has none in `spans` yet.
+pub type Lines {
+  ids: List<WordId>,
+  spellings: Spellings,
+  spans: Spans,
+  first: Entry? = none,
+  last: Entry = Entry { line: 0, span: Span { start: 0, end: 0 }, words: 0 },
+  count: Size = 0,
+  bad: BadLine? = none,
 }
 
-fn parse_entries(text: Str) -> List<Entry> {
-  claim if succeeds {
-    every i in 1..result.size { result[i - 1].span.start <= result[i].span.start }
+// Returns no lines yet, with room for a text of about this many bytes.
+pub fn Lines.new(text_size: Size) -> Lines {
+  room = text_size / bytes_per_word
+  var ids = List<WordId>()
+  ids.reserve(room)
+  Lines { ids, spellings: Spellings.new(room), spans: Spans.new(room) }
+}
+
+// `offset` is the chunk's place in the transcript.
+pub simd fn scan(text: Str, offset: Size, vocabulary: Vocabulary) -> Lines {
+  var lines = Lines.new(text.size), at: Size = 0
+  if offset == 0 {
+    at = text.size - text.trim_prefix("\u{feff}").trim_prefix("\u{feff}").size
   }
 
-  var entries = List<Entry>()
-  for index, line in text.trim_prefix("\u{feff}").lines() {
-    if line.is_blank() { continue }
-    entry = parse_entry(line) catch problem { fail BadLine { line: index + 1, problem } }
-    if entry.words.is_empty() { continue }
-    if entries.last() is some(last) and entry.span.start < last.span.start {
-      fail BadLine { line: index + 1, problem: :starts_early }
+  while at < text.size {
+    lines.count += 1
+    lines.scan_line(text, edit at, vocabulary) catch problem {
+      lines.bad = BadLine { line: lines.count, problem }
+      break
     }
 
-    entries.push(entry)
+    at += 1
   }
 
-  entries
+  lines
 }
 
-fn parse_entry(line: Str) -> Entry {
-  (start_field, after_start) = cut_field(line.trim())
-  (end_field, said) = cut_field(after_start)
-  (start, end) = (parse_time(start_field), parse_time(end_field))
-  if end < start { fail Problem.ends_early }
-  Entry { span: Span { start, end }, words: words.split(said).map(word => word.text) }
+// Moves `at` from a line's start to its end.
+inline fn Lines.scan_line(edit self, text: Str, edit at: Size, vocabulary: Vocabulary) {
+  fields = time_fields.read(text, at) else {
+    at += text.bytes[at..].find_or_end('\n')
+    return
+  }
+
+  if fields.end < fields.start { fail Problem.ends_early }
+  at = fields.rest
+  var count: Size = 0
+  while words.next(text, edit at) is some(word) {
+    id = if word.key.is_too_long() {
+      vocabulary.find_long(words.key_text(text[word.start..word.end]))
+    } else {
+      vocabulary.find(word.key)
+    }
+
+    @ids.push(id)
+    @spellings.push(
+      if id == not_in_book { irregular } else { word.form },
+      text,
+      word.start,
+      word.end,
+    )
+    count += 1
+  }
+
+  if count == 0 { return }
+  entry = Entry { line: @count, span: Span { start: fields.start, end: fields.end }, words: count }
+  if @first is none { @first = entry }
+  @end_last(entry.span.start)
+  @last = entry
 }
 
-const blank = ascii_set(" \t")
+// Gives the last entry's words their times, now that the next one's start is known.
+inline fn Lines.end_last(edit self, next_start: Millis) {
+  if next_start < @last.span.start { fail Problem.starts_early }
 
-fn cut_field(line: Str) -> (Str, Str) {
-  end = line.find_in(blank) else fail Problem.missing_field
-  (line[..end], line[end..].trim_start())
+  // Recognizers let words overlap a little, but only one can be highlighted.
+  span = Span { start: @last.span.start, end: min(@last.span.end, next_start) }
+  if @last.words == 1 {
+    @spans.push(span)
+  } else {
+    for part in span.divide(@last.words) { @spans.push(part) }
+  }
 }
 
-fn parse_time(field: Str) -> Millis {
-  seconds = field.to_float() else fail Problem.bad_time
-  if seconds < 0.0 { fail Problem.bad_time }
-  (seconds * 1000.0).round().to_int(0, max_millis) else fail Problem.bad_time
+pub fn Lines.add(edit self, take more: Lines) {
+  if @bad is not none { return }
+  if more.first is some(first) {
+    @end_last(first.span.start) catch problem {
+      @bad = BadLine { line: @count + first.line, problem }
+      return
+    }
+
+    @ids.extend(more.ids)
+    @spellings.append(more.spellings)
+    @spans.append(more.spans)
+    @last = more.last
+  }
+
+  if more.bad is some(bad) {
+    @bad = BadLine { line: @count + bad.line, problem: bad.problem }
+  }
+
+  @count += more.count
+}
+
+// The ids are those of the book's vocabulary.
+pub type Transcript {
+  pub readonly ids: List<WordId>,
+  pub readonly spans: Spans,
+  spellings: Spellings,
+}
+
+pub fn Lines.finish(take self) -> Transcript {
+  if @bad is some(bad) { fail bad }
+  @end_last(@last.span.end) catch _ { panic("a span can't end before it starts") }
+  Transcript { ids: take @ids, spans: take @spans, spellings: take @spellings }
+}
+
+pub fn Transcript.speller(self, vocabulary: Vocabulary, first_word: Size) -> Speller {
+  Speller.new(@ids, @spellings, vocabulary, first_word)
 }

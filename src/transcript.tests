@@ -1,8 +1,17 @@
+import random
+import ./plain_input
+import ./samples
+
+fn parse(text: Str) -> Transcript { samples.transcript_of(text, Vocabulary.new()) }
+
+fn Transcript.all_spans(self) -> List<Span> { @spans.unpack(0, @spans.size()) }
+
 fn shown(text: Str) -> Text {
-  parsed = parse(text)
+  (parsed, vocabulary) = (parse(text), Vocabulary.new())
+  spans = parsed.all_spans()
   List
-    .filled_by(parsed.words.size, i => {
-      "{parsed.words[i]} {parsed.spans[i].start}-{parsed.spans[i].end}"
+    .filled_by(parsed.ids.size, i => {
+      "{parsed.speller(vocabulary, i).join(1)} {spans[i].start}-{spans[i].end}"
     })
     .join(", ")
 }
@@ -39,5 +48,29 @@ test "times that don't overlap are read exactly" (steps: List<(u16, u16)>) {
     now = end
   }
 
-  expect parse(text).spans == spans
+  expect parse(text).all_spans() == spans
+}
+
+test "it reads or refuses what the plain version does, however it's cut" (
+  seed: u64,
+  chunk_size: u8,
+) {
+  var rng = random.new(seed)
+  book_text = samples.book(20, edit rng)
+  text = samples.transcript(rng.below(40), 60, edit rng)
+  known = samples.book_of(book_text).vocabulary
+  plain = plain_input.parse(text) catch bad {
+    _ = samples.transcript_of(text, known, chunk_size) catch refusal {
+      expect refusal == bad
+      return
+    }
+
+    panic("a bad line was accepted")
+  }
+
+  parsed = samples.transcript_of(text, known, chunk_size)
+  book_words = plain_input.split(book_text).map(word => word.text)
+  expect parsed.ids == plain_input.number(book_words, plain.words).1
+  expect parsed.all_spans() == plain.spans
+  expect parsed.speller(known, 0).join(parsed.ids.size) == plain.words.join(" ")
 }

@@ -2,24 +2,7 @@
 import hint
 import masks
 import unicode
-import ./alignment { WordId }
-import ./vocabulary { Key, Vocabulary, max_key_size }
-
-// `offset` counts bytes from 0, and `line` counts from 1.
-pub data Word { text: Str, offset: Size, line: Size }
-
-pub fn split(text: Str) -> List<Word> {
-  var words = List<Word>(), at: Size = 0, line: Size = 1
-  while at < text.size {
-    while next(text, edit at) is some(word) {
-      words.push(Word { text: text[word.start..word.end], offset: word.start, line })
-    }
-
-    (at, line) = (at + 1, line + 1)
-  }
-
-  words
-}
+import ./vocabulary { Key, max_key_size }
 
 // How to spell a word, given its key. It's the word's size, plus `capital` if its first letter is
 // one and the rest is as in the key. Any other word is `irregular`.
@@ -173,20 +156,4 @@ pub fn key_text(word: Str) -> Text {
   if not kept.is_ascii() { return unicode.nfkd(unicode.fold_full(unicode.nfkd(kept))) }
   kept.lower_from(0)
   kept
-}
-
-// Returns an id for each book word and each heard word.
-pub fn number(book: [Str], heard: [Str]) -> (List<WordId>, List<WordId>) {
-  var known = Vocabulary.new()
-  book_ids = book.map(word => {
-    key = any_word(word, 0).key
-    if key.is_too_long() { known.add_long(key_text(word)) } else { known.add(key) }
-  })
-
-  heard_ids = heard.map(word => {
-    key = any_word(word, 0).key
-    if key.is_too_long() { known.find_long(key_text(word)) } else { known.find(key) }
-  })
-
-  (book_ids, heard_ids)
 }

@@ -2,7 +2,24 @@ import random
 import ./plain_input
 import ./samples
 
-fn pieces(text: Str) -> Text { split(text).map(word => word.text).join("|") }
+fn split(text: Str) -> List<Found> {
+  var found = List<Found>(), at: Size = 0
+  while next_on_any_line(text, edit at) is some(word) { found.push(word) }
+  found
+}
+
+fn pieces(text: Str) -> Text {
+  split(text).map(word => text[word.start..word.end]).join("|")
+}
+
+fn number(book_words: [Str], heard_words: [Str]) -> (List<u32>, List<u32>) {
+  book = samples.book_of(book_words.join(" "))
+  heard = samples.transcript_of("0 1 {heard_words.join(" ")}", book.vocabulary) catch _ {
+    panic("the line is valid")
+  }
+
+  (book.ids, heard.ids)
+}
 
 test pieces {
   ""                                    => ""
@@ -16,17 +33,12 @@ test pieces {
   "小猫ok了。ねこ"                      => "小|猫|ok|了|ね|こ"
 }
 
-test "a word knows its byte offset and its line" {
-  expect split("é b\r\n\n c").map(word => (word.offset, word.line)) == [(0, 1), (3, 1), (8, 3)]
-}
-
 test "the words are in order, and no letter or digit is outside them" (text: Text) {
   var at = 0
   for word in split(text) {
-    expect word.offset >= at and not word.text.is_empty()
-    expect text[word.offset..].starts_with(word.text)
-    expect not has_letter_or_digit(text[at..word.offset])
-    at = word.offset + word.text.size
+    expect at <= word.start < word.end
+    expect not has_letter_or_digit(text[at..word.start])
+    at = word.end
   }
 
   expect not has_letter_or_digit(text[at..])
