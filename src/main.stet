@@ -7,7 +7,7 @@ import io
 import system
 import ./book { Book }
 import ./chunks { Cuts }
-import ./report
+import ./report { Report }
 import ./transcript { Lines, Transcript }
 import ./vocabulary { Vocabulary }
 
@@ -58,13 +58,27 @@ fn read_transcript(file: cli.File, vocabulary: Vocabulary) -> Transcript {
   }
 }
 
+// The other cores make the next parts while one writes. `io.with_stdout` notices lost output.
+fn print(result: Report) {
+  _ = cores.fold(
+    result.parts(),
+    :in_order,
+    0,
+    part => result.text(part),
+    (edit size, take text) => {
+      Stdout.write(text)
+      size += text.size
+    },
+  )
+}
+
 fn run(options: Options) {
   threads = options.threads else cores.count()
   cores.at_most(threads)
   written = read_book(options.book)
   narration = read_transcript(options.transcript, written.vocabulary)
   result = report.build(written, narration, threads, options.min_passage)
-  io.with_stdout(add => result.write(add)) catch e {
+  io.with_stdout(_ => print(result)) catch e {
     fail Failure.write_failed("the output is incomplete: {e.text()}")
   }
 }

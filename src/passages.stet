@@ -6,36 +6,56 @@ pub type Kind = skipped | retake | extra | misheard
 
 pub Kind is Json
 
-// It has the book words and the heard words from `start` up to `end`, which may be none of either.
-pub data Passage { kind: Kind, start: Pair, end: Pair }
-
 // It takes this many matches in a row to end a passage, since fewer may be chance.
 const matches_to_recover = 3
 
-// A stretch that starts and ends with words that have no match.
-data Departure { start: Pair, end: Pair, misheard: Size, matched: Size = 0 }
+// It has the book words and the heard words from `start` up to `end`, which may be none of either.
+// It starts and ends with words that have no match.
+pub type Passage {
+  pub readonly start: Pair,
+  pub readonly end: Pair,
+  misheard: Size,
+  matched: Size = 0,
+}
 
-fn Departure.unmatched_book_words(self) -> Int { @end.book - @start.book - @matched }
+fn Passage.unmatched_book_words(self) -> Int { @end.book - @start.book - @matched }
 
-fn Departure.unmatched_heard_words(self) -> Int { @end.heard - @start.heard - @matched }
+fn Passage.unmatched_heard_words(self) -> Int { @end.heard - @start.heard - @matched }
+
+fn Passage.size(self) -> Int { max(@unmatched_book_words(), @unmatched_heard_words()) }
 
 // Returns the passages that have at least `min_words` unmatched words in the book or the
 // transcript.
 pub fn find(aligned: Alignment, book: [WordId], heard: [WordId], min_words: Int) -> List<Passage> {
-  join_nearby(between_matches(aligned, book, heard))
-    .filter(found => max(found.unmatched_book_words(), found.unmatched_heard_words()) >= min_words)
-    .map(found => Passage { kind: found.kind(book, heard), start: found.start, end: found.end })
+  var found = List<Passage>()
+  between_matches(aligned, book, heard, next => {
+    if edit found.last() is some(last) and next.start.book - last.end.book < matches_to_recover {
+      last.matched += next.start.book - last.end.book
+      last.misheard += next.misheard
+      last.end = next.end
+    } else {
+      drop_last_if_small(edit found, min_words)
+      found.push(next)
+    }
+  })
+
+  drop_last_if_small(edit found, min_words)
+  found
 }
 
-fn between_matches(aligned: Alignment, book: [WordId], heard: [WordId]) -> List<Departure> {
-  var found = List<Departure>(), start = Pair { book: 0, heard: 0 }, misheard: Size = 0
+fn drop_last_if_small(edit found: List<Passage>, min_words: Int) {
+  if found.last() is some(last) and last.size() < min_words { found.pop() }
+}
+
+fn between_matches(aligned: Alignment, book: [WordId], heard: [WordId], visit: fn(Passage)) {
+  var start = Pair { book: 0, heard: 0 }, misheard: Size = 0
   for run in aligned.runs {
     var pair = run.start
     end = run.end()
     loop {
       matches = book[pair.book..end.book].common_prefix(heard[pair.heard..end.heard]).size
       if matches > 0 {
-        if pair != start { found.push(Departure { start, end: pair, misheard }) }
+        if pair != start { visit(Passage { start, end: pair, misheard }) }
         pair = pair.plus(matches)
         (start, misheard) = (pair, 0)
       }
@@ -47,27 +67,11 @@ fn between_matches(aligned: Alignment, book: [WordId], heard: [WordId]) -> List<
   }
 
   end = Pair { book: book.size, heard: heard.size }
-  if end != start { found.push(Departure { start, end, misheard }) }
-  found
-}
-
-fn join_nearby(departures: [Departure]) -> List<Departure> {
-  var joined = List<Departure>()
-  for next in departures {
-    if edit joined.last() is some(last) and next.start.book - last.end.book < matches_to_recover {
-      last.matched += next.start.book - last.end.book
-      last.misheard += next.misheard
-      last.end = next.end
-    } else {
-      joined.push(next)
-    }
-  }
-
-  joined
+  if end != start { visit(Passage { start, end, misheard }) }
 }
 
 // A passage is named for what most of its unmatched words are.
-fn Departure.kind(self, book: [WordId], heard: [WordId]) -> Kind {
+pub fn Passage.kind(self, book: [WordId], heard: [WordId]) -> Kind {
   skipped = @unmatched_book_words() - @misheard
   extra = @unmatched_heard_words() - @misheard
   if skipped > extra + @misheard { return :skipped }
@@ -77,7 +81,7 @@ fn Departure.kind(self, book: [WordId], heard: [WordId]) -> Kind {
 
 // Returns true if at least half of the heard words are next to a word that they're also next to in
 // the nearby part of the book. Single words would prove little, as the common ones are everywhere.
-fn Departure.repeats_book(self, book: [WordId], heard: [WordId]) -> Bool {
+fn Passage.repeats_book(self, book: [WordId], heard: [WordId]) -> Bool {
   count = @end.heard - @start.heard
   reach = count + 1
   nearby = book[max(@start.book - reach, 0)..min(@end.book + reach, book.size)]

@@ -9,7 +9,7 @@ fn shown(book: Str, heard: Str, min_words: Int) -> Text {
   aligned = aligner.align(book_ids, heard_ids, Tiling { threads: 1 })
   find(aligned, book_ids, heard_ids, min_words)
     .map(found => {
-      "{found.kind} {book[found.start.book..found.end.book]}/{heard[found.start.heard..found.end.heard]}"
+      "{found.kind(book_ids, heard_ids)} {book[found.start.book..found.end.book]}/{heard[found.start.heard..found.end.heard]}"
     })
     .join(", ")
 }

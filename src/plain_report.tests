@@ -62,7 +62,7 @@ pub fn report(book_text: Str, transcript_text: Str, min_passage: Int) -> Text {
   to_check = passages.find(aligned, book_ids, heard_ids, min_passage).map(passage => {
     (start, end) = (passage.start, passage.end)
     TimedPassage {
-      kind: passage.kind,
+      kind: passage.kind(book_ids, heard_ids),
       line: (book.get(start.book) else book.last())?.line else 1,
       first_word: start.book,
       word_count: end.book - start.book,

@@ -1,19 +1,17 @@
-// Puts the steps together, and writes the result as JSON.
+// Puts the steps together, and writes the result as JSON, in parts that can be made at the same
+// time.
 import json { Json }
 import ./aligner
+import ./alignment { Alignment }
 import ./book { Book }
 import ./passages { Passage }
-import ./span { Millis, Span, recording_end }
+import ./span { Millis }
 import ./timing
 import ./transcript { Transcript }
 import ./walk { Tiling }
 
-pub data TimedWord { text: Text, offset: Size, start_ms: Millis, end_ms: Millis, estimated: Bool }
-
-TimedWord is Json
-
 // `first_word` is a position in the report's words, and `line` is that word's line in the book.
-pub data TimedPassage {
+data TimedPassage {
   kind: passages.Kind,
   line: Size,
   first_word: Size,
@@ -26,68 +24,107 @@ pub data TimedPassage {
 
 TimedPassage is Json
 
-pub data Report { score: Int, words: List<TimedWord>, passages: List<TimedPassage> }
+pub type Report {
+  book: read Book,
+  narration: read Transcript,
+  aligned: Alignment,
+  passages: List<Passage>,
+}
 
 pub fn build(book: Book, narration: Transcript, threads: Int, min_passage: Int) -> Report {
   require threads > 0
 
   aligned = aligner.align(book.ids, narration.ids, Tiling { threads })
-  spans = narration.spans.unpack(0, narration.spans.size())
-  timings = timing.time_words(aligned, book.ids, narration.ids, spans)
   to_check = passages.find(aligned, book.ids, narration.ids, min_passage)
-  Report {
-    score: aligned.score(book.ids, narration.ids),
-    words: timed_words(book, timings),
-    passages: to_check.map(passage => timed_passage(passage, book, narration, spans)),
-  }
+  Report { book, narration, aligned, passages: to_check }
 }
 
-fn timed_words(book: Book, timings: [timing.Timing]) -> List<TimedWord> {
-  offsets = book.offsets.unpack(0, timings.size)
-  List.filled_by(timings.size, i => TimedWord {
-    text: book.speller(i).join(1),
-    offset: offsets[i],
-    start_ms: timings[i].span.start,
-    end_ms: timings[i].span.end,
-    estimated: timings[i].is_estimated,
-  })
+// A part has the items of one of the report's two lists from `first` up to `end`.
+pub type Part = words(first: Size, end: Size) | passages(first: Size, end: Size)
+
+// A part's text should stay in the second-level cache.
+const usual_part_size = 2048
+
+// A passage takes about as long to write as this many words.
+const words_per_passage = 32
+
+// Returns the parts in order. Each list has at least one, for its brackets.
+pub fn Report.parts(self, size: Size = usual_part_size) -> List<Part> {
+  require size > 0
+
+  ranges(@book.ids.size, size).map(((first, end)) => Part.words(first, end))
+    + ranges(@passages.size, size.ceil_div(words_per_passage))
+      .map(((first, end)) => Part.passages(first, end))
+}
+
+fn ranges(count: Size, size: Size) -> List<(Size, Size)> {
+  List.filled_by(max(count.ceil_div(size), 1), k => (k * size, min((k + 1) * size, count)))
+}
+
+// Each item is on a line of its own, so that the output suits grep and diff too.
+pub fn Report.text(self, part: Part) -> List<u8> {
+  var out = List<u8>()
+  match part {
+    :words(first, end) => {
+      if first == 0 {
+        out.extend("\{\"score\":{@aligned.score(@book.ids, @narration.ids)},\n\"words\":[")
+      }
+
+      @write_words(first, end, edit out)
+    }
+    :passages(first, end) => {
+      if first == 0 { out.extend("\n],\n\"passages\":[") }
+      for i in first..end {
+        out.extend(if i == 0 { "\n" } else { ",\n" })
+        out.extend(json.encode(@timed_passage(@passages[i])))
+      }
+
+      if end == @passages.size { out.extend("\n]}\n") }
+    }
+  }
+
+  out
+}
+
+// Few lines are longer than this.
+const line_size = 100
+
+// No word has a character that JSON escapes.
+simd fn Report.write_words(self, first: Size, end: Size, edit out: List<u8>) {
+  timings = timing.time_words(@aligned, @book.ids, @narration.ids, @narration.spans, first, end)
+  offsets = @book.offsets.unpack(first, end)
+  var speller = @book.speller(first)
+  out.reserve(line_size * timings.size)
+  for i, timed in timings {
+    if first + i > 0 { out.push(',') }
+    out.extend("\n\{\"text\":\"")
+    speller.write_next(edit out)
+    out.extend(`","offset":`)
+    out.extend_number(offsets[i], 10)
+    out.extend(`,"start_ms":`)
+    out.extend_number(timed.span.start, 10)
+    out.extend(`,"end_ms":`)
+    out.extend_number(timed.span.end, 10)
+    if timed.is_estimated {
+      out.extend(`,"estimated":true}`)
+    } else {
+      out.extend(`,"estimated":false}`)
+    }
+  }
 }
 
 // A passage lasts from the match before it to the match after it, which is the part to listen to.
-fn timed_passage(
-  passage: Passage,
-  book: Book,
-  narration: Transcript,
-  spans: [Span],
-) -> TimedPassage {
+fn Report.timed_passage(self, passage: Passage) -> TimedPassage {
   (start, end) = (passage.start, passage.end)
+  span = @narration.spans.between(start.heard, end.heard)
   TimedPassage {
-    kind: passage.kind,
-    line: if book.ids.is_empty() { 1 } else { book.line_of(min(start.book, book.ids.size - 1)) },
+    kind: passage.kind(@book.ids, @narration.ids),
+    line: if @book.ids.is_empty() { 1 } else { @book.line_of(min(start.book, @book.ids.size - 1)) },
     first_word: start.book,
     word_count: end.book - start.book,
-    start_ms: recording_end(spans[..start.heard]),
-    end_ms: spans.get(end.heard)?.start else recording_end(spans),
-    book: book.speller(start.book).join(end.book - start.book),
-    heard: narration.speller(book.vocabulary, start.heard).join(end.heard - start.heard),
+    start_ms: span.start,
+    end_ms: span.end,
+    book: @book.speller(start.book).join(end.book - start.book),
+    heard: @narration.speller(@book.vocabulary, start.heard).join(end.heard - start.heard),
   }
-}
-
-pub fn Report.write<E>(self, add: fn([u8]) fails E) {
-  add("\{\"score\":{@score},\n\"words\":")
-  write_list(@words, add)
-  add(",\n\"passages\":")
-  write_list(@passages, add)
-  add("}\n")
-}
-
-// Puts each item on a line of its own, so that the output suits grep and diff too.
-fn write_list<T: Json, E>(items: [T], add: fn([u8]) fails E) {
-  add("[")
-  for i, item in items {
-    add(if i == 0 { "\n" } else { ",\n" })
-    add(json.encode(item))
-  }
-
-  add("\n]")
 }

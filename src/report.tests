@@ -1,12 +1,23 @@
+import random
+import ./plain_report
 import ./samples
 
-fn build_from(book_text: Str, heard: Str, threads: Int) -> Report {
+fn text_of(book_text: Str, heard: Str, part_size: Size = usual_part_size) -> Text {
   book = samples.book_of(book_text)
-  build(book, samples.transcript_of(heard, book.vocabulary), threads, 1)
+  narration = samples.transcript_of(heard, book.vocabulary)
+  report = build(book, narration, 2, 1)
+  report.parts(part_size).flat_map(part => report.text(part)).utf8_lossy()
 }
 
+data Word { text: Text, offset: Size, start_ms: Millis, end_ms: Millis, estimated: Bool }
+data Decoded { score: Int, words: List<Word>, passages: List<TimedPassage> }
+
+Decoded is Json
+
+fn decoded(book: Str, heard: Str) -> Decoded { json.decode<Decoded>(text_of(book, heard)) }
+
 fn report_on(book: Str, heard: Str) -> List<(Size, Size, Millis, Millis)> {
-  build_from(book, heard, 1).passages.map(passage => {
+  decoded(book, heard).passages.map(passage => {
     (passage.line, passage.first_word, passage.start_ms, passage.end_ms)
   })
 }
@@ -39,10 +50,17 @@ test "from text to report, a word is estimated unless it was said at that time" 
   }
 
   text = book.map(spelling => spelling.written).join(" ")
-  timed = build_from(text, heard, 2).words
+  timed = decoded(text, heard).words
   expect timed.size == book.size
   for i, word in timed {
     expect book[i].written.contains(word.text)
     expect word.estimated or starts.has((book[i], word.start_ms))
   }
+}
+
+test "the parts make up the plain version's report, whatever their size" (seed: u64, size: u8) {
+  var rng = random.new(seed)
+  book = samples.book(rng.below(60), edit rng)
+  heard = samples.transcript(rng.below(60), 1_000_000_000, edit rng)
+  expect text_of(book, heard, size % 40 + 1) == plain_report.report(book, heard, 1)
 }

@@ -12,14 +12,19 @@ pub spec fn in_order(spans: [Span]) -> Bool {
   every i in 1..spans.size { spans[i - 1].end <= spans[i].start }
 }
 
-pub fn recording_end(spans: [Span]) -> Millis { spans.last()?.end else 0 }
-
 // Divides a span into `count` equal ones, as nearly as whole milliseconds allow.
 pub fn Span.divide(self, count: Size) -> List<Span> {
   claim result.size == count and in_order(result)
   claim every part in result { @start <= part.start and part.end <= @end }
 
-  List.filled_by(count, i => Span { start: @point(i, count), end: @point(i + 1, count) })
+  List.filled_by(count, i => @part(i, count))
+}
+
+// Returns just one of those.
+pub fn Span.part(self, index: Size, count: Size) -> Span {
+  require index < count
+
+  Span { start: @point(index, count), end: @point(index + 1, count) }
 }
 
 fn Span.point(self, parts: Size, count: Size) -> Millis {
@@ -45,6 +50,15 @@ pub inline fn Spans.push(edit self, span: Span) {
 }
 
 pub fn Spans.append(edit self, more: Spans) { @times.append(more.times) }
+
+// Returns the time from the end of the word before `first` to the start of the word at `end`. With
+// no such word, it reaches to that end of the recording.
+pub fn Spans.between(self, first: Size, end: Size) -> Span {
+  Span {
+    start: if first == 0 { 0 } else { @times.at(2 * first - 1) },
+    end: if @size() == 0 { 0 } else { @times.at(min(2 * end, 2 * @size() - 1)) },
+  }
+}
 
 pub fn Spans.unpack(self, first: Size, end: Size) -> List<Span> {
   times = @times.unpack(2 * first, 2 * end)
