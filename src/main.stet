@@ -1,13 +1,14 @@
 // readalong [OPTIONS] BOOK TRANSCRIPT
 //
-// Reads the two files, and prints the report. Only this module and chunks.stet use any files.
+// Reads the two files, and prints the report. chunks.stet and output.stet do the input and output.
 import cli
 import cores
 import io
 import system
 import ./book { Book }
 import ./chunks { Cuts }
-import ./report { Report }
+import ./output
+import ./report
 import ./transcript { Lines, Transcript }
 import ./vocabulary { Vocabulary }
 
@@ -58,27 +59,13 @@ fn read_transcript(file: cli.File, vocabulary: Vocabulary) -> Transcript {
   }
 }
 
-// The other cores make the next parts while one writes. `io.with_stdout` notices lost output.
-fn print(result: Report) {
-  _ = cores.fold(
-    result.parts(),
-    :in_order,
-    0,
-    part => result.text(part),
-    (edit size, take text) => {
-      Stdout.write(text)
-      size += text.size
-    },
-  )
-}
-
 fn run(options: Options) {
   threads = options.threads else cores.count()
   cores.at_most(threads)
   written = read_book(options.book)
   narration = read_transcript(options.transcript, written.vocabulary)
   result = report.build(written, narration, threads, options.min_passage)
-  io.with_stdout(_ => print(result)) catch e {
+  output.print(result.parts(), part => result.text(part)) catch e {
     fail Failure.write_failed("the output is incomplete: {e.text()}")
   }
 }

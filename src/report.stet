@@ -4,6 +4,7 @@ import json { Json }
 import ./aligner
 import ./alignment { Alignment }
 import ./book { Book }
+import ./decimals { Decimals }
 import ./passages { Passage }
 import ./span { Millis }
 import ./timing
@@ -86,31 +87,44 @@ pub fn Report.text(self, part: Part) -> List<u8> {
   out
 }
 
-// Few lines are longer than this.
+// Most lines are a little shorter than this.
 const line_size = 100
+
+// There's room in this for a line's numbers and their names, and the start of the next line.
+const after_word = 64 + 3 * decimals.max_size + 16
 
 // No word has a character that JSON escapes.
 simd fn Report.write_words(self, first: Size, end: Size, edit out: List<u8>) {
   timings = timing.time_words(@aligned, @book.ids, @narration.ids, @narration.spans, first, end)
   offsets = @book.offsets.unpack(first, end)
-  var speller = @book.speller(first)
-  out.reserve(line_size * timings.size)
+  var speller = @book.speller(first), bytes = Decimals.new(), millis = Decimals.new(), at = out.size
+  out.grow_by(line_size * timings.size, 0)
   for i, timed in timings {
-    if first + i > 0 { out.push(',') }
-    out.extend("\n\{\"text\":\"")
-    speller.write_next(edit out)
-    out.extend(`","offset":`)
-    out.extend_number(offsets[i], 10)
-    out.extend(`,"start_ms":`)
-    out.extend_number(timed.span.start, 10)
-    out.extend(`,"end_ms":`)
-    out.extend_number(timed.span.end, 10)
-    if timed.is_estimated {
-      out.extend(`,"estimated":true}`)
-    } else {
-      out.extend(`,"estimated":false}`)
-    }
+    if first + i > 0 { at = put(",", edit out, at) }
+    at = put("\n\{\"text\":\"", edit out, at)
+    at = speller.write_next(edit out, at, spare: after_word)
+
+    edit line = out[at..at + after_word]
+    var size = put(`","offset":`, edit line, 0)
+    size = bytes.write(offsets[i], edit line, size)
+    size = put(`,"start_ms":`, edit line, size)
+    size = millis.write(timed.span.start, edit line, size)
+    size = put(`,"end_ms":`, edit line, size)
+    size = millis.write(timed.span.end, edit line, size)
+    size = put(`,"estimated":`, edit line, size)
+    line.store_le64(size, if timed.is_estimated { true_ending } else { false_ending })
+    at += size + "false}".size - Int(timed.is_estimated)
   }
+
+  out.truncate(at)
+}
+
+const true_ending = "true}".bytes.load_le64_padded()
+const false_ending = "false}".bytes.load_le64_padded()
+
+inline fn put(text: [u8], edit out: [u8], at: Size) -> Size {
+  out[at..at + text.size].copy_from(text)
+  at + text.size
 }
 
 // A passage lasts from the match before it to the match after it, which is the part to listen to.

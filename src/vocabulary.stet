@@ -34,6 +34,8 @@ pub fn Vocabulary.new() -> Vocabulary {
 
 pub inline fn Vocabulary.key(self, id: WordId) -> Key { @keys[id] }
 
+pub inline fn Vocabulary.prefetch_key(self, id: WordId) { @keys.prefetch(id) }
+
 // Returns the slot that has the key's id, or else the empty one where it would go.
 inline fn Vocabulary.slot_of(self, key: Key) -> Int {
   var slot = Int(key.hash().mul_high(u64(@slots.size)))

@@ -56,29 +56,40 @@ pub fn Speller.new(
   Speller { ids, spellings, vocabulary, word: first_word, next_irregular }
 }
 
-pub inline fn Speller.write_next(edit self, edit out: List<u8>) {
-  form = @spellings.forms[@word]
+// Keys are fetched this many words ahead, since a rare word's is seldom in the cache.
+const lookahead = 12
+
+// Writes the next word at `at`, and returns where it ends. It makes sure that `out` has `spare`
+// bytes after that.
+pub inline fn Speller.write_next(edit self, edit out: List<u8>, at: Size, spare: Size) -> Size {
+  if @ids.get(@word + lookahead) is some(id) { @vocabulary.prefetch_key(id) }
+  (form, id) = (@spellings.forms[@word], @ids[@word])
+  @word += 1
   if form == irregular {
     start = if @next_irregular == 0 { 0 } else { @spellings.irregulars[@next_irregular - 1].end }
-    out.extend(@spellings.letters[start..@spellings.irregulars[@next_irregular].end])
+    letters = @spellings.letters[start..@spellings.irregulars[@next_irregular].end]
     @next_irregular += 1
-  } else {
-    key = @vocabulary.key(@ids[@word])
-    out.put_le64(key.low ^ u64(form & capital))
-    out.put_le64(key.high)
-    out.truncate(out.size - max_key_size + (form & ~capital))
+    out.grow_to(at + letters.size + spare, 0)
+    out[at..at + letters.size].copy_from(letters)
+    return at + letters.size
   }
 
-  @word += 1
+  if out.size < at + max_key_size + spare { out.grow_by(max(out.size / 8, 256) + spare, 0) }
+  key = @vocabulary.key(id)
+  out.store_le64(at, key.low ^ u64(form & capital))
+  out.store_le64(at + 8, key.high)
+  at + (form & ~capital)
 }
 
 // Returns the next `count` words, with spaces between them.
 pub fn Speller.join(take self, count: Size) -> Text {
-  var out = List<u8>()
-  for i in 0..count {
-    if i > 0 { out.push(' ') }
-    @write_next(edit out)
+  var out = List<u8>(), at: Size = 0
+  for _ in 0..count {
+    at = @write_next(edit out, at, spare: 1)
+    out[at] = ' '
+    at += 1
   }
 
+  out.truncate(max(at - 1, 0))
   out.into_text() else panic("the words came from a text")
 }
