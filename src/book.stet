@@ -1,7 +1,7 @@
 // The book's words, which are put together from chunks that can be scanned at the same time.
 import ./alignment { WordId }
 import ./packed { Packed }
-import ./vocabulary { Key, Vocabulary }
+import ./vocabulary { Key, Vocabulary, batch_size, not_in_book }
 import ./wording { Speller, Spellings }
 import ./words
 
@@ -11,26 +11,54 @@ pub const chunk_ends = ascii_set(" \t\n")
 // Room is set aside for a word in every so many bytes, and lists grow if that isn't enough.
 const bytes_per_word = 4
 
-// A chunk's words, which have no ids yet. `long_keys` has the keys that are too long for `keys`.
+// A word that wasn't among the common ones, and its place in its chunk.
+data Rare { word: Size, key: Key }
+
+// A chunk's words. The rare ones have no ids yet, and `long_keys` has those of their keys that are
+// too long for a `Key`.
 pub type Chunk {
-  keys: List<Key>,
+  ids: List<WordId>,
+  rare: List<Rare>,
   long_keys: List<Text>,
   spellings: Spellings,
   offsets: Packed,
   line_ends: List<Size>,
 }
 
+// Only one core at a time can add to the vocabulary. So it's started from a sample of the book, and
+// all cores can look up the words in that, which are most of those that they meet.
+pub fn common_words(sample: Str) -> Vocabulary {
+  var common = Vocabulary.new(), at: Size = 0
+  while at < sample.size {
+    while words.next(sample, edit at) is some(word) {
+      if not word.key.is_too_long() { _ = common.add(word.key) }
+    }
+
+    at += 1
+  }
+
+  common
+}
+
 // `offset` is the chunk's place in the book.
-pub simd fn scan(text: Str, offset: Size) -> Chunk {
+pub simd fn scan(text: Str, offset: Size, common: Vocabulary) -> Chunk {
   room = text.size / bytes_per_word
-  var keys = List<Key>(), long_keys = List<Text>(), spellings = Spellings.new(room)
-  var offsets = Packed.new(), line_ends = List<Size>(), at: Size = 0
-  keys.reserve(room)
+  var ids = List<WordId>(), rare = List<Rare>(), long_keys = List<Text>()
+  var spellings = Spellings.new(room), offsets = Packed.new(), line_ends = List<Size>()
+  ids.reserve(room)
+  rare.reserve(room / 4)
   offsets.reserve(room)
+
+  var at: Size = 0
   loop {
     while words.next(text, edit at) is some(word) {
-      if word.key.is_too_long() { long_keys.push(words.key_text(text[word.start..word.end])) }
-      keys.push(word.key)
+      id = common.find(word.key)
+      if id == not_in_book {
+        rare.push(Rare { word: ids.size, key: word.key })
+        if word.key.is_too_long() { long_keys.push(words.key_text(text[word.start..word.end])) }
+      }
+
+      ids.push(id)
       spellings.push(word.form, text, word.start, word.end)
       offsets.push(offset + word.start)
     }
@@ -40,7 +68,7 @@ pub simd fn scan(text: Str, offset: Size) -> Chunk {
     at += 1
   }
 
-  Chunk { keys, long_keys, spellings, offsets, line_ends }
+  Chunk { ids, rare, long_keys, spellings, offsets, line_ends }
 }
 
 // Offsets and line ends count bytes from 0.
@@ -52,23 +80,29 @@ pub type Book {
   line_ends: List<Size>,
 }
 
-// Returns a book with no words yet, for a text of about this many bytes.
-pub fn Book.new(text_size: Size) -> Book {
+// Returns a book with no words yet, for a text of about this many bytes. Its chunks have to be
+// scanned with the same common words.
+pub fn Book.new(text_size: Size, common: Vocabulary) -> Book {
   room = text_size / bytes_per_word
   var ids = List<WordId>(), offsets = Packed.new()
   ids.reserve(room)
   offsets.reserve(room)
-  Book { vocabulary: Vocabulary.new(), ids, offsets, spellings: Spellings.new(room), line_ends: [] }
+  Book { vocabulary: common, ids, offsets, spellings: Spellings.new(room), line_ends: [] }
 }
 
-pub fn Book.add(edit self, take chunk: Chunk) {
+pub simd fn Book.add(edit self, take chunk: Chunk) {
   var long_keys = chunk.long_keys[..]
-  for key in chunk.keys {
-    if key.is_too_long() {
-      @ids.push(@vocabulary.add_long(long_keys[0]))
-      long_keys = long_keys[1..]
-    } else {
-      @ids.push(@vocabulary.add(key))
+  first = @ids.size
+  @ids.extend(chunk.ids)
+  for batch in chunk.rare.chunks(batch_size) {
+    for rare in batch { @vocabulary.prefetch(rare.key) }
+    for rare in batch {
+      if rare.key.is_too_long() {
+        @ids[first + rare.word] = @vocabulary.add_long(long_keys[0])
+        long_keys = long_keys[1..]
+      } else {
+        @ids[first + rare.word] = @vocabulary.add(rare.key)
+      }
     }
   }
 

@@ -20,3 +20,14 @@ test "it has the words that the plain version finds, however it's cut" (seed: u6
     expect book.speller(i).join(few.size) == few.join(" ")
   }
 }
+
+test "whatever the sample, words have the same id just if they match" (seed: u64) {
+  var rng = random.new(seed)
+  text = samples.book(40, edit rng)
+  book = samples.book_of(text, 50, sample: samples.book(20, edit rng))
+  plain = plain_input.split(text).map(word => word.text)
+  (plain_ids, _) = plain_input.number(plain, [])
+  expect not book.ids.has(not_in_book)
+  expect book.ids.map(id => book.ids.find(id)) == plain_ids.map(id => plain_ids.find(id))
+  expect book.speller(0).join(plain.size) == plain.join(" ")
+}

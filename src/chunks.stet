@@ -22,6 +22,18 @@ pub fn fold<S: Owned + Copy, R: Owned + Copy>(
   fold_by(path, bytes.size, (start, end) => copy bytes[start..end], cuts, initial, scan, add)
 }
 
+// Returns the start of a file that's several times as long, and otherwise nothing. That includes a
+// file that can't be read, which is left for `fold` to report.
+pub fn sample(path: Path, size: Size) -> Text {
+  {
+    stat = io.stat(path) else return ""
+    if stat.kind != :file or stat.size / 8 < size { return "" }
+    (io.open(path).read_exact(0, size) else return "").into_text_lossy()
+  } catch _ {
+    ""
+  }
+}
+
 // Returns none if the file changed while it was being read.
 fn fold_file<S: Owned + Copy, R: Owned + Copy>(
   path: Path,

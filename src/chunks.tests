@@ -62,3 +62,9 @@ test "a file that's rewritten meanwhile is read again" {
 
   expect text == rewritten
 }
+
+test "only a long file has a sample" {
+  Fs.files["text"] = copy "ab猫 and then a lot more than that".bytes
+  expect sample("text", 3) == "ab\u{fffd}"
+  expect sample("text", 20) == "" and sample("missing", 3) == ""
+}

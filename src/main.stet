@@ -34,11 +34,20 @@ Options is cli.Cli {
 type Failure = bad_transcript(Text) | read_failed(Text) | write_failed(Text)
 
 // A chunk, and what's made from it, should stay in the second-level cache.
-const book_cuts = Cuts { size: 1 << 15, ends: book.chunk_ends }
+const book_cuts = Cuts { size: 1 << 16, ends: book.chunk_ends }
 const transcript_cuts = Cuts { size: 1 << 17, ends: transcript.chunk_ends }
 
+const sample_size = 1 << 16
+
 fn read_book(file: cli.File) -> Book {
-  chunks.fold(file.path(), book_cuts, Book.new, book.scan, Book.add) catch e {
+  common = book.common_words(chunks.sample(file.path(), sample_size))
+  chunks.fold(
+    file.path(),
+    book_cuts,
+    size => Book.new(size, common),
+    (text, offset) => book.scan(text, offset, common),
+    Book.add,
+  ) catch e {
     fail Failure.read_failed("{e}")
   }
 }

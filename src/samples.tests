@@ -146,10 +146,11 @@ fn each_chunk<E>(text: Str, size: Size, ends: AsciiSet, visit: fn(Str, Size) fai
   }
 }
 
-pub fn book_of(text: Str, chunk_size: Size = 1000) -> books.Book {
-  var whole = books.Book.new(text.size)
+pub fn book_of(text: Str, chunk_size: Size = 1000, sample: Str = "") -> books.Book {
+  common = books.common_words(sample)
+  var whole = books.Book.new(text.size, common)
   each_chunk(text, chunk_size, books.chunk_ends, (chunk, offset) => {
-    whole.add(books.scan(chunk, offset))
+    whole.add(books.scan(chunk, offset, common))
   })
 
   whole

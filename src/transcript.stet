@@ -3,9 +3,9 @@
 import ./alignment { WordId }
 import ./span { Millis, Span, Spans }
 import ./time_fields { Problem }
-import ./vocabulary { Vocabulary, not_in_book }
+import ./vocabulary { Vocabulary, batch_size, not_in_book }
 import ./wording { Speller, Spellings }
-import ./words { irregular }
+import ./words { Found, irregular }
 
 pub const chunk_ends = ascii_set("\n")
 
@@ -40,35 +40,30 @@ pub fn Lines.new(text_size: Size) -> Lines {
 
 // `offset` is the chunk's place in the transcript.
 pub simd fn scan(text: Str, offset: Size, vocabulary: Vocabulary) -> Lines {
-  var lines = Lines.new(text.size), at: Size = 0
+  var lines = Lines.new(text.size), found = List<Found>(), at: Size = 0
   if offset == 0 {
     at = text.size - text.trim_prefix("\u{feff}").trim_prefix("\u{feff}").size
   }
 
   while at < text.size {
     lines.count += 1
-    lines.scan_line(text, edit at, vocabulary) catch problem {
+    lines.scan_line(text, edit at, edit found) catch problem {
       lines.bad = BadLine { line: lines.count, problem }
       break
     }
 
     at += 1
+    if found.size >= batch_size { lines.add_words(text, edit found, vocabulary) }
   }
 
+  lines.add_words(text, edit found, vocabulary)
   lines
 }
 
-// Moves `at` from a line's start to its end.
-inline fn Lines.scan_line(edit self, text: Str, edit at: Size, vocabulary: Vocabulary) {
-  fields = time_fields.read(text, at) else {
-    at += text.bytes[at..].find_or_end('\n')
-    return
-  }
-
-  if fields.end < fields.start { fail Problem.ends_early }
-  at = fields.rest
-  var count: Size = 0
-  while words.next(text, edit at) is some(word) {
+// Empties `found`.
+simd fn Lines.add_words(edit self, text: Str, edit found: List<Found>, vocabulary: Vocabulary) {
+  for word in found { vocabulary.prefetch(word.key) }
+  for word in found {
     id = if word.key.is_too_long() {
       vocabulary.find_long(words.key_text(text[word.start..word.end]))
     } else {
@@ -76,15 +71,25 @@ inline fn Lines.scan_line(edit self, text: Str, edit at: Size, vocabulary: Vocab
     }
 
     @ids.push(id)
-    @spellings.push(
-      if id == not_in_book { irregular } else { word.form },
-      text,
-      word.start,
-      word.end,
-    )
-    count += 1
+    form = if id == not_in_book { irregular } else { word.form }
+    @spellings.push(form, text, word.start, word.end)
   }
 
+  found.clear()
+}
+
+// Moves `at` from a line's start to its end, and leaves its words in `found`.
+inline fn Lines.scan_line(edit self, text: Str, edit at: Size, edit found: List<Found>) {
+  fields = time_fields.read(text, at) else {
+    at += text.bytes[at..].find_or_end('\n')
+    return
+  }
+
+  if fields.end < fields.start { fail Problem.ends_early }
+  at = fields.rest
+  before = found.size
+  while words.next(text, edit at) is some(word) { found.push(word) }
+  count = found.size - before
   if count == 0 { return }
   entry = Entry { line: @count, span: Span { start: fields.start, end: fields.end }, words: count }
   if @first is none { @first = entry }

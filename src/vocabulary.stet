@@ -29,16 +29,24 @@ pub const not_in_book: WordId = 0
 pub type Vocabulary { keys: List<Key>, slots: List<WordId>, long: Map<Text, WordId> }
 
 pub fn Vocabulary.new() -> Vocabulary {
-  Vocabulary { keys: [Key.too_long()], slots: List.filled(256, not_in_book), long: Map() }
+  Vocabulary { keys: [Key.too_long()], slots: List.filled(1024, not_in_book), long: Map() }
 }
 
 pub inline fn Vocabulary.key(self, id: WordId) -> Key { @keys[id] }
 
 pub inline fn Vocabulary.prefetch_key(self, id: WordId) { @keys.prefetch(id) }
 
+// A rare word's slot and key are seldom in the cache. Calling this for each of a batch of words
+// first lets those waits overlap.
+pub inline fn Vocabulary.prefetch(self, key: Key) { @prefetch_key(@slots[@home_of(key)]) }
+
+pub const batch_size = 256
+
+inline fn Vocabulary.home_of(self, key: Key) -> Int { Int(key.hash().mul_high(u64(@slots.size))) }
+
 // Returns the slot that has the key's id, or else the empty one where it would go.
 inline fn Vocabulary.slot_of(self, key: Key) -> Int {
-  var slot = Int(key.hash().mul_high(u64(@slots.size)))
+  var slot = @home_of(key)
   loop {
     id = @slots[slot]
     known = @keys[id]
