@@ -2,8 +2,8 @@
 //
 // Pins cut the table into a chain of pieces, corner to corner, and the tiles outside those can't
 // matter. It takes a draft to find pins, so the table is first cut at landmarks, which are guesses.
-// Most of them turn out to be pins. Where some don't, their pieces are joined and filled again.
-// With no pins at all, the whole table is one piece.
+// Then the pieces between the draft's pins are filled afresh. With no pins at all, the whole table
+// is one piece.
 //
 // Every best alignment has every pin, so cutting there can't change the score or a tie.
 import parallel
@@ -32,12 +32,6 @@ fn Piece.cells(self) -> i128 {
   i128(@end.book - @start.book) * i128(@end.heard - @start.heard)
 }
 
-fn total_cells(pieces: [Piece]) -> i128 {
-  var total: i128 = 0
-  for piece in pieces { total += piece.cells() }
-  total
-}
-
 // The table's rows and columns, and how to fill it.
 data Table { book: [WordId], heard: [WordId], tiling: Tiling }
 
@@ -50,135 +44,90 @@ pub fn align(book: [WordId], heard: [WordId], tiling: Tiling) -> Alignment {
   if problem.whole().cells() < min_threaded_cells { return walk.align(book, heard, tiling) }
 
   (guesses, phrases) = parallel.both_complete(
-    () => landmarks.find(book, heard, landmark_spacing),
+    () => landmarks.find(book, heard, landmark_spacing).map(start => Run { start, size: 1 }),
     () => Phrases.of(book, Rule.usual.phrase_size),
   )
 
-  if min_draft_saving * total_cells(problem.cut(guesses)) > problem.whole().cells() {
+  if min_draft_saving * problem.cells_between(guesses) > problem.whole().cells() {
     return walk.align(book, heard, tiling)
   }
 
   problem.align_near(guesses, phrases)
 }
 
-// The guesses can be any pairs that rise in both texts. `usual_phrases` are for the usual rule.
-fn Table.align_near(self, guesses: [Pair], take usual_phrases: Phrases) -> Alignment {
-  runs = guesses.map(start => Run { start, size: 1 })
-  pieces = @cut(guesses)
-  draft = @refill(Alignment { book_size: @book.size, heard_size: @heard.size, runs }, pieces)
-
-  var is_pin = @find_pins(draft, guesses, :usual, usual_phrases)
-  var joined = join_doubtful(pieces, is_pin)
+// The guesses can be any runs that are in order. `usual_phrases` are for the usual rule.
+fn Table.align_near(self, guesses: [Run], take usual_phrases: Phrases) -> Alignment {
+  draft = @complete(guesses)
+  var best_pins = @find_pins(draft, :usual, usual_phrases)
   for rule in [Rule.long, Rule.short] {
-    if total_cells(joined) <= rule_cost * i128(@book.size + @heard.size) { break }
-    phrases = Phrases.of(@book, rule.phrase_size)
-    for i, is_found in @find_pins(draft, guesses, rule, phrases) { is_pin[i] |= is_found }
-    joined = join_doubtful(pieces, is_pin)
+    cells = @cells_between(best_pins)
+    if cells <= rule_cost * i128(@book.size + @heard.size) { break }
+    found = @find_pins(draft, rule, Phrases.of(@book, rule.phrase_size))
+    if @cells_between(found) < cells { best_pins = found }
   }
 
-  @refill(draft, joined)
+  @complete(best_pins)
 }
 
-fn Table.find_pins(
-  self,
-  draft: Alignment,
-  guesses: [Pair],
-  rule: Rule,
-  take phrases: Phrases,
-) -> List<Bool> {
-  pins.find(draft, guesses, Evidence { book: @book, heard: @heard, rule, phrases })
+fn Table.find_pins(self, draft: Alignment, rule: Rule, take phrases: Phrases) -> List<Run> {
+  pins.find(draft, Evidence { book: @book, heard: @heard, rule, phrases })
 }
 
-// Returns the pieces before, between and after some pairs.
-fn Table.cut(self, pairs: [Pair]) -> List<Piece> {
-  whole = @whole()
-  List.filled_by(pairs.size + 1, i => Piece {
-    start: if i == 0 { whole.start } else { pairs[i - 1].plus(1) },
-    end: if i == pairs.size { whole.end } else { pairs[i] },
-  })
-}
-
-// Joins the pieces on either side of each cut that isn't at a pin, and leaves out the others.
-fn join_doubtful(pieces: [Piece], is_pin: [Bool]) -> List<Piece> {
-  require pieces.size == is_pin.size + 1
-
-  var joined = List<Piece>()
-  for i, is_sure in is_pin {
-    if is_sure { continue }
-    if i == 0 or is_pin[i - 1] { joined.push(pieces[i]) }
-    joined[joined.size - 1].end = pieces[i + 1].end
+// Returns the piece before one of the runs, or after the last.
+inline fn Table.piece(self, runs: [Run], index: Size) -> Piece {
+  Piece {
+    start: if index == 0 { @whole().start } else { runs[index - 1].end() },
+    end: runs.get(index)?.start else @whole().end,
   }
-
-  joined
 }
 
-// Returns the draft, with its part in each of the pieces replaced by that piece's best alignment.
-fn Table.refill(self, take draft: Alignment, pieces: [Piece]) -> Alignment {
+fn Table.cells_between(self, runs: [Run]) -> i128 {
+  var total: i128 = 0
+  for index in 0..=runs.size { total += @piece(runs, index).cells() }
+  total
+}
+
+// Returns these runs, with the best alignment of each piece before, between and after them.
+fn Table.complete(self, runs: [Run]) -> Alignment {
   // A piece that would hold up the rest gets a wavefront of all the threads.
-  share = max(total_cells(pieces) / i128(@tiling.threads) / 4, min_threaded_cells)
-  large = pieces.filter(piece => piece.cells() >= share)
-  var refilled = draft
-  if not large.is_empty() {
-    refilled = refilled.with_runs(@splice(refilled, large, 0, @book.size, (book, heard) => {
-      walk.align(book, heard, @tiling)
-    }))
+  share = max(@cells_between(runs) / i128(@tiling.threads) / 4, min_threaded_cells)
+  var large = Map<Size, Alignment>()
+  for index in 0..=runs.size {
+    piece = @piece(runs, index)
+    if piece.cells() >= share {
+      large[index] = walk.align(@rows(piece), @columns(piece), @tiling)
+    }
   }
 
-  small = pieces.filter(piece => piece.cells() < share)
-  if small.is_empty() { return refilled }
-  size = small.size.ceil_div(max_batches)
-  batches = parallel.filled_by(small.size.ceil_div(size), k => {
-    start = if k == 0 { 0 } else { small[k * size].start.book }
-    end = small.get((k + 1) * size)?.start.book else @book.size
-    @splice(refilled, small.chunk_up_to(k, size), start, end, (book, heard) => {
-      walk.align_alone(book, heard, @tiling)
-    })
+  size = (runs.size + 1).ceil_div(max_batches)
+  batches = parallel.filled_by((runs.size + 1).ceil_div(size), k => {
+    var batch = List<Run>()
+    for index in k * size..min((k + 1) * size, runs.size + 1) {
+      piece = @piece(runs, index)
+      if piece.cells() >= share {
+        add_piece(edit batch, piece, large.get(index) else panic("it was filled above"))
+      } else if piece.cells() > 0 {
+        add_piece(edit batch, piece, walk.align_alone(@rows(piece), @columns(piece), @tiling))
+      }
+
+      if runs.get(index) is some(run) { add_run(edit batch, run) }
+    }
+
+    batch
   })
 
-  refilled.with_runs(batches.flatten())
+  Alignment { book_size: @book.size, heard_size: @heard.size, runs: batches.flatten() }
 }
 
-// Does that for the book words from `start` up to `end`, and returns their runs.
-fn Table.splice(
-  self,
-  draft: Alignment,
-  pieces: [Piece],
-  start: Size,
-  end: Size,
-  align_piece: fn([WordId], [WordId]) -> Alignment,
-) -> List<Run> {
-  var runs = List<Run>(), rest = draft.runs_from(start), at = start
-  for piece in pieces {
-    rest = copy_runs(rest, at, piece.start.book, edit runs)
-    best = align_piece(
-      @book[piece.start.book..piece.end.book],
-      @heard[piece.start.heard..piece.end.heard],
-    )
+fn Table.rows(self, piece: Piece) -> [WordId] { @book[piece.start.book..piece.end.book] }
 
-    for run in best.runs {
-      (book, heard) = (piece.start.book + run.start.book, piece.start.heard + run.start.heard)
-      add_run(edit runs, Run { start: Pair { book, heard }, size: run.size })
-    }
+fn Table.columns(self, piece: Piece) -> [WordId] { @heard[piece.start.heard..piece.end.heard] }
 
-    at = piece.end.book
+fn add_piece(edit runs: List<Run>, piece: Piece, best: Alignment) {
+  for run in best.runs {
+    (book, heard) = (piece.start.book + run.start.book, piece.start.heard + run.start.heard)
+    add_run(edit runs, Run { start: Pair { book, heard }, size: run.size })
   }
-
-  _ = copy_runs(rest, at, end, edit runs)
-  runs
-}
-
-// Copies the pairs of the book words from `start` up to `end`. Returns the runs that go on past it.
-fn copy_runs(runs: [Run], start: Size, end: Size, edit to: List<Run>) -> [Run] {
-  for i, run in runs {
-    (first, last) = (max(run.start.book, start), min(run.end().book, end))
-    if first < last {
-      add_run(edit to, Run { start: run.start.plus(first - run.start.book), size: last - first })
-    }
-
-    if run.end().book > end { return runs[i..] }
-  }
-
-  runs[runs.size..]
 }
 
 fn add_run(edit runs: List<Run>, run: Run) {

@@ -76,7 +76,7 @@ test "a reading whose gaps cross several tiles" (seed: u64) {
   expect answer(book, heard, Tiling { threads: 1, tiles_per_side: 3, smallest_tile: 7 }) == expected
 }
 
-fn answer_near(book: [WordId], heard: [WordId], guesses: [Pair]) -> Answer {
+fn answer_near(book: [WordId], heard: [WordId], guesses: [Run]) -> Answer {
   phrases = Phrases.of(book, Rule.usual.phrase_size)
   found = Table { book, heard, tiling: usual }.align_near(guesses, phrases)
   Answer { score: found.score(book, heard), pairs: models.pairs_of(found) }
@@ -87,10 +87,13 @@ test "wrong guesses change nothing, even in a tie" (
   heard: List<FewWords>,
   steps: List<(Small, Small)>,
 ) {
-  var guesses = List<Pair>(), at = Pair { book: 0, heard: 0 }
+  var guesses = List<Run>(), at = Pair { book: 0, heard: 0 }
   for (down, across) in steps {
     guess = Pair { book: at.book + down - 1, heard: at.heard + across - 1 }
-    if guess.book < book.size and guess.heard < heard.size { guesses.push(guess) }
+    if guess.book < book.size and guess.heard < heard.size {
+      guesses.push(Run { start: guess, size: 1 })
+    }
+
     at = guess.plus(1)
   }
 
@@ -103,7 +106,7 @@ test "cutting a reading at its landmarks changes nothing" (seed: u64, spacing: S
   vocabulary = 2 + rng.below(30)
   book = List.filled_by(200, _ => WordId(rng.below(vocabulary)))
   heard = narration(book, edit rng, longest_slip: 1 + rng.below(12))
-  guesses = landmarks.find(book, heard, spacing * spacing)
+  guesses = landmarks.find(book, heard, spacing * spacing).map(start => Run { start, size: 1 })
   expect answer_near(book, heard, guesses) == answer(book, heard)
 }
 

@@ -34,10 +34,6 @@ pub data Alignment { book_size: Size, heard_size: Size, runs: List<Run> }
         and runs[i - 1].start.heard + runs[i - 1].size <= runs[i].start.heard
     }
 
-pub fn Alignment.with_runs(self, take runs: List<Run>) -> Alignment {
-  Alignment { book_size: @book_size, heard_size: @heard_size, runs }
-}
-
 pub fn Alignment.end(self) -> Pair { Pair { book: @book_size, heard: @heard_size } }
 
 // Returns the runs that have a book word or any after it.

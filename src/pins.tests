@@ -3,13 +3,10 @@ import ./models
 
 fn pins_of(draft: Alignment, book: [WordId], heard: [WordId], rule: Rule) -> List<Pair> {
   phrases = Phrases.of(book, rule.phrase_size)
-  pairs = models.pairs_of(draft)
-  var pins = List<Pair>()
-  for i, is_pin in find(draft, pairs, Evidence { book, heard, rule, phrases }) {
-    if is_pin { pins.push(pairs[i]) }
-  }
-
-  pins
+  evidence = Evidence { book, heard, rule, phrases }
+  pins = find(draft, evidence)
+  expect find(draft, evidence, stretch_size: 1) == pins
+  models.pairs_of(Alignment { book_size: book.size, heard_size: heard.size, runs: pins })
 }
 
 fn best_alignment(book: [WordId], heard: [WordId]) -> Alignment {
@@ -31,8 +28,8 @@ fn pinned(book: Str, heard: Str) -> Text {
 test pinned {
   "abcdefgh", "abcdefgh"                                       => "abcdefgh"
   "abcdefgh", "abcXefgh"                                       => "abcdefgh"
-  "abcdefghijklmnop", "abcdefghjklmnop"                        => "abcde........nop"
-  "abcdefghijklmnopqrstuvwxyz", "abcdefghijkjklmnopqrstuvwxyz" => "...................tuvwxyz"
+  "abcdefghijklmnop", "abcdefghjklmnop"                        => "abcde.......mnop"
+  "abcdefghijklmnopqrstuvwxyz", "abcdefghijkjklmnopqrstuvwxyz" => "..................stuvwxyz"
   "abcdefabcdef", "abcdef"                                     => "............"
 }
 
