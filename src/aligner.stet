@@ -13,9 +13,6 @@ import ./phrases { Phrases }
 import ./pins { Evidence, Rule }
 import ./walk { Tiling, min_threaded_cells }
 
-// Most landmarks are then less than a smallest tile apart.
-const landmark_spacing = 32
-
 // A draft that fills more than one cell in this many would likely be wasted.
 const min_draft_saving = 8
 
@@ -44,7 +41,7 @@ pub fn align(book: [WordId], heard: [WordId], tiling: Tiling) -> Alignment {
   if problem.whole().cells() < min_threaded_cells { return walk.align(book, heard, tiling) }
 
   (guesses, phrases) = parallel.both_complete(
-    () => landmarks.find(book, heard, landmark_spacing).map(start => Run { start, size: 1 }),
+    () => landmarks.find(book, heard),
     () => Phrases.of(book, Rule.usual.phrase_size),
   )
 

@@ -100,13 +100,13 @@ test "wrong guesses change nothing, even in a tie" (
   expect answer_near(ids(book), ids(heard), guesses) == models.by_table(ids(book), ids(heard))
 }
 
-test "cutting a reading at its landmarks changes nothing" (seed: u64, spacing: Small) {
+test "cutting a reading at its landmarks changes nothing" (seed: u64, share: Small) {
   set_time_limit(120s)
   var rng = random.new(seed)
   vocabulary = 2 + rng.below(30)
   book = List.filled_by(200, _ => WordId(rng.below(vocabulary)))
   heard = narration(book, edit rng, longest_slip: 1 + rng.below(12))
-  guesses = landmarks.find(book, heard, spacing * spacing).map(start => Run { start, size: 1 })
+  guesses = landmarks.find(book, heard, 50 * share)
   expect answer_near(book, heard, guesses) == answer(book, heard)
 }
 

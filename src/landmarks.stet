@@ -1,38 +1,96 @@
-// Guesses where the narrator is in the book, every few dozen words. A wrong guess only costs time.
-import ./alignment { Pair, WordId }
+// Guesses which runs of the book the narrator read. A wrong guess only costs time.
+import parallel
+import ./alignment { Pair, Run, WordId }
 import ./phrases
 
-// A landmark is the middle of this many matches in a row.
+// A landmark starts from this many matches in a row.
 const phrase_size = 6
 
 // Only one in this many of the book's phrases is indexed, since trying more heard ones costs less.
 const stride = 16
 
-// Returns pairs that rise in both texts, and are at least `spacing` heard words apart.
-pub fn find(book: [WordId], heard: [WordId], spacing: Size) -> List<Pair> {
-  require spacing > 0
+// The index is slow to read, and isn't needed for a slip of fewer words than this.
+const longest_slip = 16
+
+const usual_share = 1 << 14
+
+// Returns runs that are in order in both texts. A thread takes `share` heard words at once.
+pub fn find(book: [WordId], heard: [WordId], share: Size = usual_share) -> List<Run> {
+  require share > 0
 
   if book.size < phrase_size { return [] }
   index = Index.of(book)
-  var found = List<Pair>(), at = Pair { book: 0, heard: 0 }
-  while at.heard + phrase_size <= heard.size {
-    // The narrator has most likely kept going, or dropped one word.
-    phrase = heard[at.heard..][..phrase_size]
-    if not is_at(book, at.book, phrase) {
-      guess = if is_at(book, at.book + 1, phrase) { at.book + 1 } else { index.guess(phrase) }
-      if not is_at(book, guess, phrase) {
-        at = at.plus(1)
-        continue
-      }
+  found = parallel.filled_by(heard.size.ceil_div(share), k => {
+    follow(book, heard.first_items((k + 1) * share), k * share, index)
+  })
 
-      at.book = guess
-    }
-
-    found.push(at.plus(phrase_size / 2))
-    at = at.plus(spacing)
+  // A retake's run goes back over the end of the one before it.
+  var runs = longest_rising(found.flatten()), book_end: Size = 0
+  for edit run in runs {
+    overlap = max(book_end - run.start.book, 0)
+    run = Run { start: run.start.plus(overlap), size: run.size - overlap }
+    book_end = run.end().book
   }
 
-  longest_rising(found)
+  runs
+}
+
+// Follows the narrator around the book, from the heard word at `first`.
+simd fn follow(book: [WordId], heard: [WordId], first: Size, index: Index) -> List<Run> {
+  var runs = List<Run>(), last = Pair { book: 0, heard: first }, lost: Size = 0
+  while last.heard + lost + phrase_size <= heard.size {
+    phrase = heard[last.heard + lost..][..phrase_size]
+    word = locate(book, phrase, last.book, lost, index) else {
+      lost += 1
+      continue
+    }
+
+    seed = Pair { book: word, heard: last.heard + lost }
+    before = reach_back(book[..seed.book], heard[last.heard..seed.heard])
+    after = reach_on(book[seed.book..], heard[seed.heard..])
+    runs.push(Run { start: seed.plus(-before), size: before + after })
+    (last, lost) = (seed.plus(after), 0)
+  }
+
+  runs
+}
+
+// Finds a phrase that was heard `lost` words after the narrator was last at the book word `last`.
+inline fn locate(book: [WordId], phrase: [WordId], last: Size, lost: Size, index: Index) -> Size? {
+  require phrase.size == phrase_size
+
+  // The words between were misheard, or one was dropped too, or they were extra.
+  for guess in [last + lost, last + lost + 1, last] {
+    if is_at(book, guess, phrase) { return guess }
+  }
+
+  if lost < longest_slip { return none }
+  guess = index.guess(phrase)
+  if is_at(book, guess, phrase) { guess } else { none }
+}
+
+// Counts the pairs from the start that match, apart from single misheard words.
+inline fn reach_on(book: [WordId], heard: [WordId]) -> Size {
+  var size: Size = 0
+  loop {
+    size += book[size..].common_prefix(heard[size..]).size
+    if size + 1 >= min(book.size, heard.size) or book[size + 1] != heard[size + 1] { return size }
+    size += 2
+  }
+}
+
+// The same from the end.
+inline fn reach_back(book: [WordId], heard: [WordId]) -> Size {
+  var size: Size = 0
+  for back in 1..=min(book.size, heard.size) {
+    if book[book.size - back] == heard[heard.size - back] {
+      size = back
+    } else if back > size + 1 {
+      break
+    }
+  }
+
+  size
 }
 
 inline fn is_at(book: [WordId], start: Size, phrase: [WordId]) -> Bool {
@@ -65,25 +123,26 @@ inline fn Index.slot_of(self, phrase: [WordId]) -> Int {
   Int(phrases.mix(hash).mul_high(u64(@slots.size)))
 }
 
-// Keeps as many of the pairs as can be, such that their book words rise (patience sorting).
-fn longest_rising(pairs: [Pair]) -> List<Pair> {
-  // `ends[n]` is the lowest book word that ends a chain of n + 1 pairs, and `places` has each
-  // pair's place in the longest chain that it ends.
+// Keeps as many of the runs as can be, such that their ends rise in the book (patience sorting).
+fn longest_rising(runs: [Run]) -> List<Run> {
+  // `ends[n]` is the lowest book word that ends a chain of n + 1 runs, and `places` has each
+  // run's place in the longest chain that it ends.
   var ends = List<Size>(), places = List<Size>()
-  for pair in pairs {
-    if ends.last() is some(last) and pair.book <= last {
-      place = ends.partition_point(end => end < pair.book)
-      ends[place] = pair.book
+  for run in runs {
+    word = run.end().book
+    if ends.last() is some(last) and word <= last {
+      place = ends.partition_point(end => end < word)
+      ends[place] = word
       places.push(place)
     } else {
       places.push(ends.size)
-      ends.push(pair.book)
+      ends.push(word)
     }
   }
 
-  var chain = List<Pair>()
+  var chain = List<Run>()
   for i, place in reverse places {
-    if place == ends.size - 1 - chain.size { chain.push(pairs[i]) }
+    if place == ends.size - 1 - chain.size { chain.push(runs[i]) }
   }
 
   chain.reverse()
