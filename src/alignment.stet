@@ -44,16 +44,19 @@ pub fn Alignment.runs_from(self, word: Size) -> [Run] {
 pub fn Alignment.score(self, book: [WordId], heard: [WordId]) -> Int {
   require book.size == @book_size, heard.size == @heard_size
 
-  var total = 0, next = Pair { book: 0, heard: 0 }
-  for run in @runs {
-    matches =
-      count_matches(book[run.start.book..][..run.size], heard[run.start.heard..][..run.size])
-    total += match_score * matches + misheard_score * (run.size - matches)
-    total -= cost_of_gaps(next, run.start)
-    next = run.end()
-  }
+  var total = 0
+  for index in 0..=@runs.size { total += @score_at(index, book, heard) }
+  total
+}
 
-  total - cost_of_gaps(next, @end())
+// Returns the score of one run and the gaps before it, or of the gaps after the last run.
+pub fn Alignment.score_at(self, index: Size, book: [WordId], heard: [WordId]) -> Int {
+  require index <= @runs.size
+
+  previous = if index == 0 { Pair { book: 0, heard: 0 } } else { @runs[index - 1].end() }
+  Run { start, size } = (@runs.get(index) else Run { start: @end(), size: 0 })
+  matches = count_matches(book[start.book..][..size], heard[start.heard..][..size])
+  match_score * matches + misheard_score * (size - matches) - cost_of_gaps(previous, start)
 }
 
 simd fn count_matches(book: [WordId], heard: [WordId]) -> Size {

@@ -74,7 +74,7 @@ fn run(options: Options) {
   written = read_book(options.book)
   narration = read_transcript(options.transcript, written.vocabulary)
   result = report.build(written, narration, threads, options.min_passage)
-  output.print(result.parts(), part => result.text(part)) catch e {
+  output.print(result) catch e {
     fail Failure.write_failed("the output is incomplete: {e.text()}")
   }
 }

@@ -1,16 +1,30 @@
-// Makes the parts of the output on every core, and writes them in order.
+// Makes the parts of the report on every core, and writes them in order.
 import cores
 import io
+import ./report { Report }
 
 // A file's cache takes about a sixth less time to fill if each write is a multiple of this.
 const block_size = 1 << 16
 
+// `pending` is the start of a block, and `held` is the parts' passages, which come last.
+type Writer { pending: List<u8> = [], held: List<u8> = [] }
+
 // Fails if any of the output was lost.
-pub fn print<T: Any>(parts: [T], text_of: concurrent fn(T) -> List<u8>) {
+pub fn print(result: Report) {
   io.with_stdout(add => {
-    add(cores.fold(parts, :in_order, List<u8>(), text_of, (edit pending, take text) => {
-      pass_blocks(edit pending, text, block_size, blocks => Stdout.write(blocks))
-    }))
+    writer = cores.fold(
+      result.parts(),
+      :in_order,
+      Writer {},
+      ((first, end)) => (result.words(first, end), result.passages(first, end)),
+      (edit so_far, take part) => {
+        pass_blocks(edit so_far.pending, part.0, block_size, blocks => Stdout.write(blocks))
+        so_far.held.extend(part.1)
+      },
+    )
+
+    add(writer.pending)
+    add(report.ending(writer.held))
   })
 }
 

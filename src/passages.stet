@@ -25,10 +25,25 @@ fn Passage.unmatched_heard_words(self) -> Int { @end.heard - @start.heard - @mat
 fn Passage.size(self) -> Int { max(@unmatched_book_words(), @unmatched_heard_words()) }
 
 // Returns the passages that have at least `min_words` unmatched words in the book or the
-// transcript.
-pub fn find(aligned: Alignment, book: [WordId], heard: [WordId], min_words: Int) -> List<Passage> {
+// transcript. It looks at the book words from about `first` to about `end`, such that ranges that
+// meet get each passage once.
+pub fn find(
+  aligned: Alignment,
+  book: [WordId],
+  heard: [WordId],
+  min_words: Int,
+  first: Size,
+  end: Size,
+) -> List<Passage> {
+  start = if first == 0 {
+    Pair { book: 0, heard: 0 }
+  } else {
+    recovery(aligned, book, heard, first, end) else return []
+  }
+
+  stop = recovery(aligned, book, heard, end, book.size) else aligned.end()
   var found = List<Passage>()
-  between_matches(aligned, book, heard, next => {
+  between_matches(aligned, book, heard, start, stop, next => {
     if edit found.last() is some(last) and next.start.book - last.end.book < matches_to_recover {
       last.matched += next.start.book - last.end.book
       last.misheard += next.misheard
@@ -47,11 +62,36 @@ fn drop_last_if_small(edit found: List<Passage>, min_words: Int) {
   if found.last() is some(last) and last.size() < min_words { found.pop() }
 }
 
-fn between_matches(aligned: Alignment, book: [WordId], heard: [WordId], visit: fn(Passage)) {
-  var start = Pair { book: 0, heard: 0 }, misheard: Size = 0
-  for run in aligned.runs {
-    var pair = run.start
-    end = run.end()
+// Returns the end of the first matches that no passage can reach across, of those that start at a
+// book word from `first` up to `end`.
+fn recovery(aligned: Alignment, book: [WordId], heard: [WordId], first: Size, end: Size) -> Pair? {
+  for run in aligned.runs_from(first) {
+    if run.start.book >= end { break }
+    for word in max(first, run.start.book)..min(end, run.end().book - matches_to_recover + 1) {
+      pair = run.start.plus(word - run.start.book)
+      if book[word..].starts_with(heard[pair.heard..][..matches_to_recover]) {
+        return pair.plus(matches_to_recover)
+      }
+    }
+  }
+
+  none
+}
+
+// Visits each stretch that has no match, between two points that the alignment goes through.
+fn between_matches(
+  aligned: Alignment,
+  book: [WordId],
+  heard: [WordId],
+  from: Pair,
+  stop: Pair,
+  visit: fn(Passage),
+) {
+  var start = from, misheard: Size = 0
+  for run in aligned.runs_from(from.book) {
+    if run.start.book >= stop.book { break }
+    var pair = if run.start.book < from.book { from } else { run.start }
+    end = if run.end().book > stop.book { stop } else { run.end() }
     loop {
       matches = book[pair.book..end.book].common_prefix(heard[pair.heard..end.heard]).size
       if matches > 0 {
@@ -66,8 +106,7 @@ fn between_matches(aligned: Alignment, book: [WordId], heard: [WordId], visit: f
     }
   }
 
-  end = Pair { book: book.size, heard: heard.size }
-  if end != start { visit(Passage { start, end, misheard }) }
+  if stop != start { visit(Passage { start, end: stop, misheard }) }
 }
 
 // A passage is named for what most of its unmatched words are.

@@ -1,3 +1,4 @@
+import random
 import ./aligner
 import ./models { FewWords, ids }
 import ./walk { Tiling }
@@ -7,7 +8,7 @@ fn shown(book: Str, heard: Str, min_words: Int) -> Text {
   book_ids = book.bytes.map(letter => WordId(letter))
   heard_ids = heard.bytes.map(letter => WordId(letter))
   aligned = aligner.align(book_ids, heard_ids, Tiling { threads: 1 })
-  find(aligned, book_ids, heard_ids, min_words)
+  find(aligned, book_ids, heard_ids, min_words, 0, book.size)
     .map(found => {
       "{found.kind(book_ids, heard_ids)} {book[found.start.book..found.end.book]}/{heard[found.start.heard..found.end.heard]}"
     })
@@ -35,11 +36,73 @@ test "at the smallest size, every word outside the passages is a match" (
 ) {
   (book, heard) = (ids(book_words), ids(heard_words))
   var at = Pair { book: 0, heard: 0 }
-  for found in find(aligner.align(book, heard, Tiling { threads: 1 }), book, heard, 1) {
+  for found in find(
+    aligner.align(book, heard, Tiling { threads: 1 }),
+    book,
+    heard,
+    1,
+    0,
+    book.size,
+  ) {
     expect book[at.book..found.start.book] == heard[at.heard..found.start.heard]
     expect found.start != found.end
     at = found.end
   }
 
   expect book[at.book..] == heard[at.heard..]
+}
+
+// Goes through every pair, and then joins what's between the matches.
+fn plain_find(
+  aligned: Alignment,
+  book: [WordId],
+  heard: [WordId],
+  min_words: Int,
+) -> List<Passage> {
+  var between = List<Passage>(), start = Pair { book: 0, heard: 0 }, misheard: Size = 0
+  for pair in models.pairs_of(aligned) {
+    if book[pair.book] != heard[pair.heard] {
+      misheard += 1
+      continue
+    }
+
+    if pair != start { between.push(Passage { start, end: pair, misheard }) }
+    (start, misheard) = (pair.plus(1), 0)
+  }
+
+  if aligned.end() != start {
+    between.push(Passage { start, end: aligned.end(), misheard })
+  }
+
+  var joined = List<Passage>()
+  for next in between {
+    if edit joined.last() is some(last) and next.start.book - last.end.book < 3 {
+      last.matched += next.start.book - last.end.book
+      last.misheard += next.misheard
+      last.end = next.end
+    } else {
+      joined.push(next)
+    }
+  }
+
+  joined.filter(found => found.size() >= min_words)
+}
+
+test "ranges of any size find the plain version's passages between them" (seed: u64) {
+  var rng = random.new(seed)
+  var book = List<WordId>(), heard = List<WordId>(), positions = List<(Size, Size)>()
+  for _ in 0..rng.below(80) {
+    luck = rng.below(12)
+    if luck > 1 { positions.push((book.size, heard.size)) }
+    if luck != 0 { book.push(0) }
+    if luck != 1 { heard.push(WordId(Int(luck < 4))) }
+  }
+
+  aligned = models.alignment_of(book.size, heard.size, positions)
+  (size, min_words) = (1 + rng.below(20), 1 + rng.below(3))
+  found = List.filled_by(max(book.size.ceil_div(size), 1), k => {
+    find(aligned, book, heard, min_words, k * size, min((k + 1) * size, book.size))
+  })
+
+  expect found.flatten() == plain_find(aligned, book, heard, min_words)
 }

@@ -59,7 +59,7 @@ pub fn report(book_text: Str, transcript_text: Str, min_passage: Int) -> Text {
     estimated: timings[i].is_estimated,
   })
 
-  to_check = passages.find(aligned, book_ids, heard_ids, min_passage).map(passage => {
+  to_check = passages.find(aligned, book_ids, heard_ids, min_passage, 0, book.size).map(passage => {
     (start, end) = (passage.start, passage.end)
     TimedPassage {
       kind: passage.kind(book_ids, heard_ids),

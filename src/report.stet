@@ -1,6 +1,7 @@
 // Puts the steps together, and writes the result as JSON, in parts that can be made at the same
 // time.
 import json { Json }
+import parallel
 import ./aligner
 import ./alignment { Alignment }
 import ./book { Book }
@@ -29,62 +30,59 @@ pub type Report {
   book: read Book,
   narration: read Transcript,
   aligned: Alignment,
-  passages: List<Passage>,
+  score: Int,
+  min_passage: Int,
 }
+
+const runs_per_job = 256
 
 pub fn build(book: Book, narration: Transcript, threads: Int, min_passage: Int) -> Report {
   require threads > 0
 
   aligned = aligner.align(book.ids, narration.ids, Tiling { threads })
-  to_check = passages.find(aligned, book.ids, narration.ids, min_passage)
-  Report { book, narration, aligned, passages: to_check }
-}
+  score = parallel.fold(
+    aligned.runs.size + 1,
+    aligned.runs.size / runs_per_job + 1,
+    0,
+    (edit total, index) => { total += aligned.score_at(index, book.ids, narration.ids) },
+    (edit total, take more) => { total += more },
+  )
 
-// A part has the items of one of the report's two lists from `first` up to `end`.
-pub type Part = words(first: Size, end: Size) | passages(first: Size, end: Size)
+  Report { book, narration, aligned, score, min_passage }
+}
 
 // A part's text should stay in the second-level cache.
 const usual_part_size = 2048
 
-// A passage takes about as long to write as this many words.
-const words_per_passage = 32
-
-// Returns the parts in order. Each list has at least one, for its brackets.
-pub fn Report.parts(self, size: Size = usual_part_size) -> List<Part> {
+// Returns the first book word of each part, and one past its last. There's always at least one.
+pub fn Report.parts(self, size: Size = usual_part_size) -> List<(Size, Size)> {
   require size > 0
 
-  ranges(@book.ids.size, size).map(((first, end)) => Part.words(first, end))
-    + ranges(@passages.size, size.ceil_div(words_per_passage))
-      .map(((first, end)) => Part.passages(first, end))
-}
-
-fn ranges(count: Size, size: Size) -> List<(Size, Size)> {
+  count = @book.ids.size
   List.filled_by(max(count.ceil_div(size), 1), k => (k * size, min((k + 1) * size, count)))
 }
 
+// The report is each part's `words`, and then the `ending` that's made from all their `passages`.
 // Each item is on a line of its own, so that the output suits grep and diff too.
-pub fn Report.text(self, part: Part) -> List<u8> {
+pub fn Report.words(self, first: Size, end: Size) -> List<u8> {
   var out = List<u8>()
-  match part {
-    :words(first, end) => {
-      if first == 0 {
-        out.extend("\{\"score\":{@aligned.score(@book.ids, @narration.ids)},\n\"words\":[")
-      }
+  if first == 0 { out.extend("\{\"score\":{@score},\n\"words\":[") }
+  @write_words(first, end, edit out)
+  out
+}
 
-      @write_words(first, end, edit out)
-    }
-    :passages(first, end) => {
-      if first == 0 { out.extend("\n],\n\"passages\":[") }
-      for i in first..end {
-        out.extend(if i == 0 { "\n" } else { ",\n" })
-        out.extend(json.encode(@timed_passage(@passages[i])))
-      }
-
-      if end == @passages.size { out.extend("\n]}\n") }
-    }
+pub fn Report.passages(self, first: Size, end: Size) -> List<u8> {
+  var out = List<u8>()
+  for passage in passages.find(@aligned, @book.ids, @narration.ids, @min_passage, first, end) {
+    out.extend(",\n")
+    out.extend(json.encode(@timed_passage(passage)))
   }
 
   out
+}
+
+pub fn ending(all_passages: [u8]) -> List<u8> {
+  concat(["\n],\n\"passages\":[", all_passages.strip_prefix(",") else all_passages, "\n]}\n"])
 }
 
 // Most lines are a little shorter than this.

@@ -6,7 +6,9 @@ fn text_of(book_text: Str, heard: Str, part_size: Size = usual_part_size) -> Tex
   book = samples.book_of(book_text)
   narration = samples.transcript_of(heard, book.vocabulary)
   report = build(book, narration, 2, 1)
-  report.parts(part_size).flat_map(part => report.text(part)).utf8_lossy()
+  parts = report.parts(part_size)
+  words = parts.flat_map(((first, end)) => report.words(first, end))
+  (words + ending(parts.flat_map(((first, end)) => report.passages(first, end)))).utf8_lossy()
 }
 
 data Word { text: Text, offset: Size, start_ms: Millis, end_ms: Millis, estimated: Bool }
