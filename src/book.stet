@@ -2,7 +2,7 @@
 import ./alignment { WordId }
 import ./packed { Packed }
 import ./vocabulary { Key, Vocabulary, batch_size, not_in_book }
-import ./wording { Speller, Spellings }
+import ./wording { Speller, Spellings, room_for }
 import ./words
 
 // A chunk can end with any of these, since no word has one.
@@ -44,9 +44,10 @@ pub fn common_words(sample: Str) -> Vocabulary {
 pub simd fn scan(text: Str, offset: Size, common: Vocabulary) -> Chunk {
   room = text.size / bytes_per_word
   var ids = List<WordId>(), rare = List<Rare>(), long_keys = List<Text>()
-  var spellings = Spellings.new(room), offsets = Packed.new(), line_ends = List<Size>()
+  var spellings = Spellings.new(), offsets = Packed.new(), line_ends = List<Size>()
   ids.reserve(room)
   rare.reserve(room / 4)
+  spellings.reserve(room)
   offsets.reserve(room)
 
   var at: Size = 0
@@ -80,17 +81,24 @@ pub type Book {
   line_ends: List<Size>,
 }
 
-// Returns a book with no words yet, for a text of about this many bytes. Its chunks have to be
-// scanned with the same common words.
-pub fn Book.new(text_size: Size, common: Vocabulary) -> Book {
-  room = text_size / bytes_per_word
-  var ids = List<WordId>(), offsets = Packed.new()
-  ids.reserve(room)
-  offsets.reserve(room)
-  Book { vocabulary: common, ids, offsets, spellings: Spellings.new(room), line_ends: [] }
+// Returns a book with no words yet. Its chunks have to be scanned with the same common words.
+pub fn Book.new(common: Vocabulary) -> Book {
+  Book {
+    vocabulary: common,
+    ids: [],
+    offsets: Packed.new(),
+    spellings: Spellings.new(),
+    line_ends: [],
+  }
 }
 
-pub simd fn Book.add(edit self, take chunk: Chunk) {
+// Adds a chunk, after making room for `count` like it.
+pub simd fn Book.add(edit self, take chunk: Chunk, count: Size) {
+  room = room_for(count, chunk.ids.size)
+  @ids.reserve(room)
+  @offsets.reserve(room)
+  @spellings.reserve(room)
+
   var long_keys = chunk.long_keys[..]
   first = @ids.size
   @ids.extend(chunk.ids)

@@ -6,12 +6,13 @@ import io
 pub data Cuts { size: Size where it > 0, ends: AsciiSet }
 
 // Passes `scan` each chunk and its offset in the file, and passes `add` the results in order.
+// With the first comes how many such chunks would fill the file, to make room for, and then 1.
 pub fn fold<S: Owned + Copy, R: Owned + Copy>(
   path: Path,
   cuts: Cuts,
-  initial: fn(Size) -> S,
+  initial: fn() -> S,
   scan: concurrent fn(Str, Size) -> R,
-  add: concurrent fn(edit S, take R),
+  add: concurrent fn(edit S, take R, Size),
 ) -> S {
   if io.stat(path) is some(stat) and stat.kind == :file and stat.size > cuts.size {
     if fold_file(path, cuts, initial, scan, add) is some(result) { return result }
@@ -38,9 +39,9 @@ pub fn sample(path: Path, size: Size) -> Text {
 fn fold_file<S: Owned + Copy, R: Owned + Copy>(
   path: Path,
   cuts: Cuts,
-  initial: fn(Size) -> S,
+  initial: fn() -> S,
   scan: concurrent fn(Str, Size) -> R,
-  add: concurrent fn(edit S, take R),
+  add: concurrent fn(edit S, take R, Size),
 ) -> S? {
   file = io.open(path)
   file.fail_if_changed(() => {
@@ -66,15 +67,15 @@ fn fold_by<S: Owned + Copy, R: Owned + Copy>(
   size: Size,
   read_range: concurrent fn(Size, Size) -> List<u8> fails io.Error,
   cuts: Cuts,
-  initial: fn(Size) -> S,
+  initial: fn() -> S,
   scan: concurrent fn(Str, Size) -> R,
-  add: concurrent fn(edit S, take R),
+  add: concurrent fn(edit S, take R, Size),
 ) -> S {
   starts = List.filled_by(size.ceil_div(cuts.size), k => k * cuts.size)
   cores.fold(
     starts,
     :in_order,
-    initial(size),
+    initial(),
     start => {
       // Each cut is after the first end at or past a multiple of the size.
       var bytes = read_range(start, min(start + cuts.size + margin, size))
@@ -88,10 +89,10 @@ fn fold_by<S: Owned + Copy, R: Owned + Copy>(
       }
 
       text = bytes[first..min(last + 1, bytes.size)].utf8() else fail io.error(path, :not_utf8)
-      some(scan(text, start + first))
+      some((scan(text, start + first), if start == 0 { size.ceil_div(text.size) } else { 1 }))
     },
     (edit total, take scanned) => {
-      if take scanned is some(result) { add(edit total, result) }
+      if take scanned is some((result, room)) { add(edit total, result, room) }
     },
   )
 }

@@ -7,9 +7,9 @@ fn chunks_of(bytes: [u8], size: Size) -> List<(Size, Text)> {
   fold(
     "text",
     Cuts { size, ends: ascii_set(" \n") },
-    _ => List<(Size, Text)>(),
+    () => List<(Size, Text)>(),
     (text, offset) => (offset, copy text),
-    (edit chunks, take chunk) => chunks.push(chunk),
+    (edit chunks, take chunk, _) => chunks.push(chunk),
   )
 }
 
@@ -52,12 +52,12 @@ test "a file that's rewritten meanwhile is read again" {
   text = fold(
     "text",
     Cuts { size: 4, ends: ascii_set(" ") },
-    _ => {
+    () => {
       Fs.files["text"] = copy rewritten.bytes
       ""
     },
     (chunk, _) => copy chunk,
-    (edit whole, take chunk) => whole.add(chunk),
+    (edit whole, take chunk, _) => whole.add(chunk),
   )
 
   expect text == rewritten

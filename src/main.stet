@@ -44,7 +44,7 @@ fn read_book(file: cli.File) -> Book {
   chunks.fold(
     file.path(),
     book_cuts,
-    size => Book.new(size, common),
+    () => Book.new(common),
     (text, offset) => book.scan(text, offset, common),
     Book.add,
   ) catch e {

@@ -148,9 +148,9 @@ fn each_chunk<E>(text: Str, size: Size, ends: AsciiSet, visit: fn(Str, Size) fai
 
 pub fn book_of(text: Str, chunk_size: Size = 1000, sample: Str = "") -> books.Book {
   common = books.common_words(sample)
-  var whole = books.Book.new(text.size, common)
+  var whole = books.Book.new(common)
   each_chunk(text, chunk_size, books.chunk_ends, (chunk, offset) => {
-    whole.add(books.scan(chunk, offset, common))
+    whole.add(books.scan(chunk, offset, common), 1)
   })
 
   whole
@@ -161,9 +161,9 @@ pub fn transcript_of(
   vocabulary: Vocabulary,
   chunk_size: Size = 1000,
 ) -> transcripts.Transcript {
-  var whole = transcripts.Lines.new(text.size)
+  var whole = transcripts.Lines.new()
   each_chunk(text, chunk_size, transcripts.chunk_ends, (chunk, offset) => {
-    whole.add(transcripts.scan(chunk, offset, vocabulary))
+    whole.add(transcripts.scan(chunk, offset, vocabulary), 1)
   })
 
   whole.finish()

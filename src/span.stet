@@ -36,11 +36,9 @@ fn Span.point(self, parts: Size, count: Size) -> Millis {
 // The heard words' spans, in order.
 pub type Spans { times: Packed }
 
-pub fn Spans.new(room: Size) -> Spans {
-  var times = Packed.new()
-  times.reserve(2 * room)
-  Spans { times }
-}
+pub fn Spans.new() -> Spans { Spans { times: Packed.new() } }
+
+pub fn Spans.reserve(edit self, more: Size) { @times.reserve(2 * more) }
 
 pub fn Spans.size(self) -> Size { @times.size() / 2 }
 

@@ -2,7 +2,7 @@ import ./models { FewWords }
 import ./plain_report
 
 fn packed(spans: [Span]) -> Spans {
-  var all = Spans.new(0)
+  var all = Spans.new()
   for span in spans { all.push(span) }
   all
 }

@@ -4,7 +4,7 @@ import ./alignment { WordId }
 import ./span { Millis, Span, Spans }
 import ./time_fields { Problem }
 import ./vocabulary { Vocabulary, batch_size, not_in_book }
-import ./wording { Speller, Spellings }
+import ./wording { Speller, Spellings, room_for }
 import ./words { Found, irregular }
 
 pub const chunk_ends = ascii_set("\n")
@@ -30,17 +30,20 @@ pub type Lines {
   bad: BadLine? = none,
 }
 
-// Returns no lines yet, with room for a text of about this many bytes.
-pub fn Lines.new(text_size: Size) -> Lines {
-  room = text_size / bytes_per_word
-  var ids = List<WordId>()
-  ids.reserve(room)
-  Lines { ids, spellings: Spellings.new(room), spans: Spans.new(room) }
+pub fn Lines.new() -> Lines {
+  Lines { ids: [], spellings: Spellings.new(), spans: Spans.new() }
+}
+
+fn Lines.reserve(edit self, more: Size) {
+  @ids.reserve(more)
+  @spellings.reserve(more)
+  @spans.reserve(more)
 }
 
 // `offset` is the chunk's place in the transcript.
 pub simd fn scan(text: Str, offset: Size, vocabulary: Vocabulary) -> Lines {
-  var lines = Lines.new(text.size), found = List<Found>(), at: Size = 0
+  var lines = Lines.new(), found = List<Found>(), at: Size = 0
+  lines.reserve(text.size / bytes_per_word)
   if offset == 0 {
     at = text.size - text.trim_prefix("\u{feff}").trim_prefix("\u{feff}").size
   }
@@ -110,7 +113,8 @@ inline fn Lines.end_last(edit self, next_start: Millis) {
   }
 }
 
-pub fn Lines.add(edit self, take more: Lines) {
+// Adds a chunk's lines, after making room for `count` chunks like it.
+pub fn Lines.add(edit self, take more: Lines, count: Size) {
   if @bad is not none { return }
   if more.first is some(first) {
     @end_last(first.span.start) catch problem {
@@ -118,6 +122,7 @@ pub fn Lines.add(edit self, take more: Lines) {
       return
     }
 
+    @reserve(room_for(count, more.ids.size))
     @ids.extend(more.ids)
     @spellings.append(more.spellings)
     @spans.append(more.spans)

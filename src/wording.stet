@@ -10,10 +10,14 @@ data Irregular { word: Size, end: Size }
 // All that the words' ids leave out.
 pub type Spellings { forms: List<Form>, irregulars: List<Irregular>, letters: List<u8> }
 
-pub fn Spellings.new(room: Size) -> Spellings {
-  var forms = List<Form>()
-  forms.reserve(room)
-  Spellings { forms, irregulars: [], letters: [] }
+pub fn Spellings.new() -> Spellings { Spellings { forms: [], irregulars: [], letters: [] } }
+
+pub fn Spellings.reserve(edit self, more: Size) { @forms.reserve(more) }
+
+// Returns how many words to expect in some chunks that are like one. Far too much room isn't free,
+// since a long list gets its memory 2 MB at a time.
+pub fn room_for(chunks: Size, words_in_one: Size) -> Size {
+  words_in_one + (chunks - 1) * words_in_one * 9 / 8
 }
 
 // Adds a word that was found in `text`.
