@@ -106,7 +106,7 @@ inline fn is_at(book: [WordId], start: Size, phrase: [WordId]) -> Bool {
 type Index { slots: List<u32> } where slots.size > 0
 
 fn Index.of(book: [WordId]) -> Index {
-  var index = Index { slots: List.filled(2 * book.size / stride + 1, 0) }
+  var index = Index { slots: List.filled(phrases.table_size(2 * book.size / stride), 0) }
   for start in 0..book.size - phrase_size + 1 by stride {
     slot = index.slot_of(book[start..][..phrase_size])
     index.slots[slot] = u32.wrap(start / stride)
@@ -118,9 +118,9 @@ fn Index.of(book: [WordId]) -> Index {
 inline fn Index.guess(self, phrase: [WordId]) -> Size { stride * Int(@slots[@slot_of(phrase)]) }
 
 inline fn Index.slot_of(self, phrase: [WordId]) -> Int {
-  var hash: u64 = 0
-  for i in 0..phrase_size { hash = phrases.roll(hash, phrase[i], phrase_size) }
-  Int(phrases.mix(hash).mul_high(u64(@slots.size)))
+  var hash: u32 = 0
+  for i in 0..phrase_size { hash = phrases.stir(hash, phrase[i]) }
+  phrases.scale(hash, u32(@slots.size))
 }
 
 // Keeps as many of the runs as can be, such that their ends rise in the book (patience sorting).

@@ -29,7 +29,7 @@ test pinned {
   "abcdefgh", "abcdefgh"                                       => "abcdefgh"
   "abcdefgh", "abcXefgh"                                       => "abcdefgh"
   "abcdefghijklmnop", "abcdefghjklmnop"                        => "abcde.......mnop"
-  "abcdefghijklmnopqrstuvwxyz", "abcdefghijkjklmnopqrstuvwxyz" => "..................stuvwxyz"
+  "abcdefghijklmnopqrstuvwxyz", "abcdefghijkjklmnopqrstuvwxyz" => "a................rstuvwxyz"
   "abcdefabcdef", "abcdef"                                     => "............"
 }
 
