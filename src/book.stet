@@ -11,7 +11,7 @@ pub const chunk_ends = ascii_set(" \t\n")
 // Room is set aside for a word in every so many bytes, and lists grow if that isn't enough.
 const bytes_per_word = 4
 
-// A word that wasn't among the common ones, and its place in its chunk.
+// A word that wasn't found among the common ones, and its place in its chunk.
 data Rare { word: Size, key: Key }
 
 // A chunk's words. The rare ones have no ids yet, and `long_keys` has those of their keys that are
@@ -27,15 +27,11 @@ pub type Chunk {
 
 // Only one core at a time can add to the vocabulary. So it's started from a sample of the book, and
 // all cores can look up the words in that, which are most of those that they meet.
-pub fn common_words(sample: Str) -> Vocabulary {
-  var common = Vocabulary.new(), at: Size = 0
-  while at < sample.size {
-    while words.next(sample, edit at) is some(word) {
-      if not word.key.is_too_long() { _ = common.add(word.key) }
-    }
-
-    at += 1
-  }
+pub simd fn common_words(sample: Str) -> Vocabulary {
+  var common = Vocabulary.new()
+  words.each_word(sample, word => {
+    if not word.key.is_too_long() { _ = common.add(word.key) }
+  })
 
   common
 }
@@ -44,29 +40,27 @@ pub fn common_words(sample: Str) -> Vocabulary {
 pub simd fn scan(text: Str, offset: Size, common: Vocabulary) -> Chunk {
   room = text.size / bytes_per_word
   var ids = List<WordId>(), rare = List<Rare>(), long_keys = List<Text>()
-  var spellings = Spellings.new(), offsets = Packed.new(), line_ends = List<Size>()
+  var spellings = Spellings.new(), offsets = Packed.new()
   ids.reserve(room)
   rare.reserve(room / 4)
   spellings.reserve(room)
   offsets.reserve(room)
+  words.each_word(text, word => {
+    if word.key.is_too_long() { long_keys.push(words.key_text(text[word.start..word.end])) }
 
-  var at: Size = 0
-  loop {
-    while words.next(text, edit at) is some(word) {
-      id = common.find(word.key)
-      if id == not_in_book {
-        rare.push(Rare { word: ids.size, key: word.key })
-        if word.key.is_too_long() { long_keys.push(words.key_text(text[word.start..word.end])) }
-      }
+    // No branch could guess which words are rare, so each is pushed, and most are dropped again.
+    id = common.find_quickly(word.key)
+    rare.push(Rare { word: ids.size, key: word.key })
+    rare.truncate(rare.size - Int(id != not_in_book))
+    ids.push(id)
+    spellings.push(word.form, text, word.start, word.end)
+    offsets.push(offset + word.start)
+  })
 
-      ids.push(id)
-      spellings.push(word.form, text, word.start, word.end)
-      offsets.push(offset + word.start)
-    }
-
-    if at == text.size { break }
-    line_ends.push(offset + at)
-    at += 1
+  var line_ends = List<Size>(), line_start: Size = 0
+  while text.bytes[line_start..].find('\n') is some(size) {
+    line_ends.push(offset + line_start + size)
+    line_start += size + 1
   }
 
   Chunk { ids, rare, long_keys, spellings, offsets, line_ends }

@@ -34,7 +34,7 @@ Options is cli.Cli {
 type Failure = bad_transcript(Text) | read_failed(Text) | write_failed(Text)
 
 // A chunk, and what's made from it, should stay in the second-level cache.
-const book_cuts = Cuts { size: 1 << 16, ends: book.chunk_ends }
+const book_cuts = Cuts { size: 1 << 15, ends: book.chunk_ends }
 const transcript_cuts = Cuts { size: 1 << 17, ends: transcript.chunk_ends }
 
 const sample_size = 1 << 16

@@ -1,5 +1,6 @@
 // Reads a timed transcript, whose lines are START END WORD. It's put together from chunks that can
 // be scanned at the same time.
+import hint
 import ./alignment { WordId }
 import ./span { Millis, Span, Spans }
 import ./time_fields { Problem }
@@ -89,15 +90,28 @@ inline fn Lines.scan_line(edit self, text: Str, edit at: Size, edit found: List<
   }
 
   if fields.end < fields.start { fail Problem.ends_early }
-  at = fields.rest
   before = found.size
-  while words.next(text, edit at) is some(word) { found.push(word) }
+  if words.last_on_line(text, fields.rest) is some((word, line_end)) {
+    found.push(word)
+    at = line_end
+  } else {
+    at = find_words(text, fields.rest, edit found)
+  }
+
   count = found.size - before
   if count == 0 { return }
   entry = Entry { line: @count, span: Span { start: fields.start, end: fields.end }, words: count }
   if @first is none { @first = entry }
   @end_last(entry.span.start)
   @last = entry
+}
+
+// Adds the words from `start` on, and returns where their line ends.
+fn find_words(text: Str, start: Size, edit found: List<Found>) -> Size {
+  hint.no_inline()
+  var at = start
+  while words.next(text, edit at) is some(word) { found.push(word) }
+  at
 }
 
 // Gives the last entry's words their times, now that the next one's start is known.

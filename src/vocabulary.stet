@@ -57,6 +57,14 @@ inline fn Vocabulary.slot_of(self, key: Key) -> Int {
 
 pub inline fn Vocabulary.find(self, key: Key) -> WordId { @slots[@slot_of(key)] }
 
+// Returns the key's id if it's in the first slot that it could be in, and otherwise `not_in_book`.
+// That takes no branch.
+pub inline fn Vocabulary.find_quickly(self, key: Key) -> WordId {
+  id = @slots[@home_of(key)]
+  known = @keys[id]
+  id * WordId(Int((known.low ^ key.low) | (known.high ^ key.high) == 0))
+}
+
 pub fn Vocabulary.find_long(self, key: Str) -> WordId { @long.get(key) else not_in_book }
 
 // Returns the key's id, which is the next unused one if it's new.

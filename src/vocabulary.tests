@@ -7,6 +7,10 @@ test "it gives the ids that a map does, as it grows" (repeats: List<u16>) {
     found = if is_long { known.find_long(text) } else { known.find(Key.of(text)) }
     expect found == (plain.get(text) else not_in_book)
 
+    if not is_long {
+      expect [found, not_in_book].has(known.find_quickly(Key.of(text)))
+    }
+
     unused = WordId(plain.size + 1)
     id = if is_long { known.add_long(text) } else { known.add(Key.of(text)) }
     expect id == plain.get_or_insert(text, unused)

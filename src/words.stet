@@ -18,30 +18,64 @@ pub data Found { start: Size, end: Size, key: Key, form: Form }
 pub inline fn next(text: Str, edit at: Size) -> Found? {
   bytes = text.bytes
   while at < bytes.size {
-    if is_simple(bytes[at]) {
-      word = simple_word(bytes, at) else any_word(text, at)
+    if could_start(bytes[at]) and word_at(text, at) is some(word) {
       at = word.end
       return word
     }
 
     if bytes[at] == '\n' { break }
-    if bytes[at] < 0x80 {
-      at += 1
-      continue
-    }
-
-    char = char_at(text, at) else panic("a text has only whole characters")
-    if is_letter_or_number(char) {
-      word = any_word(text, at)
-      at = word.end
-      return word
-    }
-
-    at += char.utf8_size()
+    at += 1
   }
 
   none
 }
+
+// Returns the word at `start` and where its line ends, if it's a simple word that's last on the
+// line.
+pub inline fn last_on_line(bytes: [u8], start: Size) -> (Found, Size)? {
+  word = try simple_word(bytes, start)
+  line_end = word.end + Int(bytes[word.end] == '\r')
+  if word.end > start and bytes[line_end] == '\n' { (word, line_end) } else { none }
+}
+
+// Passes `visit` each of a text's words. It looks for their starts 64 bytes at a time, so one word
+// needn't wait for the end of the one before.
+pub inline fn each_word(text: Str, visit: fn(Found)) {
+  bytes = text.bytes
+  var at: Size = 0, block: Size = 0, carry: u64 = 0
+  while block + 64 <= bytes.size {
+    window = bytes[block..][..64]
+    simple = masks.bitmask_x64(k => is_simple(window[k]))
+    var starts = (simple & ~((simple <<% 1) | carry)) | masks.bitmask_x64(k => window[k] >= 0xc0)
+    carry = simple >> 63
+    while starts != 0 {
+      start = block + masks.first_set_bit(starts)
+      starts = masks.clear_first_set_bit(starts)
+      if start < at { continue }
+      word = word_at(text, start) else continue
+      visit(word)
+      at = word.end
+    }
+
+    block += 64
+  }
+
+  for start in block..bytes.size {
+    if start < at or not could_start(bytes[start]) { continue }
+    word = word_at(text, start) else continue
+    visit(word)
+    at = word.end
+  }
+}
+
+// Returns the word at a byte that could start one, if it does.
+inline fn word_at(text: Str, start: Size) -> Found? {
+  if text[start] < 0x80 { return simple_word(text, start) else any_word(text, start) }
+  char = char_at(text, start) else panic("a text has only whole characters")
+  if is_letter_or_number(char) { any_word(text, start) } else { none }
+}
+
+inline fn could_start(byte: u8) -> Bool { is_simple(byte) | (byte >= 0xc0) }
 
 inline fn is_simple(byte: u8) -> Bool { ((byte | capital) -% 'a' < 26) | (byte -% '0' < 10) }
 
@@ -54,8 +88,7 @@ inline fn simple_word(bytes: [u8], start: Size) -> Found? {
   if bytes.size - start < max_key_size + 2 { return none }
   window = bytes[start..][..max_key_size + 2]
   size = (~masks.bitmask_x16(k => is_simple(window[k]))).trailing_zeros()
-  after = window[size]
-  if after > ' ' and could_go_on(after, window[size + 1]) { return none }
+  if joins_after[window[size]] & joins_before[window[size + 1]] != 0 { return none }
 
   // Digits already have the bit that makes a letter small.
   (mask, small) = (byte_masks[size], u64(capital) * 0x0101_0101_0101_0101)
@@ -70,11 +103,29 @@ inline fn simple_word(bytes: [u8], start: Size) -> Found? {
   }
 }
 
-inline fn could_go_on(after: u8, second: u8) -> Bool {
-  (after >= 0x80)
-    | (after == '\'')
-    | is_simple(after)
-    | (((after == '.') | (after == ',')) & second.is_digit())
+// A word may go on through the two bytes after it only if their entries here share a bit. One bit
+// is for whatever comes second, and the other for a digit.
+const joins_after: [u8; 256] = byte_table(join_bits)
+const joins_before: [u8; 256] = byte_table(digit_bits)
+
+fn join_bits(byte: u8) -> u8 {
+  if byte >= 0x80 or byte == '\'' or is_simple(byte) {
+    1
+  } else if byte is '.' | ',' {
+    2
+  } else {
+    0
+  }
+}
+
+fn digit_bits(byte: u8) -> u8 {
+  if byte.is_digit() { 3 } else { 1 }
+}
+
+fn byte_table(entry: fn(u8) -> u8) -> [u8; 256] {
+  var entries = [u8(0); 256]
+  for byte in 0..256 { entries[byte] = entry(u8(byte)) }
+  entries
 }
 
 fn any_word(text: Str, start: Size) -> Found {

@@ -91,6 +91,9 @@ fn check_against_plain(text: Str) {
   }
 
   expect next_on_any_line(text, edit at) is none
+  var visited = List<Found>()
+  each_word(text, word => visited.push(word))
+  expect visited == split(text)
 }
 
 test "it finds the words and keys that the plain version does" (seed: u64, text: Text) {
