@@ -24,7 +24,7 @@ pub fn print(result: Report) {
     )
 
     add(writer.pending)
-    add(report.ending(writer.held))
+    report.write_ending(writer.held, add)
   })
 }
 

@@ -8,7 +8,7 @@ import ./book { Book }
 import ./decimals { Decimals }
 import ./passages { Passage }
 import ./span { Millis }
-import ./timing
+import ./timing { Timing }
 import ./transcript { Transcript }
 import ./walk { Tiling }
 
@@ -62,7 +62,7 @@ pub fn Report.parts(self, size: Size = usual_part_size) -> List<(Size, Size)> {
   List.filled_by(max(count.ceil_div(size), 1), k => (k * size, min((k + 1) * size, count)))
 }
 
-// The report is each part's `words`, and then the `ending` that's made from all their `passages`.
+// The report is each part's `words`, and then the ending that's made from all their `passages`.
 // Each item is on a line of its own, so that the output suits grep and diff too.
 pub fn Report.words(self, first: Size, end: Size) -> List<u8> {
   var out = List<u8>()
@@ -81,8 +81,24 @@ pub fn Report.passages(self, first: Size, end: Size) -> List<u8> {
   out
 }
 
-pub fn ending(all_passages: [u8]) -> List<u8> {
-  concat(["\n],\n\"passages\":[", all_passages.strip_prefix(",") else all_passages, "\n]}\n"])
+pub fn write_ending<E>(all_passages: [u8], add: fn([u8]) fails E) {
+  add("\n],\n\"passages\":[")
+  add(all_passages.strip_prefix(",") else all_passages)
+  add("\n]}\n")
+}
+
+// Checks that no word starts before the one before it ends, even if that's in another part.
+fn Report.timings(self, first: Size, end: Size) -> List<Timing> {
+  (book, heard, spans) = (@book.ids[..], @narration.ids[..], @narration.spans)
+  previous = timing.time_words(@aligned, book, heard, spans, max(first - 1, 0), first)
+  timings = timing.time_words(@aligned, book, heard, spans, first, end)
+  var now = previous.last()?.span.end else 0
+  for timed in timings {
+    if timed.span.start < now { panic("a word's time runs backward") }
+    now = timed.span.end
+  }
+
+  timings
 }
 
 // Most lines are a little shorter than this.
@@ -93,7 +109,7 @@ const after_word = 64 + 3 * decimals.max_size + 16
 
 // No word has a character that JSON escapes.
 simd fn Report.write_words(self, first: Size, end: Size, edit out: List<u8>) {
-  timings = timing.time_words(@aligned, @book.ids, @narration.ids, @narration.spans, first, end)
+  timings = @timings(first, end)
   offsets = @book.offsets.unpack(first, end)
   var speller = @book.speller(first), bytes = Decimals.new(), millis = Decimals.new(), at = out.size
   out.grow_by(line_size * timings.size, 0)

@@ -7,8 +7,10 @@ fn text_of(book_text: Str, heard: Str, part_size: Size = usual_part_size) -> Tex
   narration = samples.transcript_of(heard, book.vocabulary)
   report = build(book, narration, 2, 1)
   parts = report.parts(part_size)
-  words = parts.flat_map(((first, end)) => report.words(first, end))
-  (words + ending(parts.flat_map(((first, end)) => report.passages(first, end)))).utf8_lossy()
+  var text = parts.flat_map(((first, end)) => report.words(first, end))
+  held = parts.flat_map(((first, end)) => report.passages(first, end))
+  write_ending(held, piece => text.extend(piece))
+  text.utf8_lossy()
 }
 
 data Word { text: Text, offset: Size, start_ms: Millis, end_ms: Millis, estimated: Bool }
