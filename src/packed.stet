@@ -7,6 +7,11 @@ const max_step = 0xffff
 
 // `base` is the last block's.
 pub type Packed { steps: List<u16>, blocks: List<Block>, base: Size }
+  claim @blocks.size > 0 and @blocks[0].first == 0
+  claim every block in @blocks { block.first <= @steps.size }
+  claim every i in 0..@blocks.size {
+    every j in i..@blocks.size { @blocks[i].first <= @blocks[j].first }
+  }
 
 pub fn Packed.new() -> Packed {
   Packed { steps: [], blocks: [Block { first: 0, base: 0 }], base: 0 }
@@ -17,25 +22,30 @@ pub fn Packed.size(self) -> Size { @steps.size }
 pub fn Packed.reserve(edit self, more: Size) { @steps.reserve(more) }
 
 pub inline fn Packed.push(edit self, number: Size) {
-  if not (0 <= number - @base <= max_step) { @start_block(@steps.size, number) }
+  if not (0 <= number - @base <= max_step) { @start_block(number) }
   @steps.push(u16(number - @base))
 }
 
-fn Packed.start_block(edit self, first: Size, base: Size) {
-  @blocks.push(Block { first, base })
+fn Packed.start_block(edit self, base: Size) {
+  @blocks.push(Block { first: @steps.size, base })
   @base = base
 }
 
 pub fn Packed.append(edit self, more: Packed) {
-  for block in more.blocks { @start_block(@steps.size + block.first, block.base) }
+  shift = @steps.size
+  @blocks.append(more.blocks.map(block => Block { first: shift + block.first, base: block.base }))
+  @base = more.base
   @steps.extend(more.steps)
 }
 
 fn Packed.block_of(self, index: Size) -> Size {
+  claim result < @blocks.size and @blocks[result].first <= index
+  claim result + 1 == @blocks.size or index < @blocks[result + 1].first
+
   @blocks.partition_point(block => block.first <= index) - 1
 }
 
-pub fn Packed.at(self, index: Size) -> Size {
+pub fn Packed.at(self, index: Size) -> Int {
   require index < @size()
 
   @blocks[@block_of(index)].base + @steps[index]
@@ -44,12 +54,26 @@ pub fn Packed.at(self, index: Size) -> Size {
 // Returns the numbers from index `start` up to `end`.
 pub simd fn Packed.unpack(self, start: Size, end: Size) -> List<Int> {
   require start <= end <= @size()
+  claim result.size == end - start
+  claim every i, number in result { number == @at(start + i) }
 
   var numbers = List<Int>(), block = @block_of(start)
   numbers.reserve(end - start)
   while start + numbers.size < end {
+    invariant every i, number in numbers { number == @at(start + i) }
+    invariant start + numbers.size == end
+      or (block < @blocks.size and @blocks[block].first <= start + numbers.size)
+
     (base, block_end) = (@blocks[block].base, min(@blocks.get(block + 1)?.first else end, end))
-    for step in @steps[start + numbers.size..block_end] { numbers.push(base + step) }
+    from = start + numbers.size
+    for done, step in @steps[from..block_end] {
+      invariant start + numbers.size == from + done
+      invariant every i, number in numbers { number == @at(start + i) }
+
+      prove @block_of(from + done) == block
+      numbers.push(base + step)
+    }
+
     block += 1
   }
 

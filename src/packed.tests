@@ -21,7 +21,7 @@ test "it holds what a plain list does" (changes: List<Change>, from: u8, count: 
   whole.append(part)
   whole.push(number)
   plain.push(number)
-  expect List.filled_by(whole.size(), i => Int(whole.at(i))) == plain
+  expect List.filled_by(whole.size(), i => whole.at(i)) == plain
   start = Int(from) % (plain.size + 1)
   end = min(start + count, plain.size)
   expect whole.unpack(start, end) == plain[start..end]

@@ -58,6 +58,11 @@ const usual_part_size = 2048
 pub fn Report.parts(self, size: Size = usual_part_size) -> List<(Size, Size)> {
   require size > 0
 
+  // Each of the book's words is in one part, and the parts are in order.
+  claim result.size > 0 and result[0].0 == 0 and result[result.size - 1].1 == @book.ids.size
+  claim every part in result { part.0 <= part.1 }
+  claim every i in 1..result.size { result[i - 1].1 == result[i].0 }
+
   count = @book.ids.size
   List.filled_by(max(count.ceil_div(size), 1), k => (k * size, min((k + 1) * size, count)))
 }

@@ -58,7 +58,16 @@ pub fn Spans.between(self, first: Size, end: Size) -> Span {
   }
 }
 
+pub spec fn Spans.has(self, index: Int, span: Span) -> Bool {
+  0 <= index < @size()
+    and @times.at(2 * index) == span.start
+    and @times.at(2 * index + 1) == span.end
+}
+
 pub fn Spans.unpack(self, first: Size, end: Size) -> List<Span> {
+  claim result.size == end - first
+  claim every i, span in result { @has(first + i, span) }
+
   times = @times.unpack(2 * first, 2 * end)
   List.filled_by(end - first, i => Span { start: times[2 * i], end: times[2 * i + 1] })
 }

@@ -1,5 +1,5 @@
 // Gives each book word its time in the recording.
-import ./alignment { Alignment, Pair, WordId }
+import ./alignment { Alignment, Pair, Run, WordId }
 import ./span { Span, Spans }
 
 pub data Timing { span: Span, is_estimated: Bool }
@@ -17,6 +17,18 @@ pub fn time_words(
   require book.size == aligned.book_size,
     heard.size == aligned.heard_size,
     first <= end <= book.size
+  claim result.size == end - first
+
+  // A word that isn't marked was really said, and at exactly that time.
+  claim every i, timing in result {
+    timing.is_estimated
+      or any j, word in heard { word == book[first + i] and spans.has(j, timing.span) }
+  }
+
+  // A word is marked unless the alignment pairs it with the same word.
+  claim every i, timing in result {
+    timing.is_estimated or any run in aligned.runs { has_match(run, first + i, book, heard) }
+  }
 
   var timings = List<Timing>(), later = aligned.runs_from(first)
   var previous = aligned.runs[..aligned.runs.size - later.size].last()?.end()
@@ -41,4 +53,9 @@ pub fn time_words(
   }
 
   timings
+}
+
+spec fn has_match(run: Run, word: Int, book: [WordId], heard: [WordId]) -> Bool {
+  run.start.book <= word < run.start.book + run.size
+    and book.get(word) == heard.get(run.start.heard + word - run.start.book)
 }
