@@ -1,6 +1,5 @@
 // Writes a series of nearby numbers in decimal. Only their last four digits are worked out each
 // time.
-import hint
 
 // No number takes more, and a write may spoil this many bytes.
 pub const max_size = 20
@@ -37,7 +36,6 @@ pub inline fn Decimals.write(edit self, number: Size, edit out: [u8], at: Size) 
 }
 
 fn Decimals.near(number: Size) -> Decimals {
-  hint.no_inline()
   var leading = [u8(0); 16]
   size = write_small(number / 10_000, edit leading)
   Decimals { low: number - number % 10_000, leading, size }
@@ -45,7 +43,6 @@ fn Decimals.near(number: Size) -> Decimals {
 
 // Writes a digit at a time, and returns how many there are.
 fn write_small(number: Size, edit out: [u8]) -> LeadingSize {
-  hint.no_inline()
   size = u64(max(number, 1)).ilog10() + 1
   var rest = number
   for i in reverse 0..size {

@@ -1,5 +1,4 @@
 // Reads the START END that a line of the transcript begins with.
-import hint
 import masks
 import ./span { Millis, max_millis }
 
@@ -20,7 +19,6 @@ pub inline fn read(text: Str, at: Size) -> Fields? {
 }
 
 fn read_any(text: Str, at: Size) -> Fields? {
-  hint.no_inline()
   line = text[at..at + text.bytes[at..].find_or_end('\n')].trim_end()
   if line.is_blank() { return none }
   (start_field, after_start) = cut_field(line.trim_start())

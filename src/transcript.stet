@@ -1,6 +1,5 @@
 // Reads a timed transcript, whose lines are START END WORD. It's put together from chunks that can
 // be scanned at the same time.
-import hint
 import ./alignment { WordId }
 import ./span { Millis, Span, Spans }
 import ./time_fields { Problem }
@@ -108,7 +107,6 @@ inline fn Lines.scan_line(edit self, text: Str, edit at: Size, edit found: List<
 
 // Adds the words from `start` on, and returns where their line ends.
 fn find_words(text: Str, start: Size, edit found: List<Found>) -> Size {
-  hint.no_inline()
   var at = start
   while words.next(text, edit at) is some(word) { found.push(word) }
   at

@@ -1,5 +1,4 @@
 // Gives each of the book's distinct words an id.
-import hint
 import ./alignment { WordId }
 
 pub const max_key_size = 16
@@ -74,7 +73,6 @@ pub inline fn Vocabulary.add(edit self, key: Key) -> WordId {
 }
 
 fn Vocabulary.add_new(edit self, key: Key) -> WordId {
-  hint.no_inline()
   if 2 * @keys.size > @slots.size {
     @slots = List.filled(4 * @slots.size, not_in_book)
     for id, known in @keys {

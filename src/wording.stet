@@ -1,5 +1,4 @@
 // Keeps the words of a text, without the text. Nearly all can be spelled again from their keys.
-import hint
 import ./alignment { WordId }
 import ./vocabulary { Vocabulary, max_key_size }
 import ./words { Form, capital, irregular }
@@ -27,7 +26,6 @@ pub inline fn Spellings.push(edit self, form: Form, text: [u8], start: Size, end
 }
 
 fn Spellings.keep_letters(edit self, letters: [u8]) {
-  hint.no_inline()
   @letters.extend(letters)
   @irregulars.push(Irregular { word: @forms.size, end: @letters.size })
 }

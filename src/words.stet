@@ -1,5 +1,4 @@
 // Splits text into words, and decides which words match.
-import hint
 import masks
 import unicode
 import ./vocabulary { Key, max_key_size }
@@ -129,7 +128,6 @@ fn byte_table(entry: fn(u8) -> u8) -> [u8; 256] {
 }
 
 fn any_word(text: Str, start: Size) -> Found {
-  hint.no_inline()
   end = word_end(text, start, char_at(text, start) else panic("a word has a first character"))
   word_key = key_text(text[start..end])
   if word_key.size > max_key_size {
