@@ -30,5 +30,17 @@ expect_text err 'line 1 of the transcript'
 expect_exit 2 "$PROGRAM" missing heard
 expect_text err 'no such file or folder'
 
+# This book takes several chunks to read, and its report several blocks to write.
+seq 30000 > long
+expect_exit 0 "$PROGRAM" long heard
+mkfifo pipe
+cat long > pipe &
+"$PROGRAM" pipe heard | cmp - out
+
+if [ -c /dev/full ]; then
+  expect_exit 3 sh -c '"$PROGRAM" long heard > /dev/full'
+  expect_text err 'the output is incomplete'
+fi
+
 expect_exit 0 "$PROGRAM" --help
 expect_text out usage

@@ -90,6 +90,21 @@ def test_best_score(rng):
     assert check_thread_counts(book, heard)["score"] == best_score(book, heard)
 
 
+def test_best_score_of_a_reading(rng):
+    # This one has pins, so most of its table is left out.
+    book = make_book(2500, 40, rng)
+    heard, _ = narrate(book, rng)
+    assert len(book) * len(heard) >= 1 << 22
+    assert check_thread_counts(book, heard)["score"] == best_score(book, heard)
+
+
+def test_a_chapter_that_is_printed_twice(rng):
+    # Nothing in the chapter is a pin, so one piece gets all the threads and the rest are shared.
+    opening, chapter, ending = (make_book(size, 2000, rng) for size in [30_000, 5000, 30_000])
+    book = opening + chapter + chapter + ending
+    check_thread_counts(book, narrate(opening + chapter + ending, rng)[0])
+
+
 def test_ties_in_a_long_book(rng):
     # Here the tiles that are filled again get threads too.
     check_thread_counts(make_book(70_000, 3, rng), make_book(68_000, 3, rng))
@@ -107,7 +122,8 @@ def test_a_book_as_long_as_war_and_peace(rng):
     write_inputs(book, heard)
     start = time.monotonic()
     output = run()
-    print(f"{len(book)} by {len(heard)} words took {time.monotonic() - start:.1f} s")
+    print(f"{len(book)} by {len(heard)} words took {time.monotonic() - start:.2f} s")
+    assert run("--threads", "1") == output
 
     words = json.loads(output)["words"]
     check_rules(words, book, heard)
@@ -121,6 +137,8 @@ def test_a_book_as_long_as_war_and_peace(rng):
 if __name__ == "__main__":
     for test in [
         test_best_score,
+        test_best_score_of_a_reading,
+        test_a_chapter_that_is_printed_twice,
         test_ties_in_a_long_book,
         test_more_words_than_two_bytes_can_number,
         test_a_book_as_long_as_war_and_peace,
