@@ -34,6 +34,12 @@ pub data Alignment { book_size: Size, heard_size: Size, runs: List<Run> }
         and runs[i - 1].start.heard + runs[i - 1].size <= runs[i].start.heard
     }
 
+pub proof fn Alignment.runs_are_apart(self) {
+  claim every j, later in @runs {
+    every i in 0..j { @runs[i].start.book + @runs[i].size <= later.start.book }
+  }
+}
+
 pub fn Alignment.end(self) -> Pair { Pair { book: @book_size, heard: @heard_size } }
 
 // Returns the runs that have a book word or any after it.

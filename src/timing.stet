@@ -30,23 +30,59 @@ pub fn time_words(
     timing.is_estimated or any run in aligned.runs { has_match(run, first + i, book, heard) }
   }
 
+  // A paired word has its partner's times, and is marked only if it was misheard.
+  claim every i, timing in result {
+    every run in aligned.runs { follows_run(timing, run, first + i, book, heard, spans) }
+  }
+
   var timings = List<Timing>(), later = aligned.runs_from(first)
   var previous = aligned.runs[..aligned.runs.size - later.size].last()?.end()
     else Pair { book: 0, heard: 0 }
   timings.reserve(end - first)
   while first + timings.size < end {
+    invariant later.size <= aligned.runs.size
+      and later == aligned.runs[aligned.runs.size - later.size..]
+    invariant first + timings.size == end or every k, run in aligned.runs {
+      (k < aligned.runs.size - later.size) == (run.start.book + run.size <= first + timings.size)
+    }
+
+    invariant every i, timing in timings {
+      every run in aligned.runs { follows_run(timing, run, first + i, book, heard, spans) }
+    }
+
     word = first + timings.size
+    proof aligned.runs_are_apart()
     next = later.first()?.start else aligned.end()
     if word < next.book {
+      prove every run in aligned.runs {
+        run.start.book + run.size <= word or next.book <= run.start.book
+      }
+
       pause = spans.between(previous.heard, next.heard)
       for skipped in word..min(next.book, end) {
+        invariant first + timings.size == skipped
+        invariant every i, timing in timings {
+          every run in aligned.runs { follows_run(timing, run, first + i, book, heard, spans) }
+        }
+
         span = pause.part(skipped - previous.book, next.book - previous.book)
         timings.push(Timing { span, is_estimated: true })
       }
     } else {
+      prove every run in aligned.runs {
+        run == later[0]
+          or run.start.book + run.size <= word
+          or next.book + later[0].size <= run.start.book
+      }
+
       (previous, later) = (later[0].end(), later[1..])
       (partner, count) = (next.heard + word - next.book, min(previous.book, end) - word)
       for i, span in spans.unpack(partner, partner + count) {
+        invariant first + timings.size == word + i
+        invariant every k, timing in timings {
+          every run in aligned.runs { follows_run(timing, run, first + k, book, heard, spans) }
+        }
+
         timings.push(Timing { span, is_estimated: book[word + i] != heard[partner + i] })
       }
     }
@@ -58,4 +94,19 @@ pub fn time_words(
 spec fn has_match(run: Run, word: Int, book: [WordId], heard: [WordId]) -> Bool {
   run.start.book <= word < run.start.book + run.size
     and book.get(word) == heard.get(run.start.heard + word - run.start.book)
+}
+
+spec fn follows_run(
+  timing: Timing,
+  run: Run,
+  word: Int,
+  book: [WordId],
+  heard: [WordId],
+  spans: Spans,
+) -> Bool {
+  partner = run.start.heard + word - run.start.book
+  if run.start.book <= word < run.start.book + run.size {
+    spans.has(partner, timing.span)
+      and timing.is_estimated == (book.get(word) != heard.get(partner))
+  }
 }
