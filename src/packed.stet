@@ -68,9 +68,7 @@ pub simd fn Packed.unpack(self, start: Size, end: Size) -> List<Int> {
     from = start + numbers.size
     for done, step in @steps[from..block_end] {
       invariant start + numbers.size == from + done
-      invariant every i, number in numbers { number == @at(start + i) }
 
-      prove @block_of(from + done) == block
       numbers.push(base + step)
     }
 

@@ -40,12 +40,14 @@ pub fn time_words(
     else Pair { book: 0, heard: 0 }
   timings.reserve(end - first)
   while first + timings.size < end {
+    // `later` is the runs that end after the next word.
     invariant later.size <= aligned.runs.size
       and later == aligned.runs[aligned.runs.size - later.size..]
     invariant first + timings.size == end or every k, run in aligned.runs {
       (k < aligned.runs.size - later.size) == (run.start.book + run.size <= first + timings.size)
     }
 
+    // Each paired word so far has its partner's times.
     invariant every i, timing in timings {
       every run in aligned.runs { follows_run(timing, run, first + i, book, heard, spans) }
     }
