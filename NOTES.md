@@ -2,6 +2,11 @@
 
 ## Open questions
 SPEC.md is a brief, so these were decided here. README.md gives each answer in full.
+- **Must the wavefront fill every tile of the table?** It's taken that it needn't. Tiles that no best
+  alignment can cross are left out, and the rest are filled as SPEC.md says. On a good reading that
+  leaves thousands of small pieces, each with a wavefront of its own on one thread, and threads share a
+  wavefront only in a large piece. To fill every tile, have `aligner.align` just return `walk.align`.
+  The output is the same, and 600,000 words take about 6 s in place of 64 ms.
 - **What does a transcript look like?** It's taken to be lines of `START END WORD`, in seconds.
 - **What are the scores?** A match earns 4, a misheard word costs 2, and a run of skipped or extra
   words costs 5 however long it is.

@@ -55,43 +55,68 @@ Ties are settled from the end of the book backward. At each step a pair comes be
 that before an extra word. So when the narrator repeats a phrase, the last take gets the highlight.
 
 ## How it works
+Most of the table can't matter, and is left out. A quick draft follows the narrator through the book.
+Two passes along it find the *pins*, which are pairs that no detour from the draft could do without and
+still score as well. Every best alignment has them, so only the pieces of the table between pins are
+filled, and the answer is the whole table's, ties included. A wrong draft only costs time.
+
+Each piece is filled as a wavefront of tiles. A large piece gets all the threads, and small ones get a
+thread each. A good reading leaves only small ones. With no pins, the whole table is one piece.
+
 | In src/ | |
 |-|-|
+| chunks.stet, book.stet, transcript.stet, time_fields.stet | Read the input in chunks, on every core |
+| words.stet, vocabulary.stet | Split text into words, and give matching words one id |
+| wording.stet, packed.stet | Keep each word's spelling, offset and times in a few bytes, without the text |
+| landmarks.stet, phrases.stet, pins.stet | Guess where the draft goes, and find its pins |
+| aligner.stet | Cuts the table into pieces, and shares them among the threads |
 | cell.stet | Holds differences between scores, which fit in a byte however long the book is |
-| tile.stet | Fills a tile 64 cells at a time, with vectors |
-| schedule.stet, wavefront.stet | Start each of up to 32 by 32 tiles on a thread when its upper and left neighbors finish, and keep only the edges |
-| aligner.stet | Walks back from the end, refilling each tile on its path as a smaller grid |
-| words.stet, transcript.stet | Read the input |
-| timing.stet, passages.stet, report.stet | Turn the alignment into the report |
+| tile.stet, small_tile.stet | Fill a tile 64 cells at a time, with vectors |
+| schedule.stet, wavefront.stet | Start each of up to 32 by 32 tiles when its upper and left neighbors finish, and keep only the edges |
+| walk.stet | Walks back from a piece's end, refilling each tile on its path as a smaller grid |
+| timing.stet, passages.stet, report.stet, decimals.stet, output.stet | Make the report in parts, on every core, and write them in order |
 
-Time grows with the number of cells, and memory only with the number of words. These were measured by
-hand on four 2.1 GHz cores with AVX-512. With only AVX2, the second takes 9 s.
+## Speed
+Memory grows only with the number of words. So does time for a good reading, but without pins it grows
+with the number of cells. These were measured by hand on four 2.1 GHz cores with AVX-512, with the
+report written to a file. The inputs are synthetic, from bench/make_load.py.
 
-| Book words | Cells | 4 threads | 1 thread | Peak memory |
-|-:|-:|-:|-:|-:|
-| 100,000 | 10 billion | 0.3 s | 0.7 s | 31 MB |
-| 600,000 | 350 billion | 5 s | 17 s | 166 MB |
-| 1,800,000 | 3.1 trillion | 45 s | | 450 MB |
+| Book words | Reading | 4 threads | 1 thread | Peak memory |
+|-:|-|-:|-:|-:|
+| 100,000 | 4% misheard | 16 ms | 31 ms | 10 MB |
+| 600,000 | 4% misheard, which is the script's default | 64 ms | 165 ms | 24 MB |
+| 1,800,000 | 4% misheard | 185 ms | 490 ms | 56 MB |
+| 600,000 | 20% misheard | 105 ms | 315 ms | 29 MB |
+| 600,000 | 30% misheard, which leaves too few pins | 5 s | | 98 MB |
+| 600,000 | one text printed twice, which does too | 6 s | | 97 MB |
+
+About 20 of the 64 ms is what the system takes to accept the 56 MB report.
 
 ## How sure it is
-**Proved,** for every run that produces a report:
-- The report has each word that was found in the book once, and in order.
-- Its words' times never run backward, whatever overlaps the transcript has.
+**Proved,** of the alignment that was found:
+- The parts that the report is made in cover each word that was found in the book once, and in order,
+  and each of those words gets one timing.
 - A word is marked as estimated unless the alignment pairs it with a heard word that has the same id,
-  and then it has exactly that word's times.
-- The schedule hands out a tile only after its upper and left neighbors were reported finished, and
-  never says to wait while a tile is ready.
+  and then it isn't marked.
+- A paired word has exactly the times that were stored for its partner.
 
-Splitting text into words, giving matching words one id, reading the times and writing the JSON are only
-tested.
+It's also proved that the schedule hands out a tile only after its upper and left neighbors were
+reported finished, and never says to wait while a tile is ready.
 
-**Checked on every run:** there's one id for each word, the pairs are in order, every tile was filled,
-and the alignment's score, added up afresh, equals the table's best score.
+Splitting text into words, giving matching words one id, reading and storing the times, spelling the
+words again and writing the JSON are only tested. They're compared with the plain versions in
+src/plain_input.tests and src/plain_report.tests.
+
+**Checked on every run:** the words' times never run backward, the pairs are in order, every tile of
+each piece was filled, and each piece's score, added up afresh, equals the best score in its table.
 
 **Only tested:**
 - That the score is the best possible, and that ties follow the rule. Both are compared with a search of
   every alignment on short inputs, and with a whole table on longer ones, for many ways of cutting tiles.
+- That every best alignment has every pin. The argument is at the top of src/pins.stet. Its tests ban
+  each pin from a whole table, and see the score fall.
 - That the vector code agrees with a plain loop, and that its bytes never overflow.
-- That the output is the same at any thread count. test/whole_book.py runs real threads on books that are
-  full of ties, and checks the word rules on one of 600,000 words.
+- That the output is the same at any thread count. test/whole_book.py runs real threads on books with
+  pins and on books that are full of ties, and checks the word rules on one of 600,000 words.
+- That no word is highlighted after the transcript's end.
 - Which passages are listed, and their kinds.

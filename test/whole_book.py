@@ -1,7 +1,7 @@
 #!/usr/bin/env python3
 """Runs the built program on long books, with real threads and real vector instructions.
 
-It takes about 15 seconds on an optimized build, and runs out of time on any other.
+It takes about 20 seconds on an optimized build, and runs out of time on any other.
 """
 import itertools
 import json
