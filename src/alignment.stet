@@ -38,9 +38,25 @@ pub proof fn Alignment.runs_are_apart(self) {
   claim every j, later in @runs {
     every i in 0..j { @runs[i].start.book + @runs[i].size <= later.start.book }
   }
+
+  claim every j, later in @runs {
+    every i in 0..j { @runs[i].start.heard + @runs[i].size <= later.start.heard }
+  }
 }
 
 pub fn Alignment.end(self) -> Pair { Pair { book: @book_size, heard: @heard_size } }
+
+// After the last run comes an empty one, which gives the gap at the end something to come before.
+pub inline fn Alignment.run(self, index: Size) -> Run {
+  @runs.get(index) else Run { start: @end(), size: 0 }
+}
+
+// Returns where the gap before a run starts.
+pub inline fn Alignment.end_before(self, index: Size) -> Pair {
+  require index <= @runs.size
+
+  if index == 0 { Pair { book: 0, heard: 0 } } else { @runs[index - 1].end() }
+}
 
 // Returns the runs that have a book word or any after it.
 pub fn Alignment.runs_from(self, word: Size) -> [Run] {
@@ -59,8 +75,8 @@ pub fn Alignment.score(self, book: [WordId], heard: [WordId]) -> Int {
 pub fn Alignment.score_at(self, index: Size, book: [WordId], heard: [WordId]) -> Int {
   require index <= @runs.size
 
-  previous = if index == 0 { Pair { book: 0, heard: 0 } } else { @runs[index - 1].end() }
-  Run { start, size } = (@runs.get(index) else Run { start: @end(), size: 0 })
+  previous = @end_before(index)
+  Run { start, size } = @run(index)
   matches = count_matches(book[start.book..][..size], heard[start.heard..][..size])
   match_score * matches + misheard_score * (size - matches) - cost_of_gaps(previous, start)
 }

@@ -1,5 +1,6 @@
 // Counts how often each short phrase occurs in the book, in one byte for each word.
 import ./alignment { WordId }
+import ./paths { streak }
 
 pub type PhraseSize = Int where 2 <= it <= 8
 
@@ -19,30 +20,64 @@ data Slot { once: u32 = 0, again: u32 = 0 }
 const phrases_per_slot = 8
 const min_slots = 256
 
-pub type Phrases { size: PhraseSize, slots: List<Slot> }
+pub type Phrases { size: PhraseSize, slots: List<Slot> } where 0 < slots.size <= u32.max_value()
 
 pub simd fn Phrases.of(book: [WordId], size: PhraseSize) -> Phrases {
+  claim result.are_of(book, size)
+
   var slots = List.filled(table_size(max(book.size / phrases_per_slot, min_slots)), Slot {})
-  each_phrase(book, 0, size, u32(slots.size), (_, at, bits) => {
-    edit slot = slots[at]
-    slot.again |= bits & (u32(0) -% u32(Int(slot.once & bits == bits)))
-    slot.once |= bits
-  })
+  var block = Block {}, first = size - 1
+  while first < book.size {
+    invariant has_noted(slots, book, size, first)
+
+    count = block.hash(book, first, size, u32(slots.size), book.size)
+    for i in 0..count {
+      invariant has_noted(slots, book, size, first + i)
+
+      spec before = slots
+      slots[block.places[i]].note(block.bits[i])
+      proof noting_keeps_all(before, slots, book, size, first + i)
+    }
+
+    first += count
+  }
 
   Phrases { size, slots }
 }
 
+inline fn Slot.note(edit self, bits: u32) {
+  claim @is_noted_from(old self, bits)
+
+  @again |= bits & (u32(0) -% u32(Int(@once & bits == bits)))
+  @once |= bits
+}
+
 // For each word from `start` on, says how often the book may have the phrase that ends with it:
 // 0, 1, or 2 for any more.
-pub simd fn Phrases.counts(self, words: [WordId], start: Size) -> List<u8> {
-  require start <= words.size
+pub simd fn Phrases.counts(self, words: [WordId], start: Size, end: Size) -> List<u8> {
+  require start <= end <= words.size
+  claim result.size == end - start
+  claim every i, count in result { count == @count(words, start + i) }
 
-  var counts = List<u8>.filled(words.size - start, 0)
+  var counts = List<u8>.filled(end - start, 0), block = Block {}, first = max(start, @size - 1)
   slots = @slots[..]
-  each_phrase(words, start, @size, u32(slots.size), (end, at, bits) => {
-    slot = slots[at]
-    counts[end - start] = u8(Int(slot.once & bits == bits) + Int(slot.again & bits == bits))
-  })
+  while first < end {
+    invariant every k, count in counts {
+      count == if start + k < first { @count(words, start + k) } else { 0 }
+    }
+
+    count = block.hash(words, first, @size, u32(slots.size), end)
+    for i in 0..count {
+      invariant every k, found in counts {
+        found == if start + k < first + i { @count(words, start + k) } else { 0 }
+      }
+
+      (slot, bits) = (slots[block.places[i]], block.bits[i])
+      counts[first + i - start] = u8(Int(slot.once & bits == bits) + Int(slot.again & bits == bits))
+    }
+
+    first += count
+  }
 
   counts
 }
@@ -50,28 +85,162 @@ pub simd fn Phrases.counts(self, words: [WordId], start: Size) -> List<u8> {
 // Phrases are hashed this many at a time, with vectors.
 const block_size = 256
 
-// Visits each word from `start` on that ends a whole phrase, with the phrase's slot and bits.
-inline fn each_phrase(
+// The slots and the bits of some phrases in a row.
+type Block {
+  places: [u32; block_size] = [0; block_size],
+  bits: [u32; block_size] = [0; block_size],
+}
+
+// Hashes the phrases that end with the words from `first` on, and returns how many it did.
+inline fn Block.hash(
+  edit self,
   words: [WordId],
-  start: Size,
+  first: Size,
   size: PhraseSize,
   slots: u32,
-  visit: fn(Size, u32, u32),
-) {
-  var hashes = [u32(0); block_size], bits = [u32(0); block_size]
-  for first in max(start, size - 1)..words.size by block_size {
-    count = min(words.size - first, block_size)
-    hashes.fill(0)
-    for back in reverse 0..size {
-      for i, word in words[first - back..][..count] { hashes[i] = stir(hashes[i], word) }
-    }
-
-    for i in 0..block_size {
-      spread = stir(hashes[i], 0)
-      bits[i] = (u32(1) << Int(spread >> 27)) | (u32(1) << Int((spread >> 22) & 31))
-      hashes[i] = scale(hashes[i], slots)
-    }
-
-    for i in 0..count { visit(first + i, hashes[i], bits[i]) }
+  end: Size,
+) -> Size {
+  require size - 1 <= first < end <= words.size
+  claim result == min(end - first, block_size)
+  claim every i in 0..result {
+    @places[i] == scale(hash_of(words, first + i, size), slots)
+      and @bits[i] == bits_of(hash_of(words, first + i, size))
   }
+
+  count = min(end - first, block_size)
+  var hashes = [u32(0); block_size]
+  for back in reverse 0..size {
+    invariant every i in 0..count { hashes[i] == hash_of(words, first + i - back, size - back) }
+
+    for i, word in words[first - back..][..count] {
+      invariant every k in 0..count {
+        hashes[k] == hash_of(words, first + k - back - Int(k >= i), size - back - Int(k >= i))
+      }
+
+      hashes[i] = stir(hashes[i], word)
+    }
+  }
+
+  for i in 0..block_size {
+    invariant every k in 0..i {
+      @places[k] == scale(hashes[k], slots) and @bits[k] == bits_of(hashes[k])
+    }
+
+    @bits[i] = bits_of(hashes[i])
+    @places[i] = scale(hashes[i], slots)
+  }
+
+  count
+}
+
+inline fn bits_of(hash: u32) -> u32 {
+  spread = stir(hash, 0)
+  (u32(1) << Int(spread >> 27)) | (u32(1) << Int((spread >> 22) & 31))
+}
+
+// The hash of the phrase that ends with the word at `last`.
+spec fn hash_of(words: [WordId], last: Int, size: Int) -> u32 {
+  if size <= 0 {
+    0
+  } else {
+    stir(hash_of(words, last - 1, size - 1), words.get(last) else 0)
+  }
+}
+
+spec fn has_bits(set: u32, bits: u32) -> Bool { set & bits == bits }
+
+spec fn slot_of(slots: [Slot], hash: u32) -> Slot {
+  slots.get(scale(hash, u32.of(slots.size) else 0)) else Slot {}
+}
+
+spec fn is_met(slots: [Slot], hash: u32) -> Bool {
+  has_bits(slot_of(slots, hash).once, bits_of(hash))
+}
+
+spec fn is_met_again(slots: [Slot], hash: u32) -> Bool {
+  has_bits(slot_of(slots, hash).again, bits_of(hash))
+}
+
+pub spec fn Phrases.count(self, words: [WordId], last: Int) -> Int {
+  hash = hash_of(words, last, @size)
+  if last < @size - 1 { 0 } else { Int(is_met(@slots, hash)) + Int(is_met_again(@slots, hash)) }
+}
+
+pub spec fn Phrases.are_of(self, book: [WordId], size: Int) -> Bool {
+  opaque
+
+  @size == size and has_noted(@slots, book, size, book.size)
+}
+
+// The slots know of each phrase that ends before the word at `end`, and of each repeat.
+spec fn has_noted(slots: [Slot], book: [WordId], size: Int, end: Int) -> Bool {
+  (every last in size - 1..end { is_met(slots, hash_of(book, last, size)) })
+    and every last in size - 1..end {
+      every earlier in size - 1..last {
+        hash = hash_of(book, last, size)
+        hash_of(book, earlier, size) != hash or is_met_again(slots, hash)
+      }
+    }
+}
+
+spec fn Slot.is_noted_from(self, before: Slot, bits: u32) -> Bool {
+  @once == before.once | bits
+    and @again == if has_bits(before.once, bits) { before.again | bits } else { before.again }
+}
+
+proof fn more_bits(set: u32, more: u32, bits: u32) {
+  claim has_bits(set | more, more)
+  claim if has_bits(set, bits) { has_bits(set | more, bits) }
+}
+
+proof fn noting_keeps_all(before: [Slot], after: [Slot], book: [WordId], size: Int, last: Int) {
+  require 0 < before.size <= u32.max_value(), has_noted(before, book, size, last)
+  require after == before.with_item_at(
+    scale(hash_of(book, last, size), u32(before.size)),
+    slot_of(after, hash_of(book, last, size)),
+  )
+  require slot_of(after, hash_of(book, last, size))
+    .is_noted_from(slot_of(before, hash_of(book, last, size)), bits_of(hash_of(book, last, size)))
+  claim has_noted(after, book, size, last + 1)
+
+  noted = hash_of(book, last, size)
+  (slot, bits) = (slot_of(before, noted), bits_of(noted))
+  prove every hash: u32 {
+    (not is_met(before, hash) or is_met(after, hash))
+      and (not is_met_again(before, hash) or is_met_again(after, hash))
+  } by {
+    more_bits(slot.once, bits, bits_of(hash))
+    more_bits(slot.again, bits, bits_of(hash))
+  }
+
+  more_bits(slot.once, bits, bits)
+  more_bits(slot.again, bits, bits)
+  prove is_met(after, noted) and (not is_met(before, noted) or is_met_again(after, noted))
+}
+
+proof fn hashes_alike(book: [WordId], book_word: Int, words: [WordId], word: Int, size: Int) {
+  require streak(book, book_word + 1, words, word + 1) >= size
+  claim hash_of(book, book_word, size) == hash_of(words, word, size)
+  decreases size
+
+  if size > 0 { hashes_alike(book, book_word - 1, words, word - 1, size - 1) }
+}
+
+// A count is never too low: it's 1 or more if the book has the phrase, and 2 if it has it twice.
+pub proof fn Phrases.never_too_low(
+  self,
+  book: [WordId],
+  size: Int,
+  one: Int,
+  other: Int,
+  words: [WordId],
+  word: Int,
+) {
+  require @are_of(book, size)
+  require streak(book, one + 1, words, word + 1) >= size
+  require streak(book, other + 1, words, word + 1) >= size
+  claim @count(words, word) >= if one == other { 1 } else { 2 }
+
+  hashes_alike(book, one, words, word, size)
+  hashes_alike(book, other, words, word, size)
 }

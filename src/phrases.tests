@@ -18,7 +18,7 @@ test "a count is never too low" (
   book = ids(book_words).map(word => word * scale)
   heard = ids(heard_words).map(word => word * scale) + book
   start = min(Int(skipped % 16), heard.size)
-  for i, count in Phrases.of(book, size).counts(heard, start) {
+  for i, count in Phrases.of(book, size).counts(heard, start, heard.size) {
     end = start + i + 1
     if end >= size {
       expect count >= min(occurrences(book, heard[end - size..end]), 2)
@@ -31,6 +31,6 @@ test "a count is seldom too high" {
   book = List.filled_by(4000, _ => WordId(rng.below(1000)))
   other = List.filled_by(4000, _ => WordId(rng.below(1000)))
   phrases = Phrases.of(book, each(3, 4, 6))
-  expect phrases.counts(book, 0).count(count => count > 1) < 400
-  expect phrases.counts(other, 0).count(count => count > 0) < 800
+  expect phrases.counts(book, 0, book.size).count(count => count > 1) < 400
+  expect phrases.counts(other, 0, other.size).count(count => count > 0) < 800
 }

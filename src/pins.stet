@@ -101,7 +101,7 @@ type Stretch {
 // Goes along some runs, from the end of the one before them.
 fn measure(start: Pair, runs: [Run], evidence: Evidence) -> Stretch {
   (book, heard, rule) = (evidence.book, evidence.heard, evidence.rule)
-  counts = evidence.phrases.counts(heard[..runs[runs.size - 1].end().heard], start.heard)
+  counts = evidence.phrases.counts(heard, start.heard, runs[runs.size - 1].end().heard)
   var steps = List.filled(runs.sum(run => run.size), Step { gain: 0, shortfall: 0 })
   var tally = Tally {}, losses = List<Int>(), at = start, done: Size = 0
   for run in runs {
