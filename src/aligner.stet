@@ -54,20 +54,34 @@ pub fn align(book: [WordId], heard: [WordId], tiling: Tiling) -> Alignment {
 
 // The guesses can be any runs that are in order. `usual_phrases` are for the usual rule.
 fn Table.align_near(self, guesses: [Run], take usual_phrases: Phrases) -> Alignment {
+  proved require usual_phrases.are_of(@book, Rule.usual.phrase_size)
+
   draft = @complete(guesses)
   var best_pins = @find_pins(draft, :usual, usual_phrases)
   for rule in [Rule.long, Rule.short] {
+    invariant pins.are_pins(best_pins, @book, @heard)
+
     cells = @cells_between(best_pins)
     if cells <= rule_cost * i128(@book.size + @heard.size) { break }
     found = @find_pins(draft, rule, Phrases.of(@book, rule.phrase_size))
     if @cells_between(found) < cells { best_pins = found }
   }
 
-  @complete(best_pins)
+  @complete_pins(best_pins)
+}
+
+// The answer is only ever made around runs that every best alignment has.
+fn Table.complete_pins(self, runs: [Run]) -> Alignment {
+  proved require pins.are_pins(runs, @book, @heard)
+
+  @complete(runs)
 }
 
 fn Table.find_pins(self, draft: Alignment, rule: Rule, take phrases: Phrases) -> List<Run> {
-  pins.find(draft, Evidence { book: @book, heard: @heard, rule, phrases })
+  proved require draft.end() == @whole().end and phrases.are_of(@book, rule.phrase_size)
+  claim pins.are_pins(result, @book, @heard)
+
+  pins.find(Evidence { draft, book: @book, heard: @heard, rule, phrases })
 }
 
 // Returns the piece before one of the runs, or after the last.

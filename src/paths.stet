@@ -139,6 +139,10 @@ pub proof fn path_follows_run(aligned: Alignment, index: Size) {
     path.at(word) == run.start.book + word - run.start.heard
   }
 
+  claim every word in gap.heard..run.start.heard {
+    run_at(aligned.runs, word).start.heard + run_at(aligned.runs, word).size <= word
+  }
+
   claim every word in run.start.heard..run.start.heard + run.size {
     run_at(aligned.runs, word) == run
   }
@@ -186,7 +190,7 @@ pub proof fn Texts.allow_every_alignment(self, aligned: Alignment) {
 }
 
 // The first of the runs up to `index` that ends after a heard word, or else `index`.
-spec fn run_after(aligned: Alignment, word: Int, index: Size) -> Size {
+pub spec fn run_after(aligned: Alignment, word: Int, index: Size) -> Size {
   require word >= 0, index <= aligned.runs.size
   claim result <= index and aligned.end_before(result).heard <= word
   claim result == index or word < aligned.end_before(result + 1).heard

@@ -3,9 +3,9 @@ import ./models
 
 fn pins_of(draft: Alignment, book: [WordId], heard: [WordId], rule: Rule) -> List<Pair> {
   phrases = Phrases.of(book, rule.phrase_size)
-  evidence = Evidence { book, heard, rule, phrases }
-  pins = find(draft, evidence)
-  expect find(draft, evidence, stretch_size: 1) == pins
+  evidence = Evidence { draft, book, heard, rule, phrases }
+  pins = find(evidence)
+  expect find(evidence, stretch_size: 1) == pins
   models.pairs_of(Alignment { book_size: book.size, heard_size: heard.size, runs: pins })
 }
 
