@@ -46,7 +46,7 @@ pub simd fn scan(text: Str, offset: Size, common: Vocabulary) -> Chunk {
   spellings.reserve(room)
   offsets.reserve(room)
   words.each_word(text, word => {
-    if word.key.is_too_long() { long_keys.push(words.key_text(text[word.start..word.end])) }
+    if word.key.is_too_long() { long_keys.push(word.long_key(text)) }
 
     // No branch could guess which words are rare, so each is pushed, and most are dropped again.
     id = common.find_quickly(word.key)

@@ -1,4 +1,6 @@
 // Stretches of the recording.
+must only panic explicitly
+
 import ./packed { Packed }
 
 // This is just under 2^53, above which a JSON reader could round the number.
@@ -17,41 +19,98 @@ pub fn Span.divide(self, count: Size) -> List<Span> {
   claim result.size == count and in_order(result)
   claim every part in result { @start <= part.start and part.end <= @end }
 
+  prove every i in 0..count {
+    @start <= share(@start, @end, i, count) and share(@start, @end, i + 1, count) <= @end
+  } by {
+    shares_rise(@start, @end, i, count)
+  }
+
   List.filled_by(count, i => @part(i, count))
 }
 
 // Returns just one of those.
 pub fn Span.part(self, index: Size, count: Size) -> Span {
   require index < count
+  claim result.start == share(@start, @end, index, count)
+  claim result.end == share(@start, @end, index + 1, count)
 
+  proof shares_rise(@start, @end, index, count)
   Span { start: @point(index, count), end: @point(index + 1, count) }
 }
 
 fn Span.point(self, parts: Size, count: Size) -> Millis {
   require 0 < count, parts <= count
+  claim result == share(@start, @end, parts, count)
 
   @start + ((@end - @start).mul_div(parts, count, :floor) else never)
 }
 
-// The heard words' spans, in order.
+// The time that's so many of `count` equal parts of the way from `start` to `end`.
+pub spec fn share(start: Int, end: Int, parts: Int, count: Int) -> Int {
+  if count > 0 { start + (end - start) * parts / count } else { start }
+}
+
+pub proof fn shares_rise(start: Int, end: Int, parts: Int, count: Int) {
+  require start <= end, 0 <= parts < count
+  claim start <= share(start, end, parts, count) <= share(start, end, parts + 1, count) <= end
+}
+
+// The heard words' spans.
 pub type Spans { times: Packed }
+  claim @times.numbers.size % 2 == 0 and every time in @times.numbers { time <= max_millis }
+  // No span starts before an earlier one has ended.
+  claim every j, later in @times.numbers {
+    every i in 0..j { @times.numbers[i] <= later }
+  }
 
-pub fn Spans.new() -> Spans { Spans { times: Packed.new() } }
+// The first word's start is time number 0, its end is number 1, and so on. The recording runs from
+// 0 to the last word's end.
+pub spec fn Spans.time(self, number: Int) -> Int {
+  @times.numbers.get(min(number, @times.numbers.size - 1)) else 0
+}
 
-pub fn Spans.reserve(edit self, more: Size) { @times.reserve(2 * more) }
+pub spec fn Spans.end(self) -> Int { @time(2 * @size()) }
+
+pub proof fn Spans.times_rise(self, number: Int, later: Int) {
+  require number <= later
+  claim 0 <= @time(number) <= @time(later) <= @end() <= max_millis
+}
+
+pub fn Spans.new() -> Spans {
+  claim result.size() == 0
+
+  Spans { times: Packed.new() }
+}
+
+pub fn Spans.reserve(edit self, more: Size) {
+  claim @times.numbers == old @times.numbers
+
+  @times.reserve(min(2 * more, Size.max_items()))
+}
 
 pub fn Spans.size(self) -> Size { @times.size() / 2 }
 
 pub inline fn Spans.push(edit self, span: Span) {
+  proved require @end() <= span.start
+  claim @times.numbers == old @times.numbers + [span.start, span.end]
+
   @times.push(span.start)
   @times.push(span.end)
 }
 
-pub fn Spans.append(edit self, more: Spans) { @times.append(more.times) }
+pub fn Spans.append(edit self, more: Spans) {
+  proved require more.size() == 0 or @end() <= more.time(0)
+  claim @times.numbers == old @times.numbers + more.times.numbers
+
+  @times.append(more.times)
+}
 
 // Returns the time from the end of the word before `first` to the start of the word at `end`. With
 // no such word, it reaches to that end of the recording.
 pub fn Spans.between(self, first: Size, end: Size) -> Span {
+  require first <= end <= @size()
+  claim result.start == @time(2 * first - 1) and result.end == @time(2 * end)
+
   Span {
     start: if first == 0 { 0 } else { @times.at(2 * first - 1) },
     end: if @size() == 0 { 0 } else { @times.at(min(2 * end, 2 * @size() - 1)) },
@@ -59,12 +118,11 @@ pub fn Spans.between(self, first: Size, end: Size) -> Span {
 }
 
 pub spec fn Spans.has(self, index: Int, span: Span) -> Bool {
-  0 <= index < @size()
-    and @times.at(2 * index) == span.start
-    and @times.at(2 * index + 1) == span.end
+  0 <= index < @size() and @time(2 * index) == span.start and @time(2 * index + 1) == span.end
 }
 
 pub fn Spans.unpack(self, first: Size, end: Size) -> List<Span> {
+  require first <= end <= @size()
   claim result.size == end - first
   claim every i, span in result { @has(first + i, span) }
 

@@ -14,6 +14,8 @@ pub data Fields { start: Millis, end: Millis, rest: Size }
 
 // Reads the line that starts at `at`. Returns none if it's blank.
 pub inline fn read(text: Str, at: Size) -> Fields? {
+  claim if succeeds and result is some(fields) { at <= fields.rest <= text.size }
+
   if read_simple(text.bytes, at) is some(fields) { return fields }
   read_any(text, at)
 }

@@ -1,8 +1,11 @@
 // Reads a timed transcript, whose lines are START END WORD. It's put together from chunks that can
 // be scanned at the same time.
+must only panic explicitly
+
 import ./alignment { WordId }
-import ./span { Millis, Span, Spans }
+import ./span { Span, Spans }
 import ./time_fields { Problem }
+import ./timeline { Entry, Timeline }
 import ./vocabulary { Vocabulary, batch_size, not_in_book }
 import ./wording { Speller, Spellings, room_for }
 import ./words { Found, irregular }
@@ -14,75 +17,94 @@ const bytes_per_word = 16
 
 pub data BadLine { line: Size, problem: Problem }
 
-// A line that has words.
-data Entry { line: Size, span: Span, words: Size }
-
 // The words of some lines in a row, which count from 1. They stop at the first bad one.
-//
-// A line's times depend on where the next starts, so `last` has none in `spans` yet.
 pub type Lines {
   ids: List<WordId>,
   spellings: Spellings,
-  spans: Spans,
-  first: Entry? = none,
-  last: Entry = Entry { line: 0, span: Span { start: 0, end: 0 }, words: 0 },
+  times: Timeline,
   count: Size = 0,
   bad: BadLine? = none,
 }
+  claim @bad is not none or @ids.size == @times.words()
 
 pub fn Lines.new() -> Lines {
-  Lines { ids: [], spellings: Spellings.new(), spans: Spans.new() }
-}
-
-fn Lines.reserve(edit self, more: Size) {
-  @ids.reserve(more)
-  @spellings.reserve(more)
-  @spans.reserve(more)
+  Lines { ids: [], spellings: Spellings.new(), times: Timeline.new() }
 }
 
 // `offset` is the chunk's place in the transcript.
 pub simd fn scan(text: Str, offset: Size, vocabulary: Vocabulary) -> Lines {
-  var lines = Lines.new(), found = List<Found>(), at: Size = 0
-  lines.reserve(text.size / bytes_per_word)
+  var ids = List<WordId>(), spellings = Spellings.new(), times = Timeline.new()
+  var found = List<Found>(), at: Size = 0, count: Size = 0, bad: BadLine? = none
+  room = text.size / bytes_per_word
+  ids.reserve(room)
+  spellings.reserve(room)
+  times.reserve(room)
   if offset == 0 {
     at = text.size - text.trim_prefix("\u{feff}").trim_prefix("\u{feff}").size
   }
 
   while at < text.size {
-    lines.count += 1
-    lines.scan_line(text, edit at, edit found) catch problem {
-      lines.bad = BadLine { line: lines.count, problem }
+    invariant ids.size + found.size == times.words() and bad is none and count <= at
+
+    count += 1
+    scan_line(text, count, edit at, edit found, edit times) catch problem {
+      bad = BadLine { line: count, problem }
       break
     }
 
     at += 1
-    if found.size >= batch_size { lines.add_words(text, edit found, vocabulary) }
+    if found.size >= batch_size {
+      add_words(text, edit found, vocabulary, edit ids, edit spellings)
+    }
   }
 
-  lines.add_words(text, edit found, vocabulary)
-  lines
+  add_words(text, edit found, vocabulary, edit ids, edit spellings)
+  Lines { ids, spellings, times, count, bad }
 }
 
 // Empties `found`.
-simd fn Lines.add_words(edit self, text: Str, edit found: List<Found>, vocabulary: Vocabulary) {
+simd fn add_words(
+  text: Str,
+  edit found: List<Found>,
+  vocabulary: Vocabulary,
+  edit ids: List<WordId>,
+  edit spellings: Spellings,
+) {
+  claim ids.size == old ids.size + old found.size and found.size == 0
+
   for word in found { vocabulary.prefetch(word.key) }
-  for word in found {
+  for done, word in found {
+    invariant ids.size == old ids.size + done
+
     id = if word.key.is_too_long() {
-      vocabulary.find_long(words.key_text(text[word.start..word.end]))
+      vocabulary.find_long(word.long_key(text))
     } else {
       vocabulary.find(word.key)
     }
 
-    @ids.push(id)
+    ids.push(id)
     form = if id == not_in_book { irregular } else { word.form }
-    @spellings.push(form, text, word.start, word.end)
+    spellings.push(form, text, word.start, word.end)
   }
 
   found.clear()
 }
 
 // Moves `at` from a line's start to its end, and leaves its words in `found`.
-inline fn Lines.scan_line(edit self, text: Str, edit at: Size, edit found: List<Found>) {
+inline fn scan_line(
+  text: Str,
+  line: Size,
+  edit at: Size,
+  edit found: List<Found>,
+  edit times: Timeline,
+) {
+  require at < text.size
+  claim if succeeds {
+    found.size - old found.size == times.words() - (old times).words()
+  }
+
+  claim if succeeds { old at <= at <= text.size }
+
   fields = time_fields.read(text, at) else {
     at += text.bytes[at..].find_or_end('\n')
     return
@@ -99,53 +121,50 @@ inline fn Lines.scan_line(edit self, text: Str, edit at: Size, edit found: List<
 
   count = found.size - before
   if count == 0 { return }
-  entry = Entry { line: @count, span: Span { start: fields.start, end: fields.end }, words: count }
-  if @first is none { @first = entry }
-  @end_last(entry.span.start)
-  @last = entry
+  times.push(Entry { line, span: Span { start: fields.start, end: fields.end }, words: count })
 }
 
 // Adds the words from `start` on, and returns where their line ends.
 fn find_words(text: Str, start: Size, edit found: List<Found>) -> Size {
+  require start <= text.size
+  claim start <= result <= text.size and found.size >= old found.size
+
   var at = start
-  while words.next(text, edit at) is some(word) { found.push(word) }
-  at
-}
+  while words.next(text, edit at) is some(word) {
+    invariant start <= at <= text.size and found.size >= old found.size
 
-// Gives the last entry's words their times, now that the next one's start is known.
-inline fn Lines.end_last(edit self, next_start: Millis) {
-  if next_start < @last.span.start { fail Problem.starts_early }
-
-  // Recognizers let words overlap a little, but only one can be highlighted.
-  span = Span { start: @last.span.start, end: min(@last.span.end, next_start) }
-  if @last.words == 1 {
-    @spans.push(span)
-  } else {
-    for part in span.divide(@last.words) { @spans.push(part) }
+    found.push(word)
   }
+
+  at
 }
 
 // Adds a chunk's lines, after making room for `count` chunks like it.
 pub fn Lines.add(edit self, take more: Lines, count: Size) {
   if @bad is not none { return }
-  if more.first is some(first) {
-    @end_last(first.span.start) catch problem {
-      @bad = BadLine { line: @count + first.line, problem }
+  if more.times.first is some(first) {
+    room = room_for(count, more.ids.size)
+    @ids.reserve(room)
+    @spellings.reserve(room)
+    @times.reserve(room)
+    @times.append(more.times) catch problem {
+      @bad = BadLine { line: line_after(@count, first.line), problem }
       return
     }
 
-    @reserve(room_for(count, more.ids.size))
     @ids.extend(more.ids)
     @spellings.append(more.spellings)
-    @spans.append(more.spans)
-    @last = more.last
   }
 
   if more.bad is some(bad) {
-    @bad = BadLine { line: @count + bad.line, problem: bad.problem }
+    @bad = BadLine { line: line_after(@count, bad.line), problem: bad.problem }
   }
 
-  @count += more.count
+  @count = line_after(@count, more.count)
+}
+
+fn line_after(lines: Size, more: Size) -> Size {
+  Size.of(lines + more) else panic("a file has fewer than 2^56 lines")
 }
 
 // The ids are those of the book's vocabulary.
@@ -154,11 +173,13 @@ pub type Transcript {
   pub readonly spans: Spans,
   spellings: Spellings,
 }
+  // Each heard word has one span.
+  claim @ids.size == @spans.size()
 
 pub fn Lines.finish(take self) -> Transcript {
-  if @bad is some(bad) { fail bad }
-  @end_last(@last.span.end) catch _ { panic("a span can't end before it starts") }
-  Transcript { ids: take @ids, spans: take @spans, spellings: take @spellings }
+  Lines { ids, spellings, times, bad, .. } = take self
+  if bad is some(line) { fail line }
+  Transcript { ids, spans: times.finish(), spellings }
 }
 
 pub fn Transcript.speller(self, vocabulary: Vocabulary, first_word: Size) -> Speller {

@@ -13,8 +13,12 @@ pub const irregular: Form = 0
 // A word's place in a text, in bytes. `key` is `Key.too_long()` if `key_text` doesn't fit in one.
 pub data Found { start: Size, end: Size, key: Key, form: Form }
 
+pub fn Found.long_key(self, text: Str) -> Text { key_text(text[@start..@end]) }
+
 // Returns the line's next word, and moves `at` past it. Or moves `at` to the line's end.
 pub inline fn next(text: Str, edit at: Size) -> Found? {
+  claim if old at <= text.size { old at <= at <= text.size }
+
   bytes = text.bytes
   while at < bytes.size {
     if could_start(bytes[at]) and word_at(text, at) is some(word) {
@@ -139,6 +143,9 @@ fn any_word(text: Str, start: Size) -> Found {
 }
 
 fn word_end(text: Str, start: Size, first: Char) -> Size {
+  proved require start + first.utf8_size() <= text.size
+  claim start < result <= text.size
+
   var end = start + first.utf8_size(), previous = first
   while char_at(text, end) is some(char) {
     after = end + char.utf8_size()
