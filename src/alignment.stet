@@ -60,6 +60,10 @@ pub inline fn Alignment.end_before(self, index: Size) -> Pair {
 
 // Returns the runs that have a book word or any after it.
 pub fn Alignment.runs_from(self, word: Size) -> [Run] {
+  claim result.size <= @runs.size and result == @runs[@runs.size - result.size..]
+  claim @end_before(@runs.size - result.size).book <= word
+  claim result.size == 0 or word < result[0].end().book
+
   @runs[@runs.partition_point(run => run.end().book <= word)..]
 }
 

@@ -8,7 +8,7 @@ import ./book { Book }
 import ./decimals { Decimals }
 import ./passages { Passage }
 import ./span { Millis }
-import ./timing { Timing }
+import ./timing
 import ./transcript { Transcript }
 import ./walk { Tiling }
 
@@ -92,20 +92,6 @@ pub fn write_ending<E>(all_passages: [u8], add: fn([u8]) fails E) {
   add("\n]}\n")
 }
 
-// Checks that no word starts before the one before it ends, even if that's in another part.
-fn Report.timings(self, first: Size, end: Size) -> List<Timing> {
-  (book, heard, spans) = (@book.ids[..], @narration.ids[..], @narration.spans)
-  previous = timing.time_words(@aligned, book, heard, spans, max(first - 1, 0), first)
-  timings = timing.time_words(@aligned, book, heard, spans, first, end)
-  var now = previous.last()?.span.end else 0
-  for timed in timings {
-    if timed.span.start < now { panic("a word's time runs backward") }
-    now = timed.span.end
-  }
-
-  timings
-}
-
 // Most lines are a little shorter than this.
 const line_size = 100
 
@@ -114,7 +100,7 @@ const after_word = 64 + 3 * decimals.max_size + 16
 
 // No word has a character that JSON escapes.
 simd fn Report.write_words(self, first: Size, end: Size, edit out: List<u8>) {
-  timings = @timings(first, end)
+  timings = timing.time_words(@aligned, @book.ids, @narration.ids, @narration.spans, first, end)
   offsets = @book.offsets.unpack(first, end)
   var speller = @book.speller(first), bytes = Decimals.new(), millis = Decimals.new(), at = out.size
   out.grow_by(line_size * timings.size, 0)

@@ -1,6 +1,8 @@
 // Gives each book word its time in the recording.
-import ./alignment { Alignment, Pair, Run, WordId }
-import ./span { Span, Spans }
+must only panic explicitly
+
+import ./alignment { Alignment, Run, WordId }
+import ./span { Span, Spans, share }
 
 pub data Timing { span: Span, is_estimated: Bool }
 
@@ -16,8 +18,12 @@ pub fn time_words(
 ) -> List<Timing> {
   require book.size == aligned.book_size,
     heard.size == aligned.heard_size,
+    heard.size == spans.size(),
     first <= end <= book.size
   claim result.size == end - first
+
+  // A word's timing doesn't depend on the range that it's asked for in.
+  claim every i, timing in result { is_timing_of(timing, first + i, aligned, book, heard, spans) }
 
   // A word that isn't marked was really said, and at exactly that time.
   claim every i, timing in result {
@@ -35,62 +41,146 @@ pub fn time_words(
     every run in aligned.runs { follows_run(timing, run, first + i, book, heard, spans) }
   }
 
-  var timings = List<Timing>(), later = aligned.runs_from(first)
-  var previous = aligned.runs[..aligned.runs.size - later.size].last()?.end()
-    else Pair { book: 0, heard: 0 }
+  var timings = List<Timing>(), index = aligned.runs.size - aligned.runs_from(first).size
   timings.reserve(end - first)
   while first + timings.size < end {
-    // `later` is the runs that end after the next word.
-    invariant later.size <= aligned.runs.size
-      and later == aligned.runs[aligned.runs.size - later.size..]
-    invariant first + timings.size == end or every k, run in aligned.runs {
-      (k < aligned.runs.size - later.size) == (run.start.book + run.size <= first + timings.size)
-    }
-
-    // Each paired word so far has its partner's times.
+    invariant first + timings.size <= end
+    invariant first + timings.size == end or is_run_of(aligned, index, first + timings.size)
     invariant every i, timing in timings {
-      every run in aligned.runs { follows_run(timing, run, first + i, book, heard, spans) }
+      is_timing_of(timing, first + i, aligned, book, heard, spans)
     }
 
     word = first + timings.size
-    proof aligned.runs_are_apart()
-    next = later.first()?.start else aligned.end()
+    (previous, run) = (aligned.end_before(index), aligned.run(index))
+    next = run.start
     if word < next.book {
-      prove every run in aligned.runs {
-        run.start.book + run.size <= word or next.book <= run.start.book
-      }
-
       pause = spans.between(previous.heard, next.heard)
       for skipped in word..min(next.book, end) {
         invariant first + timings.size == skipped
         invariant every i, timing in timings {
-          every run in aligned.runs { follows_run(timing, run, first + i, book, heard, spans) }
+          is_timing_of(timing, first + i, aligned, book, heard, spans)
         }
 
+        proof has_one_run(aligned, index, skipped)
         span = pause.part(skipped - previous.book, next.book - previous.book)
         timings.push(Timing { span, is_estimated: true })
       }
     } else {
-      prove every run in aligned.runs {
-        run == later[0]
-          or run.start.book + run.size <= word
-          or next.book + later[0].size <= run.start.book
-      }
-
-      (previous, later) = (later[0].end(), later[1..])
-      (partner, count) = (next.heard + word - next.book, min(previous.book, end) - word)
+      (partner, count) = (next.heard + word - next.book, min(run.end().book, end) - word)
       for i, span in spans.unpack(partner, partner + count) {
         invariant first + timings.size == word + i
         invariant every k, timing in timings {
-          every run in aligned.runs { follows_run(timing, run, first + k, book, heard, spans) }
+          is_timing_of(timing, first + k, aligned, book, heard, spans)
         }
 
+        proof has_one_run(aligned, index, word + i)
         timings.push(Timing { span, is_estimated: book[word + i] != heard[partner + i] })
       }
+
+      index += 1
     }
   }
 
+  prove every i, timing in timings {
+    every run in aligned.runs { follows_run(timing, run, first + i, book, heard, spans) }
+  } by {
+    aligned.runs_are_apart()
+  }
+
   timings
+}
+
+// The word is in this run, or in the gap before it.
+spec fn is_run_of(aligned: Alignment, index: Size, word: Int) -> Bool {
+  index <= aligned.runs.size
+    and aligned.end_before(index).book
+      <= word
+      < aligned.run(index).start.book + aligned.run(index).size
+}
+
+spec fn run_of(aligned: Alignment, word: Int, last: Size) -> Size {
+  require last <= aligned.runs.size
+  claim result <= last and (result == 0 or aligned.end_before(result).book <= word)
+  claim result == last or word < aligned.end_before(result + 1).book
+
+  if last == 0 or aligned.end_before(last).book <= word {
+    last
+  } else {
+    run_of(aligned, word, last - 1)
+  }
+}
+
+proof fn has_one_run(aligned: Alignment, index: Size, word: Int) {
+  require is_run_of(aligned, index, word)
+  claim run_of(aligned, word, aligned.runs.size) == index
+
+  aligned.runs_are_apart()
+}
+
+// When a book word starts, if `side` is 0, or ends, if it's 1.
+spec fn time_of(word: Int, side: Int, aligned: Alignment, spans: Spans) -> Int {
+  index = run_of(aligned, word, aligned.runs.size)
+  (previous, next) = (aligned.end_before(index), aligned.run(index).start)
+  if word >= next.book {
+    return spans.time(2 * (next.heard + word - next.book) + side)
+  }
+
+  (start, end) = (spans.time(2 * previous.heard - 1), spans.time(2 * next.heard))
+  share(start, end, word - previous.book + side, next.book - previous.book)
+}
+
+pub spec fn start_of(word: Int, aligned: Alignment, spans: Spans) -> Int {
+  time_of(word, 0, aligned, spans)
+}
+
+pub spec fn end_of(word: Int, aligned: Alignment, spans: Spans) -> Int {
+  time_of(word, 1, aligned, spans)
+}
+
+pub spec fn is_estimated(word: Int, aligned: Alignment, book: [WordId], heard: [WordId]) -> Bool {
+  next = aligned.run(run_of(aligned, word, aligned.runs.size)).start
+  word < next.book or book.get(word) != heard.get(next.heard + word - next.book)
+}
+
+pub spec fn is_timing_of(
+  timing: Timing,
+  word: Int,
+  aligned: Alignment,
+  book: [WordId],
+  heard: [WordId],
+  spans: Spans,
+) -> Bool {
+  timing.span.start == start_of(word, aligned, spans)
+    and timing.span.end == end_of(word, aligned, spans)
+    and timing.is_estimated == is_estimated(word, aligned, book, heard)
+}
+
+// No word ends before it starts, after the recording does, or after the next word starts.
+pub proof fn never_runs_backward(word: Int, aligned: Alignment, spans: Spans) {
+  require 0 <= word < aligned.book_size
+  claim 0 <= start_of(word, aligned, spans) <= end_of(word, aligned, spans) <= spans.end()
+  claim if word + 1 < aligned.book_size {
+    end_of(word, aligned, spans) <= start_of(word + 1, aligned, spans)
+  }
+
+  index = run_of(aligned, word, aligned.runs.size)
+  (previous, run) = (aligned.end_before(index), aligned.run(index))
+  partner = run.start.heard + word - run.start.book
+  if word < run.start.book {
+    (start, end) = (spans.time(2 * previous.heard - 1), spans.time(2 * run.start.heard))
+    spans.times_rise(2 * previous.heard - 1, 2 * run.start.heard)
+    span.shares_rise(start, end, word - previous.book, run.start.book - previous.book)
+  } else {
+    spans.times_rise(2 * partner, 2 * partner + 1)
+    spans.times_rise(2 * partner + 1, 2 * partner + 2)
+  }
+
+  if word + 1 < run.start.book + run.size {
+    has_one_run(aligned, index, word + 1)
+  } else if word + 1 < aligned.book_size {
+    has_one_run(aligned, index + 1, word + 1)
+    spans.times_rise(2 * partner + 1, 2 * aligned.run(index + 1).start.heard)
+  }
 }
 
 spec fn has_match(run: Run, word: Int, book: [WordId], heard: [WordId]) -> Bool {
