@@ -40,7 +40,14 @@ const transcript_cuts = Cuts { size: 1 << 17, ends: transcript.chunk_ends }
 const sample_size = 1 << 16
 
 fn read_book(file: cli.File) -> Book {
-  common = book.common_words(chunks.sample(file.path(), sample_size))
+  claim if succeeds { result.is_numbered() }
+
+  read_book_with(file, book.common_words(chunks.sample(file.path(), sample_size)))
+}
+
+fn read_book_with(file: cli.File, common: Vocabulary) -> Book {
+  claim if succeeds { result.is_numbered_from(common.names) }
+
   chunks.fold(
     file.path(),
     book_cuts,
@@ -53,6 +60,8 @@ fn read_book(file: cli.File) -> Book {
 }
 
 fn read_transcript(file: cli.File, vocabulary: Vocabulary) -> Transcript {
+  claim if succeeds { result.is_from(vocabulary) }
+
   lines = chunks.fold(
     file.path(),
     transcript_cuts,

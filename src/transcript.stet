@@ -6,9 +6,9 @@ import ./alignment { WordId }
 import ./span { Span, Spans }
 import ./time_fields { Problem }
 import ./timeline { Entry, Timeline }
-import ./vocabulary { Vocabulary, batch_size, not_in_book }
+import ./vocabulary { Name, Vocabulary, batch_size, is_id_of, not_in_book }
 import ./wording { Speller, Spellings, room_for }
-import ./words { Found, irregular }
+import ./words { Found, Word }
 
 pub const chunk_ends = ascii_set("\n")
 
@@ -27,12 +27,25 @@ pub type Lines {
 }
   claim @bad is not none or @ids.size == @times.words()
 
+// Each word has the id that the book's vocabulary has for its name, or else `not_in_book`.
+pub spec fn are_looked_up(ids: [WordId], heard: [Word], names: [Name]) -> Bool {
+  ids.size == heard.size and every i, id in ids { is_id_of(names, id, heard[i].name) }
+}
+
+pub spec fn Lines.are_from(self, vocabulary: Vocabulary) -> Bool {
+  are_looked_up(@ids, @spellings.words, vocabulary.names)
+}
+
 pub fn Lines.new() -> Lines {
+  claim every vocabulary: Vocabulary { result.are_from(vocabulary) }
+
   Lines { ids: [], spellings: Spellings.new(), times: Timeline.new() }
 }
 
 // `offset` is the chunk's place in the transcript.
 pub simd fn scan(text: Str, offset: Size, vocabulary: Vocabulary) -> Lines {
+  claim result.are_from(vocabulary)
+
   var ids = List<WordId>(), spellings = Spellings.new(), times = Timeline.new()
   var found = List<Found>(), at: Size = 0, count: Size = 0, bad: BadLine? = none
   room = text.size / bytes_per_word
@@ -45,6 +58,7 @@ pub simd fn scan(text: Str, offset: Size, vocabulary: Vocabulary) -> Lines {
 
   while at < text.size {
     invariant ids.size + found.size == times.words() and bad is none and count <= at
+    invariant are_in(found, text) and are_looked_up(ids, spellings.words, vocabulary.names)
 
     count += 1
     scan_line(text, count, edit at, edit found, edit times) catch problem {
@@ -62,6 +76,10 @@ pub simd fn scan(text: Str, offset: Size, vocabulary: Vocabulary) -> Lines {
   Lines { ids, spellings, times, count, bad }
 }
 
+spec fn are_in(found: [Found], text: Str) -> Bool {
+  every word in found { word.is_in(text) }
+}
+
 // Empties `found`.
 simd fn add_words(
   text: Str,
@@ -70,21 +88,19 @@ simd fn add_words(
   edit ids: List<WordId>,
   edit spellings: Spellings,
 ) {
+  proved require are_in(found, text) and are_looked_up(ids, spellings.words, vocabulary.names)
+  claim are_looked_up(ids, spellings.words, vocabulary.names)
   claim ids.size == old ids.size + old found.size and found.size == 0
 
   for word in found { vocabulary.prefetch(word.key) }
   for done, word in found {
     invariant ids.size == old ids.size + done
+    invariant are_looked_up(ids, spellings.words, vocabulary.names)
 
-    id = if word.key.is_too_long() {
-      vocabulary.find_long(word.long_key(text))
-    } else {
-      vocabulary.find(word.key)
-    }
-
+    long = word.long_key(text)
+    id = if word.key.is_too_long() { vocabulary.find_long(long) } else { vocabulary.find(word.key) }
     ids.push(id)
-    form = if id == not_in_book { irregular } else { word.form }
-    spellings.push(form, text, word.start, word.end)
+    spellings.push(word, text, long, has_id: id != not_in_book)
   }
 
   found.clear()
@@ -99,6 +115,8 @@ inline fn scan_line(
   edit times: Timeline,
 ) {
   require at < text.size
+  proved require are_in(found, text)
+  claim are_in(found, text)
   claim if succeeds {
     found.size - old found.size == times.words() - (old times).words()
   }
@@ -127,11 +145,13 @@ inline fn scan_line(
 // Adds the words from `start` on, and returns where their line ends.
 fn find_words(text: Str, start: Size, edit found: List<Found>) -> Size {
   require start <= text.size
+  proved require are_in(found, text)
+  claim are_in(found, text)
   claim start <= result <= text.size and found.size >= old found.size
 
   var at = start
   while words.next(text, edit at) is some(word) {
-    invariant start <= at <= text.size and found.size >= old found.size
+    invariant start <= at <= text.size and found.size >= old found.size and are_in(found, text)
 
     found.push(word)
   }
@@ -141,6 +161,10 @@ fn find_words(text: Str, start: Size, edit found: List<Found>) -> Size {
 
 // Adds a chunk's lines, after making room for `count` chunks like it.
 pub fn Lines.add(edit self, take more: Lines, count: Size) {
+  claim every vocabulary: Vocabulary {
+    if (old self).are_from(vocabulary) and (old more).are_from(vocabulary) { @are_from(vocabulary) }
+  }
+
   if @bad is not none { return }
   if more.times.first is some(first) {
     room = room_for(count, more.ids.size)
@@ -176,7 +200,17 @@ pub type Transcript {
   // Each heard word has one span.
   claim @ids.size == @spans.size()
 
+pub spec fn Transcript.words(self) -> List<Word> { @spellings.words }
+
+pub spec fn Transcript.is_from(self, vocabulary: Vocabulary) -> Bool {
+  are_looked_up(@ids, @words(), vocabulary.names)
+}
+
 pub fn Lines.finish(take self) -> Transcript {
+  claim every vocabulary: Vocabulary {
+    if succeeds and (old self).are_from(vocabulary) { result.is_from(vocabulary) }
+  }
+
   Lines { ids, spellings, times, bad, .. } = take self
   if bad is some(line) { fail line }
   Transcript { ids, spans: times.finish(), spellings }

@@ -8,8 +8,16 @@ pub data Key { low: u64, high: u64 }
 
 pub fn Key.of(bytes: [u8]) -> Key {
   require bytes.size <= max_key_size
+  claim every k in 0..max_key_size { result.byte(k) == (bytes.get(k) else 0) }
+  claim if bytes.get(15) != 0xff { not result.is_too_long() }
 
   Key { low: bytes.load_le64_padded(), high: bytes[min(bytes.size, 8)..].load_le64_padded() }
+}
+
+pub spec fn Key.byte(self, k: Int) -> u8 {
+  require 0 <= k < max_key_size
+
+  if k < 8 { u8.wrap(@low >> (8 * k)) } else { u8.wrap(@high >> (8 * (k - 8))) }
 }
 
 // Stands for a key that doesn't fit. Its bytes can't be UTF-8.

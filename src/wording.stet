@@ -1,17 +1,50 @@
 // Keeps the words of a text, without the text. Nearly all can be spelled again from their keys.
 import ./alignment { WordId }
 import ./vocabulary { Vocabulary, max_key_size }
-import ./words { Form, capital, irregular }
+import ./words { Form, Found, Word, capital, irregular, spells }
 
 // An irregular word, and where its letters end. They start where the previous one's end.
 data Irregular { word: Size, end: Size }
 
-// All that the words' ids leave out.
-pub type Spellings { forms: List<Form>, irregulars: List<Irregular>, letters: List<u8> }
+// All that the words' ids leave out. `words` has the words themselves, for claims.
+pub type Spellings {
+  forms: List<Form>,
+  irregulars: List<Irregular>,
+  letters: List<u8>,
+  pub readonly words: ProofOnly<List<Word>>,
+}
+  claim @forms.size == @words.size and every i, form in @forms {
+    form == irregular or spells(@words[i].name.key, form, @words[i].text)
+  }
+  claim letters_before(@irregulars, @irregulars.size) == @letters.size
+  claim every k, each in @irregulars {
+    each.word < @words.size
+      and @forms.get(each.word) == irregular
+      and letters_before(@irregulars, k) <= each.end <= @letters.size
+      and @letters[letters_before(@irregulars, k)..each.end] == @words[each.word].text
+  }
+  claim every k, later in @irregulars {
+    every j in 0..k { @irregulars[j].word < later.word }
+  }
+  claim every word, form in @forms {
+    form != irregular or any each in @irregulars { each.word == word }
+  }
 
-pub fn Spellings.new() -> Spellings { Spellings { forms: [], irregulars: [], letters: [] } }
+spec fn letters_before(irregulars: [Irregular], index: Int) -> Int {
+  irregulars.get(index - 1)?.end else 0
+}
 
-pub fn Spellings.reserve(edit self, more: Size) { @forms.reserve(more) }
+pub fn Spellings.new() -> Spellings {
+  claim result.words.size == 0
+
+  Spellings { forms: [], irregulars: [], letters: [], words: proof_only([]) }
+}
+
+pub fn Spellings.reserve(edit self, more: Size) {
+  claim @words == old @words
+
+  @forms.reserve(more)
+}
 
 // Returns how many words to expect in some chunks that are like one. Far too much room isn't free,
 // since a long list gets its memory 2 MB at a time.
@@ -19,34 +52,51 @@ pub fn room_for(chunks: Size, words_in_one: Size) -> Size {
   words_in_one + (chunks - 1) * words_in_one * 9 / 8
 }
 
-// Adds a word that was found in `text`.
-pub inline fn Spellings.push(edit self, form: Form, text: [u8], start: Size, end: Size) {
-  if form == irregular { @keep_letters(text[start..end]) }
+// Adds a word that was found in `text`. Its letters are kept if it's irregular, or if `has_id` is
+// false, since it takes an id to get its key back.
+pub inline fn Spellings.push(edit self, word: Found, text: [u8], long_key: Str, has_id: Bool) {
+  spec whole = Word { text: text[word.start..word.end], name: word.name(long_key) }
+  proved require word.is_in(text)
+  claim @words == old @words + [whole]
+
+  form = if has_id { word.form } else { irregular }
+  if form == irregular {
+    keep_letters(edit @letters, edit @irregulars, @forms.size, text[word.start..word.end])
+  }
+
   @forms.push(form)
+  @words = proof_only(@words + [whole])
 }
 
-fn Spellings.keep_letters(edit self, letters: [u8]) {
-  @letters.extend(letters)
-  @irregulars.push(Irregular { word: @forms.size, end: @letters.size })
+fn keep_letters(edit letters: List<u8>, edit irregulars: List<Irregular>, word: Size, more: [u8]) {
+  letters.extend(more)
+  irregulars.push(Irregular { word, end: letters.size })
 }
 
 pub fn Spellings.append(edit self, more: Spellings) {
-  for each in more.irregulars {
-    @irregulars.push(Irregular { word: @forms.size + each.word, end: @letters.size + each.end })
-  }
+  claim @words == old @words + more.words
+
+  (words, letters) = (@forms.size, @letters.size)
+  @irregulars.append(more.irregulars.map(each => Irregular {
+    word: words + each.word,
+    end: letters + each.end,
+  }))
 
   @forms.extend(more.forms)
   @letters.extend(more.letters)
+  @words = proof_only(@words + more.words)
 }
 
 // Spells a text's words one after another.
 pub type Speller {
-  ids: [WordId],
-  spellings: read Spellings,
-  vocabulary: read Vocabulary,
-  word: Size,
+  pub readonly ids: [WordId],
+  pub readonly spellings: read Spellings,
+  pub readonly vocabulary: read Vocabulary,
+  pub readonly word: Size,
   next_irregular: Size,
 }
+  claim @next_irregular <= @spellings.irregulars.size
+    and every k, each in @spellings.irregulars { (k < @next_irregular) == (each.word < @word) }
 
 pub fn Speller.new(
   ids: [WordId],
@@ -54,8 +104,19 @@ pub fn Speller.new(
   vocabulary: Vocabulary,
   first_word: Size,
 ) -> Speller {
+  claim result.word == first_word and result.reads(ids, spellings, vocabulary)
+
   next_irregular = spellings.irregulars.partition_point(each => each.word < first_word)
   Speller { ids, spellings, vocabulary, word: first_word, next_irregular }
+}
+
+pub spec fn Speller.reads(
+  self,
+  ids: [WordId],
+  spellings: Spellings,
+  vocabulary: Vocabulary,
+) -> Bool {
+  @ids == ids and @spellings.words == spellings.words and @vocabulary.names == vocabulary.names
 }
 
 // Keys are fetched this many words ahead, since a rare word's is seldom in the cache.
@@ -64,6 +125,16 @@ const lookahead = 12
 // Writes the next word at `at`, and returns where it ends. It makes sure that `out` has `spare`
 // bytes after that.
 pub inline fn Speller.write_next(edit self, edit out: List<u8>, at: Size, spare: Size) -> Size {
+  proved require at <= out.size
+  claim @word == old @word + 1 and @reads(old @ids, old @spellings, old @vocabulary)
+  claim result + spare <= out.size
+
+  // It's the word as it was written, as long as its id is from this vocabulary.
+  claim @spellings.words.get(old @word) is some(word)
+    and if @vocabulary.names.get(@ids[old @word]) == word.name {
+      out[..result] == (old out)[..at] + word.text
+    }
+
   if @ids.get(@word + lookahead) is some(id) { @vocabulary.prefetch_key(id) }
   (form, id) = (@spellings.forms[@word], @ids[@word])
   @word += 1
@@ -80,6 +151,12 @@ pub inline fn Speller.write_next(edit self, edit out: List<u8>, at: Size, spare:
   key = @vocabulary.key(id)
   out.store_le64(at, key.low ^ u64(form & capital))
   out.store_le64(at + 8, key.high)
+  prove every k in 0..max_key_size {
+    out[at + k] == key.byte(k) ^ if k == 0 { form & capital } else { 0 }
+  } by {
+    cases k
+  }
+
   at + (form & ~capital)
 }
 
@@ -87,6 +164,8 @@ pub inline fn Speller.write_next(edit self, edit out: List<u8>, at: Size, spare:
 pub fn Speller.join(take self, count: Size) -> Text {
   var out = List<u8>(), at: Size = 0
   for _ in 0..count {
+    invariant at <= out.size
+
     at = @write_next(edit out, at, spare: 1)
     out[at] = ' '
     at += 1

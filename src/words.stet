@@ -1,7 +1,7 @@
 // Splits text into words, and decides which words match.
 import masks
 import unicode
-import ./vocabulary { Key, max_key_size }
+import ./vocabulary { Key, Name, long_name, max_key_size }
 
 // How to spell a word, given its key. It's the word's size, plus `capital` if its first letter is
 // one and the rest is as in the key. Any other word is `irregular`.
@@ -13,11 +13,34 @@ pub const irregular: Form = 0
 // A word's place in a text, in bytes. `key` is `Key.too_long()` if `key_text` doesn't fit in one.
 pub data Found { start: Size, end: Size, key: Key, form: Form }
 
-pub fn Found.long_key(self, text: Str) -> Text { key_text(text[@start..@end]) }
+// A word as claims see it. Which letters make a word, and which name they get, is only tested.
+pub spec data Word { text: List<u8>, name: Name }
+
+pub spec fn spells(key: Key, form: Form, letters: [u8]) -> Bool {
+  letters.size == Int(form & ~capital) <= max_key_size and every k, letter in letters {
+    letter == key.byte(k) ^ if k == 0 { form & capital } else { 0 }
+  }
+}
+
+// The word's key and form give back the very bytes that it was found in.
+pub spec fn Found.is_in(self, text: [u8]) -> Bool {
+  @start <= @end <= text.size
+    and (@form == irregular or (not @key.is_too_long() and spells(@key, @form, text[@start..@end])))
+}
+
+// Returns the text of a key that's too long for a `Key`, and nothing for any other.
+pub inline fn Found.long_key(self, text: Str) -> Text {
+  if @key.is_too_long() { key_text(text[@start..@end]) } else { "" }
+}
+
+pub spec fn Found.name(self, long_key: [u8]) -> Name {
+  if @key.is_too_long() { long_name(long_key) } else { @key.name() }
+}
 
 // Returns the line's next word, and moves `at` past it. Or moves `at` to the line's end.
 pub inline fn next(text: Str, edit at: Size) -> Found? {
   claim if old at <= text.size { old at <= at <= text.size }
+  claim if result is some(word) { word.is_in(text) }
 
   bytes = text.bytes
   while at < bytes.size {
@@ -36,6 +59,8 @@ pub inline fn next(text: Str, edit at: Size) -> Found? {
 // Returns the word at `start` and where its line ends, if it's a simple word that's last on the
 // line.
 pub inline fn last_on_line(bytes: [u8], start: Size) -> (Found, Size)? {
+  claim if result is some((word, _)) { word.is_in(bytes) }
+
   word = try simple_word(bytes, start)
   line_end = word.end + Int(bytes[word.end] == '\r')
   if word.end > start and bytes[line_end] == '\n' { (word, line_end) } else { none }
@@ -73,6 +98,8 @@ pub inline fn each_word(text: Str, visit: fn(Found)) {
 
 // Returns the word at a byte that could start one, if it does.
 inline fn word_at(text: Str, start: Size) -> Found? {
+  claim if result is some(word) { word.start == start and word.is_in(text) }
+
   if text[start] < 0x80 { return simple_word(text, start) else any_word(text, start) }
   char = char_at(text, start) else panic("a text has only whole characters")
   if is_letter_or_number(char) { any_word(text, start) } else { none }
@@ -88,22 +115,43 @@ const byte_masks: List<Key> =
 
 // Reads a short word of ASCII letters and digits, unless what comes next could be part of it.
 inline fn simple_word(bytes: [u8], start: Size) -> Found? {
+  claim if result is some(word) { word.start == start and word.is_in(bytes) }
+
   if bytes.size - start < max_key_size + 2 { return none }
   window = bytes[start..][..max_key_size + 2]
   size = (~masks.bitmask_x16(k => is_simple(window[k]))).trailing_zeros()
   if joins_after[window[size]] & joins_before[window[size + 1]] != 0 { return none }
 
+  (key, form) = key_and_form(window.load_le64(0), window.load_le64(8), size)
+  prove every k in 0..max_key_size {
+    Key { low: window.load_le64(0), high: window.load_le64(8) }.byte(k) == window[k]
+  } by {
+    cases k
+  }
+
+  prove size < max_key_size or is_simple(window[15])
+  Found { start, end: start + size, key, form }
+}
+
+// Returns the key and the form of a simple word, from the 16 bytes that it starts.
+inline fn key_and_form(low: u64, high: u64, size: Size) -> (Key, Form) {
+  require size <= max_key_size
+  claim result.1 == irregular or Int(result.1 & ~capital) == size
+  claim every k in 0..size {
+    result.1 == irregular
+      or Key { low, high }.byte(k) == result.0.byte(k) ^ if k == 0 { result.1 & capital } else { 0 }
+  }
+
+  claim if size < max_key_size or high >> 63 == 0 { not result.0.is_too_long() }
+
   // Digits already have the bit that makes a letter small.
   (mask, small) = (byte_masks[size], u64(capital) * 0x0101_0101_0101_0101)
-  (low, high) = (window.load_le64(0), window.load_le64(8))
   (low_capitals, high_capitals) = (~low & small & mask.low, ~high & small & mask.high)
   is_regular = (low_capitals & ~u64(capital)) | high_capitals == 0
-  Found {
-    start,
-    end: start + size,
-    key: Key { low: (low | small) & mask.low, high: (high | small) & mask.high },
-    form: if is_regular { u8(size) | u8.wrap(low_capitals) } else { irregular },
-  }
+  (
+    Key { low: (low | small) & mask.low, high: (high | small) & mask.high },
+    if is_regular { u8(size) | u8.wrap(low_capitals) } else { irregular },
+  )
 }
 
 // A word may go on through the two bytes after it only if their entries here share a bit. One bit
@@ -132,12 +180,15 @@ fn byte_table(entry: fn(u8) -> u8) -> [u8; 256] {
 }
 
 fn any_word(text: Str, start: Size) -> Found {
+  claim result.start == start and result.is_in(text)
+
   end = word_end(text, start, char_at(text, start) else panic("a word has a first character"))
   word_key = key_text(text[start..end])
   if word_key.size > max_key_size {
     return Found { start, end, key: Key.too_long(), form: irregular }
   }
 
+  prove word_key.bytes.get(15) != 0xff
   form = if word_key == text[start..end] { u8(word_key.size) } else { irregular }
   Found { start, end, key: Key.of(word_key), form }
 }
