@@ -37,6 +37,8 @@ fn Table.whole(self) -> Piece {
 }
 
 pub fn align(book: [WordId], heard: [WordId], tiling: Tiling) -> Alignment {
+  claim result.book_size == book.size and result.heard_size == heard.size
+
   problem = Table { book, heard, tiling }
   if problem.whole().cells() < min_threaded_cells { return walk.align(book, heard, tiling) }
 

@@ -207,6 +207,8 @@ inline fn Chunk.number_rare_words(self, edit ids: [WordId], edit vocabulary: Voc
 }
 
 pub fn Book.speller(self, first_word: Size) -> Speller {
+  claim result.word == first_word and result.reads(@ids, @spellings, @vocabulary)
+
   Speller.new(@ids, @spellings, @vocabulary, first_word)
 }
 

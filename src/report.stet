@@ -8,7 +8,7 @@ import ./book { Book }
 import ./decimals { Decimals }
 import ./passages { Passage }
 import ./span { Millis }
-import ./timing
+import ./timing { Timing }
 import ./transcript { Transcript }
 import ./walk { Tiling }
 
@@ -33,11 +33,95 @@ pub type Report {
   score: Int,
   min_passage: Int,
 }
+  claim @aligned.book_size == @book.ids.size and @aligned.heard_size == @narration.ids.size
+  claim @book.is_numbered() and @narration.is_from(@book.vocabulary)
+
+// What the report says of a word.
+pub spec data Row { text: List<u8>, offset: Int, start_ms: Int, end_ms: Int, is_estimated: Bool }
+
+pub spec fn Report.size(self) -> Int { @book.ids.size }
+
+pub spec fn Report.row(self, word: Int) -> Row {
+  Row {
+    text: @book.spellings.words.get(word)?.text else [],
+    offset: @book.offsets.numbers.get(word) else 0,
+    start_ms: timing.start_of(word, @aligned, @narration.spans),
+    end_ms: timing.end_of(word, @aligned, @narration.spans),
+    is_estimated: timing.is_estimated(word, @aligned, @book.ids, @narration.ids),
+  }
+}
+
+spec fn Row.fields(self) -> [u8] {
+  `","offset":`.bytes
+    + signed_decimal(@offset)
+    + `,"start_ms":`.bytes
+    + signed_decimal(@start_ms)
+    + `,"end_ms":`.bytes
+    + signed_decimal(@end_ms)
+    + `,"estimated":`.bytes
+    + if @is_estimated { "true}".bytes } else { "false}".bytes }
+}
+
+spec fn Report.line(self, word: Int) -> [u8] {
+  opaque
+
+  comma: [u8] = if word > 0 { ",".bytes } else { [] }
+  comma + "\n\{\"text\":\"".bytes + @row(word).text + @row(word).fields()
+}
+
+// A line for each word from `first` up to `end`, in order.
+pub spec fn Report.lines(self, first: Int, end: Int) -> [u8] {
+  decreases end - first
+
+  if end <= first { [] } else { @lines(first, end - 1) + @line(end - 1) }
+}
+
+pub spec fn Report.opening(self) -> [u8] {
+  "\{\"score\":".bytes + signed_decimal(@score) + ",\n\"words\":[".bytes
+}
+
+pub proof fn Report.lines_join(self, first: Int, middle: Int, end: Int) {
+  require first <= middle <= end
+  claim @lines(first, middle) + @lines(middle, end) == @lines(first, end)
+  decreases end - middle
+
+  if middle < end { @lines_join(first, middle, end - 1) }
+}
+
+// No word ends before it starts or after the recording does, or starts before the one before it
+// has ended.
+pub proof fn Report.times_never_run_backward(self, word: Int) {
+  require 0 <= word < @size()
+  claim 0 <= @row(word).start_ms <= @row(word).end_ms <= @narration.spans.end()
+  claim if word + 1 < @size() { @row(word).end_ms <= @row(word + 1).start_ms }
+
+  timing.never_runs_backward(word, @aligned, @narration.spans)
+}
+
+// A book word and a heard word have the same id just if they have the same name.
+pub proof fn Report.ids_follow_names(self, word: Int, heard: Int) {
+  require 0 <= word < @size(), 0 <= heard < @narration.ids.size
+  claim (@book.ids[word] == @narration.ids[heard])
+    == (@book.spellings.words[word].name == @narration.words()[heard].name)
+}
+
+// A word that isn't marked was really said, and at exactly the time that the report gives.
+pub proof fn Report.unmarked_words_were_said(self, word: Int) {
+  require 0 <= word < @size(), not @row(word).is_estimated
+  claim any j, said in @narration.words() {
+    said.name == @book.spellings.words[word].name
+      and @narration.spans.time(2 * j) == @row(word).start_ms
+      and @narration.spans.time(2 * j + 1) == @row(word).end_ms
+  }
+
+  @ids_follow_names(word, timing.partner_of(word, @aligned))
+}
 
 const runs_per_job = 256
 
 pub fn build(book: Book, narration: Transcript, threads: Int, min_passage: Int) -> Report {
   require threads > 0
+  proved require book.is_numbered() and narration.is_from(book.vocabulary)
 
   aligned = aligner.align(book.ids, narration.ids, Tiling { threads })
   score = parallel.fold(
@@ -70,6 +154,8 @@ pub fn Report.parts(self, size: Size = usual_part_size) -> List<(Size, Size)> {
 // The report is each part's `words`, and then the ending that's made from all their `passages`.
 // Each item is on a line of its own, so that the output suits grep and diff too.
 pub fn Report.words(self, first: Size, end: Size) -> List<u8> {
+  claim result == (if first == 0 { @opening() } else { [] }) + @lines(first, end)
+
   var out = List<u8>()
   if first == 0 { out.extend("\{\"score\":{@score},\n\"words\":[") }
   @write_words(first, end, edit out)
@@ -100,34 +186,71 @@ const after_word = 64 + 3 * decimals.max_size + 16
 
 // No word has a character that JSON escapes.
 simd fn Report.write_words(self, first: Size, end: Size, edit out: List<u8>) {
+  claim out == old out + @lines(first, end)
+
   timings = timing.time_words(@aligned, @book.ids, @narration.ids, @narration.spans, first, end)
   offsets = @book.offsets.unpack(first, end)
   var speller = @book.speller(first), bytes = Decimals.new(), millis = Decimals.new(), at = out.size
   out.grow_by(line_size * timings.size, 0)
   for i, timed in timings {
+    invariant at <= out.size and out[..at] == old out + @lines(first, first + i)
+    invariant speller.word == first + i
+      and speller.reads(@book.ids, @book.spellings, @book.vocabulary)
+
+    spec before = out[..at]
     if first + i > 0 { at = put(",", edit out, at) }
     at = put("\n\{\"text\":\"", edit out, at)
     at = speller.write_next(edit out, at, spare: after_word)
-
-    edit line = out[at..at + after_word]
-    var size = put(`","offset":`, edit line, 0)
-    size = bytes.write(offsets[i], edit line, size)
-    size = put(`,"start_ms":`, edit line, size)
-    size = millis.write(timed.span.start, edit line, size)
-    size = put(`,"end_ms":`, edit line, size)
-    size = millis.write(timed.span.end, edit line, size)
-    size = put(`,"estimated":`, edit line, size)
-    line.store_le64(size, if timed.is_estimated { true_ending } else { false_ending })
-    at += size + "false}".size - Int(timed.is_estimated)
+    at += write_fields(offsets[i], timed, edit bytes, edit millis, edit out[at..at + after_word])
+    prove out[..at] == before + @line(first + i)
   }
 
   out.truncate(at)
+}
+
+// Writes what comes after a word's text, and returns its size.
+inline fn write_fields(
+  offset: Size,
+  timed: Timing,
+  edit bytes: Decimals,
+  edit millis: Decimals,
+  edit line: [u8],
+) -> Size {
+  claim result <= line.size
+    and line[..result]
+      == Row {
+        text: [],
+        offset,
+        start_ms: timed.span.start,
+        end_ms: timed.span.end,
+        is_estimated: timed.is_estimated,
+      }.fields()
+
+  var size = put(`","offset":`, edit line, 0)
+  size = bytes.write(offset, edit line, size)
+  size = put(`,"start_ms":`, edit line, size)
+  size = millis.write(timed.span.start, edit line, size)
+  size = put(`,"end_ms":`, edit line, size)
+  size = millis.write(timed.span.end, edit line, size)
+  size = put(`,"estimated":`, edit line, size)
+  put_ending(timed.is_estimated, edit line, size)
+}
+
+// That takes no branch.
+inline fn put_ending(is_estimated: Bool, edit out: [u8], at: Size) -> Size {
+  claim result <= out.size
+    and out[..result] == (old out)[..at] + if is_estimated { "true}".bytes } else { "false}".bytes }
+
+  out.store_le64(at, if is_estimated { true_ending } else { false_ending })
+  at + "false}".size - Int(is_estimated)
 }
 
 const true_ending = "true}".bytes.load_le64_padded()
 const false_ending = "false}".bytes.load_le64_padded()
 
 inline fn put(text: [u8], edit out: [u8], at: Size) -> Size {
+  claim result <= out.size and out[..result] == (old out)[..at] + text
+
   out[at..at + text.size].copy_from(text)
   at + text.size
 }

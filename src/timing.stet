@@ -137,9 +137,15 @@ pub spec fn end_of(word: Int, aligned: Alignment, spans: Spans) -> Int {
   time_of(word, 1, aligned, spans)
 }
 
+// The heard word that a book word is paired with, if it wasn't skipped.
+pub spec fn partner_of(word: Int, aligned: Alignment) -> Int {
+  next = aligned.run(run_of(aligned, word, aligned.runs.size)).start
+  next.heard + word - next.book
+}
+
 pub spec fn is_estimated(word: Int, aligned: Alignment, book: [WordId], heard: [WordId]) -> Bool {
   next = aligned.run(run_of(aligned, word, aligned.runs.size)).start
-  word < next.book or book.get(word) != heard.get(next.heard + word - next.book)
+  word < next.book or book.get(word) != heard.get(partner_of(word, aligned))
 }
 
 pub spec fn is_timing_of(
