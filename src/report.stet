@@ -80,7 +80,24 @@ pub spec fn Report.opening(self) -> [u8] {
   "\{\"score\":".bytes + signed_decimal(@score) + ",\n\"words\":[".bytes
 }
 
-pub proof fn Report.lines_join(self, first: Int, middle: Int, end: Int) {
+pub spec fn Report.part_text(self, first: Int, end: Int) -> [u8] {
+  (if first == 0 { @opening() } else { [] }) + @lines(first, end)
+}
+
+pub proof fn Report.parts_join(self, parts: [(Size, Size)]) {
+  require parts.size > 0 and parts[0].0 == 0 and every part in parts { part.0 <= part.1 }
+  require every i in 1..parts.size { 0 < parts[i].0 == parts[i - 1].1 }
+  claim parts.flat_map(part => @part_text(part.0, part.1))
+    == @opening() + @lines(0, parts[parts.size - 1].1)
+  decreases parts.size
+
+  if parts.size > 1 {
+    @parts_join(parts[..parts.size - 1])
+    @lines_join(0, parts[parts.size - 1].0, parts[parts.size - 1].1)
+  }
+}
+
+proof fn Report.lines_join(self, first: Int, middle: Int, end: Int) {
   require first <= middle <= end
   claim @lines(first, middle) + @lines(middle, end) == @lines(first, end)
   decreases end - middle
@@ -145,6 +162,7 @@ pub fn Report.parts(self, size: Size = usual_part_size) -> List<(Size, Size)> {
   // Each of the book's words is in one part, and the parts are in order.
   claim result.size > 0 and result[0].0 == 0 and result[result.size - 1].1 == @book.ids.size
   claim every part in result { part.0 <= part.1 }
+  claim every i in 1..result.size { 0 < result[i].0 }
   claim every i in 1..result.size { result[i - 1].1 == result[i].0 }
 
   count = @book.ids.size
@@ -154,7 +172,7 @@ pub fn Report.parts(self, size: Size = usual_part_size) -> List<(Size, Size)> {
 // The report is each part's `words`, and then the ending that's made from all their `passages`.
 // Each item is on a line of its own, so that the output suits grep and diff too.
 pub fn Report.words(self, first: Size, end: Size) -> List<u8> {
-  claim result == (if first == 0 { @opening() } else { [] }) + @lines(first, end)
+  claim result == @part_text(first, end)
 
   var out = List<u8>()
   if first == 0 { out.extend("\{\"score\":{@score},\n\"words\":[") }
