@@ -18,18 +18,39 @@ pub type Move = pair | skip | extra
 
 // Returns the borders along the table's top or left edge, where the only alignment is one gap.
 pub fn outer_edge(size: Size) -> List<Border> {
+  claim result.size == size and is_outer_edge(result)
+
   List.filled_by(size, i => {
     rise: i8 = if i == 0 { -gap_cost } else { 0 }
     Border { rise, gap: rise - gap_cost }
   })
 }
 
-pub fn total_rise(borders: [Border]) -> Int { borders.sum(border => Int(border.rise)) }
+pub spec fn is_outer_edge(borders: [Border]) -> Bool {
+  every i, border in borders {
+    border.rise == (if i == 0 { -5 } else { 0 }) and border.gap == Int(border.rise) - 5
+  }
+}
+
+pub fn total_rise(borders: [Border]) -> Int {
+  claim result == rise_of(borders)
+
+  borders.sum(border => Int(border.rise))
+}
+
+pub spec fn rise_of(borders: [Border]) -> Int { borders.sum(border => Int(border.rise)) }
+
+pub proof fn outer_rise(borders: [Border]) {
+  require is_outer_edge(borders)
+  claim rise_of(borders) == if borders.size == 0 { 0 } else { -5 }
+  decreases borders.size
+
+  if borders.size > 0 { outer_rise(borders[..borders.size - 1]) }
+}
 
 // Returns a cell's bottom and right borders.
 //
-// Nothing wraps on a real table. One more word can only lose a gap's cost, or gain that and a
-// match, so a rise is from -5 to 9, and a `gap` is at most 5 below its rise. The operators wrap
+// Nothing wraps on a real table, as `Region.never_wraps` in scores.stet proves. The operators wrap
 // only to keep overflow tests out of the vector loop.
 pub inline fn cross(is_match: Bool, top: Border, left: Border) -> (Border, Border) {
   best = max(max(pair_score(is_match), left.gap), top.gap)

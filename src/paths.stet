@@ -27,6 +27,13 @@ pub spec fn Texts.allow(self, path: Path) -> Bool {
     and every word in 0..@heard.size + 1 { path.at(word) <= path.at(word + 1) }
 }
 
+pub spec fn Texts.has_piece(self, piece: Texts, row: Int, column: Int) -> Bool {
+  0 <= row <= @book.size - piece.book.size
+    and 0 <= column <= @heard.size - piece.heard.size
+    and piece.book == @book[row..row + piece.book.size]
+    and piece.heard == @heard[column..column + piece.heard.size]
+}
+
 // The scores are spelled out again here, from README.md.
 pub spec fn Texts.pair_score(self, book_word: Int, heard_word: Int) -> Int {
   if heard_word == @heard.size {
