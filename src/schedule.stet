@@ -6,8 +6,19 @@ pub data Place { row: Size, column: Size }
 data Progress { finished: Size = 0, is_running: Bool = false }
 
 pub type Schedule { columns: Size, rows: List<Progress> }
+  // A tile is running only after its upper neighbor has finished.
+  claim every row, progress in @rows {
+    if progress.is_running {
+      progress.finished < @columns and (row == 0 or progress.finished < @rows[row - 1].finished)
+    }
+  }
+
+pub spec fn Schedule.height(self) -> Int { @rows.size }
+
+pub spec fn Schedule.width(self) -> Int { @columns }
 
 pub fn Schedule.new(rows: Size, columns: Size) -> Schedule {
+  claim result.height() == rows and result.width() == columns
   claim every row in 0..rows {
     not result.has_finished(row, 0) and not result.is_running(row, 0)
   }
@@ -60,9 +71,19 @@ pub fn Schedule.finish(edit self, place: Place) {
   @rows[place.row] = Progress { finished: place.column + 1 }
 }
 
-pub fn Schedule.is_complete(self) -> Bool { @rows.all(progress => progress.finished == @columns) }
+pub fn Schedule.is_complete(self) -> Bool {
+  claim if result { @has_finished_all() }
 
-spec fn Schedule.has_finished(self, row: Int, column: Int) -> Bool {
+  @rows.all(progress => progress.finished == @columns)
+}
+
+pub spec fn Schedule.has_finished_all(self) -> Bool {
+  every row in 0..@height() {
+    every column in 0..@width() { @has_finished(row, column) }
+  }
+}
+
+pub spec fn Schedule.has_finished(self, row: Int, column: Int) -> Bool {
   0 <= row < @rows.size and column < @rows[row].finished
 }
 
