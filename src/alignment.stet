@@ -1,4 +1,5 @@
 // What an alignment is, and how it's scored.
+import ./paths { Texts, gaps_cost, origin, point }
 
 // Two words match if their ids are equal.
 pub type WordId = u32
@@ -69,28 +70,79 @@ pub fn Alignment.runs_from(self, word: Size) -> [Run] {
 
 pub fn Alignment.score(self, book: [WordId], heard: [WordId]) -> Int {
   require book.size == @book_size, heard.size == @heard_size
+  claim result == Texts { book, heard }.score_of(self)
+
+  @score_between(0, @runs.size + 1, book, heard)
+}
+
+// Returns the score of the runs from `first` up to `end`, and of the gaps before them.
+pub fn Alignment.score_between(
+  self,
+  first: Size,
+  end: Size,
+  book: [WordId],
+  heard: [WordId],
+) -> Int {
+  require first <= end <= @runs.size + 1
+  claim result == @score_before(end, book, heard) - @score_before(first, book, heard)
 
   var total = 0
-  for index in 0..=@runs.size { total += @score_at(index, book, heard) }
+  for index in first..end {
+    invariant total == @score_before(index, book, heard) - @score_before(first, book, heard)
+
+    total += @score_at(index, book, heard)
+  }
+
   total
 }
 
+pub spec fn Alignment.score_before(self, index: Size, book: [WordId], heard: [WordId]) -> Int {
+  texts = Texts { book, heard }
+  if index <= @runs.size {
+    texts.runs_score(@runs[..index], origin())
+  } else {
+    texts.runs_score(@runs, origin()) - gaps_cost(paths.end_of(@runs, origin()), point(@end()))
+  }
+}
+
 // Returns the score of one run and the gaps before it, or of the gaps after the last run.
-pub fn Alignment.score_at(self, index: Size, book: [WordId], heard: [WordId]) -> Int {
+fn Alignment.score_at(self, index: Size, book: [WordId], heard: [WordId]) -> Int {
   require index <= @runs.size
+  claim result == @score_before(index + 1, book, heard) - @score_before(index, book, heard)
 
   previous = @end_before(index)
   Run { start, size } = @run(index)
   matches = count_matches(book[start.book..][..size], heard[start.heard..][..size])
+  proof counts_matches(Texts { book, heard }, start, size)
   match_score * matches + misheard_score * (size - matches) - cost_of_gaps(previous, start)
 }
 
 simd fn count_matches(book: [WordId], heard: [WordId]) -> Size {
   require book.size == heard.size
+  claim result == matches_in(book, heard, book.size)
 
   var matches: Size = 0
-  for i in 0..book.size { matches += Int(book[i] == heard[i]) }
+  for i in 0..book.size {
+    invariant matches == matches_in(book, heard, i)
+
+    matches += Int(book[i] == heard[i])
+  }
+
   matches
+}
+
+spec fn matches_in(book: [WordId], heard: [WordId], count: Int) -> Int {
+  if count <= 0 { return 0 }
+  matches_in(book, heard, count - 1) + Int(book.get(count - 1) == heard.get(count - 1))
+}
+
+proof fn counts_matches(texts: Texts, start: Pair, size: Size) {
+  require start.book + size <= texts.book.size, start.heard + size <= texts.heard.size
+
+  (book, heard) = (texts.book[start.book..][..size], texts.heard[start.heard..][..size])
+  claim every count in 0..size + 1 {
+    texts.pairs_score(start, count) == 6 * matches_in(book, heard, count) - 2 * count
+  }
 }
 
 pub fn cost_of_gaps(start: Pair, end: Pair) -> Int {

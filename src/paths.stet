@@ -204,3 +204,93 @@ pub spec fn run_after(aligned: Alignment, word: Int, index: Size) -> Size {
 
   if aligned.end_before(index).heard <= word { index } else { run_after(aligned, word, index - 1) }
 }
+
+// The score of so many pairs in a row.
+pub spec fn Texts.pairs_score(self, start: Pair, count: Int) -> Int {
+  if count <= 0 { return 0 }
+  is_match = @book.get(start.book + count - 1) == @heard.get(start.heard + count - 1)
+  @pairs_score(start, count - 1) + if is_match { 4 } else { -2 }
+}
+
+pub spec data Point { book: Int, heard: Int }
+
+pub spec fn point(pair: Pair) -> Point { Point { book: pair.book, heard: pair.heard } }
+
+pub spec fn gaps_cost(from: Point, to: Point) -> Int {
+  5 * Int(from.book < to.book) + 5 * Int(from.heard < to.heard)
+}
+
+// Where some runs end, or `from` if there are none.
+pub spec fn end_of(runs: [Run], from: Point) -> Point {
+  last = runs.last() else return from
+  Point { book: last.start.book + last.size, heard: last.start.heard + last.size }
+}
+
+// The score of some runs and of the gaps before them.
+pub spec fn Texts.runs_score(self, runs: [Run], from: Point) -> Int {
+  last = runs.last() else return 0
+  earlier = runs[..runs.size - 1]
+  @runs_score(earlier, from)
+    - gaps_cost(end_of(earlier, from), point(last.start))
+    + @pairs_score(last.start, last.size)
+}
+
+pub spec fn origin() -> Point { Point { book: 0, heard: 0 } }
+
+// An alignment's score, as README.md gives it.
+pub spec fn Texts.score_of(self, aligned: Alignment) -> Int {
+  end = Point { book: @book.size, heard: @heard.size }
+  @runs_score(aligned.runs, origin()) - gaps_cost(end_of(aligned.runs, origin()), end)
+}
+
+// An alignment and its path have the same score.
+pub proof fn Texts.scores_agree(self, aligned: Alignment) {
+  require @fit(aligned)
+  claim @score(path_of(aligned)) == @score_of(aligned)
+
+  @scores_agree_before(aligned, aligned.runs.size)
+  path_follows_run(aligned, aligned.runs.size)
+  @crosses_gap(path_of(aligned), aligned.end_before(aligned.runs.size).heard, @heard.size)
+}
+
+proof fn Texts.scores_agree_before(self, aligned: Alignment, index: Size) {
+  require @fit(aligned), index <= aligned.runs.size
+  claim @score_before(path_of(aligned), aligned.end_before(index).heard)
+    == @runs_score(aligned.runs[..index], origin())
+  decreases index
+
+  if index > 0 {
+    (path, run) = (path_of(aligned), aligned.runs[index - 1])
+    @scores_agree_before(aligned, index - 1)
+    path_follows_run(aligned, index - 1)
+    @crosses_gap(path, aligned.end_before(index - 1).heard, run.start.heard)
+    @crosses_run(path, run.start, run.size)
+  }
+}
+
+proof fn Texts.crosses_gap(self, path: Path, first: Int, end: Int) {
+  require 0 <= first <= end, path.is_paired(first - 1)
+  require every word in first..end + 1 { path.at(word) == path.at(first) }
+  claim @score_before(path, end) == @score_before(path, first) - 5 * Int(first < end)
+  decreases end
+
+  if first < end { @crosses_gap(path, first, end - 1) }
+}
+
+pub proof fn Texts.crosses_run(self, path: Path, start: Pair, count: Int) {
+  require count > 0, start.heard + count <= @heard.size
+  require every word in start.heard..start.heard + count {
+    path.has(start.book + word - start.heard, word)
+  }
+
+  claim @score_before(path, start.heard + count)
+    == @score_before(path, start.heard) - path.skip_cost(start.heard) + @pairs_score(start, count)
+  decreases count
+
+  if count > 1 {
+    @crosses_run(path, start, count - 1)
+    prove path.has(start.book + count - 2, start.heard + count - 2)
+  }
+
+  prove path.has(start.book + count - 1, start.heard + count - 1)
+}

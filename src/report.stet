@@ -7,6 +7,7 @@ import ./alignment { Alignment }
 import ./book { Book }
 import ./decimals { Decimals }
 import ./passages { Passage }
+import ./paths { Texts }
 import ./span { Millis }
 import ./timing { Timing }
 import ./transcript { Transcript }
@@ -34,6 +35,7 @@ pub type Report {
   min_passage: Int,
 }
   claim @aligned.book_size == @book.ids.size and @aligned.heard_size == @narration.ids.size
+  claim @score == Texts { book: @book.ids, heard: @narration.ids }.score_of(@aligned)
   claim @book.is_numbered() and @narration.is_from(@book.vocabulary)
 
 // What the report says of a word.
@@ -141,13 +143,22 @@ pub fn build(book: Book, narration: Transcript, threads: Int, min_passage: Int) 
   proved require book.is_numbered() and narration.is_from(book.vocabulary)
 
   aligned = aligner.align(book.ids, narration.ids, Tiling { threads })
-  score = parallel.fold(
-    aligned.runs.size + 1,
-    aligned.runs.size / runs_per_job + 1,
-    0,
-    (edit total, index) => { total += aligned.score_at(index, book.ids, narration.ids) },
-    (edit total, take more) => { total += more },
-  )
+  count = aligned.runs.size + 1
+  scores = parallel.filled_by(count.ceil_div(runs_per_job), k => {
+    aligned.score_between(
+      k * runs_per_job,
+      min((k + 1) * runs_per_job, count),
+      book.ids,
+      narration.ids,
+    )
+  })
+
+  var score = 0
+  for k, more in scores {
+    invariant score == aligned.score_before(min(k * runs_per_job, count), book.ids, narration.ids)
+
+    score += more
+  }
 
   Report { book, narration, aligned, score, min_passage }
 }

@@ -8,8 +8,10 @@
 // A cell has the same borders however the piece is cut, so tiles and threads can't change a tie.
 import ./alignment { Alignment, Pair, Run, WordId }
 import ./cell { Move }
+import ./paths { Texts }
+import ./scores
 import ./small_tile
-import ./wavefront { Grid, Side, TileSize }
+import ./wavefront { Grid, Side, TileSize, region_of }
 
 type SmallSize = TileSize where it <= small_tile.max_size
 
@@ -31,24 +33,38 @@ fn Tiling.tile_size(self, side: Side) -> TileSize {
 }
 
 fn Tiling.fill_alone(self, top: Side, left: Side) -> Grid {
+  claim result.is_of(region_of(top, left))
+
   wavefront.fill_alone(top, left, @tile_size(left), @tile_size(top))
 }
 
 fn Tiling.fill(self, top: Side, left: Side) -> Grid {
+  claim result.is_of(region_of(top, left))
+
   if top.words.size * left.words.size < min_threaded_cells { return @fill_alone(top, left) }
   wavefront.fill(top, left, @tile_size(left), @tile_size(top), @threads)
 }
 
+// The alignment has the score that the whole table ends with.
+pub spec fn has_top_score(aligned: Alignment, texts: Texts) -> Bool {
+  texts.fit(aligned)
+    and texts.score_of(aligned) == scores.best(texts, texts.book.size, texts.heard.size)
+}
+
 pub fn align(book: [WordId], heard: [WordId], tiling: Tiling) -> Alignment {
+  claim has_top_score(result, Texts { book, heard })
+
   align_by(book, heard, tiling, (top, left) => tiling.fill(top, left))
 }
 
 // The same on just this thread, for when the others have pieces of their own.
 pub fn align_alone(book: [WordId], heard: [WordId], tiling: Tiling) -> Alignment {
+  claim has_top_score(result, Texts { book, heard })
+
   align_by(book, heard, tiling, (top, left) => tiling.fill_alone(top, left))
 }
 
-fn align_by(
+inline fn align_by(
   book: [WordId],
   heard: [WordId],
   tiling: Tiling,
@@ -58,7 +74,15 @@ fn align_by(
   top = Side { words: heard, borders: top_borders }
   left = Side { words: book, borders: left_borders }
   var walk = Walk { row: book.size, column: heard.size, smallest_tile: tiling.smallest_tile }
-  best_score = cell.total_rise(left_borders) + walk.cross_region(top, left, fill)
+  best_score = cell.total_rise(left_borders)
+    + if walk.is_small(top, left) {
+      walk.cross_cells(top, left)
+    } else {
+      grid = fill(top, left)
+      walk.cross_grid(grid, top, left, fill)
+      proof region_of(top, left).rises_add_up(grid.bottom(), [])
+      cell.total_rise(grid.bottom())
+    }
 
   // The walk has reached the top or the left edge, so the rest is one gap.
   walk.runs.reverse()
@@ -76,22 +100,30 @@ type Walk {
   runs: List<Run> = [],
 }
 
-// Walks to the top or left edge of a region that ends where the walk stands. Returns the rise along
-// the region's bottom.
-fn Walk.cross_region(edit self, top: Side, left: Side, fill: fn(Side, Side) -> Grid) -> Int {
-  if max(top.words.size, left.words.size) <= @smallest_tile { return @cross_cells(top, left) }
+fn Walk.is_small(self, top: Side, left: Side) -> Bool {
+  max(top.words.size, left.words.size) <= @smallest_tile
+}
 
-  grid = fill(top, left)
+// Walks to the top or left edge of a region that ends where the walk stands.
+fn Walk.cross_grid(edit self, grid: Grid, top: Side, left: Side, fill: fn(Side, Side) -> Grid) {
   (first_row, first_column) = (@row - left.words.size, @column - top.words.size)
   while @row > first_row and @column > first_column {
     (tile_top, tile_left) = grid.tile_up_to(top, left, @row - first_row, @column - first_column)
-    _ = @cross_region(tile_top, tile_left, fill)
+    if @is_small(tile_top, tile_left) {
+      _ = @cross_cells(tile_top, tile_left)
+    } else {
+      @cross_grid(fill(tile_top, tile_left), tile_top, tile_left, fill)
+    }
   }
-
-  cell.total_rise(grid.bottom())
 }
 
+// The same for a small one. Returns the rise along its bottom.
 fn Walk.cross_cells(edit self, top: Side, left: Side) -> Int {
+  spec texts = Texts { book: left.words, heard: top.words }
+  claim if region_of(top, left).is_whole() {
+    cell.rise_of(left.borders) + result == scores.best(texts, left.words.size, top.words.size)
+  }
+
   (book, heard) = (left.words, top.words)
   cells = small_tile.cells(book, heard, top.borders, left.borders)
   var rows = book.size, columns = heard.size, move = @last_move, pairs: Size = 0
