@@ -6,12 +6,16 @@
 // is one piece.
 //
 // Every best alignment has every pin, so cutting there can't change the score or a tie.
+part aligner_proof
+
 import parallel
 import ./alignment { Alignment, Pair, Run, WordId }
 import ./landmarks
+import ./paths { Path, Point, Texts, end_of, gaps_cost, origin, point }
 import ./phrases { Phrases }
 import ./pins { Evidence, Rule }
-import ./walk { Tiling, min_threaded_cells }
+import ./scores
+import ./walk { Tiling, has_top_score, min_threaded_cells }
 
 // A draft that fills more than one cell in this many would likely be wasted.
 const min_draft_saving = 8
@@ -37,10 +41,10 @@ fn Table.whole(self) -> Piece {
 }
 
 pub fn align(book: [WordId], heard: [WordId], tiling: Tiling) -> Alignment {
-  claim result.book_size == book.size and result.heard_size == heard.size
+  claim Texts { book, heard }.is_best_alignment(result)
 
   problem = Table { book, heard, tiling }
-  if problem.whole().cells() < min_threaded_cells { return walk.align(book, heard, tiling) }
+  if problem.whole().cells() < min_threaded_cells { return problem.align_whole() }
 
   (guesses, phrases) = parallel.both_complete(
     () => landmarks.find(book, heard),
@@ -48,17 +52,26 @@ pub fn align(book: [WordId], heard: [WordId], tiling: Tiling) -> Alignment {
   )
 
   if min_draft_saving * problem.cells_between(guesses) > problem.whole().cells() {
-    return walk.align(book, heard, tiling)
+    return problem.align_whole()
   }
 
   problem.align_near(guesses, phrases)
 }
 
+fn Table.align_whole(self) -> Alignment {
+  claim @texts().is_best_alignment(result)
+
+  found = walk.align(@book, @heard, @tiling)
+  proof @is_best_around(Alignment { ..found, runs: [] }, found)
+  found
+}
+
 // The guesses can be any runs that are in order. `usual_phrases` are for the usual rule.
 fn Table.align_near(self, guesses: [Run], take usual_phrases: Phrases) -> Alignment {
   proved require usual_phrases.are_of(@book, Rule.usual.phrase_size)
+  claim @texts().is_best_alignment(result)
 
-  draft = @complete(guesses)
+  draft = @complete(@fixed(guesses))
   var best_pins = @find_pins(draft, :usual, usual_phrases)
   for rule in [Rule.long, Rule.short] {
     invariant pins.are_pins(best_pins, @book, @heard)
@@ -69,14 +82,14 @@ fn Table.align_near(self, guesses: [Run], take usual_phrases: Phrases) -> Alignm
     if @cells_between(found) < cells { best_pins = found }
   }
 
-  @complete_pins(best_pins)
+  pinned = @fixed(best_pins)
+  found = @complete(pinned)
+  proof @is_best_around(pinned, found)
+  found
 }
 
-// The answer is only ever made around runs that every best alignment has.
-fn Table.complete_pins(self, runs: [Run]) -> Alignment {
-  proved require pins.are_pins(runs, @book, @heard)
-
-  @complete(runs)
+fn Table.fixed(self, take runs: List<Run>) -> Alignment {
+  Alignment { book_size: @book.size, heard_size: @heard.size, runs }
 }
 
 fn Table.find_pins(self, draft: Alignment, rule: Rule, take phrases: Phrases) -> List<Run> {
@@ -101,35 +114,72 @@ fn Table.cells_between(self, runs: [Run]) -> i128 {
 }
 
 // Returns these runs, with the best alignment of each piece before, between and after them.
-fn Table.complete(self, runs: [Run]) -> Alignment {
+fn Table.complete(self, fixed: Alignment) -> Alignment {
+  proved require @texts().fit(fixed)
+  claim @texts().fit(result)
+    and @texts().score_of(result) == @best_before(fixed, fixed.runs.size + 1)
+
   // A piece that would hold up the rest gets a wavefront of all the threads.
+  (runs, count) = (fixed.runs[..], fixed.runs.size + 1)
   share = max(@cells_between(runs) / i128(@tiling.threads) / 4, min_threaded_cells)
   var large = Map<Size, Alignment>()
-  for index in 0..=runs.size {
+  for index in 0..count {
+    invariant @has_filled(fixed, large)
+
     piece = @piece(runs, index)
     if piece.cells() >= share {
       large[index] = walk.align(@rows(piece), @columns(piece), @tiling)
     }
   }
 
-  size = (runs.size + 1).ceil_div(max_batches)
-  batches = parallel.filled_by((runs.size + 1).ceil_div(size), k => {
-    var batch = List<Run>()
-    for index in k * size..min((k + 1) * size, runs.size + 1) {
-      piece = @piece(runs, index)
-      if piece.cells() >= share {
-        add_piece(edit batch, piece, large.get(index) else panic("it was filled above"))
-      } else if piece.cells() > 0 {
-        add_piece(edit batch, piece, walk.align_alone(@rows(piece), @columns(piece), @tiling))
-      }
-
-      if runs.get(index) is some(run) { add_run(edit batch, run) }
-    }
-
-    batch
+  size = count.ceil_div(max_batches)
+  batches = parallel.filled_by(count.ceil_div(size), k => {
+    @batch(fixed, k * size, min((k + 1) * size, count), large)
   })
 
-  Alignment { book_size: @book.size, heard_size: @heard.size, runs: batches.flatten() }
+  proof @batches_join(fixed, batches, size)
+  @fixed(batches.flatten())
+}
+
+// The same for the runs from `first` up to `end`, and the pieces before them.
+fn Table.batch(
+  self,
+  fixed: Alignment,
+  first: Size,
+  end: Size,
+  large: Map<Size, Alignment>,
+) -> List<Run> {
+  require first <= end <= fixed.runs.size + 1
+  proved require @texts().fit(fixed) and @has_filled(fixed, large)
+  claim @is_batch(result, fixed, first, end)
+
+  var batch = List<Run>()
+  spec from = @corner(fixed, first)
+  for index in first..end {
+    invariant @is_batch(batch, fixed, first, index)
+
+    piece = @piece(fixed.runs, index)
+    spec before = batch
+    if large.get(index) is some(best) {
+      add_piece(edit batch, piece, best)
+      proof @piece_adds_up(before, from, piece, best.runs)
+    } else if piece.cells() > 0 {
+      best = walk.align_alone(@rows(piece), @columns(piece), @tiling)
+      add_piece(edit batch, piece, best)
+      proof @piece_adds_up(before, from, piece, best.runs)
+    } else {
+      prove piece.start.book == piece.end.book or piece.start.heard == piece.end.heard
+    }
+
+    prove @texts().runs_score(batch, from) - gaps_cost(end_of(batch, from), point(piece.end))
+      == @texts().runs_score(before, from) + @best_in(piece)
+    if fixed.runs.get(index) is some(run) {
+      proof @run_adds_up(batch, from, run)
+      add_run(edit batch, run)
+    }
+  }
+
+  batch
 }
 
 fn Table.rows(self, piece: Piece) -> [WordId] { @book[piece.start.book..piece.end.book] }
@@ -137,13 +187,19 @@ fn Table.rows(self, piece: Piece) -> [WordId] { @book[piece.start.book..piece.en
 fn Table.columns(self, piece: Piece) -> [WordId] { @heard[piece.start.heard..piece.end.heard] }
 
 fn add_piece(edit runs: List<Run>, piece: Piece, best: Alignment) {
-  for run in best.runs {
+  claim runs == with_piece(old runs, piece, best.runs)
+
+  for done, run in best.runs {
+    invariant runs == with_piece(old runs, piece, best.runs[..done])
+
     (book, heard) = (piece.start.book + run.start.book, piece.start.heard + run.start.heard)
     add_run(edit runs, Run { start: Pair { book, heard }, size: run.size })
   }
 }
 
 fn add_run(edit runs: List<Run>, run: Run) {
+  claim runs == with_run(old runs, run)
+
   if edit runs.last() is some(last) and last.end() == run.start {
     last.size += run.size
   } else {

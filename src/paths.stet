@@ -81,6 +81,34 @@ pub spec fn Texts.is_pin(self, book_word: Int, heard_word: Int) -> Bool {
   }
 }
 
+pub proof fn Texts.best_has_pin(self, path: Path, book_word: Int, heard_word: Int) {
+  require @is_best(path), @is_pin(book_word, heard_word)
+  claim path.has(book_word, heard_word)
+}
+
+// Scores can't rise for ever, so what no best path beats, no path does.
+pub proof fn Texts.some_path_is_best(self, path: Path, limit: Int) {
+  require @allow(path),
+    every best: Path {
+      if @is_best(best) { @score(best) <= limit }
+    }
+
+  claim @score(path) <= limit
+  decreases max(4 * (@heard.size + 1) - @score(path), 0)
+
+  prove every other: Path {
+    if @allow(other) and @score(other) > @score(path) { @score(other) <= limit }
+  } by {
+    @earns_little(other, @heard.size + 1)
+    @some_path_is_best(other, limit)
+  }
+}
+
+proof fn Texts.earns_little(self, path: Path, words: Int) {
+  require words >= 0
+  claim @score_before(path, words) <= 4 * words
+}
+
 // Counts the words that match in a row, going back from these two ends.
 pub spec fn streak(book: [WordId], book_end: Int, heard: [WordId], heard_end: Int) -> Int {
   claim result >= 0
@@ -241,6 +269,13 @@ pub spec fn origin() -> Point { Point { book: 0, heard: 0 } }
 pub spec fn Texts.score_of(self, aligned: Alignment) -> Int {
   end = Point { book: @book.size, heard: @heard.size }
   @runs_score(aligned.runs, origin()) - gaps_cost(end_of(aligned.runs, origin()), end)
+}
+
+// No other alignment of these texts has a better score.
+pub spec fn Texts.is_best_alignment(self, aligned: Alignment) -> Bool {
+  @fit(aligned) and every other: Alignment {
+    if @fit(other) { @score_of(other) <= @score_of(aligned) }
+  }
 }
 
 // An alignment and its path have the same score.

@@ -35,6 +35,8 @@ pub type Report {
   min_passage: Int,
 }
   claim @aligned.book_size == @book.ids.size and @aligned.heard_size == @narration.ids.size
+  // The alignment is a best one, and the score is its own.
+  claim Texts { book: @book.ids, heard: @narration.ids }.is_best_alignment(@aligned)
   claim @score == Texts { book: @book.ids, heard: @narration.ids }.score_of(@aligned)
   claim @book.is_numbered() and @narration.is_from(@book.vocabulary)
 
