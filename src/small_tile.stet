@@ -42,7 +42,7 @@ pub simd fn cells(book: [WordId], heard: [WordId], top: [Border], left: [Border]
 
   // Both ways around the tile lead to the same score.
   right_rise = cell.total_rise(right[..book.size])
-  proof if tile.is_whole() { tile.rises_add_up([], right[..book.size]) }
+  proof if tile.is_whole() { tile.rises_add_up([], right[..book.size].reversed()) }
   bottom_rise = cell.total_rise(top) + right_rise - cell.total_rise(left)
   Cells { height: book.size, diagonals, bottom_rise }
 }
@@ -65,11 +65,11 @@ pub simd fn fill(book: [WordId], heard: [WordId], edit top: [Border], edit left:
   })
 
   top.copy_from(bottoms[book.size - 1..][..heard.size])
-  left.copy_from(right[..book.size])
+  for row, edit border in left { border = right[book.size - 1 - row] }
 }
 
 // Passes `visit` each step's number, its diagonal, and the border that it leaves below lane 0.
-// Returns each row's right border.
+// Returns each lane's right border.
 inline fn sweep(
   book: [WordId],
   heard: [WordId],
@@ -78,8 +78,8 @@ inline fn sweep(
   visit: fn(Int, Diagonal, Border),
 ) -> [Border; max_size] {
   require top.size == heard.size <= max_size, left.size == book.size, 0 < book.size <= max_size
-  claim every row in 0..book.size {
-    result[row] == Region { book, heard, top, left }.beside(row, heard.size)
+  claim every lane in 0..book.size {
+    result[lane] == Region { book, heard, top, left }.beside(book.size - 1 - lane, heard.size)
   }
 
   spec tile = Region { book, heard, top, left }
@@ -176,8 +176,8 @@ inline fn sweep(
   }
 
   var right = [Border { rise: 0, gap: 0 }; max_size]
-  for lane in 0..book.size {
-    right[top_lane - lane] = Border { rise: left_rises[lane], gap: left_gaps[lane] }
+  for lane in 0..max_size {
+    right[lane] = Border { rise: left_rises[lane], gap: left_gaps[lane] }
   }
 
   right
