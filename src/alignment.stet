@@ -148,3 +148,36 @@ proof fn counts_matches(texts: Texts, start: Pair, size: Size) {
 pub fn cost_of_gaps(start: Pair, end: Pair) -> Int {
   gap_cost * (Int(start.book < end.book) + Int(start.heard < end.heard))
 }
+
+// The word is in this run, or in the gap before it.
+pub spec fn is_run_of(aligned: Alignment, index: Size, word: Int) -> Bool {
+  index <= aligned.runs.size
+    and aligned.end_before(index).book
+      <= word
+      < aligned.run(index).start.book + aligned.run(index).size
+}
+
+pub spec fn run_of(aligned: Alignment, word: Int, last: Size) -> Size {
+  require last <= aligned.runs.size
+  claim result <= last and (result == 0 or aligned.end_before(result).book <= word)
+  claim result == last or word < aligned.end_before(result + 1).book
+
+  if last == 0 or aligned.end_before(last).book <= word {
+    last
+  } else {
+    run_of(aligned, word, last - 1)
+  }
+}
+
+pub proof fn has_one_run(aligned: Alignment, index: Size, word: Int) {
+  require is_run_of(aligned, index, word)
+  claim run_of(aligned, word, aligned.runs.size) == index
+
+  aligned.runs_are_apart()
+}
+
+// The heard word that a book word is paired with, if it wasn't skipped.
+pub spec fn partner_of(word: Int, aligned: Alignment) -> Int {
+  next = aligned.run(run_of(aligned, word, aligned.runs.size)).start
+  next.heard + word - next.book
+}

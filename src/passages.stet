@@ -1,6 +1,10 @@
 // Finds the places where the narration departs from the book, for a person to check.
+part passages_proof
+
 import json { Json }
-import ./alignment { Alignment, Pair, WordId }
+import ./alignment { Alignment, Pair, WordId, has_one_run, partner_of, run_of }
+import ./paths { Point, origin, point }
+import ./timing
 
 pub type Kind = skipped | retake | extra | misheard
 
@@ -35,78 +39,163 @@ pub fn find(
   first: Size,
   end: Size,
 ) -> List<Passage> {
+  spec reading = Reading { aligned, book, heard }
+  proved require reading.fits() and first <= end <= book.size
+  claim outlines(result) == reading.listed_by_range(min_words, first, end)
+
   start = if first == 0 {
     Pair { book: 0, heard: 0 }
   } else {
     recovery(aligned, book, heard, first, end) else return []
   }
 
-  stop = recovery(aligned, book, heard, end, book.size) else aligned.end()
-  var found = List<Passage>()
-  between_matches(aligned, book, heard, start, stop, next => {
-    if edit found.last() is some(last) and next.start.book - last.end.book < matches_to_recover {
-      last.matched += next.start.book - last.end.book
-      last.misheard += next.misheard
-      last.end = next.end
-    } else {
-      drop_last_if_small(edit found, min_words)
-      found.push(next)
-    }
-  })
-
+  stop = recovery(aligned, book, heard, end, book.size)
+  proof reading.cuts_rise(first, end)
+  var found = between(aligned, book, heard, min_words, start, stop)
   drop_last_if_small(edit found, min_words)
   found
 }
 
 fn drop_last_if_small(edit found: List<Passage>, min_words: Int) {
+  claim outlines(found) == without_small_last(outlines(old found), min_words)
+
   if found.last() is some(last) and last.size() < min_words { found.pop() }
+}
+
+// Adds a stretch that has no match. It's part of the last passage unless enough matches came
+// between.
+fn add(edit found: List<Passage>, next: Passage, min_words: Int) {
+  proved require next.matched == 0
+  claim outlines(found) == with_stretch_kept(outlines(old found), next.outline(), min_words)
+
+  if edit found.last() is some(last) and next.start.book - last.end.book < matches_to_recover {
+    last.matched += next.start.book - last.end.book
+    last.misheard += next.misheard
+    last.end = next.end
+  } else {
+    drop_last_if_small(edit found, min_words)
+    found.push(next)
+  }
 }
 
 // Returns the end of the first matches that no passage can reach across, of those that start at a
 // book word from `first` up to `end`.
 fn recovery(aligned: Alignment, book: [WordId], heard: [WordId], first: Size, end: Size) -> Pair? {
-  for run in aligned.runs_from(first) {
-    if run.start.book >= end { break }
-    for word in max(first, run.start.book)..min(end, run.end().book - matches_to_recover + 1) {
+  spec reading = Reading { aligned, book, heard }
+  proved require reading.fits() and first <= end <= book.size
+  claim if result is some(pair) {
+    pair.book == reading.cut(first) < end + matches_to_recover and reading.follows_match(pair)
+  } else {
+    reading.cut(first) == reading.cut(end)
+  }
+
+  for index in aligned.runs.size - aligned.runs_from(first).size..aligned.runs.size {
+    invariant reading.cut(first)
+      == reading.cut(min(max(first, aligned.end_before(index).book), end))
+
+    run = aligned.runs[index]
+    proof reading.has_no_cut_in_gap(
+      index,
+      min(max(first, aligned.end_before(index).book), end),
+      min(max(first, run.start.book), end),
+    )
+    if run.start.book >= end { return none }
+    for word in max(first, run.start.book)..min(end, run.end().book) {
+      invariant reading.cut(first) == reading.cut(min(word, end))
+
       pair = run.start.plus(word - run.start.book)
-      if book[word..].starts_with(heard[pair.heard..][..matches_to_recover]) {
+      proof reading.recovers_in_run(index, word)
+      if word + matches_to_recover <= run.end().book
+          and book[word..].starts_with(heard[pair.heard..][..matches_to_recover]) {
         return pair.plus(matches_to_recover)
       }
     }
   }
 
+  spec last = aligned.runs.size
+  proof reading.has_no_cut_in_gap(last, min(max(first, aligned.end_before(last).book), end), end)
   none
 }
 
-// Visits each stretch that has no match, between two points that the alignment goes through.
-fn between_matches(
+// Returns the passages between two points that the alignment goes through, or from one to its end.
+// The last may be too small.
+fn between(
   aligned: Alignment,
   book: [WordId],
   heard: [WordId],
+  min_words: Int,
   from: Pair,
-  stop: Pair,
-  visit: fn(Passage),
-) {
-  var start = from, misheard: Size = 0
-  for run in aligned.runs_from(from.book) {
+  until: Pair?,
+) -> List<Passage> {
+  spec reading = Reading { aligned, book, heard }
+  proved require reading.fits() and (point(from) == origin() or reading.follows_match(from))
+  proved require if until is some(pair) { from.book <= pair.book and reading.follows_match(pair) }
+  claim is_kept(
+    outlines(result),
+    reading.passages(from.book, until?.book else book.size + 1),
+    min_words,
+  )
+
+  stop = until else aligned.end()
+  var found = List<Passage>(), start = from, misheard: Size = 0
+  spec var done = from.book
+  for index in aligned.runs.size - aligned.runs_from(from.book).size..aligned.runs.size {
+    invariant done == min(max(from.book, aligned.end_before(index).book), stop.book)
+    invariant reading.has_got_to(done, from.book, start, outlines(found), min_words)
+
+    run = aligned.runs[index]
+    proof reading.passes_gap(index, from.book, done, min(max(done, run.start.book), stop.book))
+    spec done = min(max(done, run.start.book), stop.book)
     if run.start.book >= stop.book { break }
-    var pair = if run.start.book < from.book { from } else { run.start }
-    end = if run.end().book > stop.book { stop } else { run.end() }
+    var pair = run.start.plus(max(from.book - run.start.book, 0))
+    end = run.start.plus(min(run.size, stop.book - run.start.book))
     loop {
+      invariant run.start.book <= pair.book <= end.book and from.book <= pair.book
+      invariant pair.heard - run.start.heard == pair.book - run.start.book
+      invariant reading.has_got_to(pair.book, from.book, start, outlines(found), min_words)
+
       matches = book[pair.book..end.book].common_prefix(heard[pair.heard..end.heard]).size
       if matches > 0 {
-        if pair != start { visit(Passage { start, end: pair, misheard }) }
+        proof reading.passes_matches(index, from.book, pair, matches)
+        proof keeps_stretch(
+          outlines(found),
+          reading.passages(from.book, pair.book),
+          stretch(point(start), point(pair)),
+          min_words,
+        )
+        if pair != start {
+          add(edit found, Passage { start, end: pair, misheard }, min_words)
+        }
+
         pair = pair.plus(matches)
         (start, misheard) = (pair, 0)
       }
 
       if pair == end { break }
+      proof has_one_run(aligned, index, pair.book)
+      prove not reading.is_match(pair.book)
       misheard += 1
       pair = pair.plus(1)
     }
+
+    spec done = end.book
   }
 
-  if stop != start { visit(Passage { start, end: stop, misheard }) }
+  proof if done < stop.book {
+    reading.passes_gap(aligned.runs.size, from.book, done, stop.book)
+  }
+
+  proof keeps_stretch(
+    outlines(found),
+    reading.passages(from.book, stop.book),
+    stretch(point(start), point(stop)),
+    min_words,
+  )
+  if stop != start {
+    add(edit found, Passage { start, end: stop, misheard }, min_words)
+  }
+
+  found
 }
 
 // A passage is named for what most of its unmatched words are.

@@ -6,7 +6,7 @@ import ./aligner
 import ./alignment { Alignment }
 import ./book { Book }
 import ./decimals { Decimals }
-import ./passages { Passage }
+import ./passages { Passage, Reading }
 import ./paths { Texts }
 import ./span { Millis }
 import ./timing { Timing }
@@ -135,7 +135,7 @@ pub proof fn Report.unmarked_words_were_said(self, word: Int) {
       and @narration.spans.time(2 * j + 1) == @row(word).end_ms
   }
 
-  @ids_follow_names(word, timing.partner_of(word, @aligned))
+  @ids_follow_names(word, alignment.partner_of(word, @aligned))
 }
 
 const runs_per_job = 256
@@ -193,9 +193,29 @@ pub fn Report.words(self, first: Size, end: Size) -> List<u8> {
   out
 }
 
+spec fn Report.reading(self) -> Reading {
+  Reading { aligned: @aligned, book: @book.ids, heard: @narration.ids }
+}
+
+// Between them, the parts find each of the book's passages once, and in order.
+pub proof fn Report.parts_list_each_passage_once(self, size: Size) {
+  require size > 0
+  claim @parts(size).flat_map(part => @reading().listed_by_range(@min_passage, part.0, part.1))
+    == @reading().listed(@min_passage)
+
+  @reading().ranges_list_each_once(@min_passage, @parts(size))
+}
+
+fn Report.find_passages(self, first: Size, end: Size) -> List<Passage> {
+  require first <= end <= @book.ids.size
+  claim passages.outlines(result) == @reading().listed_by_range(@min_passage, first, end)
+
+  passages.find(@aligned, @book.ids, @narration.ids, @min_passage, first, end)
+}
+
 pub fn Report.passages(self, first: Size, end: Size) -> List<u8> {
   var out = List<u8>()
-  for passage in passages.find(@aligned, @book.ids, @narration.ids, @min_passage, first, end) {
+  for passage in @find_passages(first, end) {
     out.extend(",\n")
     out.extend(json.encode(@timed_passage(passage)))
   }

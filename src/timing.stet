@@ -1,7 +1,7 @@
 // Gives each book word its time in the recording.
 must only panic explicitly
 
-import ./alignment { Alignment, Run, WordId }
+import ./alignment { Alignment, Run, WordId, has_one_run, is_run_of, partner_of, run_of }
 import ./span { Span, Spans, share }
 
 pub data Timing { span: Span, is_estimated: Bool }
@@ -90,33 +90,6 @@ pub fn time_words(
   timings
 }
 
-// The word is in this run, or in the gap before it.
-spec fn is_run_of(aligned: Alignment, index: Size, word: Int) -> Bool {
-  index <= aligned.runs.size
-    and aligned.end_before(index).book
-      <= word
-      < aligned.run(index).start.book + aligned.run(index).size
-}
-
-spec fn run_of(aligned: Alignment, word: Int, last: Size) -> Size {
-  require last <= aligned.runs.size
-  claim result <= last and (result == 0 or aligned.end_before(result).book <= word)
-  claim result == last or word < aligned.end_before(result + 1).book
-
-  if last == 0 or aligned.end_before(last).book <= word {
-    last
-  } else {
-    run_of(aligned, word, last - 1)
-  }
-}
-
-proof fn has_one_run(aligned: Alignment, index: Size, word: Int) {
-  require is_run_of(aligned, index, word)
-  claim run_of(aligned, word, aligned.runs.size) == index
-
-  aligned.runs_are_apart()
-}
-
 // When a book word starts, if `side` is 0, or ends, if it's 1.
 spec fn time_of(word: Int, side: Int, aligned: Alignment, spans: Spans) -> Int {
   index = run_of(aligned, word, aligned.runs.size)
@@ -135,12 +108,6 @@ pub spec fn start_of(word: Int, aligned: Alignment, spans: Spans) -> Int {
 
 pub spec fn end_of(word: Int, aligned: Alignment, spans: Spans) -> Int {
   time_of(word, 1, aligned, spans)
-}
-
-// The heard word that a book word is paired with, if it wasn't skipped.
-pub spec fn partner_of(word: Int, aligned: Alignment) -> Int {
-  next = aligned.run(run_of(aligned, word, aligned.runs.size)).start
-  next.heard + word - next.book
 }
 
 pub spec fn is_estimated(word: Int, aligned: Alignment, book: [WordId], heard: [WordId]) -> Bool {
