@@ -8,6 +8,7 @@ import json
 import os
 import random
 import subprocess
+import sys
 import time
 
 
@@ -48,6 +49,24 @@ def run(*options):
     command = [os.environ["PROGRAM"], *options, "book", "heard"]
     env = dict(os.environ, STET_CORES="8")  # This gives 8 threads even on a small machine.
     return subprocess.run(command, env=env, check=True, stdout=subprocess.PIPE, timeout=180).stdout
+
+
+# A child's peak counts the memory of what started it, so a small new process has to start it.
+MEASURE = """
+import resource, subprocess, sys
+subprocess.run(sys.argv[1:], check=True, stdout=subprocess.DEVNULL, timeout=180)
+print(resource.getrusage(resource.RUSAGE_CHILDREN).ru_maxrss)
+"""
+
+
+def check_memory(max_megabytes):
+    """Each limit is about twice what was measured. Threads take memory, so their count is fixed."""
+    command = [sys.executable, "-S", "-c", MEASURE, os.environ["PROGRAM"], "book", "heard"]
+    env = dict(os.environ, STET_CORES="4")
+    peak = int(subprocess.run(command, env=env, check=True, stdout=subprocess.PIPE).stdout)
+    megabytes = peak / (1 << 20 if sys.platform == "darwin" else 1 << 10)
+    print(f"the peak was {megabytes:.0f} MB, of {max_megabytes} allowed")
+    assert megabytes <= max_megabytes
 
 
 def check_rules(words, book, heard):
@@ -125,6 +144,10 @@ def test_a_book_as_long_as_war_and_peace(rng):
     print(f"{len(book)} by {len(heard)} words took {time.monotonic() - start:.2f} s")
     assert run("--threads", "1") == output
 
+    # That's less than the report, so it can't be held whole either.
+    assert len(output) > 48 << 20
+    check_memory(48)
+
     words = json.loads(output)["words"]
     check_rules(words, book, heard)
 
@@ -132,6 +155,12 @@ def test_a_book_as_long_as_war_and_peace(rng):
     exact = sum(words[at]["start_ms"] == 400 * j for at, j in takes.items())
     print(f"{exact / len(takes):.2%} of the spoken words have the time of their last take")
     assert exact >= 0.99 * len(takes)
+
+
+def test_memory_when_the_whole_table_is_filled(rng):
+    # The texts are unrelated, so there are no pins. One bit for each cell would take 5 GB.
+    write_inputs(make_book(200_000, 2000, rng), make_book(200_000, 2000, rng))
+    check_memory(80)
 
 
 if __name__ == "__main__":
@@ -142,5 +171,6 @@ if __name__ == "__main__":
         test_ties_in_a_long_book,
         test_more_words_than_two_bytes_can_number,
         test_a_book_as_long_as_war_and_peace,
+        test_memory_when_the_whole_table_is_filled,
     ]:
         test(random.Random(1))
