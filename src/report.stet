@@ -1,5 +1,7 @@
 // Puts the steps together, and writes the result as JSON, in parts that can be made at the same
 // time.
+part report_proof
+
 import json { Json }
 import parallel
 import ./aligner
@@ -39,104 +41,6 @@ pub type Report {
   claim Texts { book: @book.ids, heard: @narration.ids }.is_best_alignment(@aligned)
   claim @score == Texts { book: @book.ids, heard: @narration.ids }.score_of(@aligned)
   claim @book.is_numbered() and @narration.is_from(@book.vocabulary)
-
-// What the report says of a word.
-pub spec data Row { text: List<u8>, offset: Int, start_ms: Int, end_ms: Int, is_estimated: Bool }
-
-pub spec fn Report.size(self) -> Int { @book.ids.size }
-
-pub spec fn Report.row(self, word: Int) -> Row {
-  Row {
-    text: @book.spellings.words.get(word)?.text else [],
-    offset: @book.offsets.numbers.get(word) else 0,
-    start_ms: timing.start_of(word, @aligned, @narration.spans),
-    end_ms: timing.end_of(word, @aligned, @narration.spans),
-    is_estimated: timing.is_estimated(word, @aligned, @book.ids, @narration.ids),
-  }
-}
-
-spec fn Row.fields(self) -> [u8] {
-  `","offset":`.bytes
-    + signed_decimal(@offset)
-    + `,"start_ms":`.bytes
-    + signed_decimal(@start_ms)
-    + `,"end_ms":`.bytes
-    + signed_decimal(@end_ms)
-    + `,"estimated":`.bytes
-    + if @is_estimated { "true}".bytes } else { "false}".bytes }
-}
-
-spec fn Report.line(self, word: Int) -> [u8] {
-  opaque
-
-  comma: [u8] = if word > 0 { ",".bytes } else { [] }
-  comma + "\n\{\"text\":\"".bytes + @row(word).text + @row(word).fields()
-}
-
-// A line for each word from `first` up to `end`, in order.
-pub spec fn Report.lines(self, first: Int, end: Int) -> [u8] {
-  decreases end - first
-
-  if end <= first { [] } else { @lines(first, end - 1) + @line(end - 1) }
-}
-
-pub spec fn Report.opening(self) -> [u8] {
-  "\{\"score\":".bytes + signed_decimal(@score) + ",\n\"words\":[".bytes
-}
-
-pub spec fn Report.part_text(self, first: Int, end: Int) -> [u8] {
-  (if first == 0 { @opening() } else { [] }) + @lines(first, end)
-}
-
-pub proof fn Report.parts_join(self, parts: [(Size, Size)]) {
-  require parts.size > 0 and parts[0].0 == 0 and every part in parts { part.0 <= part.1 }
-  require every i in 1..parts.size { 0 < parts[i].0 == parts[i - 1].1 }
-  claim parts.flat_map(part => @part_text(part.0, part.1))
-    == @opening() + @lines(0, parts[parts.size - 1].1)
-  decreases parts.size
-
-  if parts.size > 1 {
-    @parts_join(parts[..parts.size - 1])
-    @lines_join(0, parts[parts.size - 1].0, parts[parts.size - 1].1)
-  }
-}
-
-proof fn Report.lines_join(self, first: Int, middle: Int, end: Int) {
-  require first <= middle <= end
-  claim @lines(first, middle) + @lines(middle, end) == @lines(first, end)
-  decreases end - middle
-
-  if middle < end { @lines_join(first, middle, end - 1) }
-}
-
-// No word ends before it starts or after the recording does, or starts before the one before it
-// has ended.
-pub proof fn Report.times_never_run_backward(self, word: Int) {
-  require 0 <= word < @size()
-  claim 0 <= @row(word).start_ms <= @row(word).end_ms <= @narration.spans.end()
-  claim if word + 1 < @size() { @row(word).end_ms <= @row(word + 1).start_ms }
-
-  timing.never_runs_backward(word, @aligned, @narration.spans)
-}
-
-// A book word and a heard word have the same id just if they have the same name.
-pub proof fn Report.ids_follow_names(self, word: Int, heard: Int) {
-  require 0 <= word < @size(), 0 <= heard < @narration.ids.size
-  claim (@book.ids[word] == @narration.ids[heard])
-    == (@book.spellings.words[word].name == @narration.words()[heard].name)
-}
-
-// A word that isn't marked was really said, and at exactly the time that the report gives.
-pub proof fn Report.unmarked_words_were_said(self, word: Int) {
-  require 0 <= word < @size(), not @row(word).is_estimated
-  claim any j, said in @narration.words() {
-    said.name == @book.spellings.words[word].name
-      and @narration.spans.time(2 * j) == @row(word).start_ms
-      and @narration.spans.time(2 * j + 1) == @row(word).end_ms
-  }
-
-  @ids_follow_names(word, alignment.partner_of(word, @aligned))
-}
 
 const runs_per_job = 256
 
@@ -191,19 +95,6 @@ pub fn Report.words(self, first: Size, end: Size) -> List<u8> {
   if first == 0 { out.extend("\{\"score\":{@score},\n\"words\":[") }
   @write_words(first, end, edit out)
   out
-}
-
-spec fn Report.reading(self) -> Reading {
-  Reading { aligned: @aligned, book: @book.ids, heard: @narration.ids }
-}
-
-// Between them, the parts find each of the book's passages once, and in order.
-pub proof fn Report.parts_list_each_passage_once(self, size: Size) {
-  require size > 0
-  claim @parts(size).flat_map(part => @reading().listed_by_range(@min_passage, part.0, part.1))
-    == @reading().listed(@min_passage)
-
-  @reading().ranges_list_each_once(@min_passage, @parts(size))
 }
 
 fn Report.find_passages(self, first: Size, end: Size) -> List<Passage> {
