@@ -74,6 +74,7 @@ fn Table.align_near(self, guesses: [Run], take usual_phrases: Phrases) -> Alignm
   draft = @complete(@fixed(guesses))
   var best_pins = @find_pins(draft, :usual, usual_phrases)
   for rule in [Rule.long, Rule.short] {
+    // Whichever rule finds them, every best alignment has them.
     invariant pins.are_pins(best_pins, @book, @heard)
 
     cells = @cells_between(best_pins)
@@ -189,9 +190,7 @@ fn Table.columns(self, piece: Piece) -> [WordId] { @heard[piece.start.heard..pie
 fn add_piece(edit runs: List<Run>, piece: Piece, best: Alignment) {
   claim runs == with_piece(old runs, piece, best.runs)
 
-  for done, run in best.runs {
-    invariant runs == with_piece(old runs, piece, best.runs[..done])
-
+  for run in best.runs {
     (book, heard) = (piece.start.book + run.start.book, piece.start.heard + run.start.heard)
     add_run(edit runs, Run { start: Pair { book, heard }, size: run.size })
   }

@@ -126,10 +126,7 @@ proof fn runs_join(texts: Texts, runs: [Run], more: [Run], from: Point) {
   claim end_of(runs + more, from) == end_of(more, end_of(runs, from))
   decreases more.size
 
-  if more.size > 0 {
-    runs_join(texts, runs, more[..more.size - 1], from)
-    prove (runs + more)[..runs.size + more.size - 1] == runs + more[..more.size - 1]
-  }
+  if more.size > 0 { runs_join(texts, runs, more[..more.size - 1], from) }
 }
 
 proof fn Table.batches_join(self, fixed: Alignment, batches: [List<Run>], size: Size) {
@@ -148,7 +145,6 @@ proof fn Table.batches_join(self, fixed: Alignment, batches: [List<Run>], size: 
     earlier = batches[..batches.size - 1]
     @batches_join(fixed, earlier, size)
     runs_join(@texts(), earlier.flat_map(batch => batch), last, origin())
-    prove batches.flat_map(batch => batch) == earlier.flat_map(batch => batch) + last
   }
 }
 
@@ -170,18 +166,9 @@ proof fn Table.best_path_is_capped(self, pinned: Alignment, path: Path, count: S
   if count > 0 {
     (piece, run) = (piece_before(pinned, count - 1), pinned.run(count - 1))
     @best_path_is_capped(pinned, path, count - 1)
-    prove every word in run.start.heard..run.start.heard + run.size {
-      path.has(run.start.book + word - run.start.heard, word)
-    } by {
-      @texts().best_has_pin(path, run.start.book + word - run.start.heard, word)
-    }
 
-    prove path.has(run.start.book, run.start.heard)
     scores.nothing_beats_best(path, @texts(), @words_in(piece), piece.start.book, piece.start.heard)
-    if run.size > 0 {
-      @texts().crosses_run(path, run.start, run.size)
-      prove path.has(run.start.book + run.size - 1, run.start.heard + run.size - 1)
-    }
+    if run.size > 0 { @texts().crosses_run(path, run.start, run.size) }
   }
 }
 

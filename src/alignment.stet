@@ -87,11 +87,7 @@ pub fn Alignment.score_between(
   claim result == @score_before(end, book, heard) - @score_before(first, book, heard)
 
   var total = 0
-  for index in first..end {
-    invariant total == @score_before(index, book, heard) - @score_before(first, book, heard)
-
-    total += @score_at(index, book, heard)
-  }
+  for index in first..end { total += @score_at(index, book, heard) }
 
   total
 }
@@ -122,11 +118,7 @@ simd fn count_matches(book: [WordId], heard: [WordId]) -> Size {
   claim result == matches_in(book, heard, book.size)
 
   var matches: Size = 0
-  for i in 0..book.size {
-    invariant matches == matches_in(book, heard, i)
-
-    matches += Int(book[i] == heard[i])
-  }
+  for i in 0..book.size { matches += Int(book[i] == heard[i]) }
 
   matches
 }
@@ -172,8 +164,6 @@ pub spec fn run_of(aligned: Alignment, word: Int, last: Size) -> Size {
 pub proof fn has_one_run(aligned: Alignment, index: Size, word: Int) {
   require is_run_of(aligned, index, word)
   claim run_of(aligned, word, aligned.runs.size) == index
-
-  aligned.runs_are_apart()
 }
 
 // The heard word that a book word is paired with, if it wasn't skipped.

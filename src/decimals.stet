@@ -46,20 +46,11 @@ inline fn pair_of(n: Int) -> u16 {
   digit_pairs[n]
 }
 
-proof fn last_two_digits(leading: Int, pair: Int) {
-  require leading > 0, 0 <= pair < 100
-  claim decimal(100 * leading + pair)
-    == decimal(leading) + [u8('0' + pair / 10), u8('0' + pair % 10)]
-}
-
 proof fn last_four_digits(leading: Int, high: Int, low: Int) {
   require leading > 0, 0 <= high < 100, 0 <= low < 100
   claim decimal(10_000 * leading + 100 * high + low)
     == decimal(leading)
       + [u8('0' + high / 10), u8('0' + high % 10), u8('0' + low / 10), u8('0' + low % 10)]
-
-  last_two_digits(leading, high)
-  last_two_digits(100 * leading + high, low)
 }
 
 fn Decimals.near(number: Size) -> Decimals {
@@ -79,7 +70,6 @@ fn write_small(number: Size, edit out: [u8]) -> LeadingSize {
   edit digits = out[..size]
   var rest = number
   for i in reverse 0..size {
-    invariant i == 0 or decimal(rest).size == i
     invariant decimal(number) == (if i == 0 { [] } else { decimal(rest) }) + digits[i..]
 
     digits[i] = u8('0' + rest % 10)
@@ -93,11 +83,7 @@ fn digits_in(number: Size) -> Size {
   claim result == decimal(number).size
 
   var count: Size = 1, rest = number
-  while rest >= 10 {
-    invariant count - 1 + decimal(rest).size == decimal(number).size
-
-    (count, rest) = (count + 1, rest / 10)
-  }
+  while rest >= 10 { (count, rest) = (count + 1, rest / 10) }
 
   count
 }

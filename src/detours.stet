@@ -85,9 +85,9 @@ pub proof fn Trial.shows_pin(self, book_word: Int, word: Int, peak: Int, trough:
     if @texts.allow(path) and not path.has(book_word, word) { not @texts.is_best(path) }
   } by {
     (first, end) = (@detour_start(path, word), @detour_end(path, word))
-    prove @leaves_below(first, peak) and @returns_above(end, trough)
     @texts.never_falls(@draft, first, word)
-    @texts.never_falls(@draft, word + 1, end)
+
+    // The detour loses to the draft, so the path would do better with the draft in its place.
     @detour_loses(path, first, end)
     @mending_gains(path, first, end)
   }
@@ -149,14 +149,7 @@ proof fn Trial.detour_is_capped(self, path: Path, first: Int, end: Int) {
 
   word = end - 1
   if word > first { @detour_is_capped(path, first, word) }
-  @texts.never_falls(path, first, word)
   @streak_gains(streak(@texts.book, path.at(word), @texts.heard, word))
-  @streak_gains(streak(@texts.book, path.at(end) - 1, @texts.heard, word))
-  prove not @shares(path, word) and @ceiling(word) >= @low_ceiling
-  prove path.at(word) <= path.at(end) <= @texts.book.size
-  prove @lead_of(path, end)
-    == @lead_of(path, word) + 2 * @texts.word_score(path, word) - @ceiling(word)
-  if path.is_paired(word) { prove @allows_for(path.at(end) - 1, word) }
 }
 
 // Over a detour, a path falls behind the draft if the draft's lead grows by over a head start.
@@ -169,8 +162,6 @@ proof fn Trial.detour_loses(self, path: Path, first: Int, end: Int) {
 
   @detour_is_capped(path, first, end)
   @streak_gains(streak(@texts.book, path.at(end), @texts.heard, end))
-  prove not @shares(path, end - 1)
-  prove @most_ahead(path, first, end) - 2 * path.skip_cost(end) <= @head_start() - @toll(end)
 }
 
 // The path, with the draft in place of its detour.
@@ -200,7 +191,6 @@ proof fn Trial.mending_gains(self, path: Path, first: Int, end: Int) {
   scores_alike(@texts, better, path, 0, first)
   scores_alike(@texts, better, @draft, first, end + 1)
   scores_alike(@texts, better, path, end + 1, @texts.heard.size + 1)
-  prove @texts.score(better) > @texts.score(path)
 }
 
 proof fn scores_alike(texts: Texts, one: Path, other: Path, first: Int, end: Int) {

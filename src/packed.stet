@@ -89,18 +89,13 @@ pub simd fn Packed.unpack(self, start: Size, end: Size) -> List<Int> {
   var numbers = List<Int>(), block = @block_of(start)
   numbers.reserve(end - start)
   while start + numbers.size < end {
-    invariant start + numbers.size <= end
     invariant every i, number in numbers { number == @numbers[start + i] }
     invariant start + numbers.size == end
       or (block < @blocks.size and @blocks[block].first <= start + numbers.size)
 
     (base, block_end) = (@blocks[block].base, min(@blocks.get(block + 1)?.first else end, end))
     from = start + numbers.size
-    for done, step in @steps[from..block_end] {
-      invariant start + numbers.size == from + done
-
-      numbers.push(base + step)
-    }
+    for step in @steps[from..block_end] { numbers.push(base + step) }
 
     block += 1
   }

@@ -50,7 +50,6 @@ pub fn find(
   }
 
   stop = recovery(aligned, book, heard, end, book.size)
-  proof reading.cuts_rise(first, end)
   var found = between(aligned, book, heard, min_words, start, stop)
   drop_last_if_small(edit found, min_words)
   found
@@ -112,8 +111,6 @@ fn recovery(aligned: Alignment, book: [WordId], heard: [WordId], first: Size, en
     }
   }
 
-  spec last = aligned.runs.size
-  proof reading.has_no_cut_in_gap(last, min(max(first, aligned.end_before(last).book), end), end)
   none
 }
 

@@ -162,7 +162,6 @@ proof fn Reading.splits_at_cut(self, cut: Int, end: Int) {
   has_one_run(@aligned, index, cut - 2)
   has_one_run(@aligned, index, cut - 1)
   @passages_cover_slips(cut - 2)
-  prove @passages(0, cut) == @passages(0, cut - 1) == @passages(0, cut - 2)
   if cut < end { @splits_at_cut(cut, end - 1) }
 }
 
@@ -204,10 +203,7 @@ proof fn Reading.recovers_in_run(self, index: Size, word: Int) {
   }
 
   has_one_run(@aligned, index, word)
-  if word + 3 <= run.start.book + run.size {
-    has_one_run(@aligned, index, word + 1)
-    has_one_run(@aligned, index, word + 2)
-  }
+  if word + 3 <= run.start.book + run.size { has_one_run(@aligned, index, word + 1) }
 }
 
 spec fn without_small_last(all: [Outline], min_words: Int) -> [Outline] {
@@ -250,10 +246,7 @@ proof fn Reading.passes_gap(self, index: Size, from: Int, first: Int, end: Int) 
   claim @passages(from, end) == @passages(from, first) and @last_match(end) == @last_match(first)
   decreases end - first
 
-  if first < end {
-    has_one_run(@aligned, index, end - 1)
-    @passes_gap(index, from, first, end - 1)
-  }
+  if first < end { @passes_gap(index, from, first, end - 1) }
 }
 
 proof fn Reading.passes_matches(self, index: Size, from: Int, pair: Pair, count: Int) {
@@ -276,6 +269,5 @@ proof fn Reading.passes_matches(self, index: Size, from: Int, pair: Pair, count:
 
   decreases count
 
-  has_one_run(@aligned, index, pair.book + count - 1)
   if count > 1 { @passes_matches(index, from, pair, count - 1) }
 }

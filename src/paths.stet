@@ -81,11 +81,6 @@ pub spec fn Texts.is_pin(self, book_word: Int, heard_word: Int) -> Bool {
   }
 }
 
-pub proof fn Texts.best_has_pin(self, path: Path, book_word: Int, heard_word: Int) {
-  require @is_best(path), @is_pin(book_word, heard_word)
-  claim path.has(book_word, heard_word)
-}
-
 // Scores can't rise for ever, so what no best path beats, no path does.
 pub proof fn Texts.some_path_is_best(self, path: Path, limit: Int) {
   require @allow(path),
@@ -99,14 +94,8 @@ pub proof fn Texts.some_path_is_best(self, path: Path, limit: Int) {
   prove every other: Path {
     if @allow(other) and @score(other) > @score(path) { @score(other) <= limit }
   } by {
-    @earns_little(other, @heard.size + 1)
     @some_path_is_best(other, limit)
   }
-}
-
-proof fn Texts.earns_little(self, path: Path, words: Int) {
-  require words >= 0
-  claim @score_before(path, words) <= 4 * words
 }
 
 // Counts the words that match in a row, going back from these two ends.
@@ -186,18 +175,13 @@ pub proof fn path_follows_run(aligned: Alignment, index: Size) {
   prove every word in gap.heard - 1..run.start.heard {
     run_at(aligned.runs, word)
       == if index == 0 { Run { start: gap, size: 0 } } else { aligned.runs[index - 1] }
-  } by {
-    finds_run(aligned.runs, index, word)
   }
 
   prove every word in run.start.heard..run.start.heard + run.size {
     run_at(aligned.runs, word) == run
-  } by {
-    finds_run(aligned.runs, index + 1, word)
   }
 
   if index > 0 {
-    finds_run(aligned.runs, index, gap.heard - 1)
     if aligned.runs[index - 1].size > 1 {
       finds_run(aligned.runs, index, gap.heard - 2)
     } else {
@@ -216,7 +200,6 @@ pub proof fn Texts.allow_every_alignment(self, aligned: Alignment) {
   claim @allow(path_of(aligned))
 
   path = path_of(aligned)
-  path_follows_run(aligned, 0)
   prove every word in 0..@heard.size + 1 {
     0 <= path.at(word) <= @book.size and path.at(word) <= path.at(word + 1)
   } by {
@@ -284,7 +267,6 @@ pub proof fn Texts.scores_agree(self, aligned: Alignment) {
   claim @score(path_of(aligned)) == @score_of(aligned)
 
   @scores_agree_before(aligned, aligned.runs.size)
-  path_follows_run(aligned, aligned.runs.size)
   @crosses_gap(path_of(aligned), aligned.end_before(aligned.runs.size).heard, @heard.size)
 }
 
@@ -322,10 +304,5 @@ pub proof fn Texts.crosses_run(self, path: Path, start: Pair, count: Int) {
     == @score_before(path, start.heard) - path.skip_cost(start.heard) + @pairs_score(start, count)
   decreases count
 
-  if count > 1 {
-    @crosses_run(path, start, count - 1)
-    prove path.has(start.book + count - 2, start.heard + count - 2)
-  }
-
-  prove path.has(start.book + count - 1, start.heard + count - 1)
+  if count > 1 { @crosses_run(path, start, count - 1) }
 }

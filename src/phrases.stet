@@ -30,12 +30,8 @@ pub simd fn Phrases.of(book: [WordId], size: PhraseSize) -> Phrases {
   var slots = List.filled(table_size(max(book.size / phrases_per_slot, min_slots)), Slot {})
   var block = Block {}, first = size - 1
   while first < book.size {
-    invariant has_noted(slots, book, size, first)
-
     count = block.hash(book, first, size, u32(slots.size), book.size)
     for i in 0..count {
-      invariant has_noted(slots, book, size, first + i)
-
       spec before = slots
       slots[block.places[i]].note(block.bits[i])
       proof noting_keeps_all(before, slots, book, size, first + i)
@@ -114,20 +110,10 @@ inline fn Block.hash(
   for back in reverse 0..size {
     invariant every i in 0..count { hashes[i] == hash_of(words, first + i - back, size - back) }
 
-    for i, word in words[first - back..][..count] {
-      invariant every k in 0..count {
-        hashes[k] == hash_of(words, first + k - back - Int(k >= i), size - back - Int(k >= i))
-      }
-
-      hashes[i] = stir(hashes[i], word)
-    }
+    for i, word in words[first - back..][..count] { hashes[i] = stir(hashes[i], word) }
   }
 
   for i in 0..block_size {
-    invariant every k in 0..i {
-      @places[k] == scale(hashes[k], slots) and @bits[k] == bits_of(hashes[k])
-    }
-
     @bits[i] = bits_of(hashes[i])
     @places[i] = scale(hashes[i], slots)
   }

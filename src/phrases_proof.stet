@@ -78,7 +78,6 @@ proof fn noting_keeps_all(before: [Slot], after: [Slot], book: [WordId], size: I
 
   more_bits(slot.once, bits, bits)
   more_bits(slot.again, bits, bits)
-  prove is_met(after, noted) and (not is_met(before, noted) or is_met_again(after, noted))
 }
 
 proof fn hashes_alike(book: [WordId], book_word: Int, words: [WordId], word: Int, size: Int) {

@@ -127,13 +127,6 @@ fn surround(stretches: [Stretch], evidence: ProofOnly<Evidence>) -> List<Surroun
   for k, stretch in reverse stretches {
     invariant k == 0
       or evidence.has_later_trough(stretches[k - 1], stretches[k - 1].tally.lead + trough)
-    invariant every i in 0..all.size {
-      evidence.has_earlier_peak(stretches[i].first, all[i].earlier_peak)
-    }
-
-    invariant every i in k..all.size {
-      evidence.has_later_trough(stretches[i], all[i].later_trough)
-    }
 
     all[k].later_trough = stretch.tally.lead + trough
     trough = min(all[k].later_trough, stretch.tally.trough)

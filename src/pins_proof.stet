@@ -44,7 +44,6 @@ proof fn Evidence.is_fair(self) {
 
   trial = @trial()
   trial.texts.allow_every_alignment(@draft)
-  prove trial.head_start() == @rule.head_start() <= min(@rule.ceiling + 4, 10) by { cases @rule }
   prove every word in 0..@heard.size {
     every book_word in 0..@book.size { trial.allows_for(book_word, word) }
   } by {
@@ -61,7 +60,6 @@ proof fn Evidence.allows_for(self, book_word: Int, word: Int) {
     own = if @uses_phrase(word) { run.start.book + word - run.start.heard } else { book_word }
     @phrases.never_too_low(@book, @rule.phrase_size, book_word, own, @heard, word)
     paths.path_follows_run(@draft, paths.run_after(@draft, word, @draft.runs.size))
-    prove if @uses_phrase(word) { @trial().draft.has(own, word) }
   }
 }
 
@@ -79,8 +77,6 @@ spec fn Evidence.edge(self, index: Int) -> Int {
 proof fn Evidence.edges_rise(self, index: Int, later: Int) {
   require @is_sound(), index <= later
   claim 0 <= @edge(index) <= @edge(later)
-
-  @draft.runs_are_apart()
 }
 
 // The lead there.
@@ -189,7 +185,6 @@ proof fn Evidence.extra_ceilings(self, index: Size, counts: [u8]) {
   if counts.size > 0 {
     @extra_ceilings(index, counts[..counts.size - 1])
     paths.path_follows_run(@draft, index)
-    prove not @uses_phrase(@edge(index) + counts.size - 1)
   }
 }
 

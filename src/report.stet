@@ -136,8 +136,6 @@ simd fn Report.write_words(self, first: Size, end: Size, edit out: List<u8>) {
   out.grow_by(line_size * timings.size, 0)
   for i, timed in timings {
     invariant at <= out.size and out[..at] == old out + @lines(first, first + i)
-    invariant speller.word == first + i
-      and speller.reads(@book.ids, @book.spellings, @book.vocabulary)
 
     spec before = out[..at]
     if first + i > 0 { at = put(",", edit out, at) }

@@ -95,8 +95,6 @@ pub proof fn Report.unmarked_words_were_said(self, word: Int) {
       and @narration.spans.time(2 * j) == @row(word).start_ms
       and @narration.spans.time(2 * j + 1) == @row(word).end_ms
   }
-
-  @ids_follow_names(word, alignment.partner_of(word, @aligned))
 }
 
 spec fn Report.reading(self) -> Reading {

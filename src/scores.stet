@@ -75,18 +75,9 @@ pub proof fn Region.tile_agrees(self, tile: Region, row: Int, column: Int, i: In
   claim if i < tile.book.size { tile.beside(i, j) == @beside(row + i, column + j) }
   decreases i + j
 
-  tile.starts_at_edges()
-  if i > 0 {
-    @tile_agrees(tile, row, column, i - 1, j)
-    tile.crosses(i - 1, j)
-    @crosses(row + i - 1, column + j)
-  }
+  if i > 0 { @tile_agrees(tile, row, column, i - 1, j) }
 
-  if j > 0 {
-    @tile_agrees(tile, row, column, i, j - 1)
-    tile.crosses(i, j - 1)
-    @crosses(row + i, column + j - 1)
-  }
+  if j > 0 { @tile_agrees(tile, row, column, i, j - 1) }
 }
 
 // The region is a whole table.
@@ -131,24 +122,6 @@ spec fn best_with_extra(texts: Texts, rows: Int, columns: Int) -> Int {
   if columns == 1 { opened } else { max(opened, best_with_extra(texts, rows, columns - 1)) }
 }
 
-proof fn gaps_are_no_better(texts: Texts, rows: Int, columns: Int) {
-  require rows >= 0, columns >= 0
-  claim if rows > 0 {
-    best_skipping(texts, rows, columns) <= best(texts, rows, columns)
-  }
-
-  claim if columns > 0 {
-    best_with_extra(texts, rows, columns) <= best(texts, rows, columns)
-  }
-
-  claim if rows > 0 and columns == 0 { best_skipping(texts, rows, 0) == -5 }
-  claim if columns > 0 and rows == 0 { best_with_extra(texts, 0, columns) == -5 }
-  decreases rows + columns
-
-  if rows > 0 and columns == 0 { gaps_are_no_better(texts, rows - 1, 0) }
-  if columns > 0 and rows == 0 { gaps_are_no_better(texts, 0, columns - 1) }
-}
-
 // One more word can only lose a gap's cost, or gain that and a match.
 proof fn rises_are_small(texts: Texts, rows: Int, columns: Int) {
   require rows >= 0, columns >= 0
@@ -164,7 +137,6 @@ proof fn rises_are_small(texts: Texts, rows: Int, columns: Int) {
 
   decreases rows + columns
 
-  gaps_are_no_better(texts, rows, columns)
   if rows > 0 { rises_are_small(texts, rows - 1, columns) }
   if columns > 0 { rises_are_small(texts, rows, columns - 1) }
 }
@@ -194,19 +166,10 @@ pub proof fn Region.never_wraps(self, row: Int, column: Int) {
 
   decreases row + column
 
-  @starts_at_edges()
   rises_are_small(texts, row, column)
-  gaps_are_no_better(texts, row, column + 1)
-  gaps_are_no_better(texts, row + 1, column)
-  if row > 0 {
-    @never_wraps(row - 1, column)
-    @crosses(row - 1, column)
-  }
+  if row > 0 { @never_wraps(row - 1, column) }
 
-  if column > 0 {
-    @never_wraps(row, column - 1)
-    @crosses(row, column - 1)
-  }
+  if column > 0 { @never_wraps(row, column - 1) }
 }
 
 // The rises along two sides of a whole table add up to its best score, either way around.
@@ -226,8 +189,6 @@ pub proof fn Region.rises_add_up(self, bottom: [Border], right: [Border]) {
 
   decreases bottom.size + right.size
 
-  cell.outer_rise(@left)
-  cell.outer_rise(@top)
   if 0 < bottom.size <= @heard.size {
     @rises_add_up(bottom[..bottom.size - 1], right)
     @never_wraps(@book.size, bottom.size - 1)
@@ -258,7 +219,6 @@ pub proof fn nothing_beats_best(path: Path, texts: Texts, piece: Texts, row: Int
   claim texts.score_before(path, end) - path.skip_cost(end) - texts.score_before(path, column)
     <= best(piece, piece.book.size, piece.heard.size)
 
-  texts.never_falls(path, column, end)
   stays_below(path, texts, piece, row, column, piece.heard.size)
   one_gap_skips_all(piece, path.at(end) - row, piece.book.size, piece.heard.size)
 }
@@ -276,12 +236,9 @@ proof fn stays_below(path: Path, texts: Texts, piece: Texts, row: Int, column: I
   decreases columns
 
   if columns > 0 {
-    texts.never_falls(path, word - 1, word)
     stays_below(path, texts, piece, row, column, columns - 1)
-    gaps_are_no_better(piece, rows, columns)
     if path.is_paired(word - 1) {
       one_gap_skips_all(piece, path.at(word - 1) - row, rows - 1, columns - 1)
-      prove texts.pair_score(row + rows - 1, word - 1) == pair_score(piece, rows - 1, columns - 1)
     }
   }
 }
@@ -296,6 +253,5 @@ proof fn one_gap_skips_all(texts: Texts, from: Int, rows: Int, columns: Int) {
 
   decreases rows
 
-  gaps_are_no_better(texts, rows, columns)
   if from < rows { one_gap_skips_all(texts, from, rows - 1, columns) }
 }

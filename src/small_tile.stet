@@ -32,7 +32,6 @@ pub simd fn cells(book: [WordId], heard: [WordId], top: [Border], left: [Border]
 
   spec tile = Region { book, heard, top, left }
   if book.is_empty() {
-    proof if tile.is_whole() { cell.outer_rise(top) }
     return Cells { height: 0, diagonals: [], bottom_rise: cell.total_rise(top) }
   }
 
@@ -231,18 +230,7 @@ inline fn compare(
 
   var differences = [u8(0); max_size]
   for byte in 0..4 {
-    invariant every k in 0..max_size {
-      (differences[k] == 0)
-        == every done in 0..byte { row_ids[done][k] == column_ids[done][first + k] }
-    }
-
     for lane in 0..max_size {
-      invariant every k in 0..max_size {
-        (differences[k] == 0) == every done in 0..byte + Int(k < lane) {
-          row_ids[done][k] == column_ids[done][first + k]
-        }
-      }
-
       differences[lane] |= row_ids[byte][lane] ^ column_ids[byte][first + lane]
     }
   }

@@ -19,12 +19,6 @@ pub fn Span.divide(self, count: Size) -> List<Span> {
   claim result.size == count and in_order(result)
   claim every part in result { @start <= part.start and part.end <= @end }
 
-  prove every i in 0..count {
-    @start <= share(@start, @end, i, count) and share(@start, @end, i + 1, count) <= @end
-  } by {
-    shares_rise(@start, @end, i, count)
-  }
-
   List.filled_by(count, i => @part(i, count))
 }
 
@@ -34,7 +28,6 @@ pub fn Span.part(self, index: Size, count: Size) -> Span {
   claim result.start == share(@start, @end, index, count)
   claim result.end == share(@start, @end, index + 1, count)
 
-  proof shares_rise(@start, @end, index, count)
   Span { start: @point(index, count), end: @point(index + 1, count) }
 }
 

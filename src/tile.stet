@@ -76,13 +76,6 @@ fn Columns.new<n>(heard: [WordId], top: [Border]) -> Columns<n> {
   }
 
   for column, word in heard {
-    invariant columns.width == heard.size and every done in 0..column {
-      at = heard.size + lanes - 1 - done
-      columns.has_word(at, heard[done])
-        and top.get(done) is some(border)
-        and columns.has_border(at, border)
-    }
-
     at = columns.position(column)
     for byte in 0..n { columns.ids[byte][at] = id_byte(word, byte) }
     (columns.rises[at], columns.gaps[at]) = (top[column].rise, top[column].gap)
@@ -97,10 +90,8 @@ fn fill_strips<n>(book: [WordId], heard: [WordId], edit top: [Border], edit left
   claim Region { book, heard, top: old top, left: old left }.ends_at(top, left)
 
   spec tile = Region { book, heard, top, left }
-  proof tile.starts_at_edges()
   var columns = Columns<n>.new(heard, top), start = 0
   while start < book.size {
-    invariant 0 <= start <= book.size and columns.are_of(tile) and columns.are_above(tile, start)
     invariant every row, border in left {
       border == tile.beside(row, if row < start { heard.size } else { 0 })
     }
@@ -157,17 +148,7 @@ fn fill_strip<n>(
 
   sweep(edit rows, lanes_used, edit columns, strip)
   for lane in 0..lanes_used {
-    invariant every i in 0..lane * depth {
-      left.get(i) == tile.beside(strip.start + i, tile.heard.size)
-    }
-
     for level, vectors in rows {
-      invariant every i in 0..lane * depth + level {
-        left.get(i) == tile.beside(strip.start + i, tile.heard.size)
-      }
-
-      prove strip.has_level(vectors, level, columns.width + lanes_used - 1)
-      prove vectors.has_border(lane, tile.beside(strip.row(lane) + level, tile.heard.size))
       left[lane * depth + level] = Border { rise: vectors.rises[lane], gap: vectors.gaps[lane] }
     }
   }
@@ -197,6 +178,7 @@ simd fn sweep<n>(
   claim strip.is_at(rows, columns, columns.width + lanes_used - 1)
 
   for lead in 0..columns.width + lanes_used - 1 {
+    // Each lane has done the columns before its own.
     invariant strip.is_at(rows, columns, lead)
 
     first_lane = u8(max(lead + 1 - columns.width, 0))
@@ -283,12 +265,6 @@ inline fn descend<n>(
 
   store(rises, edit columns.rises[at..at + lanes])
   store(gaps, edit columns.gaps[at..at + lanes])
-  prove every column in 0..columns.width {
-    row = strip.row(min(max(lead + 1 - column, 0), strip.lanes_used))
-    columns.has_border(columns.width + lanes - 1 - column, tile.above(row, column))
-  } by {
-    strip.rows_follow(lead - column)
-  }
 }
 
 // Crosses one cell in each lane that's inside the tile.
@@ -312,15 +288,6 @@ inline fn cross_level<n>(
 
   var left_rises = row.rises, left_gaps = row.gaps
   for lane in 0..lanes {
-    invariant every k in 0..lanes {
-      (Border { rise: rises[k], gap: gaps[k] }, Border { rise: left_rises[k], gap: left_gaps[k] })
-        == if k < lane and is_inside(u8(k)) {
-          heard.crossed(row, k)
-        } else {
-          (heard.border(k), row.border(k))
-        }
-    }
-
     var difference: u8 = 0
     for byte in 0..n {
       invariant (difference == 0)

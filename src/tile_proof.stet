@@ -74,7 +74,6 @@ proof fn crosses_cell<n>(
   require heard.has_word(lane, tile.heard[column]), heard.has_border(lane, tile.above(row, column))
   claim heard.crossed(book, lane) == (tile.above(row + 1, column), tile.beside(row, column + 1))
 
-  tile.crosses(row, column)
   small_tile.bytes_decide(tile.book[row], tile.heard[column])
 }
 

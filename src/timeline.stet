@@ -87,12 +87,6 @@ inline fn end_entry(edit spans: Spans, entry: Entry, next_start: Millis) {
   parts = span.divide(entry.words)
   for done, part in parts {
     invariant spans.size() == (old spans).size() + done
-    invariant spans.end() <= if done == 0 { span.start } else { parts[done - 1].end }
-    invariant if (old spans).size() > 0 {
-      spans.time(0) == (old spans).time(0)
-    } else {
-      spans.size() == 0 or entry.span.start <= spans.time(0)
-    }
 
     spans.push(part)
   }

@@ -44,7 +44,6 @@ pub fn time_words(
   var timings = List<Timing>(), index = aligned.runs.size - aligned.runs_from(first).size
   timings.reserve(end - first)
   while first + timings.size < end {
-    invariant first + timings.size <= end
     invariant first + timings.size == end or is_run_of(aligned, index, first + timings.size)
     invariant every i, timing in timings {
       is_timing_of(timing, first + i, aligned, book, heard, spans)
@@ -56,11 +55,6 @@ pub fn time_words(
     if word < next.book {
       pause = spans.between(previous.heard, next.heard)
       for skipped in word..min(next.book, end) {
-        invariant first + timings.size == skipped
-        invariant every i, timing in timings {
-          is_timing_of(timing, first + i, aligned, book, heard, spans)
-        }
-
         proof has_one_run(aligned, index, skipped)
         span = pause.part(skipped - previous.book, next.book - previous.book)
         timings.push(Timing { span, is_estimated: true })
@@ -69,9 +63,6 @@ pub fn time_words(
       (partner, count) = (next.heard + word - next.book, min(run.end().book, end) - word)
       for i, span in spans.unpack(partner, partner + count) {
         invariant first + timings.size == word + i
-        invariant every k, timing in timings {
-          is_timing_of(timing, first + k, aligned, book, heard, spans)
-        }
 
         proof has_one_run(aligned, index, word + i)
         timings.push(Timing { span, is_estimated: book[word + i] != heard[partner + i] })
@@ -139,21 +130,17 @@ pub proof fn never_runs_backward(word: Int, aligned: Alignment, spans: Spans) {
   index = run_of(aligned, word, aligned.runs.size)
   (previous, run) = (aligned.end_before(index), aligned.run(index))
   partner = run.start.heard + word - run.start.book
+
+  // A skipped word has a share of a pause, and a paired one has a heard word's span.
   if word < run.start.book {
     (start, end) = (spans.time(2 * previous.heard - 1), spans.time(2 * run.start.heard))
     spans.times_rise(2 * previous.heard - 1, 2 * run.start.heard)
     span.shares_rise(start, end, word - previous.book, run.start.book - previous.book)
   } else {
     spans.times_rise(2 * partner, 2 * partner + 1)
-    spans.times_rise(2 * partner + 1, 2 * partner + 2)
   }
 
-  if word + 1 < run.start.book + run.size {
-    has_one_run(aligned, index, word + 1)
-  } else if word + 1 < aligned.book_size {
-    has_one_run(aligned, index + 1, word + 1)
-    spans.times_rise(2 * partner + 1, 2 * aligned.run(index + 1).start.heard)
-  }
+  if word + 1 < run.start.book + run.size { has_one_run(aligned, index, word + 1) }
 }
 
 spec fn has_match(run: Run, word: Int, book: [WordId], heard: [WordId]) -> Bool {

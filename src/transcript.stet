@@ -58,7 +58,6 @@ pub simd fn scan(text: Str, offset: Size, vocabulary: Vocabulary) -> Lines {
 
   while at < text.size {
     invariant ids.size + found.size == times.words() and bad is none and count <= at
-    invariant are_in(found, text) and are_looked_up(ids, spellings.words, vocabulary.names)
 
     count += 1
     scan_line(text, count, edit at, edit found, edit times) catch problem {
@@ -93,10 +92,7 @@ simd fn add_words(
   claim ids.size == old ids.size + old found.size and found.size == 0
 
   for word in found { vocabulary.prefetch(word.key) }
-  for done, word in found {
-    invariant ids.size == old ids.size + done
-    invariant are_looked_up(ids, spellings.words, vocabulary.names)
-
+  for word in found {
     long = word.long_key(text)
     id = if word.key.is_too_long() { vocabulary.find_long(long) } else { vocabulary.find(word.key) }
     ids.push(id)
@@ -150,11 +146,7 @@ fn find_words(text: Str, start: Size, edit found: List<Found>) -> Size {
   claim start <= result <= text.size and found.size >= old found.size
 
   var at = start
-  while words.next(text, edit at) is some(word) {
-    invariant start <= at <= text.size and found.size >= old found.size and are_in(found, text)
-
-    found.push(word)
-  }
+  while words.next(text, edit at) is some(word) { found.push(word) }
 
   at
 }

@@ -141,21 +141,9 @@ inline fn slot_of(key: Key, slots: [WordId], keys: [Key]) -> Int {
   }
 
   var slot = key.home(slots.size)
-  spec var has_wrapped = false
   loop {
-    invariant 0 <= slot
-    invariant every passed, id in slots {
-      home = key.home(slots.size)
-      if if has_wrapped { home <= passed or passed < slot } else { home <= passed < slot } {
-        id != not_in_book and keys.get(id) != key
-      }
-    }
-
-    invariant has_wrapped or key.home(slots.size) <= slot
-
     id = slots[slot]
     if keys[id].equals(key) or id == not_in_book { return slot }
-    spec has_wrapped = has_wrapped or slot + 1 == slots.size
     slot = if slot + 1 == slots.size { 0 } else { slot + 1 }
   }
 }
@@ -210,8 +198,6 @@ fn Vocabulary.grow(edit self) {
   var slots = List.filled(4 * @slots.size, not_in_book)
   var places: ProofOnly<List<Int>> = proof_only([])
   for id, known in @keys {
-    invariant places.size == id and is_table(slots, @keys, places, id)
-
     if known.is_too_long() {
       places = proof_only(places + [0])
     } else {

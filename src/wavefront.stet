@@ -174,11 +174,7 @@ proof fn Agenda.has_bottom(self, columns: Int) {
 
   decreases columns
 
-  @grid.region().starts_at_edges()
-  if columns > 0 {
-    @has_bottom(columns - 1)
-    prove @grid.has_top(@schedule.height(), columns - 1)
-  }
+  if columns > 0 { @has_bottom(columns - 1) }
 }
 
 fn Agenda.start_next(edit self) -> Job? {
@@ -226,8 +222,6 @@ fn Grid.store(edit self, done: Done) {
   if not is_same { panic("a tile was filled from other edges than its own") }
 
   spec region = @region()
-  proof region.starts_at_edges()
-  prove region.has_tile(job.tile(), first_row, first_column)
   prove every j, border in done.bottom { border == region.above(end_row, first_column + j) } by {
     region.tile_agrees(job.tile(), first_row, first_column, job.book.size, j)
   }
@@ -238,7 +232,6 @@ fn Grid.store(edit self, done: Done) {
 
   @across.borders[job.place.row + 1][first_column..end_column].copy_from(done.bottom)
   @down.borders[job.place.column + 1][first_row..end_row].copy_from(done.right)
-  prove @region() == region
 }
 
 // Returns the borders along the top of a row of tiles, all the way across the region.

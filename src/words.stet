@@ -125,8 +125,6 @@ inline fn simple_word(bytes: [u8], start: Size) -> Found? {
   (key, form) = key_and_form(window.load_le64(0), window.load_le64(8), size)
   prove every k in 0..max_key_size {
     Key { low: window.load_le64(0), high: window.load_le64(8) }.byte(k) == window[k]
-  } by {
-    cases k
   }
 
   prove size < max_key_size or is_simple(window[15])
