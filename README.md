@@ -65,7 +65,7 @@ thread each. A good reading leaves only small ones. With no pins, the whole tabl
 
 | In src/ | |
 |-|-|
-| chunks.stet, book.stet, transcript.stet, time_fields.stet | Read the input in chunks, on every core |
+| chunks.stet, book.stet, transcript.stet, time_fields.stet, timeline.stet | Read the input in chunks, on every core |
 | words.stet, vocabulary.stet | Split text into words, and give matching words one id |
 | wording.stet, packed.stet | Keep each word's spelling, offset and times in a few bytes, without the text |
 | landmarks.stet, phrases.stet, pins.stet | Guess where the draft goes, and find its pins |
@@ -75,6 +75,7 @@ thread each. A good reading leaves only small ones. With no pins, the whole tabl
 | schedule.stet, wavefront.stet | Start each of up to 32 by 32 tiles when its upper and left neighbors finish, and keep only the edges |
 | walk.stet | Walks back from a piece's end, refilling each tile on its path as a smaller grid |
 | timing.stet, passages.stet, report.stet, decimals.stet, output.stet | Make the report in parts, on every core, and write them in order |
+| paths.stet, scores.stet, detours.stet, *_proof.stet | Say what a best alignment is, and hold the proofs. None of this is built |
 
 ## Speed
 Memory grows only with the number of words. So does time for a good reading, but without pins it grows
@@ -93,30 +94,45 @@ report written to a file. The inputs are synthetic, from bench/make_load.py.
 About 20 of the 64 ms is what the system takes to accept the 56 MB report.
 
 ## How sure it is
-**Proved,** of the alignment that was found:
-- The parts that the report is made in cover each word that was found in the book once, and in order,
-  and each of those words gets one timing.
-- A word is marked as estimated unless the alignment pairs it with a heard word that has the same id,
-  and then it isn't marked.
-- A paired word has exactly the times that were stored for its partner.
+The proofs cover the runs that finish, and not whether a run could stop with a panic.
 
-It's also proved that the schedule hands out a tile only after its upper and left neighbors were
-reported finished, and never says to wait while a tile is ready.
+**Proved:**
+- **No other alignment has a better score,** and the report's score is that of the alignment that it
+  uses. One step is checked on every run instead: that the walk back through a piece reaches its
+  table's score. The rest is proved:
+  - Every best alignment has every pin, whatever the draft.
+  - The vector code and the wavefront give a table's own edges, however it's cut.
+  - A table's bytes never wrap, and no alignment beats its score.
+- **The report has a line for each word that was found in the book, once and in order,** with that
+  word's text, offset and timing, down to the bytes of the line. The text is what the word's chunk of
+  the book has at that offset.
+- **Times never run backward,** within the report's parts or across them. No word ends before it starts,
+  starts before the one before it has ended, or ends after the last heard word does.
+- **A word is marked as estimated unless it's paired with a heard word that has the same key,** and then
+  it isn't marked. A key is a word without the differences that can't be heard. A paired word has
+  exactly the times that were stored for its partner.
+- A book word and a heard word have the same id just if they have the same key.
+- Between them, the report's parts find each passage that's large enough once, and in order.
+- The schedule hands out a tile only after its upper and left neighbors were reported finished, and
+  never says to wait while a tile is ready.
+- span.stet, timeline.stet, timing.stet and transcript.stet have no index or sum of their own that can
+  fail, apart from counts.
 
-Splitting text into words, giving matching words one id, reading and storing the times, spelling the
-words again and writing the JSON are only tested. They're compared with the plain versions in
+**Checked on every run:** each piece's score, added up afresh, equals the best score in its table. The
+pairs are in order, and every tile of each piece was filled, from its own words and edges.
+
+**Only tested.** The proofs stop at these. Reading and printing are compared with the plain versions in
 src/plain_input.tests and src/plain_report.tests.
-
-**Checked on every run:** the words' times never run backward, the pairs are in order, every tile of
-each piece was filled, and each piece's score, added up afresh, equals the best score in its table.
-
-**Only tested:**
-- That the score is the best possible, and that ties follow the rule. Both are compared with a search of
-  every alignment on short inputs, and with a whole table on longer ones, for many ways of cutting tiles.
-- That every best alignment has every pin. The argument is at the top of src/pins.stet. Its tests ban
-  each pin from a whole table, and see the score fall.
-- That the vector code agrees with a plain loop, and that its bytes never overflow.
+- Cutting the files into chunks, finding the words in them, and making their keys. So it's only tested
+  that no word of the book is missed, and that words have the same key just if they match.
+- Reading a line's times, and that each heard word is stored with its own line's.
+- That the lines reach the output whole. It's proved that the writer gets them all in order, and that
+  each of its calls writes what it gets or keeps it pending. That the threads' writes keep that order,
+  that the last block is written, and that no word needs escaping in JSON are tested.
+- That ties follow the rule. They're compared with a search of every alignment on short inputs, and with
+  a whole table on longer ones, for many ways of cutting tiles.
 - That the output is the same at any thread count. test/whole_book.py runs real threads on books with
   pins and on books that are full of ties, and checks the word rules on one of 600,000 words.
-- That no word is highlighted after the transcript's end.
-- Which passages are listed, and their kinds.
+- A passage's kind, line, times and words, and printing the passages.
+- That memory stays small. test/whole_book.py allows 48 MB for a reading of 600,000 words, and 80 MB for
+  200,000 words with no pins. Each is about twice what was measured.
