@@ -25,7 +25,7 @@ const max_depth = 64
 pub fn fill(book: [WordId], heard: [WordId], edit top: [Border], edit left: [Border]) {
   require top.size == heard.size, left.size == book.size
   claim Region { book, heard, top: old top, left: old left }.ends_at(top, left)
-  tested claim same as plain_fill
+  claim same as plain_fill
 
   if max(book.size, heard.size) <= small_tile.max_size {
     small_tile.fill(book, heard, edit top, edit left)
@@ -38,9 +38,19 @@ pub fn fill(book: [WordId], heard: [WordId], edit top: [Border], edit left: [Bor
 
 fn plain_fill(book: [WordId], heard: [WordId], edit top: [Border], edit left: [Border]) {
   require top.size == heard.size, left.size == book.size
+  claim Region { book, heard, top: old top, left: old left }.ends_at(top, left)
 
+  spec tile = Region { book, heard, top, left }
   for row, word in book {
+    invariant every j, border in top { border == tile.above(row, j) }
+    invariant every i, border in left {
+      border == tile.beside(i, if i < row { heard.size } else { 0 })
+    }
+
     for column, other in heard {
+      invariant every j, border in top { border == tile.above(row + Int(j < column), j) }
+      invariant left[row] == tile.beside(row, column)
+
       (top[column], left[row]) = cell.cross(word == other, top[column], left[row])
     }
   }

@@ -55,7 +55,7 @@ data Job {
   heard: List<WordId>,
   top: List<Border>,
   left: List<Border>,
-}
+} where top.size == heard.size, left.size == book.size
 
 spec fn Job.tile(self) -> Region {
   Region { book: @book, heard: @heard, top: @top, left: @left }
