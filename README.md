@@ -88,8 +88,8 @@ report written to a file. The inputs are synthetic, from bench/make_load.py.
 | 600,000 | 4% misheard, which is the script's default | 64 ms | 165 ms | 24 MB |
 | 1,800,000 | 4% misheard | 185 ms | 490 ms | 56 MB |
 | 600,000 | 20% misheard | 105 ms | 315 ms | 29 MB |
-| 600,000 | 30% misheard, which leaves too few pins | 5 s | | 98 MB |
-| 600,000 | one text printed twice, which does too | 6 s | | 97 MB |
+| 600,000 | 30% misheard, which leaves too few pins | 5 s | | 103 MB |
+| 600,000 | one text printed twice, which does too | 6 s | | 103 MB |
 
 About 20 of the 64 ms is what the system takes to accept the 56 MB report.
 
@@ -101,7 +101,7 @@ The proofs cover the runs that finish, and not whether a run could stop with a p
   uses. One step is checked on every run instead: that the walk back through a piece reaches its
   table's score. The rest is proved:
   - Every best alignment has every pin, whatever the draft.
-  - The vector code and the wavefront give a table's own edges, however it's cut.
+  - The vector code and the wavefront give the edges that a plain loop does, however the table is cut.
   - A table's bytes never wrap, and no alignment beats its score.
 - **The report has a line for each word that was found in the book, once and in order,** with that
   word's text, offset and timing, down to the bytes of the line. The text is what the word's chunk of
