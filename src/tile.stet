@@ -42,7 +42,6 @@ fn plain_fill(book: [WordId], heard: [WordId], edit top: [Border], edit left: [B
 
   spec tile = Region { book, heard, top, left }
   for row, word in book {
-    invariant every j, border in top { border == tile.above(row, j) }
     invariant every i, border in left {
       border == tile.beside(i, if i < row { heard.size } else { 0 })
     }
@@ -151,7 +150,6 @@ fn fill_strip<n>(
       invariant Strip { ..strip, lanes_used: lane }.has_level(vectors, level, 0)
 
       row = lane * depth + level
-      proof strip.rows_follow(lane)
       vectors.set(lane, book[row], left[row])
     }
   }

@@ -77,12 +77,6 @@ proof fn crosses_cell<n>(
   small_tile.bytes_decide(tile.book[row], tile.heard[column])
 }
 
-proof fn Strip.rows_follow(self, lane: Int) {
-  require @depth > 0
-  claim @row(lane + 1) == @row(lane) + @depth and @row(0) == @start
-  claim if 0 <= lane < @lanes_used { @start <= @row(lane) and @row(lane + 1) <= @row(@lanes_used) }
-}
-
 // One level of the lanes' rows, when lane 0 has got to the column `lead`.
 spec fn Strip.has_level<n>(self, vectors: Vectors<n>, level: Int, lead: Int) -> Bool {
   every lane in 0..@lanes_used {
