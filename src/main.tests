@@ -69,6 +69,14 @@ test "a bad transcript exits with 1, and prints no report" with scenarios {
   })
 }
 
+test "a transcript whose lines end with CR alone is refused" with scenarios {
+  with_tool(() => {
+    write_file("bad", heard.replace("\n", "\r"))
+    stderr = "readalong: line 1 of the transcript: a line must end with LF or CR LF\n"
+    expect run_command("book bad") == CommandResult { exit_code: 1, stderr }
+  })
+}
+
 test "an unreadable file or a wrong option exits with 2" with scenarios {
   with_tool(() => {
     expect run_command("x heard")
