@@ -51,6 +51,45 @@ test "times that don't overlap are read exactly" (steps: List<(u16, u16)>) {
   expect parse(text).all_spans() == spans
 }
 
+// These are all the characters that Unicode says must end a line.
+table LineEnd | written: Str | is_usual: Bool {
+  lf          | "\n"         | true
+  cr_lf       | "\r\n"       | true
+  cr          | "\r"         | false
+  vertical    | "\u{b}"      | false
+  form_feed   | "\u{c}"      | false
+  next_line   | "\u{85}"     | false
+  line        | "\u{2028}"   | false
+  paragraph   | "\u{2029}"   | false
+}
+
+table Said | written: Str {
+  word     | "cat"
+  words    | "the cat "
+  accented | "zoë"
+  music    | "♪"
+  nothing  | ""
+}
+
+test "however its lines end, no word gets the times of another line" (
+  lines: List<(Said, LineEnd)>,
+) {
+  var text = "", with_lf = ""
+  for i, (said, end) in lines {
+    line = "{i}.25 {i}.75 {said.written}"
+    text.add(line + end.written)
+    with_lf.add(line + "\n")
+  }
+
+  words = shown(text) catch _ {
+    expect lines.any(((said, end)) => said == :nothing or not end.is_usual)
+    return
+  }
+
+  // A line with no text has no word to give times to.
+  expect words == shown(with_lf.replace(" \n", " ♪\n"))
+}
+
 test "it reads or refuses what the plain version does, however it's cut" (
   seed: u64,
   chunk_size: u8,
