@@ -29,6 +29,8 @@ SPEC.md is a brief, so these were decided here. README.md gives each answer in f
 - A transcript's times are rounded to the nearest millisecond, and can't be over 9 trillion seconds,
   so that any JSON reader gets them exactly.
 - Both files may have a byte-order mark and CR LF line ends. A word's `offset` counts those bytes.
+- A transcript is refused if a line ends in any other way, such as with CR alone, and more text follows.
+  In a book those only part words, and a passage's `line` counts LFs.
 - A transcript's blank lines are ignored, and so are the times of a line whose text has no word, such
   as `♪`. A line with no text at all is refused.
 - Two transcript lines may start at the same time. The first one then lasts no time.

@@ -132,14 +132,21 @@ fn parse_entry(line: Str) -> Entry {
   (end_field, said) = cut_field(after_start)
   (start, end) = (parse_time(start_field), parse_time(end_field))
   if end < start { fail Problem.ends_early }
+  for line_end in other_line_ends {
+    (_, after) = said.cut_text(line_end)
+    if not unicode.trim(after else "").is_empty() { fail Problem.odd_line_end }
+  }
+
   Entry { span: Span { start, end }, words: split(said).map(word => word.text) }
 }
+
+const other_line_ends: List<Text> = ["\r", "\u{b}", "\u{c}", "\u{85}", "\u{2028}", "\u{2029}"]
 
 const blank = ascii_set(" \t")
 
 fn cut_field(line: Str) -> (Str, Str) {
   end = line.find_in(blank) else fail Problem.missing_field
-  (line[..end], line[end..].trim_start())
+  (line[..end], line[end..].trim_start_chars(blank))
 }
 
 fn parse_time(field: Str) -> Millis {

@@ -74,6 +74,9 @@ const bad_lines: List<Text> = [
   "1..0 2.0 a",
   ". . a",
   "1.0\u{c}2.0 a",
+  "1.0 2.0 a\r b",
+  "1.0 2.0 \rb",
+  "1.0 2.0 a\u{2028}3.0 4.0 b",
   "\u{feff}0.0 1.0 a",
 ]
 
@@ -125,7 +128,7 @@ pub fn transcript(size: Int, bad_odds: Int, edit rng: random.Rng) -> Text {
       0 => pick(odd_lines, edit rng)
       1 => " {start}  {end} \t{word(edit rng)} "
       2 => "{start}\t{end}\t{word(edit rng)}"
-      3 => "{start} {end} {word(edit rng)} {word(edit rng)}"
+      3 => "{start} {end} {word(edit rng).trim_suffix("\r")} {word(edit rng)}"
       else => "{start} {end} {word(edit rng)}"
     })
 

@@ -5,6 +5,7 @@ import ./span { Millis, max_millis }
 pub table Problem | message: Str {
   missing_field   | "expected START END WORD"
   bad_time        | "a time must be a number of seconds, from 0 to 9 trillion"
+  odd_line_end    | "a line must end with LF or CR LF"
   ends_early      | "the word ends before it starts"
   starts_early    | "the word starts before the one above it does"
 }
@@ -36,7 +37,7 @@ const blank = ascii_set(" \t")
 
 fn cut_field(line: Str) -> (Str, Str) {
   end = line.find_in(blank) else fail Problem.missing_field
-  (line[..end], line[end..].trim_start())
+  (line[..end], line[end..].trim_start_chars(blank))
 }
 
 fn parse_time(field: Str) -> Millis {

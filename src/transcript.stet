@@ -2,6 +2,7 @@
 // be scanned at the same time.
 must only panic explicitly
 
+import unicode
 import ./alignment { WordId }
 import ./span { Span, Spans }
 import ./time_fields { Problem }
@@ -131,11 +132,19 @@ inline fn scan_line(
     at = line_end
   } else {
     at = find_words(text, fields.rest, edit found)
+    said = text.slice(fields.rest, at) else panic("fields and lines end between characters")
+    if has_another_line(said) { fail Problem.odd_line_end }
   }
 
   count = found.size - before
   if count == 0 { return }
   times.push(Entry { line, span: Span { start: fields.start, end: fields.end }, words: count })
+}
+
+// Returns true if more text follows a line end other than LF. Its times would be taken for words.
+fn has_another_line(said: Str) -> Bool {
+  (trimmed, _) = unicode.split_suffix_where(said, char => char.is_space())
+  trimmed.chars.any(char => char is '\u{b}'..='\r' | '\u{85}' | '\u{2028}' | '\u{2029}')
 }
 
 // Adds the words from `start` on, and returns where their line ends.

@@ -20,6 +20,7 @@ test shown {
   ""                                         => ""
   "0 0.5 The\n0.75 1 cat."                   => "The 0-500, cat 750-1000"
   "\u{feff}0\t1\ta\r\n\r\n  2   3   b  \r\n" => "a 0-1000, b 2000-3000"
+  "0 1 a\r\r\n\r2 3 b\u{2028}\r"             => "a 0-1000, b 2000-3000"
   "1.2000000000000002 1.2996 a"              => "a 1200-1300"
   "0 1 ice-cream cone"                       => "ice 0-333, cream 333-666, cone 666-1000"
   "0 9 a\n1 2 b\n1 3 c"                      => "a 0-1000, b 1000-1000, c 1000-3000"
