@@ -67,6 +67,11 @@ test matches {
   "año", "ano"           => false
 }
 
+test "an invisible joiner doesn't split a word, whatever is next to it" {
+  word = each("র\u{200d}\u{9cd}যাব", "l’\u{ad}eau", "hip\u{ad}\u{ad}po", "hip\u{feff}po")
+  expect pieces(word) == word
+}
+
 test "ids count the book's distinct words" {
   expect number(["a", "b", "A"], ["b", "x", "y", "a"]) == ([1, 2, 1], [2, 0, 0, 1])
 }
