@@ -72,6 +72,24 @@ test "an invisible joiner doesn't split a word, whatever is next to it" {
   expect pieces(word) == word
 }
 
+fn keys(text: Str) -> List<Text> {
+  split(text).map(word => key_text(text[word.start..word.end]))
+}
+
+// These take no room on the page, and Unicode's rules never break a word at one.
+const invisible = "\u{ad}\u{180e}\u{200c}\u{200d}\u{200e}\u{200f}\u{2060}\u{2066}\u{feff}"
+
+test "invisible characters change no word, wherever they are" (seed: u64) {
+  var rng = random.new(seed), sprinkled = ""
+  (text, choices) = (samples.book(20, edit rng), invisible.char_list())
+  for char in text.chars {
+    while rng.below(4) == 0 { sprinkled.push_char(choices[rng.below(choices.size)]) }
+    sprinkled.push_char(char)
+  }
+
+  expect keys(sprinkled) == keys(text)
+}
+
 test "ids count the book's distinct words" {
   expect number(["a", "b", "A"], ["b", "x", "y", "a"]) == ([1, 2, 1], [2, 0, 0, 1])
 }
