@@ -34,7 +34,8 @@ SPEC.md is a brief, so these were decided here. README.md gives each answer in f
 - A transcript's blank lines are ignored, and so are the times of a line whose text has no word, such
   as `♪`. A line with no text at all is refused.
 - Two transcript lines may start at the same time. The first one then lasts no time.
-- Soft hyphens and other invisible joiners don't split a word, and don't count in a match.
+- Soft hyphens, joiners and other invisible characters don't split a word, and don't count in a match.
+  A zero-width space does split one.
 - Skipped words before the first pair share the time from 0, and those after the last pair share the
   time up to the transcript's end. With an empty transcript, every time is 0.
 - A passage is `skipped` if most of its unmatched words were skipped, `retake` or `extra` if most are

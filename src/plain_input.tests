@@ -9,39 +9,32 @@ import ./transcript { BadLine }
 pub data Word { text: Str, offset: Size, line: Size }
 
 pub fn split(text: Str) -> List<Word> {
-  var words = List<Word>(), at: Size = 0, line: Size = 1
-  while char_at(text, at) is some(char) {
-    if is_letter_or_number(char) {
-      end = word_end(text, at, char)
-      words.push(Word { text: text[at..end], offset: at, line })
-      at = end
+  chars = unicode.char_indices(text).filter(((_, char)) => not is_invisible(char))
+  var words = List<Word>(), previous: Char? = none, line: Size = 1
+  for i, (offset, char) in chars {
+    end = offset + char.utf8_size()
+    if previous is some(letter) and goes_on(letter, char, chars.get(i + 1)?.1) {
+      word = words.pop() else panic("the previous letter is in a word")
+      words.push(Word { ..word, text: text[word.offset..end] })
+    } else if is_letter_or_number(char) {
+      words.push(Word { text: text[offset..end], offset, line })
     } else {
-      if char == '\n' { line += 1 }
-      at += char.utf8_size()
+      previous = none
     }
+
+    if is_letter_or_number(char) { previous = char }
+    if char == '\n' { line += 1 }
   }
 
   words
 }
 
-fn word_end(text: Str, start: Size, first: Char) -> Size {
-  var end = start + first.utf8_size(), previous = first
-  while char_at(text, end) is some(char) {
-    after = end + char.utf8_size()
-    if not is_mark(char) {
-      is_inside = can_join(previous, char)
-        or (char_at(text, after) is some(next) and is_bridge(previous, char, next))
-      if not is_inside { break }
-      if is_letter_or_number(char) { previous = char }
-    }
-
-    end = after
-  }
-
-  end
+// `previous` is the word's last letter or number so far.
+fn goes_on(previous: Char, char: Char, next: Char?) -> Bool {
+  is_mark(char)
+    or can_join(previous, char)
+    or (next is some(following) and is_bridge(previous, char, following))
 }
-
-fn char_at(text: Str, at: Size) -> Char? { text.bytes.decode_char(at).map(((char, _)) => char) }
 
 fn can_join(previous: Char, next: Char) -> Bool {
   is_letter_or_number(next) and not stands_alone(previous) and not stands_alone(next)
@@ -50,7 +43,7 @@ fn can_join(previous: Char, next: Char) -> Bool {
 // Returns true for a character that's part of a word only between two others, as in don't or 1,000.
 fn is_bridge(previous: Char, char: Char, next: Char) -> Bool {
   if char is '.' | ',' { return previous.is_digit() and next.is_digit() }
-  (is_apostrophe(char) or is_invisible_joiner(char)) and can_join(previous, next)
+  is_apostrophe(char) and can_join(previous, next)
 }
 
 fn is_letter_or_number(char: Char) -> Bool { unicode.category(char).label[0] is 'L' | 'N' }
@@ -59,9 +52,9 @@ fn is_mark(char: Char) -> Bool { unicode.category(char).label[0] == 'M' }
 
 fn is_apostrophe(char: Char) -> Bool { char is '\'' | '\u{2019}' | '\u{2bc}' }
 
-// These are the soft hyphen, the zero-width non-joiner and joiner, and the word joiner.
-fn is_invisible_joiner(char: Char) -> Bool {
-  char is '\u{ad}' | '\u{200c}' | '\u{200d}' | '\u{2060}'
+// A zero-width space parts words.
+fn is_invisible(char: Char) -> Bool {
+  unicode.category(char) == :format and unicode.is_default_ignorable(char) and char != '\u{200b}'
 }
 
 // Chinese and Japanese have no spaces, so each of their characters is taken as a word.

@@ -54,6 +54,8 @@ const marks: List<Text> = [
   "'",
   "’",
   "\u{301}",
+  "\u{ad}",
+  "\u{200b}",
   "\u{0}",
   "",
   "\t",

@@ -120,7 +120,7 @@ inline fn simple_word(bytes: [u8], start: Size) -> Found? {
   if bytes.size - start < max_key_size + 2 { return none }
   window = bytes[start..][..max_key_size + 2]
   size = (~masks.bitmask_x16(k => is_simple(window[k]))).trailing_zeros()
-  if joins_after[window[size]] & joins_before[window[size + 1]] != 0 { return none }
+  if joins_to[window[size]] & joins_from[window[max(size - 1, 0)]] != 0 { return none }
 
   (key, form) = key_and_form(window.load_le64(0), window.load_le64(8), size)
   prove every k in 0..max_key_size {
@@ -152,10 +152,10 @@ inline fn key_and_form(low: u64, high: u64, size: Size) -> (Key, Form) {
   )
 }
 
-// A word may go on through the two bytes after it only if their entries here share a bit. One bit
-// is for whatever comes second, and the other for a digit.
-const joins_after: [u8; 256] = byte_table(join_bits)
-const joins_before: [u8; 256] = byte_table(digit_bits)
+// A word may go on only if the entries here for the byte after it and for its last byte share a
+// bit. One bit is for whatever it ends with, and the other for a digit.
+const joins_to: [u8; 256] = byte_table(join_bits)
+const joins_from: [u8; 256] = byte_table(digit_bits)
 
 fn join_bits(byte: u8) -> u8 {
   if byte >= 0x80 or byte == '\'' or is_simple(byte) {
@@ -196,11 +196,10 @@ fn word_end(text: Str, start: Size, first: Char) -> Size {
   claim start < result <= text.size
 
   var end = start + first.utf8_size(), previous = first
-  while char_at(text, end) is some(char) {
-    after = end + char.utf8_size()
+  while next_visible(text, end) is some((char, after)) {
     if not is_mark(char) {
       is_inside = can_join(previous, char)
-        or (char_at(text, after) is some(next) and is_bridge(previous, char, next))
+        or (next_visible(text, after) is some((next, _)) and is_bridge(previous, char, next))
       if not is_inside { break }
       if is_letter_or_number(char) { previous = char }
     }
@@ -209,6 +208,18 @@ fn word_end(text: Str, start: Size, first: Char) -> Size {
   }
 
   end
+}
+
+// Returns the first character from `start` on that isn't invisible, and where it ends.
+fn next_visible(text: Str, start: Size) -> (Char, Size)? {
+  claim if result is some((_, end)) { start < end <= text.size }
+
+  var end = start
+  loop {
+    char = try char_at(text, end)
+    end += char.utf8_size()
+    if not is_invisible(char) { return (char, end) }
+  }
 }
 
 fn char_at(text: Str, at: Size) -> Char? { text.bytes.decode_char(at).map(((char, _)) => char) }
@@ -220,7 +231,7 @@ fn can_join(previous: Char, next: Char) -> Bool {
 // Returns true for a character that's part of a word only between two others, as in don't or 1,000.
 fn is_bridge(previous: Char, char: Char, next: Char) -> Bool {
   if char is '.' | ',' { return previous.is_digit() and next.is_digit() }
-  (is_apostrophe(char) or is_invisible_joiner(char)) and can_join(previous, next)
+  is_apostrophe(char) and can_join(previous, next)
 }
 
 fn is_letter_or_number(char: Char) -> Bool {
@@ -237,9 +248,10 @@ fn is_dash_or_quote(char: Char) -> Bool { char is '\u{2010}'..='\u{2027}' }
 
 fn is_apostrophe(char: Char) -> Bool { char is '\'' | '\u{2019}' | '\u{2bc}' }
 
-// These are the soft hyphen, the zero-width non-joiner and joiner, and the word joiner.
-fn is_invisible_joiner(char: Char) -> Bool {
-  char is '\u{ad}' | '\u{200c}' | '\u{200d}' | '\u{2060}'
+// These are soft hyphens, joiners, direction marks and the like. A zero-width space parts words.
+fn is_invisible(char: Char) -> Bool {
+  if Int(char) < 0x80 or is_dash_or_quote(char) or char == '\u{200b}' { return false }
+  unicode.is_default_ignorable(char) and unicode.category(char) == :format
 }
 
 // Chinese and Japanese have no spaces, so each of their characters is taken as a word.

@@ -29,6 +29,7 @@ test pieces {
   "ice-cream—and _cake_"                => "ice|cream|and|cake"
   "1,000 or 3.14, then 2.So"            => "1,000|or|3.14|then|2|So"
   "\u{feff}cafe\u{301} hip\u{ad}po \u{2764}\u{fe0f}" => "cafe\u{301}|hip\u{ad}po"
+  "a\u{200b}b c\u{ad} \u{ad}d"          => "a|b|c|d"
   "Привет, नमस्ते"                        => "Привет|नमस्ते"
   "小猫ok了。ねこ"                      => "小|猫|ok|了|ね|こ"
 }
