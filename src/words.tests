@@ -31,6 +31,7 @@ test pieces {
   "\u{feff}cafe\u{301} hip\u{ad}po \u{2764}\u{fe0f}" => "cafe\u{301}|hip\u{ad}po"
   "a\u{200b}b c\u{ad} \u{ad}d"          => "a|b|c|d"
   "Привет, नमस्ते"                        => "Привет|नमस्ते"
+  "コーヒー2杯"                         => "コ|ー|ヒ|ー|2|杯"
   "小猫ok了。ねこ"                      => "小|猫|ok|了|ね|こ"
 }
 
