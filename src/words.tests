@@ -92,6 +92,23 @@ test "invisible characters change no word, wherever they are" (seed: u64) {
   expect keys(sprinkled) == keys(text)
 }
 
+fn chars_with(property: Str) -> List<Char> {
+  ranges = unicode.property_ranges(property) else panic("Unicode has that property")
+  var chars = List<Char>()
+  for range in ranges.chunks(2) {
+    for code in range[0]..=range[1] { chars.push(Char.of(u32(code)) else panic("it's assigned")) }
+  }
+
+  chars
+}
+
+test "each letter that Chinese or Japanese is written with is a word" {
+  set_time_limit(120s)
+  for char in chars_with(each("scx=Han", "scx=Hiragana", "scx=Katakana")) {
+    if unicode.is_letter(char) { expect pieces("a{char}{char}2") == "a|{char}|{char}|2" }
+  }
+}
+
 test "ids count the book's distinct words" {
   expect number(["a", "b", "A"], ["b", "x", "y", "a"]) == ([1, 2, 1], [2, 0, 0, 1])
 }
