@@ -58,7 +58,15 @@ fn is_invisible(char: Char) -> Bool {
 }
 
 // Chinese and Japanese have no spaces, so each of their characters is taken as a word.
-fn stands_alone(char: Char) -> Bool { unicode.script(char) is :han | :hiragana | :katakana }
+fn stands_alone(char: Char) -> Bool {
+  ranges_of_lone_scripts.chunks(2).any(range => range[0] <= Int(char) <= range[1])
+}
+
+const ranges_of_lone_scripts: List<Int> = ranges("Han") + ranges("Hiragana") + ranges("Katakana")
+
+fn ranges(script: Str) -> List<Int> {
+  unicode.property_ranges("scx={script}") else panic("Unicode has that script")
+}
 
 // Returns a word without the differences that can't be heard. Two words match if their keys do.
 pub fn key(word: Str) -> Text {

@@ -39,6 +39,7 @@ const words: List<Text> = [
   "привет",
   "здравствуйте",
   "小猫",
+  "カー",
   "\u{2bc}",
   "@[`\{/:",
   "♪",

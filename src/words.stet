@@ -256,8 +256,19 @@ fn is_invisible(char: Char) -> Bool {
 
 // Chinese and Japanese have no spaces, so each of their characters is taken as a word.
 fn stands_alone(char: Char) -> Bool {
-  Int(char) >= 0x80 and unicode.script(char) is :han | :hiragana | :katakana
+  if Int(char) < 0x80 { return false }
+  match unicode.script(char) {
+    :han | :hiragana | :katakana => true
+    :common => lone_ranges.chunks(2).any(range => range[0] <= Int(char) <= range[1])
+    else => false
+  }
 }
+
+// The first and last code of each range that those scripts use. That takes in signs such as ー,
+// which they share.
+const lone_ranges: List<Int> = ["scx=Han", "scx=Hiragana", "scx=Katakana"].flat_map(name => {
+  unicode.property_ranges(name) else panic("Unicode has that property")
+})
 
 // Returns a word without the differences that can't be heard. Two words match if their keys do.
 pub fn key_text(word: Str) -> Text {
