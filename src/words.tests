@@ -64,6 +64,8 @@ test matches {
   "ﬁsh", "FISH"          => true
   "Straße", "STRASSE"    => true
   "hip\u{ad}po", "hippo" => true
+  "ｶﾞ", "ガ"             => true
+  "ŉ", "ʼn"              => true
   "cat", "cap"           => false
   "3.14", "314"          => false
   "año", "ano"           => false
