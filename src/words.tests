@@ -111,6 +111,19 @@ test "each letter that Chinese or Japanese is written with is a word" {
   }
 }
 
+test "a letter's Unicode form changes no word" {
+  set_time_limit(120s)
+  for char in chars_with("Changes_When_NFKC_Casefolded") {
+    text = "a{char}b"
+    plain = unicode.nfkd(text)
+
+    // Some stand for punctuation too, and these two for a pair of Japanese words.
+    is_word = unicode.is_letter(char)
+      and plain.chars.all(part => unicode.category(part).label[0] is 'L' | 'M')
+    if is_word and char is not 'ゟ' | 'ヿ' { expect keys(text) == keys(plain) }
+  }
+}
+
 test "ids count the book's distinct words" {
   expect number(["a", "b", "A"], ["b", "x", "y", "a"]) == ([1, 2, 1], [2, 0, 0, 1])
 }
