@@ -48,7 +48,7 @@ fn is_bridge(previous: Char, char: Char, next: Char) -> Bool {
 
 fn is_letter_or_number(char: Char) -> Bool { unicode.category(char).label[0] is 'L' | 'N' }
 
-fn is_mark(char: Char) -> Bool { unicode.category(char).label[0] == 'M' }
+fn is_mark(char: Char) -> Bool { unicode.category(char).label[0] == 'M' or char is 'ﾞ' | 'ﾟ' }
 
 fn is_apostrophe(char: Char) -> Bool { char is '\'' | '\u{2019}' | '\u{2bc}' }
 
@@ -71,7 +71,7 @@ fn ranges(script: Str) -> List<Int> {
 // Returns a word without the differences that can't be heard. Two words match if their keys do.
 pub fn key(word: Str) -> Text {
   var kept = ""
-  for char in word.chars {
+  for char in unicode.nfkd(word).chars {
     is_silent = is_apostrophe(char) or char == ',' or unicode.is_default_ignorable(char)
     if not is_silent { kept.push_char(char) }
   }

@@ -40,6 +40,9 @@ const words: List<Text> = [
   "здравствуйте",
   "小猫",
   "カー",
+  "ガ",
+  "ｶﾞ",
+  "ŉ",
   "\u{2bc}",
   "@[`\{/:",
   "♪",

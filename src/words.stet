@@ -240,7 +240,10 @@ fn is_letter_or_number(char: Char) -> Bool {
 }
 
 fn is_mark(char: Char) -> Bool {
-  Int(char) >= 0x80 and not is_dash_or_quote(char) and unicode.category(char).label[0] == 'M'
+  if Int(char) < 0x80 or is_dash_or_quote(char) { return false }
+
+  // Unicode calls the half-width voicing marks letters, unlike their usual forms.
+  unicode.category(char).label[0] == 'M' or char is 'ﾞ' | 'ﾟ'
 }
 
 // These are common enough in English to be worth knowing without Unicode's tables.
@@ -272,6 +275,18 @@ const lone_ranges: List<Int> = ["scx=Han", "scx=Hiragana", "scx=Katakana"].flat_
 
 // Returns a word without the differences that can't be heard. Two words match if their keys do.
 pub fn key_text(word: Str) -> Text {
+  var kept = audible(word)
+
+  // A letter's plain form can have an apostrophe, as that of ŉ does.
+  if not kept.is_ascii() {
+    return unicode.nfkd(unicode.fold_full(audible(unicode.nfkd(kept))))
+  }
+
+  kept.lower_from(0)
+  kept
+}
+
+fn audible(word: Str) -> Text {
   var kept = ""
   kept.reserve(word.size)
   for char in word.chars {
@@ -281,7 +296,5 @@ pub fn key_text(word: Str) -> Text {
     if not is_silent { kept.push_char(char) }
   }
 
-  if not kept.is_ascii() { return unicode.nfkd(unicode.fold_full(unicode.nfkd(kept))) }
-  kept.lower_from(0)
   kept
 }

@@ -107,6 +107,7 @@ fn chars_with(property: Str) -> List<Char> {
 test "each letter that Chinese or Japanese is written with is a word" {
   set_time_limit(120s)
   for char in chars_with(each("scx=Han", "scx=Hiragana", "scx=Katakana")) {
+    if char is 'ﾞ' | 'ﾟ' { continue }  // These are marks, which go with the letter before them.
     if unicode.is_letter(char) { expect pieces("a{char}{char}2") == "a|{char}|{char}|2" }
   }
 }
