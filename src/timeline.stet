@@ -30,7 +30,7 @@ pub fn Timeline.new() -> Timeline {
 }
 
 pub fn Timeline.reserve(edit self, more: Size) {
-  claim @words() == (old self).words()
+  claim @words() == (old self).words() and @last == old @last
 
   @spans.reserve(more)
 }
@@ -44,8 +44,12 @@ pub inline fn Timeline.push(edit self, entry: Entry) {
   @last = entry
 }
 
+pub spec fn Timeline.goes_back_at(self, more: Timeline) -> Bool {
+  more.first is some(first) and first.span.start < @last.span.start
+}
+
 pub fn Timeline.append(edit self, more: Timeline) {
-  claim fails == (more.first is some(first) and first.span.start < old @last.span.start)
+  claim fails == (old self).goes_back_at(more)
   claim if succeeds { @words() == (old self).words() + more.words() }
 
   first = more.first else return

@@ -27,6 +27,7 @@ pub type Lines {
   bad: BadLine? = none,
 }
   claim @bad is not none or @ids.size == @times.words()
+  claim @spellings.words.size == @ids.size
 
 // Each word has the id that the book's vocabulary has for its name, or else `not_in_book`.
 pub spec fn are_looked_up(ids: [WordId], heard: [Word], names: [Name]) -> Bool {
@@ -166,6 +167,14 @@ pub fn Lines.add(edit self, take more: Lines, count: Size) {
     if (old self).are_from(vocabulary) and (old more).are_from(vocabulary) { @are_from(vocabulary) }
   }
 
+  // No chunk's words are lost, and no bad line is forgotten or made up.
+  claim if @bad is none {
+    @spellings.words == old @spellings.words + old more.spellings.words
+  }
+
+  claim (@bad is none)
+    == (old @bad is none and old more.bad is none and not (old @times).goes_back_at(old more.times))
+
   if @bad is not none { return }
   if more.times.first is some(first) {
     room = room_for(count, more.ids.size)
@@ -211,6 +220,9 @@ pub fn Lines.finish(take self) -> Transcript {
   claim every vocabulary: Vocabulary {
     if succeeds and (old self).are_from(vocabulary) { result.is_from(vocabulary) }
   }
+
+  claim fails == (old @bad is not none)
+  claim if succeeds { result.words() == old @spellings.words }
 
   Lines { ids, spellings, times, bad, .. } = take self
   if bad is some(line) { fail line }
