@@ -30,6 +30,34 @@ test shown {
   "", "abc", 3                  => "extra /abc"
 }
 
+test "a passage is named for what more than half of its unmatched words are" {
+  (skipped, extra, misheard, matched) = (each(0..5), each(0..5), each(0..5), each(0, 2))
+  end = Pair { book: skipped + misheard + matched, heard: extra + misheard + matched }
+  passage = Passage { start: Pair { book: 0, heard: 0 }, end, misheard, matched }
+  half = (skipped + extra + misheard) / 2
+  expect passage.kind(List.filled(end.book, 1), List.filled(end.heard, 2))
+    == if skipped > half { Kind.skipped } else if extra > half { :extra } else { :misheard }
+}
+
+// The narrator adds these words halfway through the book.
+fn kind_of_added(added: Str) -> Kind {
+  (book, heard) = ("abcdefghijklmnop", "abcdefgh{added}ijklmnop")
+  (start, end) = (Pair { book: 8, heard: 8 }, Pair { book: 8, heard: 8 + added.size })
+  Passage { start, end, misheard: 0 }.kind(
+    book.bytes.map(letter => WordId(letter)),
+    heard.bytes.map(letter => WordId(letter)),
+  )
+}
+
+test kind_of_added {
+  "XfgY"  => :retake  // Half is enough.
+  "XfgYZ" => :extra
+  "XdeY"  => :retake  // Four words reach five back, and five ahead.
+  "XcdY"  => :extra
+  "XlmY"  => :retake
+  "XmnY"  => :extra
+}
+
 test "at the smallest size, every word outside the passages is a match" (
   book_words: List<FewWords>,
   heard_words: List<FewWords>,
