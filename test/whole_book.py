@@ -80,6 +80,21 @@ def check_rules(words, book, heard):
             assert (word["text"], word["start_ms"], now) == (heard[j], 400 * j, 400 * j + 300), word
 
 
+def check_passages(report, book, heard):
+    """Each has its own words and line, and no three estimated words in a row are left out."""
+    to_check, at = [word["estimated"] for word in report["words"]], 0
+    for passage in report["passages"]:
+        first, count = passage["first_word"], passage["word_count"]
+        assert at <= first, passage
+        assert passage["line"] == min(first, len(book) - 1) // 12 + 1, passage
+        assert passage["book"].split() == book[first : first + count], passage
+        start, end = ((passage[time] + 100) // 400 for time in ["start_ms", "end_ms"])
+        assert passage["heard"].split() == heard[start:end], passage
+        to_check[first : first + count] = [False] * count
+        at = first + count + 3
+    assert not any(all(to_check[i : i + 3]) for i in range(len(book) - 2))
+
+
 def best_score(book, heard):
     """Gotoh's algorithm as it's usually written, on whole scores."""
     best = [0] + [-5] * len(heard)
@@ -100,6 +115,7 @@ def check_thread_counts(book, heard):
         assert run("--threads", threads) == output, f"{threads} threads give another output"
     report = json.loads(output)
     check_rules(report["words"], book, heard)
+    check_passages(report, book, heard)
     return report
 
 
@@ -148,8 +164,10 @@ def test_a_book_as_long_as_war_and_peace(rng):
     assert len(output) > 48 << 20
     check_memory(48)
 
-    words = json.loads(output)["words"]
+    report = json.loads(output)
+    words = report["words"]
     check_rules(words, book, heard)
+    check_passages(report, book, heard)
 
     # A tie may give the start of a retake to an earlier take, so only nearly all will be exact.
     exact = sum(words[at]["start_ms"] == 400 * j for at, j in takes.items())
