@@ -1,7 +1,7 @@
 # Notes
 
 ## Open questions
-SPEC.md is a brief, so these were decided here. README.md gives each answer in full.
+SPEC.md is a brief, so these were decided here. README.md has more on most of them.
 - **Must the wavefront fill every tile of the table?** It's taken that it needn't. Tiles that no best
   alignment can cross are left out, and the rest are filled as SPEC.md says. On a good reading that
   leaves thousands of small pieces, each with a wavefront of its own on one thread, and threads share a
@@ -10,7 +10,17 @@ SPEC.md is a brief, so these were decided here. README.md gives each answer in f
 - **What does a transcript look like?** It's taken to be lines of `START END WORD`, in seconds.
 - **What are the scores?** A match earns 4, a misheard word costs 2, and a run of skipped or extra
   words costs 5 however long it is.
-- **Which take of a retake gets the highlight?** The last one.
+- **Which take of a retake gets the highlight?** The last one, if they score the same. But if a word of
+  it was misheard, an earlier take can win, and the highlight then waits through the retake.
+- **Should a tie at the end of a partial recording go to the nearest word?** It goes to the last, as
+  every tie does. If only one chapter was recorded, and the book ends with the same word as that
+  chapter, it's the book's last word that gets the time. Preferring the nearest would take another
+  rule for ties.
+- **Which languages must work?** One set of rules is used for all. So Turkish `İ` and `ı` don't match
+  `i` and `I`, Thai isn't split into words, and only ASCII digits join across a point or a comma. Such
+  words come out as estimated. The other way round, `1,5` matches `15`, and `2²` matches `22`.
+- **Is it enough that very poor or reordered readings are slow?** They leave too few pins, so a book of
+  600,000 words whose halves were recorded in the wrong order takes about 7 s and 104 MB.
 - **Is a misheard word "a word with no match"?** Yes. It's marked as estimated, although it gets the
   times of the word that was heard in its place.
 - **May a transcript's own times run backward?** No. It's refused, since the usual cause is chapters
@@ -27,7 +37,8 @@ SPEC.md is a brief, so these were decided here. README.md gives each answer in f
 
 ## Other rules
 - A transcript's times are rounded to the nearest millisecond, and can't be over 9 trillion seconds,
-  so that any JSON reader gets them exactly.
+  so that any JSON reader gets the report's exactly. They're read to about 15 digits, so one of over a
+  trillion seconds may be a millisecond out.
 - Both files may have a byte-order mark and CR LF line ends. A word's `offset` counts those bytes.
 - A transcript is refused if a line ends in any other way, such as with CR alone, and more text follows.
   In a book those only part words, and a passage's `line` counts LFs.

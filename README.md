@@ -9,6 +9,7 @@ each word, and which passages a person should check: skips, retakes, misheard wo
 
 It uses every core unless `--threads` says fewer. It exits with 1 for a bad line in the transcript,
 with 2 for a wrong option or a file that can't be read as UTF-8, and with 3 if output was lost.
+If the reader of its output goes away, it ends quietly with 141.
 
 ## Input
 **The book** is plain text. A word is a run of letters and digits, such as `don't` or `1,000`. A hyphen
@@ -39,7 +40,8 @@ The report is JSON. These are some lines of [the demo's](demo/report.json):
 its place, and skipped words share the time between their neighbors. Both are `estimated`.
 
 A passage's `kind` is `skipped`, `retake`, `extra` or `misheard`. It covers `word_count` of `words`,
-from the one at index `first_word`, which is on that `line` of the book. Its times reach from the match
+from the one at index `first_word`, which is on that `line` of the book. For speech after the book's end,
+that index is one past the last word, and the line is the last word's. Its times reach from the match
 before it to the match after it. Three matches in a row end a passage, and it's listed if it has at
 least `--min-passage` unmatched words in the book or in the transcript, which is 3 by default.
 
@@ -52,7 +54,8 @@ least `--min-passage` unmatched words in the book or in the transcript, which is
 | A run of extra heard words, of any length | −5 |
 
 Ties are settled from the end of the book backward. At each step a pair comes before a skipped word, and
-that before an extra word. So when the narrator repeats a phrase, the last take gets the highlight.
+that before an extra word. So when the narrator repeats a phrase, the last take gets the highlight,
+unless an earlier one was heard better.
 
 ## How it works
 Most of the table can't matter, and is left out. A quick draft follows the narrator through the book.
@@ -78,9 +81,10 @@ thread each. A good reading leaves only small ones. With no pins, the whole tabl
 | paths.stet, scores.stet, detours.stet, *_proof.stet | Say what a best alignment is, and hold the proofs. None of this is built |
 
 ## Speed
-Memory grows only with the number of words. So does time for a good reading, but without pins it grows
-with the number of cells. These were measured by hand on four 2.1 GHz cores with AVX-512, with the
-report written to a file. The inputs are synthetic, from bench/make_load.py.
+Memory grows only with the number of words and lines, though input from a pipe is first read whole.
+So does time for a good reading, but without pins it grows with the number of cells. These were
+measured by hand on four 2.1 GHz cores with AVX-512, with the report written to a file. The inputs are
+synthetic, from bench/make_load.py.
 
 | Book words | Reading | 4 threads | 1 thread | Peak memory |
 |-:|-|-:|-:|-:|
@@ -103,15 +107,16 @@ The proofs cover the runs that finish, and not whether a run could stop with a p
   - Every best alignment has every pin, whatever the draft.
   - The vector code and the wavefront give the edges that a plain loop does, however the table is cut.
   - A table's bytes never wrap, and no alignment beats its score.
-- **The report has a line for each word that was found in the book, once and in order,** with that
-  word's text, offset and timing, down to the bytes of the line. The text is what the word's chunk of
-  the book has at that offset.
+- **The report has a line for each word that was found in the book, once and in the order found,**
+  with that word's text, offset and timing, down to the bytes of the line. The text is what the word's
+  chunk of the book has at that offset.
 - **Times never run backward,** within the report's parts or across them. No word ends before it starts,
   starts before the one before it has ended, or ends after the last heard word does.
 - **A word is marked as estimated unless it's paired with a heard word that has the same key,** and then
   it isn't marked. A key is a word without the differences that can't be heard. A paired word has
   exactly the times that were stored for its partner.
 - A book word and a heard word have the same id just if they have the same key.
+- Adding a chunk to the transcript loses none of its words, and forgets no bad line.
 - Between them, the report's parts find each passage that's large enough once, and in order.
 - The schedule hands out a tile only after its upper and left neighbors were reported finished, and
   never says to wait while a tile is ready.
@@ -124,8 +129,10 @@ pairs are in order, and every tile of each piece was filled, from its own words 
 **Only tested.** The proofs stop at these. Reading and printing are compared with the plain versions in
 src/plain_input.tests and src/plain_report.tests.
 - Cutting the files into chunks, finding the words in them, and making their keys. So it's only tested
-  that no word of the book is missed, and that words have the same key just if they match.
-- Reading a line's times, and that each heard word is stored with its own line's.
+  that each word of the book and of the transcript is found, just once and in order, and that words
+  have the same key just if they match.
+- Reading a line's times, refusing a bad line, and that each heard word is stored with its own line's
+  times.
 - That the lines reach the output whole. It's proved that the writer gets them all in order, and that
   each of its calls writes what it gets or keeps it pending. That the threads' writes keep that order,
   that the last block is written, and that no word needs escaping in JSON are tested.
