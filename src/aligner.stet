@@ -42,6 +42,7 @@ fn Table.whole(self) -> Piece {
 
 pub fn align(book: [WordId], heard: [WordId], tiling: Tiling) -> Alignment {
   claim Texts { book, heard }.is_best_alignment(result)
+  claim Texts { book, heard }.ends_earliest(result)
 
   problem = Table { book, heard, tiling }
   if problem.whole().cells() < min_threaded_cells { return problem.align_whole() }

@@ -119,3 +119,21 @@ test "a book that's long enough to be cut gets the whole table's answer" {
   expect book.size * heard.size >= min_threaded_cells
   expect answer(book, heard).pairs == models.pairs_of(walk.align(book, heard, usual))
 }
+
+test "one chapter of a book with a refrain gets the whole table's answer" (seed: u64) {
+  set_time_limit(120s)
+  var rng = random.new(seed)
+  vocabulary = 2 + rng.below(60)
+  refrain = List.filled_by(1 + rng.below(5), _ => WordId(rng.below(vocabulary)))
+  chapters = List.filled_by(5, _ => {
+    List.filled_by(rng.below(50), _ => WordId(rng.below(vocabulary))) + refrain
+  })
+
+  book = chapters.flatten()
+  sign_off = List.filled_by(rng.below(2) * rng.below(5), _ => WordId(rng.below(2 * vocabulary)))
+  heard = narration(chapters[rng.below(5)], edit rng, longest_slip: 6) + sign_off
+  expected = models.by_table(book, heard)
+  expect answer(book, heard) == expected
+  expect answer(book, heard, Tiling { threads: 1, tiles_per_side: 3, smallest_tile: 7 }) == expected
+  expect answer_near(book, heard, landmarks.find(book, heard)) == expected
+}

@@ -20,22 +20,38 @@ fn Move.book_words(self) -> Int { Int(self != :extra) }
 
 fn Move.heard_words(self) -> Int { Int(self != :skip) }
 
-// Tries every alignment, from the last move back, and keeps the first that has the best score.
-pub fn by_search(book: [WordId], heard: [WordId]) -> Answer { search(book, heard, :pair) }
+// Tries every alignment. Of the best, it keeps the first that pairs the last heard word earliest,
+// or just the first if none pairs it.
+pub fn by_search(book: [WordId], heard: [WordId]) -> Answer {
+  best = search(book, heard, :pair)
+  for word in 0..book.size {
+    for answer in best {
+      if answer.pairs.any(pair => pair.book == word and pair.heard + 1 == heard.size) {
+        return answer
+      }
+    }
+  }
 
-fn search(book: [WordId], heard: [WordId], following: Move) -> Answer {
-  var best: Answer? = none
+  best[0]
+}
+
+// Returns all the best alignments, in the order that ties prefer them from the last move back.
+fn search(book: [WordId], heard: [WordId], following: Move) -> List<Answer> {
+  var answers = List<Answer>()
   for move in Move.all {
     gain = move_score(book, heard, move, following) else continue
     (rows, columns) = (book.size - move.book_words(), heard.size - move.heard_words())
-    var answer = search(book[..rows], heard[..columns], move)
-    answer.score += gain
-    if move == :pair { answer.pairs.push(Pair { book: rows, heard: columns }) }
-    if best is some(earlier) and earlier.score >= answer.score { continue }
-    best = answer
+    var earlier = search(book[..rows], heard[..columns], move)
+    for edit answer in earlier {
+      answer.score += gain
+      if move == :pair { answer.pairs.push(Pair { book: rows, heard: columns }) }
+    }
+
+    answers.append(earlier)
   }
 
-  best else Answer { score: 0, pairs: [] }
+  best = answers.map(answer => answer.score).max() else return [Answer { score: 0, pairs: [] }]
+  answers.filter(answer => answer.score == best)
 }
 
 data Choice { score: Int, move: Move }
@@ -60,14 +76,25 @@ pub fn by_table(book: [WordId], heard: [WordId]) -> Answer {
     }
   }
 
+  top_score = best[book.size][heard.size][Int(Move.pair)].score
   var pairs = List<Pair>(), row = book.size, column = heard.size, taken = Move.pair
+  for word in 0..book.size {
+    gain = move_score(book[..=word], heard, :pair, :pair) else break
+    unread = move_score(book[word + 1..], [], :skip, :pair) else 0
+    if best[word][heard.size - 1][Int(Move.pair)].score + gain + unread == top_score {
+      (row, column) = (word, heard.size - 1)
+      pairs.push(Pair { book: row, heard: column })
+      break
+    }
+  }
+
   while row > 0 or column > 0 {
     taken = best[row][column][Int(taken)].move
     (row, column) = (row - taken.book_words(), column - taken.heard_words())
     if taken == :pair { pairs.push(Pair { book: row, heard: column }) }
   }
 
-  Answer { score: best[book.size][heard.size][Int(Move.pair)].score, pairs: pairs.reversed() }
+  Answer { score: top_score, pairs: pairs.reversed() }
 }
 
 pub fn pairs_of(aligned: Alignment) -> List<Pair> {

@@ -261,6 +261,21 @@ pub spec fn Texts.is_best_alignment(self, aligned: Alignment) -> Bool {
   }
 }
 
+// The book word that the last heard word is paired with, unless it's extra.
+pub spec fn last_partner(aligned: Alignment) -> Int? {
+  end = end_of(aligned.runs, origin())
+  if aligned.runs.size > 0 and end.heard == aligned.heard_size { end.book - 1 } else { none }
+}
+
+// If any best alignment pairs the last heard word, this one does too, and no later in the book.
+pub spec fn Texts.ends_earliest(self, aligned: Alignment) -> Bool {
+  every other: Alignment {
+    if @is_best_alignment(other) and last_partner(other) is some(word) {
+      last_partner(aligned) is some(own) and own <= word
+    }
+  }
+}
+
 // An alignment and its path have the same score.
 pub proof fn Texts.scores_agree(self, aligned: Alignment) {
   require @fit(aligned)

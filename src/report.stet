@@ -40,6 +40,8 @@ pub type Report {
   // The alignment is a best one, and the score is its own.
   claim Texts { book: @book.ids, heard: @narration.ids }.is_best_alignment(@aligned)
   claim @score == Texts { book: @book.ids, heard: @narration.ids }.score_of(@aligned)
+  // When the score allows a choice, the recording's last word goes to the earliest place.
+  claim Texts { book: @book.ids, heard: @narration.ids }.ends_earliest(@aligned)
   claim @book.is_numbered() and @narration.is_from(@book.vocabulary)
 
 const runs_per_job = 256

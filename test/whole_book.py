@@ -140,6 +140,18 @@ def test_a_chapter_that_is_printed_twice(rng):
     check_thread_counts(book, narrate(opening + chapter + ending, rng)[0])
 
 
+def test_one_chapter_of_a_long_book(rng):
+    # Each chapter ends with the refrain, and so does the book.
+    refrain = ["run", "run", "as", "fast", "as", "you", "can"]
+    chapters = [make_book(3000, 20_000, rng) + refrain for _ in range(40)]
+    book = [word for chapter in chapters for word in chapter]
+    first, size = 2 * len(chapters[0]), len(chapters[0])
+    for text in [book, book + book]:  # The second has no pins.
+        words = check_thread_counts(text, chapters[2])["words"]
+        matched = [i for i, word in enumerate(words) if not word["estimated"]]
+        assert matched == list(range(first, first + size))
+
+
 def test_ties_in_a_long_book(rng):
     # Here the tiles that are filled again get threads too.
     check_thread_counts(make_book(70_000, 3, rng), make_book(68_000, 3, rng))
@@ -186,6 +198,7 @@ if __name__ == "__main__":
         test_best_score,
         test_best_score_of_a_reading,
         test_a_chapter_that_is_printed_twice,
+        test_one_chapter_of_a_long_book,
         test_ties_in_a_long_book,
         test_more_words_than_two_bytes_can_number,
         test_a_book_as_long_as_war_and_peace,
