@@ -12,10 +12,6 @@ SPEC.md is a brief, so these were decided here. README.md has more on most of th
   words costs 5 however long it is.
 - **Which take of a retake gets the highlight?** The last one, if they score the same. But if a word of
   it was misheard, an earlier take can win, and the highlight then waits through the retake.
-- **Should a tie at the end of a partial recording go to the nearest word?** It goes to the last, as
-  every tie does. If only one chapter was recorded, and the book ends with the same word as that
-  chapter, it's the book's last word that gets the time. Preferring the nearest would take another
-  rule for ties.
 - **Which languages must work?** One set of rules is used for all. So Turkish `İ` and `ı` don't match
   `i` and `I`, Thai isn't split into words, and only ASCII digits join across a point or a comma. Such
   words come out as estimated. The other way round, `1,5` matches `15`, and `2²` matches `22`.
@@ -34,6 +30,7 @@ SPEC.md is a brief, so these were decided here. README.md has more on most of th
    before it has ended.
 5. A word is marked as estimated unless the narrator was heard to say that very word at that time.
 6. A whole book fits in a small memory, because the table itself is never kept.
+7. When the score allows a choice, the last word of my recording goes to the earliest place in the book.
 
 ## Other rules
 - A transcript's times are rounded to the nearest millisecond, and can't be over 9 trillion seconds,

@@ -53,9 +53,16 @@ least `--min-passage` unmatched words in the book or in the transcript, which is
 | A run of skipped book words, of any length | −5 |
 | A run of extra heard words, of any length | −5 |
 
-Ties are settled from the end of the book backward. At each step a pair comes before a skipped word, and
-that before an extra word. So when the narrator repeats a phrase, the last take gets the highlight,
-unless an earlier one was heard better.
+The score comes first. Among the alignments with the best score, ties are settled in two steps:
+1. If any of them pairs the transcript's last word, as a match or as a misheard word, it's paired with
+   the earliest book word that any of them pairs it with. So a recording of one chapter ends in that
+   chapter, even if the book ends with the same words.
+2. The rest is settled from the end backward. At each step a pair comes before a skipped word, and that
+   before an extra word. So when the narrator repeats a phrase, the last take gets the highlight, unless
+   an earlier one was heard better.
+
+The words alone can't show which copy of a refrain was read, so the first step is a guess. A recording
+of just the refrain goes to the earliest copy that scores best, whichever one the narrator meant.
 
 ## How it works
 Most of the table can't matter, and is left out. A quick draft follows the narrator through the book.
@@ -76,6 +83,7 @@ thread each. A good reading leaves only small ones. With no pins, the whole tabl
 | cell.stet | Holds differences between scores, which fit in a byte however long the book is |
 | tile.stet, small_tile.stet | Fill a tile 64 cells at a time, with vectors |
 | schedule.stet, wavefront.stet | Start each of up to 32 by 32 tiles when its upper and left neighbors finish, and keep only the edges |
+| ending.stet | Chooses the place of the transcript's last word, where the last piece's walk starts |
 | walk.stet | Walks back from a piece's end, refilling each tile on its path as a smaller grid |
 | timing.stet, passages.stet, report.stet, decimals.stet, output.stet | Make the report in parts, on every core, and write them in order |
 | paths.stet, scores.stet, detours.stet, *_proof.stet | Say what a best alignment is, and hold the proofs. None of this is built |

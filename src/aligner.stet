@@ -62,7 +62,7 @@ pub fn align(book: [WordId], heard: [WordId], tiling: Tiling) -> Alignment {
 fn Table.align_whole(self) -> Alignment {
   claim @texts().is_best_alignment(result)
 
-  found = walk.align(@book, @heard, @tiling)
+  found = walk.align_last(@book, @heard, @tiling)
   proof @is_best_around(Alignment { ..found, runs: [] }, found)
   found
 }
@@ -122,7 +122,7 @@ fn Table.complete(self, fixed: Alignment) -> Alignment {
     and @texts().score_of(result) == @best_before(fixed, fixed.runs.size + 1)
 
   // A piece that would hold up the rest gets a wavefront of all the threads.
-  (runs, count) = (fixed.runs[..], fixed.runs.size + 1)
+  (runs, count) = (fixed.runs[..], fixed.runs.size)
   share = max(@cells_between(runs) / i128(@tiling.threads) / 4, min_threaded_cells)
   var large = Map<Size, Alignment>()
   for index in 0..count {
@@ -134,13 +134,16 @@ fn Table.complete(self, fixed: Alignment) -> Alignment {
     }
   }
 
-  size = count.ceil_div(max_batches)
+  size = max(count.ceil_div(max_batches), 1)
   batches = parallel.filled_by(count.ceil_div(size), k => {
     @batch(fixed, k * size, min((k + 1) * size, count), large)
   })
 
   proof @batches_join(fixed, batches, size)
-  @fixed(batches.flatten())
+  var all = batches.flatten()
+  last = @piece(runs, count)
+  add_piece(edit all, last, walk.align_last(@rows(last), @columns(last), @tiling))
+  @fixed(all)
 }
 
 // The same for the runs from `first` up to `end`, and the pieces before them.
@@ -151,7 +154,7 @@ fn Table.batch(
   end: Size,
   large: Map<Size, Alignment>,
 ) -> List<Run> {
-  require first <= end <= fixed.runs.size + 1
+  require first <= end <= fixed.runs.size
   proved require @texts().fit(fixed) and @has_filled(fixed, large)
   claim @is_batch(result, fixed, first, end)
 
@@ -175,10 +178,8 @@ fn Table.batch(
 
     prove @texts().runs_score(batch, from) - gaps_cost(end_of(batch, from), point(piece.end))
       == @texts().runs_score(before, from) + @best_in(piece)
-    if fixed.runs.get(index) is some(run) {
-      proof @run_adds_up(batch, from, run)
-      add_run(edit batch, run)
-    }
+    proof @run_adds_up(batch, from, fixed.runs[index])
+    add_run(edit batch, fixed.runs[index])
   }
 
   batch

@@ -117,7 +117,7 @@ test "a book that's long enough to be cut gets the whole table's answer" {
   book = List.filled_by(2500, _ => WordId(rng.below(vocabulary)))
   heard = narration(book, edit rng, longest_slip: 8)
   expect book.size * heard.size >= min_threaded_cells
-  expect answer(book, heard).pairs == models.pairs_of(walk.align(book, heard, usual))
+  expect answer(book, heard).pairs == models.pairs_of(walk.align_last(book, heard, usual))
 }
 
 test "one chapter of a book with a refrain gets the whole table's answer" (seed: u64) {

@@ -61,7 +61,8 @@ pub inline fn cross(is_match: Bool, top: Border, left: Border) -> (Border, Borde
 }
 
 // Returns the best move into a cell's bottom right corner, given the move that leaves that corner.
-// Every tie is settled here: a pair comes before a skip, and a skip before an extra word.
+// In a tie, a pair comes before a skip, and a skip before an extra word. Only the last heard word
+// has another rule, which is in ending.stet.
 pub inline fn best_move(is_match: Bool, top_gap: i8, left_gap: i8, following: Move) -> Move {
   // Two moves of one kind share a gap, which has been paid for twice.
   pair = Int(pair_score(is_match))
@@ -70,6 +71,6 @@ pub inline fn best_move(is_match: Bool, top_gap: i8, left_gap: i8, following: Mo
   if pair >= max(skip, extra) { :pair } else if skip >= extra { :skip } else { :extra }
 }
 
-inline fn pair_score(is_match: Bool) -> i8 {
+pub inline fn pair_score(is_match: Bool) -> i8 {
   if is_match { match_score } else { misheard_score }
 }

@@ -48,7 +48,7 @@ fn estimates(count: Size, pause: Span) -> List<Timing> {
 pub fn report(book_text: Str, transcript_text: Str, min_passage: Int) -> Text {
   (book, narration) = (plain_input.split(book_text), plain_input.parse(transcript_text))
   (book_ids, heard_ids) = plain_input.number(book.map(word => word.text), narration.words)
-  aligned = walk.align(book_ids, heard_ids, Tiling { threads: 1 })
+  aligned = walk.align_last(book_ids, heard_ids, Tiling { threads: 1 })
   spans = narration.spans[..]
   timings = time_words(models.pairs_of(aligned), book_ids, heard_ids, spans)
   timed_words = List.filled_by(book.size, i => TimedWord {

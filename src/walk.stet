@@ -8,6 +8,7 @@
 // A cell has the same borders however the piece is cut, so tiles and threads can't change a tie.
 import ./alignment { Alignment, Pair, Run, WordId }
 import ./cell { Move }
+import ./ending
 import ./paths { Texts }
 import ./scores
 import ./small_tile
@@ -64,6 +65,28 @@ pub fn align_alone(book: [WordId], heard: [WordId], tiling: Tiling) -> Alignment
   align_by(book, heard, tiling, (top, left) => tiling.fill_alone(top, left))
 }
 
+// The same for the piece that ends with the transcript's last word, which has its own rule for
+// ties. The grid stops short of that word, so its right edge shows the score of every place for it.
+pub fn align_last(book: [WordId], heard: [WordId], tiling: Tiling) -> Alignment {
+  claim has_top_score(result, Texts { book, heard })
+
+  if heard.is_empty() {
+    return Alignment { book_size: book.size, heard_size: 0, runs: [] }
+  }
+
+  column = heard.size - 1
+  (top_borders, left_borders) = (cell.outer_edge(column), cell.outer_edge(book.size))
+  top = Side { words: heard[..column], borders: top_borders }
+  grid = tiling.fill(top, Side { words: book, borders: left_borders })
+  end = ending.choose(book, heard, grid.right())
+
+  var walk = Walk { row: end.row, column, smallest_tile: tiling.smallest_tile, last_move: end.move }
+  left = Side { words: book[..end.row], borders: left_borders[..end.row] }
+  if end.move == :pair { walk.add_pairs(Pair { book: end.row, heard: column }, 1) }
+  walk.cross_grid(grid, top, left, (tile_top, tile_left) => tiling.fill(tile_top, tile_left))
+  walk.into_alignment(book, heard, end.score)
+}
+
 inline fn align_by(
   book: [WordId],
   heard: [WordId],
@@ -84,20 +107,26 @@ inline fn align_by(
       cell.total_rise(grid.bottom())
     }
 
-  // The walk has reached the top or the left edge, so the rest is one gap.
-  walk.runs.reverse()
-  found = Alignment { book_size: book.size, heard_size: heard.size, runs: take walk.runs }
-  if found.score(book, heard) != best_score { panic("the alignment misses the table's best score") }
-  found
+  walk.into_alignment(book, heard, best_score)
 }
 
-// A walk from the piece's bottom right corner. It has yet to cross `row` rows and `column` columns.
+// A walk back from the piece's end. It has yet to cross `row` rows and `column` columns.
 type Walk {
   row: Size,
   column: Size,
   smallest_tile: SmallSize,
   last_move: Move = :pair,
   runs: List<Run> = [],
+}
+
+// The walk has reached the top or the left edge, so the rest is one gap.
+fn Walk.into_alignment(take self, book: [WordId], heard: [WordId], best_score: Int) -> Alignment {
+  @runs.reverse()
+
+  // allow(slow-guard): this checks that the pairs are in order, once for each piece.
+  found = Alignment { book_size: book.size, heard_size: heard.size, runs: take @runs }
+  if found.score(book, heard) != best_score { panic("the alignment misses the table's best score") }
+  found
 }
 
 fn Walk.is_small(self, top: Side, left: Side) -> Bool {

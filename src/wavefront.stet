@@ -242,6 +242,8 @@ fn Grid.left_of(self, tile_column: Size) -> [Border] { @down.borders[tile_column
 
 pub fn Grid.bottom(self) -> [Border] { @above(@across.tile_count()) }
 
+pub fn Grid.right(self) -> [Border] { @left_of(@down.tile_count()) }
+
 // Returns the top and left of the tile that has the last of the region's first `rows` rows and
 // `columns` columns, without the part of that tile which comes after them.
 pub fn Grid.tile_up_to(self, top: Side, left: Side, rows: Size, columns: Size) -> (Side, Side) {

@@ -23,6 +23,7 @@ test "each line of the grid is the edge of one large tile that ends there" (
   }
 
   expect grid.bottom() == far_edges(book, heard).0
+  expect grid.right() == far_edges(book, heard).1
 }
 
 fn far_edges(book: [WordId], heard: [WordId]) -> (List<Border>, List<Border>) {
