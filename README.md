@@ -115,6 +115,8 @@ The proofs cover the runs that finish, and not whether a run could stop with a p
   - Every best alignment has every pin, whatever the draft.
   - The vector code and the wavefront give the edges that a plain loop does, however the table is cut.
   - A table's bytes never wrap, and no alignment beats its score.
+- **When the score allows a choice, the transcript's last word goes to the earliest place in the book.**
+  If any best alignment pairs that word, the report's does too, and with no later book word.
 - **The report has a line for each word that was found in the book, once and in the order found,**
   with that word's text, offset and timing, down to the bytes of the line. The text is what the word's
   chunk of the book has at that offset.
@@ -144,8 +146,8 @@ src/plain_input.tests and src/plain_report.tests.
 - That the lines reach the output whole. It's proved that the writer gets them all in order, and that
   each of its calls writes what it gets or keeps it pending. That the threads' writes keep that order,
   that the last block is written, and that no word needs escaping in JSON are tested.
-- That ties follow the rule. They're compared with a search of every alignment on short inputs, and with
-  a whole table on longer ones, for many ways of cutting tiles.
+- That the other ties follow the rule. They're compared with a search of every alignment on short inputs,
+  and with a whole table on longer ones, for many ways of cutting tiles.
 - That the output is the same at any thread count. test/whole_book.py runs real threads on books with
   pins and on books that are full of ties, and checks the word rules on one of 600,000 words.
 - A passage's kind, line, times and words, and printing the passages.

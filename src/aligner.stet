@@ -11,11 +11,11 @@ part aligner_proof
 import parallel
 import ./alignment { Alignment, Pair, Run, WordId }
 import ./landmarks
-import ./paths { Path, Point, Texts, end_of, gaps_cost, origin, point }
+import ./paths { Path, Point, Texts, end_of, gaps_cost, last_partner, origin, point }
 import ./phrases { Phrases }
 import ./pins { Evidence, Rule }
 import ./scores
-import ./walk { Tiling, has_top_score, min_threaded_cells }
+import ./walk { Tiling, has_earliest_end, has_top_score, min_threaded_cells }
 
 // A draft that fills more than one cell in this many would likely be wasted.
 const min_draft_saving = 8
@@ -60,17 +60,18 @@ pub fn align(book: [WordId], heard: [WordId], tiling: Tiling) -> Alignment {
 }
 
 fn Table.align_whole(self) -> Alignment {
-  claim @texts().is_best_alignment(result)
+  claim @texts().is_best_alignment(result) and @texts().ends_earliest(result)
 
   found = walk.align_last(@book, @heard, @tiling)
   proof @is_best_around(Alignment { ..found, runs: [] }, found)
+  proof @is_earliest_around(Alignment { ..found, runs: [] }, found)
   found
 }
 
 // The guesses can be any runs that are in order. `usual_phrases` are for the usual rule.
 fn Table.align_near(self, guesses: [Run], take usual_phrases: Phrases) -> Alignment {
   proved require usual_phrases.are_of(@book, Rule.usual.phrase_size)
-  claim @texts().is_best_alignment(result)
+  claim @texts().is_best_alignment(result) and @texts().ends_earliest(result)
 
   draft = @complete(@fixed(guesses))
   var best_pins = @find_pins(draft, :usual, usual_phrases)
@@ -87,6 +88,7 @@ fn Table.align_near(self, guesses: [Run], take usual_phrases: Phrases) -> Alignm
   pinned = @fixed(best_pins)
   found = @complete(pinned)
   proof @is_best_around(pinned, found)
+  proof @is_earliest_around(pinned, found)
   found
 }
 
@@ -120,6 +122,7 @@ fn Table.complete(self, fixed: Alignment) -> Alignment {
   proved require @texts().fit(fixed)
   claim @texts().fit(result)
     and @texts().score_of(result) == @best_before(fixed, fixed.runs.size + 1)
+  claim @ends_early_after(fixed, result)
 
   // A piece that would hold up the rest gets a wavefront of all the threads.
   (runs, count) = (fixed.runs[..], fixed.runs.size)
@@ -142,7 +145,9 @@ fn Table.complete(self, fixed: Alignment) -> Alignment {
   proof @batches_join(fixed, batches, size)
   var all = batches.flatten()
   last = @piece(runs, count)
-  add_piece(edit all, last, walk.align_last(@rows(last), @columns(last), @tiling))
+  best = walk.align_last(@rows(last), @columns(last), @tiling)
+  proof @piece_adds_up(all, origin(), last, best.runs)
+  add_piece(edit all, last, best)
   @fixed(all)
 }
 

@@ -46,10 +46,9 @@ spec fn Table.has_filled(self, fixed: Alignment, pieces: Map<Size, Alignment>) -
 }
 
 spec fn Table.is_batch(self, runs: [Run], fixed: Alignment, first: Size, end: Size) -> Bool {
-  (from, to) = (@corner(fixed, first), @corner(fixed, end))
-  (end > fixed.runs.size or end_of(runs, from) == to)
-    and @texts().runs_score(runs, from) - gaps_cost(end_of(runs, from), to)
-      == @best_before(fixed, end) - @best_before(fixed, first)
+  from = @corner(fixed, first)
+  end_of(runs, from) == @corner(fixed, end)
+    and @texts().runs_score(runs, from) == @best_before(fixed, end) - @best_before(fixed, first)
 }
 
 spec fn with_run(runs: [Run], run: Run) -> [Run] {
@@ -130,7 +129,7 @@ proof fn runs_join(texts: Texts, runs: [Run], more: [Run], from: Point) {
 }
 
 proof fn Table.batches_join(self, fixed: Alignment, batches: [List<Run>], size: Size) {
-  count = fixed.runs.size + 1
+  count = fixed.runs.size
 
   require size > 0, (batches.size - 1) * size < count
   require every k, batch in batches {
@@ -172,6 +171,23 @@ proof fn Table.best_path_is_capped(self, pinned: Alignment, path: Path, count: S
   }
 }
 
+// So no path at all scores more than the pins and the pieces do.
+proof fn Table.path_is_capped(self, pinned: Alignment, path: Path) {
+  (texts, cap) = (@texts(), @best_before(pinned, pinned.runs.size + 1))
+
+  require texts.fit(pinned), pins.are_pins(pinned.runs, @book, @heard), texts.allow(path)
+
+  claim texts.score(path) <= cap
+
+  prove every best: Path {
+    if texts.is_best(best) { texts.score(best) <= cap }
+  } by {
+    @best_path_is_capped(pinned, best, pinned.runs.size + 1)
+  }
+
+  texts.some_path_is_best(path, cap)
+}
+
 proof fn Table.is_best_around(self, pinned: Alignment, found: Alignment) {
   texts = @texts()
 
@@ -180,17 +196,59 @@ proof fn Table.is_best_around(self, pinned: Alignment, found: Alignment) {
 
   claim texts.is_best_alignment(found)
 
-  prove every path: Path {
-    if texts.is_best(path) { texts.score(path) <= texts.score_of(found) }
-  } by {
-    @best_path_is_capped(pinned, path, pinned.runs.size + 1)
-  }
-
   prove every other: Alignment {
     if texts.fit(other) { texts.score_of(other) <= texts.score_of(found) }
   } by {
     texts.allow_every_alignment(other)
     texts.scores_agree(other)
-    texts.some_path_is_best(paths.path_of(other), texts.score_of(found))
+    @path_is_capped(pinned, paths.path_of(other))
+  }
+}
+
+// The last heard word is in the last fixed run, or else it's as early as the last piece allows.
+spec fn Table.ends_early_after(self, fixed: Alignment, found: Alignment) -> Bool {
+  piece = piece_before(fixed, fixed.runs.size)
+  words = @words_in(piece)
+  if words.heard.size == 0 { return last_partner(found) == last_partner(fixed) }
+  every row in 0..words.book.size {
+    if scores.best_ending_at(words, row) >= @best_in(piece) {
+      last_partner(found) is some(own) and own <= piece.start.book + row
+    }
+  }
+}
+
+proof fn Table.is_earliest_around(self, pinned: Alignment, found: Alignment) {
+  (texts, count) = (@texts(), pinned.runs.size)
+
+  require texts.fit(pinned), pins.are_pins(pinned.runs, @book, @heard)
+  require texts.fit(found), texts.score_of(found) == @best_before(pinned, count + 1)
+  require @ends_early_after(pinned, found)
+
+  claim texts.ends_earliest(found)
+
+  prove every other: Alignment {
+    if texts.is_best_alignment(other) and last_partner(other) is some(word) {
+      last_partner(found) is some(own) and own <= word
+    }
+  } by {
+    (path, piece) = (paths.path_of(other), piece_before(pinned, count))
+    texts.allow_every_alignment(other)
+    texts.scores_agree(other)
+    paths.path_follows_run(other, other.runs.size - 1)
+    prove every rival: Path {
+      if texts.allow(rival) { texts.score(rival) <= texts.score(path) }
+    } by {
+      @path_is_capped(pinned, rival)
+    }
+
+    @best_path_is_capped(pinned, path, count)
+    if piece.start.heard < @heard.size {
+      scores.nothing_beats_ending(
+        path,
+        texts,
+        @words_in(piece),
+        path.at(@heard.size) - 1 - piece.start.book,
+      )
+    }
   }
 }

@@ -105,7 +105,7 @@ spec fn pair_score(texts: Texts, row: Int, column: Int) -> Int {
 }
 
 // The same, if the last book word is skipped.
-spec fn best_skipping(texts: Texts, rows: Int, columns: Int) -> Int {
+pub spec fn best_skipping(texts: Texts, rows: Int, columns: Int) -> Int {
   require rows > 0
   decreases (rows + max(columns, 0), 0)
 
@@ -120,6 +120,12 @@ spec fn best_with_extra(texts: Texts, rows: Int, columns: Int) -> Int {
 
   opened = best(texts, rows, columns - 1) - 5
   if columns == 1 { opened } else { max(opened, best_with_extra(texts, rows, columns - 1)) }
+}
+
+// The best score of the whole texts, if the last heard word is paired with this book word.
+pub spec fn best_ending_at(texts: Texts, row: Int) -> Int {
+  column = texts.heard.size - 1
+  best(texts, row, column) + pair_score(texts, row, column) - 5 * Int(row + 1 < texts.book.size)
 }
 
 // One more word can only lose a gap's cost, or gain that and a match.
@@ -200,6 +206,37 @@ pub proof fn Region.rises_add_up(self, bottom: [Border], right: [Border]) {
   }
 }
 
+// These are the borders down the left of the table's last column.
+pub spec fn is_before_last(texts: Texts, borders: [Border]) -> Bool {
+  every row, border in borders {
+    corner = best(texts, row, texts.heard.size - 1)
+    corner + border.rise == best(texts, row + 1, texts.heard.size - 1)
+      and corner + border.gap == best_with_extra(texts, row + 1, texts.heard.size)
+  }
+}
+
+// A table that leaves out the last heard word has them as its right edge.
+pub proof fn Region.ends_before_last(self, texts: Texts, bottom: [Border], right: [Border]) {
+  require @is_whole(), @ends_at(bottom, right), texts.heard.size > 0
+  require @book == texts.book, @heard == texts.heard[..texts.heard.size - 1]
+  claim is_before_last(texts, right)
+
+  last = if @top.size == 0 { Border { rise: -5, gap: -10 } } else { Border { rise: 0, gap: -5 } }
+  whole = Region { ..self, heard: texts.heard, top: @top + [last] }
+  whole.starts_at_edges()
+  prove every row, border in right { border == whole.beside(row, @heard.size) } by {
+    whole.tile_agrees(self, 0, 0, row, @heard.size)
+  }
+
+  prove every row, border in right {
+    corner = best(texts, row, texts.heard.size - 1)
+    corner + border.rise == best(texts, row + 1, texts.heard.size - 1)
+      and corner + border.gap == best_with_extra(texts, row + 1, texts.heard.size)
+  } by {
+    whole.never_wraps(row, @heard.size)
+  }
+}
+
 // `piece` is the words of both texts from this row and column on, and the path has a pair just
 // before it.
 pub spec fn enters(path: Path, texts: Texts, piece: Texts, row: Int, column: Int) -> Bool {
@@ -221,6 +258,20 @@ pub proof fn nothing_beats_best(path: Path, texts: Texts, piece: Texts, row: Int
 
   stays_below(path, texts, piece, row, column, piece.heard.size)
   one_gap_skips_all(piece, path.at(end) - row, piece.book.size, piece.heard.size)
+}
+
+// The same for the last piece, and a path that pairs the last heard word with the piece's `word`.
+pub proof fn nothing_beats_ending(path: Path, texts: Texts, piece: Texts, word: Int) {
+  (row, column) = (texts.book.size - piece.book.size, texts.heard.size - piece.heard.size)
+
+  require enters(path, texts, piece, row, column), piece.heard.size > 0
+  require path.has(row + word, texts.heard.size - 1)
+
+  claim 0 <= word < piece.book.size
+  claim texts.score(path) - texts.score_before(path, column) <= best_ending_at(piece, word)
+
+  stays_below(path, texts, piece, row, column, piece.heard.size - 1)
+  one_gap_skips_all(piece, path.at(texts.heard.size - 1) - row, word, piece.heard.size - 1)
 }
 
 proof fn stays_below(path: Path, texts: Texts, piece: Texts, row: Int, column: Int, columns: Int) {

@@ -9,7 +9,7 @@
 import ./alignment { Alignment, Pair, Run, WordId }
 import ./cell { Move }
 import ./ending
-import ./paths { Texts }
+import ./paths { Texts, end_of, last_partner, origin }
 import ./scores
 import ./small_tile
 import ./wavefront { Grid, Side, TileSize, region_of }
@@ -52,6 +52,17 @@ pub spec fn has_top_score(aligned: Alignment, texts: Texts) -> Bool {
     and texts.score_of(aligned) == scores.best(texts, texts.book.size, texts.heard.size)
 }
 
+// It pairs the last heard word no later than any book word with which the table has that score.
+pub spec fn has_earliest_end(aligned: Alignment, texts: Texts) -> Bool {
+  every row in 0..texts.book.size {
+    if texts.heard.size > 0
+        and scores.best_ending_at(texts, row)
+          >= scores.best(texts, texts.book.size, texts.heard.size) {
+      last_partner(aligned) is some(own) and own <= row
+    }
+  }
+}
+
 pub fn align(book: [WordId], heard: [WordId], tiling: Tiling) -> Alignment {
   claim has_top_score(result, Texts { book, heard })
 
@@ -69,6 +80,7 @@ pub fn align_alone(book: [WordId], heard: [WordId], tiling: Tiling) -> Alignment
 // ties. The grid stops short of that word, so its right edge shows the score of every place for it.
 pub fn align_last(book: [WordId], heard: [WordId], tiling: Tiling) -> Alignment {
   claim has_top_score(result, Texts { book, heard })
+  claim has_earliest_end(result, Texts { book, heard })
 
   if heard.is_empty() {
     return Alignment { book_size: book.size, heard_size: 0, runs: [] }
@@ -78,6 +90,8 @@ pub fn align_last(book: [WordId], heard: [WordId], tiling: Tiling) -> Alignment 
   (top_borders, left_borders) = (cell.outer_edge(column), cell.outer_edge(book.size))
   top = Side { words: heard[..column], borders: top_borders }
   grid = tiling.fill(top, Side { words: book, borders: left_borders })
+  spec region = region_of(top, Side { words: book, borders: left_borders })
+  proof region.ends_before_last(Texts { book, heard }, grid.bottom(), grid.right())
   end = ending.choose(book, heard, grid.right())
 
   var walk = Walk { row: end.row, column, smallest_tile: tiling.smallest_tile, last_move: end.move }
@@ -129,14 +143,25 @@ fn Walk.into_alignment(take self, book: [WordId], heard: [WordId], best_score: I
   found
 }
 
+// The pair that the walk found first, if any, is still the last of the alignment.
+spec fn Walk.keeps_end(self, earlier: Walk) -> Bool {
+  if earlier.runs.size > 0 {
+    @runs.size > 0 and end_of(@runs[..1], origin()) == end_of(earlier.runs[..1], origin())
+  }
+}
+
 fn Walk.is_small(self, top: Side, left: Side) -> Bool {
   max(top.words.size, left.words.size) <= @smallest_tile
 }
 
 // Walks to the top or left edge of a region that ends where the walk stands.
 fn Walk.cross_grid(edit self, grid: Grid, top: Side, left: Side, fill: fn(Side, Side) -> Grid) {
+  claim @keeps_end(old self)
+
   (first_row, first_column) = (@row - left.words.size, @column - top.words.size)
   while @row > first_row and @column > first_column {
+    invariant @keeps_end(old self)
+
     (tile_top, tile_left) = grid.tile_up_to(top, left, @row - first_row, @column - first_column)
     if @is_small(tile_top, tile_left) {
       _ = @cross_cells(tile_top, tile_left)
@@ -153,11 +178,15 @@ fn Walk.cross_cells(edit self, top: Side, left: Side) -> Int {
     cell.rise_of(left.borders) + result == scores.best(texts, left.words.size, top.words.size)
   }
 
+  claim @keeps_end(old self)
+
   (book, heard) = (left.words, top.words)
   cells = small_tile.cells(book, heard, top.borders, left.borders)
   var rows = book.size, columns = heard.size, move = @last_move, pairs: Size = 0
   corner = Pair { book: @row - rows, heard: @column - columns }
   while rows > 0 and columns > 0 {
+    invariant @keeps_end(old self)
+
     (top_gap, left_gap) = cells.gaps_at(rows - 1, columns - 1)
     move = cell.best_move(book[rows - 1] == heard[columns - 1], top_gap, left_gap, move)
     if move == :pair {

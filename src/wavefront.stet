@@ -103,8 +103,8 @@ spec fn Grid.has_filled(self, row: Int, column: Int) -> Bool {
 
 pub spec fn Grid.is_of(self, region: Region) -> Bool {
   @across.borders.last() is some(bottom)
-    and bottom.size == region.heard.size
-    and every column, border in bottom { border == region.above(region.book.size, column) }
+    and @down.borders.last() is some(right)
+    and region.ends_at(bottom, right)
 }
 
 pub fn fill(
@@ -163,6 +163,7 @@ fn Agenda.into_grid(take self, top: Side, left: Side) -> Grid {
     and down.borders[0] == left.borders
   if not is_same { panic("the wavefront filled another region") }
   proof @has_bottom(@schedule.width())
+  proof @has_right(@schedule.height())
   take @grid
 }
 
@@ -175,6 +176,17 @@ proof fn Agenda.has_bottom(self, columns: Int) {
   decreases columns
 
   if columns > 0 { @has_bottom(columns - 1) }
+}
+
+proof fn Agenda.has_right(self, rows: Int) {
+  require @schedule.has_finished_all(), 0 <= rows <= @schedule.height()
+  claim every i in 0..@grid.across.place(rows) {
+    @grid.down.borders[@schedule.width()][i] == @grid.region().beside(i, @grid.down.words.size)
+  }
+
+  decreases rows
+
+  if rows > 0 { @has_right(rows - 1) }
 }
 
 fn Agenda.start_next(edit self) -> Job? {
