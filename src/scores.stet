@@ -223,7 +223,6 @@ pub proof fn Region.ends_before_last(self, texts: Texts, bottom: [Border], right
 
   last = if @top.size == 0 { Border { rise: -5, gap: -10 } } else { Border { rise: 0, gap: -5 } }
   whole = Region { ..self, heard: texts.heard, top: @top + [last] }
-  whole.starts_at_edges()
   prove every row, border in right { border == whole.beside(row, @heard.size) } by {
     whole.tile_agrees(self, 0, 0, row, @heard.size)
   }

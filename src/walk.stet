@@ -160,8 +160,6 @@ fn Walk.cross_grid(edit self, grid: Grid, top: Side, left: Side, fill: fn(Side, 
 
   (first_row, first_column) = (@row - left.words.size, @column - top.words.size)
   while @row > first_row and @column > first_column {
-    invariant @keeps_end(old self)
-
     (tile_top, tile_left) = grid.tile_up_to(top, left, @row - first_row, @column - first_column)
     if @is_small(tile_top, tile_left) {
       _ = @cross_cells(tile_top, tile_left)
@@ -185,8 +183,6 @@ fn Walk.cross_cells(edit self, top: Side, left: Side) -> Int {
   var rows = book.size, columns = heard.size, move = @last_move, pairs: Size = 0
   corner = Pair { book: @row - rows, heard: @column - columns }
   while rows > 0 and columns > 0 {
-    invariant @keeps_end(old self)
-
     (top_gap, left_gap) = cells.gaps_at(rows - 1, columns - 1)
     move = cell.best_move(book[rows - 1] == heard[columns - 1], top_gap, left_gap, move)
     if move == :pair {
