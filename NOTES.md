@@ -1,26 +1,7 @@
 # Notes
 
 ## Open questions
-SPEC.md is a brief, so these were decided here. README.md has more on most of them.
-- **Must the wavefront fill every tile of the table?** It's taken that it needn't. Tiles that no best
-  alignment can cross are left out, and the rest are filled as SPEC.md says. On a good reading that
-  leaves thousands of small pieces, each with a wavefront of its own on one thread, and threads share a
-  wavefront only in a large piece. To fill every tile, have `aligner.align` just return `walk.align`.
-  The output is the same, and 600,000 words take about 6 s in place of 64 ms.
-- **What does a transcript look like?** It's taken to be lines of `START END WORD`, in seconds.
-- **What are the scores?** A match earns 4, a misheard word costs 2, and a run of skipped or extra
-  words costs 5 however long it is.
-- **Which take of a retake gets the highlight?** The last one, if they score the same. But if a word of
-  it was misheard, an earlier take can win, and the highlight then waits through the retake.
-- **Which languages must work?** One set of rules is used for all. So Turkish `İ` and `ı` don't match
-  `i` and `I`, Thai isn't split into words, and only ASCII digits join across a point or a comma. Such
-  words come out as estimated. The other way round, `1,5` matches `15`, and `2²` matches `22`.
-- **Is it enough that very poor or reordered readings are slow?** They leave too few pins, so a book of
-  600,000 words whose halves were recorded in the wrong order takes about 7 s and 104 MB.
-- **Is a misheard word "a word with no match"?** Yes. It's marked as estimated, although it gets the
-  times of the word that was heard in its place.
-- **May a transcript's own times run backward?** No. It's refused, since the usual cause is chapters
-  whose clocks each start at zero, and no repair would give right times. Words may overlap.
+None.
 
 ## Rules that must always hold
 1. No other alignment of my book and transcript has a better score.
@@ -41,6 +22,8 @@ SPEC.md is a brief, so these were decided here. README.md has more on most of th
   In a book those only part words, and a passage's `line` counts LFs.
 - A transcript's blank lines are ignored, and so are the times of a line whose text has no word, such
   as `♪`. A line with no text at all is refused.
+- Chapters whose clocks each start at zero are refused like any times that run backward, and not repaired.
+- If an earlier take of a retake gets the highlight, the highlight waits through the later ones.
 - Two transcript lines may start at the same time. The first one then lasts no time.
 - Soft hyphens, joiners and other invisible characters don't split a word, and don't count in a match.
   A zero-width space does split one.

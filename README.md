@@ -16,6 +16,10 @@ If the reader of its output goes away, it ends quietly with 141.
 splits words, and each Chinese or Japanese character is a word. Two words match if they differ only in
 case, apostrophes, commas or Unicode form. Numbers aren't spelled out, so `2` doesn't match `two`.
 
+One set of word rules serves all languages. So Turkish `İ` and `ı` don't match `i` and `I`, Thai isn't
+split into words, and only ASCII digits join across a point or a comma. Such words come out as
+estimated. The other way round, `1,5` matches `15`, and `2²` matches `22`.
+
 **The transcript** has a line of `START END WORD` for each word, in seconds, with spaces or tabs between:
 
     2.65 2.92 pip
@@ -90,9 +94,9 @@ thread each. A good reading leaves only small ones. With no pins, the whole tabl
 
 ## Speed
 Memory grows only with the number of words and lines, though input from a pipe is first read whole.
-So does time for a good reading, but without pins it grows with the number of cells. These were
-measured by hand on four 2.1 GHz cores with AVX-512, with the report written to a file. The inputs are
-synthetic, from bench/make_load.py.
+So does time for a good reading. Very poor or reordered readings are slow: they leave too few pins, so
+time grows with the number of cells. These were measured by hand on four 2.1 GHz cores with AVX-512,
+with the report written to a file. The inputs are synthetic, from bench/make_load.py.
 
 | Book words | Reading | 4 threads | 1 thread | Peak memory |
 |-:|-|-:|-:|-:|
@@ -102,6 +106,7 @@ synthetic, from bench/make_load.py.
 | 600,000 | 20% misheard | 105 ms | 315 ms | 29 MB |
 | 600,000 | 30% misheard, which leaves too few pins | 5 s | | 103 MB |
 | 600,000 | one text printed twice, which does too | 6 s | | 103 MB |
+| 600,000 | its halves read in the wrong order, which does too | 7 s | | 104 MB |
 
 About 20 of the 64 ms is what the system takes to accept the 56 MB report.
 
