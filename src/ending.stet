@@ -1,7 +1,7 @@
 // Chooses how the best alignment crosses the table's last column, which is the last heard word's.
 //
 // A recording of one chapter leaves the rest of the book unread. That's one gap whether it comes
-// before the last word or after it, so any later copy of that word ties with the one that was read.
+// before the last word or after it, so the book's own last word can tie with the one that was read.
 import ./alignment { WordId, gap_cost }
 import ./cell { Border, Move }
 import ./paths { Texts }
