@@ -4,14 +4,20 @@
 None.
 
 ## Rules that must always hold
-1. No other alignment of my book and transcript has a better score.
+A word's *spoken form* comes from `--spoken` or `--numbers`. The *spoken texts* are the book and the
+transcript with each such word replaced by its form. With neither option, they're the texts as written.
+
+1. No other alignment of the spoken texts has a better score.
 2. I get the same output, ties included, however many threads I use.
-3. Every word of my book appears once, and in order.
+3. Every word of my book appears once, in order and as written.
 4. The highlight never goes back in time: no word ends before it starts, or starts before the word
    before it has ended.
-5. A word is marked as estimated unless the narrator was heard to say that very word at that time.
+5. A word is marked as estimated unless the narrator was heard to say that very word at that time, in
+   the spoken transcript. A word with a spoken form is marked unless all of that form was heard,
+   unbroken, at just that time.
 6. A whole book fits in a small memory, because the table itself is never kept.
-7. When the score allows a choice, the last word of my recording goes to the earliest place in the book.
+7. When the score allows a choice, the last spoken word of my recording goes to the earliest place in
+   the book.
 
 ## Other rules
 - A transcript's times are rounded to the nearest millisecond, and can't be over 9 trillion seconds,
@@ -32,3 +38,8 @@ None.
 - A passage is `skipped` if most of its unmatched words were skipped, `retake` or `extra` if most are
   extra, and otherwise `misheard`. It's a `retake` if at least half of its heard words are next to a
   word that they're also next to in the nearby part of the book.
+- In a `--spoken` list, only LF ends a line, and a line is blank only if it has nothing but white space.
+  So a line of punctuation, or a comment, is refused.
+- An entry whose right side has its own left side, such as `no = no no`, is refused like any other
+  whose right side has a word with a spoken form. The line that's named is the one with that right side.
+- The list is read first, so its fault is the one that's reported if another file has one too.
