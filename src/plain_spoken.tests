@@ -1,4 +1,5 @@
 // A plain and slow way to give words their spoken forms, written from README.md's rules.
+import ./plain_input
 
 const small = "zero one two three four five six seven eight nine ten eleven twelve thirteen "
   + "fourteen fifteen sixteen seventeen eighteen nineteen"
@@ -30,4 +31,46 @@ pub fn number_form(key: Str) -> Text? {
     1..=9 => "{count(n / 100)} oh {count(n % 100)}"
     else => "{count(n / 100)} {count(n % 100)}"
   }
+}
+
+data Entry { line: Size, key: Text, form: List<Text> }
+
+fn keys(text: Str) -> List<Text> {
+  plain_input.split(text).map(word => plain_input.key(word.text))
+}
+
+fn entries(list: Str) -> List<Entry> {
+  var found = List<Entry>()
+  for index, line in list.split('\n').list() {
+    [left, right] = line.split('=').map(side => keys(side)) else continue
+    if left.size == 1 and right.size > 0 {
+      found.push(Entry { line: index + 1, key: left[0], form: right })
+    }
+  }
+
+  found
+}
+
+// Returns the keys of a word's spoken form, if it has one.
+pub fn form(key: Str, list: Str, with_numbers: Bool) -> List<Text>? {
+  if entries(list).first_where(entry => entry.key == key) is some(entry) { return entry.form }
+  if with_numbers { keys(try number_form(key)) } else { none }
+}
+
+pub fn bad_lines(list: Str, with_numbers: Bool) -> List<Size> {
+  (all, number_words) = (entries(list), keys("{small} {tens} hundred thousand oh"))
+  var bad = List<Size>()
+  for index, line in list.trim_prefix("\u{feff}").split('\n').list() {
+    is_bad = if all.first_where(entry => entry.line == index + 1) is some(entry) {
+      all.any(other => other.line < entry.line and other.key == entry.key)
+        or entry.form.any(key => form(key, list, with_numbers) is not none)
+        or (with_numbers and number_words.has(entry.key))
+    } else {
+      not line.is_blank()
+    }
+
+    if is_bad { bad.push(index + 1) }
+  }
+
+  bad
 }

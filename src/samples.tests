@@ -144,6 +144,25 @@ pub fn transcript(size: Int, bad_odds: Int, edit rng: random.Rng) -> Text {
   if rng.below(2) == 0 { text.trim_suffix(line_end) } else { text }
 }
 
+const odd_entries: List<Text> = [
+  "", " \t", "=", "cat", "a = b = c", "Oh = o", "one = won", "7 = seven", "I = one", "a = 1,000",
+]
+
+// Many of these lists have a bad line.
+pub fn spoken_list(size: Int, edit rng: random.Rng) -> Text {
+  var text = "\u{feff}".repeat(rng.below(2))
+  for _ in 0..size {
+    text.add(match rng.below(4) {
+      0 => pick(odd_entries, edit rng)
+      else => "{word(edit rng)} = {book(1 + rng.below(3), edit rng).replace("\n", " ")}"
+    })
+
+    text.add(if rng.below(4) == 0 { "\r\n" } else { "\n" })
+  }
+
+  text
+}
+
 // Cuts a text as chunks.stet does, and passes on each chunk and its offset.
 fn each_chunk<E>(text: Str, size: Size, ends: AsciiSet, visit: fn(Str, Size) fails E) {
   var start: Size = 0
