@@ -63,9 +63,12 @@ spec fn long_before(rare: [Rare], end: Size) -> Int {
 }
 
 // Only one core at a time can add to the vocabulary. So it's started from a sample of the book, and
-// all cores can look up the words in that, which are most of those that they meet.
-pub simd fn common_words(sample: Str) -> Vocabulary {
-  var common = Vocabulary.new()
+// all cores can look up the words in that, which are most of those that they meet. The `known`
+// words keep their ids.
+pub simd fn common_words(sample: Str, known: Vocabulary) -> Vocabulary {
+  claim known.names.is_prefix_of(result.names)
+
+  var common = known
   words.each_word(sample, word => {
     if not word.key.is_too_long() { _ = common.add(word.key) }
   })

@@ -71,6 +71,8 @@ fn add_words(text: Str, edit known: Vocabulary) -> List<WordId> {
   ids
 }
 
+pub fn Forms.is_empty(self) -> Bool { @entries.is_empty() and @number_ids.is_empty() }
+
 // Returns a word's spoken form, if it has one. It takes the key too, since a number may have no id.
 pub fn Forms.of(self, id: WordId, key: Key) -> List<WordId>? {
   if @entries.get(id) is some(entry) { return entry.form }

@@ -42,7 +42,7 @@ const sample_size = 1 << 16
 fn read_book(file: cli.File) -> Book {
   claim if succeeds { result.is_numbered() }
 
-  read_book_with(file, book.common_words(chunks.sample(file.path(), sample_size)))
+  read_book_with(file, book.common_words(chunks.sample(file.path(), sample_size), Vocabulary.new()))
 }
 
 fn read_book_with(file: cli.File, common: Vocabulary) -> Book {

@@ -52,9 +52,15 @@ fn entries(list: Str) -> List<Entry> {
 }
 
 // Returns the keys of a word's spoken form, if it has one.
-pub fn form(key: Str, list: Str, with_numbers: Bool) -> List<Text>? {
+fn form(key: Str, list: Str, with_numbers: Bool) -> List<Text>? {
   if entries(list).first_where(entry => entry.key == key) is some(entry) { return entry.form }
   if with_numbers { keys(try number_form(key)) } else { none }
+}
+
+// Returns the keys of the words that a word is spoken as.
+pub fn say(word: Str, list: Str, with_numbers: Bool) -> List<Text> {
+  key = plain_input.key(word)
+  form(key, list, with_numbers) else [key]
 }
 
 pub fn bad_lines(list: Str, with_numbers: Bool) -> List<Size> {

@@ -1,6 +1,7 @@
 // Makes books and transcripts that have all that the readers treat specially.
 import random
 import ./book as books
+import ./plain_spoken
 import ./transcript as transcripts
 import ./vocabulary { Vocabulary }
 
@@ -22,6 +23,13 @@ const words: List<Text> = [
   "1000",
   "3.14",
   "7",
+  "seven",
+  "one",
+  "thousand",
+  "1905",
+  "007",
+  "２１",
+  "twenty",
   "2nd",
   "fifteen15letter",
   "Sixteen16letters",
@@ -163,6 +171,16 @@ pub fn spoken_list(size: Int, edit rng: random.Rng) -> Text {
   text
 }
 
+pub fn good_spoken_list(with_numbers: Bool, edit rng: random.Rng) -> Text {
+  var text = ""
+  for line in spoken_list(rng.below(12), edit rng).lines() {
+    longer = "{text}{line}\n"
+    if plain_spoken.bad_lines(longer, with_numbers).is_empty() { text = longer }
+  }
+
+  text
+}
+
 // Cuts a text as chunks.stet does, and passes on each chunk and its offset.
 fn each_chunk<E>(text: Str, size: Size, ends: AsciiSet, visit: fn(Str, Size) fails E) {
   var start: Size = 0
@@ -174,8 +192,13 @@ fn each_chunk<E>(text: Str, size: Size, ends: AsciiSet, visit: fn(Str, Size) fai
   }
 }
 
-pub fn book_of(text: Str, chunk_size: Size = 1000, sample: Str = "") -> books.Book {
-  common = books.common_words(sample)
+pub fn book_of(
+  text: Str,
+  chunk_size: Size = 1000,
+  sample: Str = "",
+  known: Vocabulary = Vocabulary.new(),
+) -> books.Book {
+  common = books.common_words(sample, known)
   var whole = books.Book.new(common)
   each_chunk(text, chunk_size, books.chunk_ends, (chunk, offset) => {
     whole.add(books.scan(chunk, offset, common), 1)

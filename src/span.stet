@@ -114,6 +114,13 @@ pub spec fn Spans.has(self, index: Int, span: Span) -> Bool {
   0 <= index < @size() and @time(2 * index) == span.start and @time(2 * index + 1) == span.end
 }
 
+pub fn Spans.at(self, index: Size) -> Span {
+  require index < @size()
+  claim @has(index, result)
+
+  Span { start: @times.at(2 * index), end: @times.at(2 * index + 1) }
+}
+
 pub fn Spans.unpack(self, first: Size, end: Size) -> List<Span> {
   require first <= end <= @size()
   claim result.size == end - first

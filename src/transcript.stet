@@ -205,7 +205,7 @@ fn line_after(lines: Size, more: Size) -> Size {
 pub type Transcript {
   pub readonly ids: List<WordId>,
   pub readonly spans: Spans,
-  spellings: Spellings,
+  pub readonly spellings: Spellings,
 }
   // Each heard word has one span.
   claim @ids.size == @spans.size()
