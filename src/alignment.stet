@@ -68,6 +68,15 @@ pub fn Alignment.runs_from(self, word: Size) -> [Run] {
   @runs[@runs.partition_point(run => run.end().book <= word)..]
 }
 
+// Returns the heard word that a book word is paired with. It means nothing for a skipped word.
+pub fn Alignment.partner(self, word: Size) -> Int {
+  require word < @book_size
+  claim result == partner_of(word, self)
+
+  next = @run(@runs.size - @runs_from(word).size).start
+  next.heard + word - next.book
+}
+
 pub fn Alignment.score(self, book: [WordId], heard: [WordId]) -> Int {
   require book.size == @book_size, heard.size == @heard_size
   claim result == Texts { book, heard }.score_of(self)

@@ -1,12 +1,13 @@
 // readalong [OPTIONS] BOOK TRANSCRIPT
 //
-// Reads the two files, and prints the report. chunks.stet and output.stet do the input and output.
+// Reads the files, and prints the report. chunks.stet and output.stet do the input and output.
 import cli
 import cores
 import io
 import system
 import ./book { Book }
 import ./chunks { Cuts }
+import ./forms { Forms }
 import ./output
 import ./report
 import ./transcript { Lines, Transcript }
@@ -21,6 +22,8 @@ data Options {
   transcript: cli.File,    // lines of START END WORD, with times in seconds
   threads: Count?,         // use at most N threads (default: one for each core)
   min_passage: Count = 3,  // list the passages that have at least N unmatched words
+  spoken: cli.File?,       // match words by the spoken forms in FILE, such as Mr. = mister
+  numbers: Bool,           // match numbers up to 999999 by how they're spoken in English
 }
 
 Options is cli.Cli {
@@ -28,10 +31,11 @@ Options is cli.Cli {
   transcript as "TRANSCRIPT"
   threads as "-j --threads N"
   min_passage as "--min-passage N"
+  spoken as "--spoken FILE"
 }
 
 // The ways that a run can fail. Each one holds the message for the user.
-type Failure = bad_transcript(Text) | read_failed(Text) | write_failed(Text)
+type Failure = bad_line(Text) | read_failed(Text) | write_failed(Text)
 
 // A chunk, and what's made from it, should stay in the second-level cache.
 const book_cuts = Cuts { size: 1 << 15, ends: book.chunk_ends }
@@ -39,10 +43,19 @@ const transcript_cuts = Cuts { size: 1 << 17, ends: transcript.chunk_ends }
 
 const sample_size = 1 << 16
 
-fn read_book(file: cli.File) -> Book {
-  claim if succeeds { result.is_numbered() }
+fn read_forms(file: cli.File?, with_numbers: Bool) -> Forms {
+  path = file?.path()
+    else return forms.parse("", with_numbers) catch _ { panic("an empty list is fine") }
+  list = io.read_text(path) catch e { fail Failure.read_failed("{e}") }
+  forms.parse(list, with_numbers) catch e {
+    fail Failure.bad_line("line {e.line} of the spoken list \"{path}\": {e.problem.message}")
+  }
+}
 
-  read_book_with(file, book.common_words(chunks.sample(file.path(), sample_size), Vocabulary.new()))
+fn read_book(file: cli.File, known: Vocabulary) -> Book {
+  claim if succeeds { result.is_numbered_from(known.names) }
+
+  read_book_with(file, book.common_words(chunks.sample(file.path(), sample_size), known))
 }
 
 fn read_book_with(file: cli.File, common: Vocabulary) -> Book {
@@ -73,16 +86,17 @@ fn read_transcript(file: cli.File, vocabulary: Vocabulary) -> Transcript {
   }
 
   lines.finish() catch e {
-    fail Failure.bad_transcript("line {e.line} of the transcript: {e.problem.message}")
+    fail Failure.bad_line("line {e.line} of the transcript: {e.problem.message}")
   }
 }
 
 fn run(options: Options) {
   threads = options.threads else cores.count()
   cores.at_most(threads)
-  written = read_book(options.book)
+  spoken_forms = read_forms(options.spoken, options.numbers)
+  written = read_book(options.book, spoken_forms.vocabulary)
   narration = read_transcript(options.transcript, written.vocabulary)
-  result = report.build(written, narration, threads, options.min_passage)
+  result = report.build(written, narration, spoken_forms, threads, options.min_passage)
   output.print(result) catch e {
     fail Failure.write_failed("the output is incomplete: {e.text()}")
   }
@@ -97,7 +111,7 @@ fn main() -> u8 {
   options = cli.read<Options>("readalong") catch e { return cli.report(e) }
   run(options) catch failure {
     return match failure {
-      :bad_transcript(message) => report_error(1, message)
+      :bad_line(message) => report_error(1, message)
       :read_failed(message) => report_error(2, message)
       :write_failed(message) => report_error(3, message)
     }

@@ -110,21 +110,37 @@ test "it prints what the plain version does" (seed: u64) with scenarios {
   })
 }
 
-data PrintedWord { text: Text, start_ms: Int, end_ms: Int, estimated: Bool }
-data PrintedPassage { kind: Text, line: Int, start_ms: Int, end_ms: Int, book: Text, heard: Text }
+data PrintedWord { text: Text, offset: Size, start_ms: Int, end_ms: Int, estimated: Bool }
+
+data PrintedPassage {
+  kind: Text,
+  line: Int,
+  first_word: Size,
+  word_count: Size,
+  start_ms: Int,
+  end_ms: Int,
+  book: Text,
+  heard: Text,
+}
+
 data Printed { score: Int, words: List<PrintedWord>, passages: List<PrintedPassage> }
 
 Printed is Json
 
-// Aligns a recording that has a word every 500 ms. The report is given in short, with a ~ after
-// each estimated word.
-fn check_recording(book_text: Str, said: Str, expected: Str, options: Str = "") {
+// Aligns a recording that has a word every 500 ms.
+fn check_recording(book_text: Str, said: Str, expected: Str, options: Str = "", list: Str = "") {
   var lines = ""
   for i, word in said.words().list() {
     lines.add("{F64(i) / 2.0} {(F64(i) / 2.0 + 0.4).to_fixed(1)} {word}\n")
   }
 
+  check_lines(book_text, lines, expected, options, list)
+}
+
+// The report is given in short, with a ~ after each estimated word.
+fn check_lines(book_text: Str, lines: Str, expected: Str, options: Str, list: Str) {
   with_tool(() => {
+    write_file("list", list)
     write_file("book", book_text)
     write_file("heard", lines)
     ran = run_command("{options} book heard")
@@ -132,10 +148,13 @@ fn check_recording(book_text: Str, said: Str, expected: Str, options: Str = "") 
     printed = json.decode<Printed>(ran.stdout)
     var short = "score {printed.score}"
     for word in printed.words {
+      expect book_text[word.offset..].starts_with(word.text)
       short.add(" {word.text}{if word.estimated { "~" } else { "" }} {word.start_ms}-{word.end_ms}")
     }
 
     for found in printed.passages {
+      covered = printed.words[found.first_word..][..found.word_count]
+      expect covered.map(word => word.text).join(" ") == found.book
       short.add(
         " {found.kind} line {found.line} {found.start_ms}-{found.end_ms} {found.book}/{found.heard}"
       )
@@ -238,4 +257,128 @@ test "extra speech after a chapter is paired with nothing" with scenarios {
     skipped line 2 1400-3900 Then the woods grew very dark/that is all for today
     """
   check_recording(text, "it was dark that is all for today", expected)
+}
+
+test "a title, a number and a year light for all of their spoken words" with scenarios {
+  text = "Chapter 1\nMr. Fox had 21 hens in 1984.\n"
+  said = "chapter one mister fox had twenty one hens in nineteen eighty four"
+  expected = """
+    score 48
+    Chapter 0-400 1 500-900 Mr 1000-1400 Fox 1500-1900 had 2000-2400 21 2500-3400 hens 3500-3900
+    in 4000-4400 1984 4500-5900
+    """
+  check_recording(text, said, expected, "--numbers --spoken list", "Mr. = mister\n")
+}
+
+test "spoken forms replace words in the transcript too" with scenarios {
+  text = "Good night, two owls. Goodnight, 2 bats and 21 mice.\n"
+  lines = """
+    0.0 0.501 goodnight
+    0.6 0.9 2
+    1.0 1.4 owls
+    2.0 2.4 good
+    2.5 2.9 night
+    3.0 3.4 two
+    3.5 4.5 bats and 21
+    4.6 5.0 mice
+    """
+  expected = """
+    score 48
+    Good 0-250 night 250-501 two 600-900 owls 1000-1400 Goodnight 2000-2900 2 3000-3400
+    bats 3500-3833 and 3833-4166 21 4166-4500 mice 4600-5000
+    """
+  check_lines(
+    text,
+    lines,
+    expected,
+    "--numbers --spoken list",
+    "\u{feff}\r\nGOODNIGHT=good-night\r\n",
+  )
+}
+
+test "numbers are spoken by the rules, unless they have an entry" with scenarios {
+  text = "0 13 40 1,000 1099 1100 1,905 2000 911 007 3.5 21st 999,999 1000000\n"
+  said = """
+    zero thirteen forty one thousand one thousand ninety nine eleven hundred nineteen oh five two
+    thousand nine one one 007 3.5 21st nine hundred ninety nine thousand nine hundred ninety nine
+    1,000,000
+    """
+  expected = """
+    score 128
+    0 0-400 13 500-900 40 1000-1400 1,000 1500-2400 1099 2500-4400 1100 4500-5400 1,905 5500-6900
+    2000 7000-7900 911 8000-9400 007 9500-9900 3.5 10000-10400 21st 10500-10900 999,999 11000-15400
+    1000000 15500-15900
+    """
+  check_recording(text, said, expected, "--numbers --spoken list", "911 = nine one one\n")
+}
+
+test "a number that's read with another word in it is estimated" with scenarios {
+  text = "We saw 105 geese fly by\nand 342 ducks.\n"
+  said = "we saw one hundred and five geese fly by and three hundred fifty two ducks"
+  expected = """
+    score 45
+    We 0-400 saw 500-900 105~ 1000-2900 geese 3000-3400 fly 3500-3900 by 4000-4400 and 4500-4900
+    342~ 5000-6900 ducks 7000-7400
+    extra line 1 1900-2500 105/and
+    misheard line 2 5900-6500 342/fifty
+    """
+  check_recording(text, said, expected, "--numbers --min-passage 1")
+}
+
+test "a skipped long number gets several shares of the pause" with scenarios {
+  text = "In 1984 we had\n21 red hens, 365 eggs\nand a very old cat.\n"
+  said = "in nineteen eighty nineteen eighty four we had twenty and a very old cat"
+  expected = """
+    score 38
+    In 0-400 1984 1500-2900 we 3000-3400 had 3500-3900 21~ 4000-4412 red~ 4412-4425 hens~ 4425-4437
+    365~ 4437-4487 eggs~ 4487-4500 and 4500-4900 a 5000-5400 very 5500-5900 old 6000-6400
+    cat 6500-6900
+    skipped line 2 4400-4500 21 red hens 365 eggs/
+    """
+  check_recording(text, said, expected, "--numbers")
+}
+
+test "a passage gives the words as they're written" with scenarios {
+  text = "Dr Owl said it was OK to eat 2 pies.\n"
+  said = "doctor owl said it was TV to eat two pies"
+  expected = """
+    score 26
+    Dr 0-400 Owl 500-900 said 1000-1400 it 1500-1900 was 2000-2400 OK~ 2500-2900 to 3000-3400
+    eat 3500-3900 2~ 4000-4400 pies 4500-4900
+    misheard line 1 2400-4500 OK to eat 2/TV to eat two
+    """
+  check_recording(
+    text,
+    said,
+    expected,
+    "--min-passage 1 --spoken list",
+    "Dr = doctor\nOK = o k\nTV = t v\n",
+  )
+}
+
+test "a bad list exits with 1, and prints no report" with scenarios {
+  with_tool(() => {
+    write_file("list", "St. = saint\n\nst = street\n")
+    repeated = "line 3 of the spoken list \"list\": the word before the = has an entry already"
+    expect run_command("--spoken list book heard")
+      == CommandResult { exit_code: 1, stderr: "readalong: {repeated}\n" }
+
+    write_file("list", "Mr = mister\nR2 = r 2\n")
+    chained = "line 2 of the spoken list \"list\": a word after the = has a spoken form of its own"
+    expect run_command("--numbers --spoken list book heard")
+      == CommandResult { exit_code: 1, stderr: "readalong: {chained}\n" }
+    expect run_command("--spoken list book heard").exit_code == 0
+  })
+}
+
+test "an empty list changes nothing, and an unreadable one exits with 2" with scenarios {
+  with_tool(() => {
+    write_file("empty", "")
+    expect run_command("--spoken empty book heard") == run_command("book heard")
+    write_file("latin1", [u8('Z'), 'o', 0xeb, '=', 'z'])
+    expect run_command("--spoken latin1 book heard")
+      == CommandResult { exit_code: 2, stderr: "readalong: \"latin1\": it isn't UTF-8 text\n" }
+    expect run_command("--spoken x book heard")
+      == CommandResult { exit_code: 2, stderr: "readalong: \"x\": no such file or folder\n" }
+  })
 }

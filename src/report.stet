@@ -5,12 +5,14 @@ part report_proof
 import json { Json }
 import parallel
 import ./aligner
-import ./alignment { Alignment }
+import ./alignment { Alignment, WordId }
 import ./book { Book }
 import ./decimals { Decimals }
+import ./forms { Forms }
 import ./passages { Passage, Reading }
 import ./paths { Texts }
-import ./span { Millis }
+import ./span { Millis, Spans }
+import ./spoken { Spoken }
 import ./timing { Timing }
 import ./transcript { Transcript }
 import ./walk { Tiling }
@@ -29,46 +31,69 @@ data TimedPassage {
 
 TimedPassage is Json
 
+// It's the spoken texts that are aligned. `shares` has the spans of the spoken transcript's words,
+// unless those are the words as written.
 pub type Report {
   book: read Book,
   narration: read Transcript,
+  to_say: Spoken,
+  said: Spoken,
+  shares: Spans?,
   aligned: Alignment,
   score: Int,
   min_passage: Int,
 }
-  claim @aligned.book_size == @book.ids.size and @aligned.heard_size == @narration.ids.size
+  claim @to_say.written == @book.ids and @said.written == @narration.ids
+  claim @aligned.book_size == @to_say.ids().size and @aligned.heard_size == @said.ids().size
   // The alignment is a best one, and the score is its own.
-  claim Texts { book: @book.ids, heard: @narration.ids }.is_best_alignment(@aligned)
-  claim @score == Texts { book: @book.ids, heard: @narration.ids }.score_of(@aligned)
+  claim Texts { book: @to_say.ids(), heard: @said.ids() }.is_best_alignment(@aligned)
+  claim @score == Texts { book: @to_say.ids(), heard: @said.ids() }.score_of(@aligned)
   // When the score allows a choice, the recording's last word goes to the earliest place.
-  claim Texts { book: @book.ids, heard: @narration.ids }.ends_earliest(@aligned)
+  claim Texts { book: @to_say.ids(), heard: @said.ids() }.ends_earliest(@aligned)
   claim @book.is_numbered() and @narration.is_from(@book.vocabulary)
 
 const runs_per_job = 256
 
-pub fn build(book: Book, narration: Transcript, threads: Int, min_passage: Int) -> Report {
+pub fn build(
+  book: Book,
+  narration: Transcript,
+  forms: Forms,
+  threads: Int,
+  min_passage: Int,
+) -> Report {
   require threads > 0
   proved require book.is_numbered() and narration.is_from(book.vocabulary)
 
-  aligned = aligner.align(book.ids, narration.ids, Tiling { threads })
+  to_say = Spoken.new(book.ids, book.spellings, book.vocabulary, forms)
+  said = Spoken.new(narration.ids, narration.spellings, book.vocabulary, forms)
+  aligned = aligner.align(to_say.ids(), said.ids(), Tiling { threads })
+  score = add_up(aligned, to_say.ids(), said.ids())
+  shares = if said.is_as_written() { none } else { some(said.share(narration.spans)) }
+  Report { book, narration, to_say, said, shares, aligned, score, min_passage }
+}
+
+fn add_up(aligned: Alignment, book: [WordId], heard: [WordId]) -> Int {
+  proved require aligned.book_size == book.size and aligned.heard_size == heard.size
+  claim result == Texts { book, heard }.score_of(aligned)
+
   count = aligned.runs.size + 1
   scores = parallel.filled_by(count.ceil_div(runs_per_job), k => {
-    aligned.score_between(
-      k * runs_per_job,
-      min((k + 1) * runs_per_job, count),
-      book.ids,
-      narration.ids,
-    )
+    aligned.score_between(k * runs_per_job, min((k + 1) * runs_per_job, count), book, heard)
   })
 
   var score = 0
   for k, more in scores {
-    invariant score == aligned.score_before(min(k * runs_per_job, count), book.ids, narration.ids)
+    invariant score == aligned.score_before(min(k * runs_per_job, count), book, heard)
 
     score += more
   }
 
-  Report { book, narration, aligned, score, min_passage }
+  score
+}
+
+// Returns the spans of the spoken transcript's words.
+fn Report.spans(self) -> read Spans {
+  if @shares is some(shares) { shares } else { @narration.spans }
 }
 
 // A part's text should stay in the second-level cache.
@@ -101,9 +126,10 @@ pub fn Report.words(self, first: Size, end: Size) -> List<u8> {
 
 fn Report.find_passages(self, first: Size, end: Size) -> List<Passage> {
   require first <= end <= @book.ids.size
-  claim passages.outlines(result) == @reading().listed_by_range(@min_passage, first, end)
+  claim passages.outlines(result) == @listed_by_part(first, end)
 
-  passages.find(@aligned, @book.ids, @narration.ids, @min_passage, first, end)
+  (start, stop) = (@to_say.first(first), @to_say.first(end))
+  passages.find(@aligned, @to_say.ids(), @said.ids(), @min_passage, start, stop)
 }
 
 pub fn Report.passages(self, first: Size, end: Size) -> List<u8> {
@@ -122,6 +148,17 @@ pub fn write_ending<E>(all_passages: [u8], add: fn([u8]) fails E) {
   add("\n]}\n")
 }
 
+// Times the book's words as they're written, from `first` up to `end`.
+fn Report.time_words(self, first: Size, end: Size) -> List<Timing> {
+  (start, stop) = (@to_say.first(first), @to_say.first(end))
+  timings = timing.time_words(@aligned, @to_say.ids(), @said.ids(), @spans(), start, stop)
+  if @to_say.is_as_written() { return timings }
+  List.filled_by(end - first, i => {
+    (from, to) = (@to_say.first(first + i), @to_say.first(first + i + 1))
+    timing.join(timings[from - start..to - start], from, @aligned)
+  })
+}
+
 // Most lines are a little shorter than this.
 const line_size = 100
 
@@ -132,7 +169,7 @@ const after_word = 64 + 3 * decimals.max_size + 16
 simd fn Report.write_words(self, first: Size, end: Size, edit out: List<u8>) {
   claim out == old out + @lines(first, end)
 
-  timings = timing.time_words(@aligned, @book.ids, @narration.ids, @narration.spans, first, end)
+  timings = @time_words(first, end)
   offsets = @book.offsets.unpack(first, end)
   var speller = @book.speller(first), bytes = Decimals.new(), millis = Decimals.new(), at = out.size
   out.grow_by(line_size * timings.size, 0)
@@ -200,15 +237,17 @@ inline fn put(text: [u8], edit out: [u8], at: Size) -> Size {
 // A passage lasts from the match before it to the match after it, which is the part to listen to.
 fn Report.timed_passage(self, passage: Passage) -> TimedPassage {
   (start, end) = (passage.start, passage.end)
-  span = @narration.spans.between(start.heard, end.heard)
+  span = @spans().between(start.heard, end.heard)
+  (first_word, end_word) = @to_say.written_around(start.book, end.book)
+  (first_heard, end_heard) = @said.written_around(start.heard, end.heard)
   TimedPassage {
-    kind: passage.kind(@book.ids, @narration.ids),
-    line: if @book.ids.is_empty() { 1 } else { @book.line_of(min(start.book, @book.ids.size - 1)) },
-    first_word: start.book,
-    word_count: end.book - start.book,
+    kind: passage.kind(@to_say.ids(), @said.ids()),
+    line: if @book.ids.is_empty() { 1 } else { @book.line_of(min(first_word, @book.ids.size - 1)) },
+    first_word,
+    word_count: end_word - first_word,
     start_ms: span.start,
     end_ms: span.end,
-    book: @book.speller(start.book).join(end.book - start.book),
-    heard: @narration.speller(@book.vocabulary, start.heard).join(end.heard - start.heard),
+    book: @book.speller(first_word).join(end_word - first_word),
+    heard: @narration.speller(@book.vocabulary, first_heard).join(end_heard - first_heard),
   }
 }

@@ -2,10 +2,17 @@ import random
 import ./plain_report
 import ./samples
 
-fn text_of(book_text: Str, heard: Str, part_size: Size = usual_part_size) -> Text {
-  book = samples.book_of(book_text)
+fn text_of(
+  book_text: Str,
+  heard: Str,
+  part_size: Size = usual_part_size,
+  list: Str = "",
+  with_numbers: Bool = false,
+) -> Text {
+  all = forms.parse(list, with_numbers)
+  book = samples.book_of(book_text, known: all.vocabulary)
   narration = samples.transcript_of(heard, book.vocabulary)
-  report = build(book, narration, 2, 1)
+  report = build(book, narration, all, 2, 1)
   parts = report.parts(part_size)
   var text = parts.flat_map(((first, end)) => report.words(first, end))
   held = parts.flat_map(((first, end)) => report.passages(first, end))

@@ -7,12 +7,13 @@ pub spec data Row { text: List<u8>, offset: Int, start_ms: Int, end_ms: Int, is_
 pub spec fn Report.size(self) -> Int { @book.ids.size }
 
 pub spec fn Report.row(self, word: Int) -> Row {
+  (first, end) = (@to_say.place(word), @to_say.place(word + 1))
   Row {
     text: @book.spellings.words.get(word)?.text else [],
     offset: @book.offsets.numbers.get(word) else 0,
-    start_ms: timing.start_of(word, @aligned, @narration.spans),
-    end_ms: timing.end_of(word, @aligned, @narration.spans),
-    is_estimated: timing.is_estimated(word, @aligned, @book.ids, @narration.ids),
+    start_ms: timing.start_of(first, @aligned, @spans()),
+    end_ms: timing.end_of(end - 1, @aligned, @spans()),
+    is_estimated: not timing.is_unbroken(first, end, @aligned, @to_say.ids(), @said.ids()),
   }
 }
 
@@ -98,13 +99,17 @@ pub proof fn Report.unmarked_words_were_said(self, word: Int) {
 }
 
 spec fn Report.reading(self) -> Reading {
-  Reading { aligned: @aligned, book: @book.ids, heard: @narration.ids }
+  Reading { aligned: @aligned, book: @to_say.ids(), heard: @said.ids() }
+}
+
+spec fn Report.listed_by_part(self, first: Int, end: Int) -> [passages.Outline] {
+  @reading().listed_by_range(@min_passage, @to_say.place(first), @to_say.place(end))
 }
 
 // Between them, the parts find each of the book's passages once, and in order.
 pub proof fn Report.parts_list_each_passage_once(self, size: Size) {
   require size > 0
-  claim @parts(size).flat_map(part => @reading().listed_by_range(@min_passage, part.0, part.1))
+  claim @parts(size).flat_map(part => @listed_by_part(part.0, part.1))
     == @reading().listed(@min_passage)
 
   @reading().ranges_list_each_once(@min_passage, @parts(size))

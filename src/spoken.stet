@@ -53,9 +53,14 @@ pub fn Spoken.ids(self) -> [WordId] {
   if @replaced is some(replaced) { replaced.ids } else { @written }
 }
 
+pub spec fn Spoken.place(self, word: Int) -> Int {
+  if @replaced is some(replaced) { replaced.firsts.numbers.get(word) else 0 } else { word }
+}
+
 // Returns the place of a written word's first spoken word. Past the last word, it's their count.
 pub fn Spoken.first(self, word: Size) -> Size {
   require word <= @written.size
+  claim result == @place(word)
 
   if @replaced is some(replaced) { replaced.firsts.at(word) } else { word }
 }

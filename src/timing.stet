@@ -81,6 +81,36 @@ pub fn time_words(
   timings
 }
 
+// Times a word as a whole, given the timings of its spoken words, which start at book word `first`.
+pub fn join(parts: [Timing], first: Size, aligned: Alignment) -> Timing {
+  require parts.size > 0, first + parts.size <= aligned.book_size
+
+  if parts.size == 1 { return parts[0] }
+  (start, end) = (parts[0].span.start, parts[parts.size - 1].span.end)
+  var is_broken = false
+  partner = aligned.partner(first)
+  for k, part in parts {
+    if part.is_estimated or aligned.partner(first + k) != partner + k { is_broken = true }
+  }
+
+  Timing { span: Span { start, end }, is_estimated: is_broken }
+}
+
+// The book words from `first` up to `end` are paired with matching words that were heard one
+// straight after another.
+pub spec fn is_unbroken(
+  first: Int,
+  end: Int,
+  aligned: Alignment,
+  book: [WordId],
+  heard: [WordId],
+) -> Bool {
+  every word in first..end {
+    not is_estimated(word, aligned, book, heard)
+      and partner_of(word, aligned) == partner_of(first, aligned) + word - first
+  }
+}
+
 // When a book word starts, if `side` is 0, or ends, if it's 1.
 spec fn time_of(word: Int, side: Int, aligned: Alignment, spans: Spans) -> Int {
   index = run_of(aligned, word, aligned.runs.size)
