@@ -5,6 +5,7 @@ import ./alignment { Pair, WordId }
 import ./models
 import ./passages
 import ./plain_input
+import ./plain_spoken
 import ./span { Millis, Span }
 import ./walk { Tiling }
 
@@ -45,33 +46,77 @@ fn estimates(count: Size, pause: Span) -> List<Timing> {
   pause.divide(count).map(span => Timing { span, is_estimated: true })
 }
 
-pub fn report(book_text: Str, transcript_text: Str, min_passage: Int) -> Text {
-  (book, narration) = (plain_input.split(book_text), plain_input.parse(transcript_text))
-  (book_ids, heard_ids) = plain_input.number(book.map(word => word.text), narration.words)
-  aligned = walk.align_last(book_ids, heard_ids, Tiling { threads: 1 })
-  spans = narration.spans[..]
-  timings = time_words(models.pairs_of(aligned), book_ids, heard_ids, spans)
-  timed_words = List.filled_by(book.size, i => TimedWord {
-    text: book[i].text,
-    offset: book[i].offset,
-    start_ms: timings[i].span.start,
-    end_ms: timings[i].span.end,
-    estimated: timings[i].is_estimated,
-  })
+// A spoken word, and which written word it's from.
+data Said { key: Text, word: Size }
 
-  to_check = passages.find(aligned, book_ids, heard_ids, min_passage, 0, book.size).map(passage => {
-    (start, end) = (passage.start, passage.end)
-    TimedPassage {
-      kind: passage.kind(book_ids, heard_ids),
-      line: (book.get(start.book) else book.last())?.line else 1,
-      first_word: start.book,
-      word_count: end.book - start.book,
-      start_ms: recording_end(spans[..start.heard]),
-      end_ms: spans.get(end.heard)?.start else recording_end(spans),
-      book: book[start.book..end.book].map(word => word.text).join(" "),
-      heard: narration.words[start.heard..end.heard].join(" "),
+fn say_all(words: [Str], list: Str, with_numbers: Bool) -> List<Said> {
+  var all = List<Said>()
+  for word, text in words {
+    for key in plain_spoken.say(text, list, with_numbers) { all.push(Said { key, word }) }
+  }
+
+  all
+}
+
+// Returns the first written word that isn't over by `start`, and the first that hasn't begun by
+// `end`.
+fn written_around(all: [Said], start: Size, end: Size) -> (Size, Size) {
+  count = Set.of(all.map(said => said.word)).size
+  (all.get(start)?.word else count, Set.of(all[..end].map(said => said.word)).size)
+}
+
+pub fn report(
+  book_text: Str,
+  transcript_text: Str,
+  min_passage: Int,
+  list: Str = "",
+  with_numbers: Bool = false,
+) -> Text {
+  (book, narration) = (plain_input.split(book_text), plain_input.parse(transcript_text))
+  to_say = say_all(book.map(word => word.text), list, with_numbers)
+  heard = say_all(narration.words, list, with_numbers)
+  (book_ids, heard_ids) =
+    plain_input.number(to_say.map(said => said.key[..]), heard.map(said => said.key[..]))
+  var spans = List<Span>()
+  for word, span in narration.spans {
+    spans.append(span.divide(heard.count(said => said.word == word)))
+  }
+
+  aligned = walk.align_last(book_ids, heard_ids, Tiling { threads: 1 })
+  pairs = models.pairs_of(aligned)
+  timings = time_words(pairs, book_ids, heard_ids, spans)
+  timed_words = List.filled_by(book.size, i => {
+    (first, end) = (to_say.count(said => said.word < i), to_say.count(said => said.word <= i))
+    matches = pairs.filter(pair => {
+      to_say[pair.book].word == i and to_say[pair.book].key == heard[pair.heard].key
+    })
+
+    TimedWord {
+      text: book[i].text,
+      offset: book[i].offset,
+      start_ms: timings[first].span.start,
+      end_ms: timings[end - 1].span.end,
+      estimated: matches.size < end - first
+        or matches[matches.size - 1].heard - matches[0].heard >= matches.size,
     }
   })
+
+  to_check = passages.find(aligned, book_ids, heard_ids, min_passage, 0, to_say.size)
+    .map(passage => {
+      (start, end) = (passage.start, passage.end)
+      (first_word, end_word) = written_around(to_say, start.book, end.book)
+      (first_heard, end_heard) = written_around(heard, start.heard, end.heard)
+      TimedPassage {
+        kind: passage.kind(book_ids, heard_ids),
+        line: (book.get(first_word) else book.last())?.line else 1,
+        first_word,
+        word_count: end_word - first_word,
+        start_ms: recording_end(spans[..start.heard]),
+        end_ms: spans.get(end.heard)?.start else recording_end(spans),
+        book: book[first_word..end_word].map(word => word.text).join(" "),
+        heard: narration.words[first_heard..end_heard].join(" "),
+      }
+    })
 
   "\{\"score\":{aligned.score(book_ids, heard_ids)},\n\"words\":{listed(timed_words)},\n"
     + "\"passages\":{listed(to_check)}}\n"

@@ -1,5 +1,6 @@
 import random
 import ./plain_report
+import ./plain_spoken
 import ./samples
 
 fn text_of(
@@ -74,4 +75,83 @@ test "the parts make up the plain version's report, whatever their size" (seed: 
   book = samples.book(rng.below(60), edit rng)
   heard = samples.transcript(rng.below(60), 1_000_000_000, edit rng)
   expect text_of(book, heard, size % 40 + 1) == plain_report.report(book, heard, 1)
+}
+
+test "with any list, the parts make up the plain version's report" (
+  seed: u64,
+  size: u8,
+  with_numbers: Bool,
+) {
+  var rng = random.new(seed)
+  list = samples.good_spoken_list(with_numbers, edit rng)
+  book = samples.book(rng.below(30), edit rng)
+  heard = samples.transcript(rng.below(30), 1_000_000_000, edit rng)
+  expect text_of(book, heard, size % 20 + 1, list, with_numbers)
+    == plain_report.report(book, heard, 1, list, with_numbers)
+}
+
+const short_list = "Mr = mister\nOK = o k"
+const with_forms: List<Text> = ["Mr", "OK", "o", "1", "21", "105", "121", "1905", "one", "and"]
+
+// Returns a book, and a line for each heard word. A word may be heard as written or as spoken, and
+// words are dropped or added, even inside a form.
+fn reading_with_forms(edit rng: random.Rng) -> (List<Text>, Text) {
+  var book = List<Text>(), heard = List<Text>(), lines = ""
+  for _ in 0..rng.below(14) {
+    word = with_forms[rng.below(with_forms.size)]
+    book.push(word)
+    said = if rng.below(3) == 0 { [word] } else { plain_spoken.say(word, short_list, true) }
+    for part in said {
+      if rng.below(8) == 0 { heard.push(with_forms[rng.below(with_forms.size)]) }
+      if rng.below(8) > 0 { heard.push(part) }
+    }
+  }
+
+  for i, word in heard { lines.add("{i} {i}.701 {word}\n") }
+  (book, lines)
+}
+
+test "slips inside spoken forms give the plain version's report" (seed: u64, size: u8) {
+  var rng = random.new(seed)
+  (book, heard) = reading_with_forms(edit rng)
+  expect text_of(book.join("\n"), heard, size % 8 + 1, short_list, true)
+    == plain_report.report(book.join("\n"), heard, 1, short_list, true)
+}
+
+test "a word is estimated unless all of its form was heard, unbroken, at that time" (seed: u64) {
+  var rng = random.new(seed), said = List<(Text, Int, Int)>(), now = 0
+  (book, heard) = reading_with_forms(edit rng)
+  for i, line in heard.lines() {
+    form = plain_spoken.say(line.cut_last(' ').1 else "", short_list, true)
+    for k, key in form {
+      said.push((key, 1000 * i + 701 * k / form.size, 1000 * i + 701 * (k + 1) / form.size))
+    }
+  }
+
+  timed = json.decode<Decoded>(text_of(book.join(" "), heard, 3, short_list, true)).words
+  expect timed.map(word => word.text) == book
+  for word in timed {
+    expect now <= word.start_ms <= word.end_ms
+    now = word.end_ms
+    if word.estimated { continue }
+    during = said.filter(((_, start, end)) => start < word.end_ms and word.start_ms < end)
+    expect during.map(((key, _, _)) => key) == plain_spoken.say(word.text, short_list, true)
+    expect during[0].1 == word.start_ms and during[during.size - 1].2 == word.end_ms
+  }
+}
+
+fn passages_with_numbers(book: Str, said: Str) -> List<(Size, Size, Text, Text)> {
+  json.decode<Decoded>(text_of(book, "0 9 {said}", with_numbers: true)).passages.map(found => {
+    (found.first_word, found.word_count, found.book, found.heard)
+  })
+}
+
+test "two passages may share a word" {
+  said = "nine hundred and ninety nine thousand nine hundred and ninety nine"
+  expect passages_with_numbers("999,999", said)
+    == [(0, 1, "999,999", "and"), (0, 1, "999,999", "and")]
+}
+
+test "a skip inside a heard number takes in that number" {
+  expect passages_with_numbers("one hundred and five geese", "105 geese") == [(2, 1, "and", "105")]
 }
