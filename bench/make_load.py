@@ -36,6 +36,12 @@ def reuse_phrases(book, chance, rng):
         at += size
 
 
+def add_numbers(book, share, rng):
+    """Puts in numbers of every length, which the transcript has as digits too."""
+    for at in rng.sample(range(len(book)), int(share * len(book))):
+        book[at] = str(rng.randrange(10 ** rng.randint(1, 6)))
+
+
 def sentences(book, rng):
     at = 0
     while at < len(book):
@@ -78,6 +84,7 @@ def main():
     parser.add_argument("--vocabulary", type=int, default=20_000)
     parser.add_argument("--misheard", type=float, default=0.04)
     parser.add_argument("--stock-phrases", type=float, default=0)
+    parser.add_argument("--numbers", type=float, default=0, help="the share that are numbers")
     parser.add_argument("--copies", type=int, default=1, help="repeat the whole text")
     options = parser.parse_args()
 
@@ -86,6 +93,7 @@ def main():
     weights = list(itertools.accumulate(1 / (rank + 1.7) for rank in range(len(vocabulary))))
     book = rng.choices(vocabulary, cum_weights=weights, k=options.words // options.copies)
     reuse_phrases(book, options.stock_phrases, rng)
+    add_numbers(book, options.numbers, rng)
     book *= options.copies
     with open(f"{options.name}.book", "w", encoding="utf-8") as file:
         file.writelines(sentences(book, rng))

@@ -1,7 +1,7 @@
 #!/usr/bin/env python3
 """Runs the built program on long books, with real threads and real vector instructions.
 
-It takes about 20 seconds on an optimized build, and runs out of time on any other.
+It takes about 30 seconds on an optimized build, and runs out of time on any other.
 """
 import itertools
 import json
@@ -59,9 +59,9 @@ print(resource.getrusage(resource.RUSAGE_CHILDREN).ru_maxrss)
 """
 
 
-def check_memory(max_megabytes):
+def check_memory(max_megabytes, *options):
     """Each limit is about twice what was measured. Threads take memory, so their count is fixed."""
-    command = [sys.executable, "-S", "-c", MEASURE, os.environ["PROGRAM"], "book", "heard"]
+    command = [sys.executable, "-S", "-c", MEASURE, os.environ["PROGRAM"], *options, "book", "heard"]
     env = dict(os.environ, STET_CORES="4")
     peak = int(subprocess.run(command, env=env, check=True, stdout=subprocess.PIPE).stdout)
     megabytes = peak / (1 << 20 if sys.platform == "darwin" else 1 << 10)
@@ -187,6 +187,70 @@ def test_a_book_as_long_as_war_and_peace(rng):
     assert exact >= 0.99 * len(takes)
 
 
+SMALL = """zero one two three four five six seven eight nine ten eleven twelve thirteen fourteen
+fifteen sixteen seventeen eighteen nineteen""".split()
+TENS = "- - twenty thirty forty fifty sixty seventy eighty ninety".split()
+
+
+def count(n):
+    if n < 20:
+        return [SMALL[n]]
+    if n < 100:
+        return [TENS[n // 10]] + (count(n % 10) if n % 10 else [])
+    unit, name = (100, "hundred") if n < 1000 else (1000, "thousand")
+    return count(n // unit) + [name] + (count(n % unit) if n % unit else [])
+
+
+def say_number(n):
+    if not 1100 <= n <= 1999:
+        return count(n)
+    century, year = divmod(n, 100)
+    return count(century) + (["hundred"] if year == 0 else ["oh"] * (year < 10) + count(year))
+
+
+def test_a_long_book_with_spoken_forms(rng):
+    entries = {f"w{rank}": [f"s{rank}", "w0", "s"][: 1 + rank % 3] for rank in range(50, 20_000, 7)}
+    with open("list", "w") as file:
+        file.writelines(f"{word} = {' '.join(form)}\n" for word, form in entries.items())
+
+    def say(word):
+        return say_number(int(word)) if word.isdigit() else entries.get(word, [word])
+
+    book = make_book(600_000, 20_000, rng)
+    for at in rng.sample(range(len(book)), 30_000):
+        book[at] = str(rng.randrange(10 ** rng.randint(1, 6)))
+
+    # The recognizer writes half of the words as the book does, and the rest as they're spoken.
+    heard, _ = narrate([part for w in book for part in rng.choice([[w], say(w)])], rng)
+    write_inputs(book, heard)
+    options = ["--numbers", "--spoken", "list"]
+    start = time.monotonic()
+    output = run(*options)
+    print(f"with spoken forms, that took {time.monotonic() - start:.2f} s")
+    assert run("--threads", "1", *options) == output
+    check_memory(80, *options)
+
+    # The same texts, spelled out here, need neither option.
+    write_inputs([part for word in book for part in say(word)], [" ".join(say(w)) for w in heard])
+    report, spelled = json.loads(output), json.loads(run())
+    assert report["score"] == spelled["score"]
+    assert [(each["kind"], each["start_ms"], each["end_ms"]) for each in report["passages"]] == [
+        (each["kind"], each["start_ms"], each["end_ms"]) for each in spelled["passages"]
+    ]
+
+    forms = map(say, heard)
+    starts = (400 * j + 300 * k // len(f) for j, f in enumerate(forms) for k in range(len(f)))
+    places, rest = {start: place for place, start in enumerate(starts)}, iter(spelled["words"])
+    assert [word["text"] for word in report["words"]] == book
+    for word in report["words"]:
+        parts = [next(rest) for _ in say(word["text"])]
+        assert (word["start_ms"], word["end_ms"]) == (parts[0]["start_ms"], parts[-1]["end_ms"])
+        assert word["estimated"] == (
+            any(part["estimated"] for part in parts)
+            or places[parts[-1]["start_ms"]] - places[parts[0]["start_ms"]] >= len(parts)
+        ), word
+
+
 def test_memory_when_the_whole_table_is_filled(rng):
     # The texts are unrelated, so there are no pins. One bit for each cell would take 5 GB.
     write_inputs(make_book(200_000, 2000, rng), make_book(200_000, 2000, rng))
@@ -202,6 +266,7 @@ if __name__ == "__main__":
         test_ties_in_a_long_book,
         test_more_words_than_two_bytes_can_number,
         test_a_book_as_long_as_war_and_peace,
+        test_a_long_book_with_spoken_forms,
         test_memory_when_the_whole_table_is_filled,
     ]:
         test(random.Random(1))
