@@ -1,7 +1,7 @@
 // Gives words their spoken forms, from the user's list and from the rule for numbers.
 import ./alignment { WordId }
 import ./numbers { NumberWord }
-import ./vocabulary { Key, Vocabulary }
+import ./vocabulary { Key, Vocabulary, not_in_book }
 import ./words
 
 pub table Problem | message: Str {
@@ -24,11 +24,29 @@ pub type Forms {
   entries: Map<WordId, Entry>,
   number_ids: List<WordId>,
 }
+  claim every id in @number_ids { id != not_in_book }
+  claim @number_ids.size == 0 or @number_ids.size == NumberWord.all.size
+  claim every _, entry in @entries {
+    entry.form.size > 0 and every id in entry.form { id != not_in_book }
+  }
+
+// The words that a word is spoken as.
+pub spec fn Forms.spoken(self, id: WordId, key: Key) -> [WordId] {
+  claim result.size > 0
+  claim id == not_in_book or every each in result { each != not_in_book }
+
+  if @entries.get(id) is some(entry) { return entry.form }
+  if @number_ids.size > 0 and numbers.of_key(key) is some(number) {
+    return numbers.spoken(number).map(word => @number_ids[Int(word)])
+  }
+
+  [id]
+}
 
 pub fn parse(list: Str, with_numbers: Bool) -> Forms {
   var known = Vocabulary.new(), entries = Map<WordId, Entry>(), number_ids = List<WordId>()
   if with_numbers {
-    for word in NumberWord.all { number_ids.append(add_words(word.name, edit known)) }
+    for word in NumberWord.all { number_ids.push(add_words(word.name, edit known)[0]) }
   }
 
   for index, text in list.lines() {
@@ -52,6 +70,10 @@ pub fn parse(list: Str, with_numbers: Bool) -> Forms {
 }
 
 fn parse_entry(line: Str, edit known: Vocabulary) -> (WordId, List<WordId>) {
+  claim if succeeds {
+    result.1.size > 0 and every id in result.1 { id != not_in_book }
+  }
+
   (left, some(right)) = line.cut('=') else fail Problem.equals_signs
   if right.has('=') { fail Problem.equals_signs }
   [word] = add_words(left, edit known) else fail Problem.left_side
@@ -62,6 +84,8 @@ fn parse_entry(line: Str, edit known: Vocabulary) -> (WordId, List<WordId>) {
 
 // Returns the ids of a text's words.
 fn add_words(text: Str, edit known: Vocabulary) -> List<WordId> {
+  claim every id in result { id != not_in_book }
+
   var ids = List<WordId>()
   words.each_word(text, word => {
     is_long = word.key.is_too_long()
@@ -75,6 +99,8 @@ pub fn Forms.is_empty(self) -> Bool { @entries.is_empty() and @number_ids.is_emp
 
 // Returns a word's spoken form, if it has one. It takes the key too, since a number may have no id.
 pub fn Forms.of(self, id: WordId, key: Key) -> List<WordId>? {
+  claim @spoken(id, key) == if result is some(form) { form } else { [id] }
+
   if @entries.get(id) is some(entry) { return entry.form }
   if @number_ids.is_empty() { return none }
   numbers.say(try numbers.of_key(key)).map(word => @number_ids[Int(word)])

@@ -48,7 +48,39 @@ pub fn of_key(key: Key) -> Number? {
   Number.of(try digits.parse_digits(10))
 }
 
+pub spec fn spoken(number: Number) -> [NumberWord] {
+  claim result.size > 0
+
+  if number < 1100 or number > 1999 { return counted(number) }
+  (century, year) = (counted(number / 100), number % 100)
+  if year == 0 { return century + [:hundred] }
+  if year < 10 { century + [:oh] + counted(year) } else { century + counted(year) }
+}
+
+spec fn counted(number: Number) -> [NumberWord] {
+  claim result.size > 0
+  decreases number
+
+  if number < 20 { return [NumberWord.all[number]] }
+  if number < 100 {
+    return [NumberWord.all[18 + number / 10]]
+      + if number % 10 == 0 { [] } else { counted(number % 10) }
+  }
+
+  if number < 1000 {
+    return counted(number / 100)
+      + [:hundred]
+      + if number % 100 == 0 { [] } else { counted(number % 100) }
+  }
+
+  counted(number / 1000)
+    + [:thousand]
+    + if number % 1000 == 0 { [] } else { counted(number % 1000) }
+}
+
 pub fn say(number: Number) -> List<NumberWord> {
+  claim result == spoken(number)
+
   if number == 0 { return [:zero] }
   var said = List<NumberWord>()
   if 1100 <= number <= 1999 {
@@ -70,6 +102,7 @@ pub fn say(number: Number) -> List<NumberWord> {
 // Adds nothing for 0.
 fn add_below_thousand(number: Int, edit said: List<NumberWord>) {
   require 0 <= number < 1000
+  claim said == old said + if number == 0 { [] } else { counted(number) }
 
   add_below_hundred(number / 100, edit said)
   if number >= 100 { said.push(:hundred) }
@@ -79,6 +112,7 @@ fn add_below_thousand(number: Int, edit said: List<NumberWord>) {
 // Adds nothing for 0.
 fn add_below_hundred(number: Int, edit said: List<NumberWord>) {
   require 0 <= number < 100
+  claim said == old said + if number == 0 { [] } else { counted(number) }
 
   if number >= 20 {
     said.push(NumberWord.all[Int(NumberWord.twenty) + number / 10 - 2])

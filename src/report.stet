@@ -15,6 +15,7 @@ import ./span { Millis, Spans }
 import ./spoken { Spoken }
 import ./timing { Timing }
 import ./transcript { Transcript }
+import ./vocabulary { not_in_book }
 import ./walk { Tiling }
 
 // `first_word` is a position in the report's words, and `line` is that word's line in the book.
@@ -36,6 +37,7 @@ TimedPassage is Json
 pub type Report {
   book: read Book,
   narration: read Transcript,
+  forms: read Forms,
   to_say: Spoken,
   said: Spoken,
   shares: Spans?,
@@ -44,6 +46,14 @@ pub type Report {
   min_passage: Int,
 }
   claim @to_say.written == @book.ids and @said.written == @narration.ids
+  claim @to_say.follows(@forms, @book.vocabulary.names)
+    and @said.follows(@forms, @book.vocabulary.names)
+  claim @forms.vocabulary.names.is_prefix_of(@book.vocabulary.names)
+  claim if @shares is some(shares) {
+    not @said.is_as_written() and @said.are_shares(shares, @narration.spans)
+  } else {
+    @said.is_as_written()
+  }
   claim @aligned.book_size == @to_say.ids().size and @aligned.heard_size == @said.ids().size
   // The alignment is a best one, and the score is its own.
   claim Texts { book: @to_say.ids(), heard: @said.ids() }.is_best_alignment(@aligned)
@@ -62,14 +72,15 @@ pub fn build(
   min_passage: Int,
 ) -> Report {
   require threads > 0
-  proved require book.is_numbered() and narration.is_from(book.vocabulary)
+  proved require book.is_numbered_from(forms.vocabulary.names)
+    and narration.is_from(book.vocabulary)
 
   to_say = Spoken.new(book.ids, book.spellings, book.vocabulary, forms)
   said = Spoken.new(narration.ids, narration.spellings, book.vocabulary, forms)
   aligned = aligner.align(to_say.ids(), said.ids(), Tiling { threads })
   score = add_up(aligned, to_say.ids(), said.ids())
   shares = if said.is_as_written() { none } else { some(said.share(narration.spans)) }
-  Report { book, narration, to_say, said, shares, aligned, score, min_passage }
+  Report { book, narration, forms, to_say, said, shares, aligned, score, min_passage }
 }
 
 fn add_up(aligned: Alignment, book: [WordId], heard: [WordId]) -> Int {
@@ -150,6 +161,10 @@ pub fn write_ending<E>(all_passages: [u8], add: fn([u8]) fails E) {
 
 // Times the book's words as they're written, from `first` up to `end`.
 fn Report.time_words(self, first: Size, end: Size) -> List<Timing> {
+  require first <= end <= @book.ids.size
+  claim result.size == end - first
+  claim every i, timed in result { @row(first + i).has_timing(timed) }
+
   (start, stop) = (@to_say.first(first), @to_say.first(end))
   timings = timing.time_words(@aligned, @to_say.ids(), @said.ids(), @spans(), start, stop)
   if @to_say.is_as_written() { return timings }

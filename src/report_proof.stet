@@ -17,6 +17,12 @@ pub spec fn Report.row(self, word: Int) -> Row {
   }
 }
 
+spec fn Row.has_timing(self, timed: Timing) -> Bool {
+  @start_ms == timed.span.start
+    and @end_ms == timed.span.end
+    and @is_estimated == timed.is_estimated
+}
+
 spec fn Row.fields(self) -> [u8] {
   `","offset":`.bytes
     + signed_decimal(@offset)
@@ -78,7 +84,10 @@ pub proof fn Report.times_never_run_backward(self, word: Int) {
   claim 0 <= @row(word).start_ms <= @row(word).end_ms <= @narration.spans.end()
   claim if word + 1 < @size() { @row(word).end_ms <= @row(word + 1).start_ms }
 
-  timing.never_runs_backward(word, @aligned, @narration.spans)
+  (first, last) = (@to_say.place(word), @to_say.place(word + 1) - 1)
+  timing.never_runs_backward(first, @aligned, @spans())
+  timing.never_runs_backward(last, @aligned, @spans())
+  timing.never_runs_backward_over(first, last, @aligned, @spans())
 }
 
 // A book word and a heard word have the same id just if they have the same name.
@@ -88,13 +97,25 @@ pub proof fn Report.ids_follow_names(self, word: Int, heard: Int) {
     == (@book.spellings.words[word].name == @narration.words()[heard].name)
 }
 
-// A word that isn't marked was really said, and at exactly the time that the report gives.
+// A word that isn't marked was really said: all of its spoken form, unbroken, and at exactly the
+// time that the report gives.
 pub proof fn Report.unmarked_words_were_said(self, word: Int) {
   require 0 <= word < @size(), not @row(word).is_estimated
-  claim any j, said in @narration.words() {
-    said.name == @book.spellings.words[word].name
-      and @narration.spans.time(2 * j) == @row(word).start_ms
-      and @narration.spans.time(2 * j + 1) == @row(word).end_ms
+
+  form = @forms.spoken(@book.ids[word], @book.spellings.words[word].name.key)
+  claim any j in 0..@said.ids().size {
+    j + form.size <= @said.ids().size
+      and (every k, id in form { id != not_in_book and @said.ids()[j + k] == id })
+      and @spans().time(2 * j) == @row(word).start_ms
+      and @spans().time(2 * (j + form.size) - 1) == @row(word).end_ms
+  }
+
+  claim if @forms.is_empty() {
+    any j, said in @narration.words() {
+      said.name == @book.spellings.words[word].name
+        and @narration.spans.time(2 * j) == @row(word).start_ms
+        and @narration.spans.time(2 * j + 1) == @row(word).end_ms
+    }
   }
 }
 
@@ -112,5 +133,22 @@ pub proof fn Report.parts_list_each_passage_once(self, size: Size) {
   claim @parts(size).flat_map(part => @listed_by_part(part.0, part.1))
     == @reading().listed(@min_passage)
 
-  @reading().ranges_list_each_once(@min_passage, @parts(size))
+  ranges = @parts(size).map(part => (@to_say.first(part.0), @to_say.first(part.1)))
+  @reading().ranges_list_each_once(@min_passage, ranges)
+  @parts_are_ranges(@parts(size), ranges)
+}
+
+proof fn Report.parts_are_ranges(self, parts: [(Size, Size)], ranges: [(Size, Size)]) {
+  require parts.size == ranges.size
+  require every i, part in parts {
+    ranges[i].0 == @to_say.place(part.0) and ranges[i].1 == @to_say.place(part.1)
+  }
+
+  claim parts.flat_map(part => @listed_by_part(part.0, part.1))
+    == ranges.flat_map(range => @reading().listed_by_range(@min_passage, range.0, range.1))
+  decreases parts.size
+
+  if parts.size > 0 {
+    @parts_are_ranges(parts[..parts.size - 1], ranges[..parts.size - 1])
+  }
 }

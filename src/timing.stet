@@ -84,6 +84,12 @@ pub fn time_words(
 // Times a word as a whole, given the timings of its spoken words, which start at book word `first`.
 pub fn join(parts: [Timing], first: Size, aligned: Alignment) -> Timing {
   require parts.size > 0, first + parts.size <= aligned.book_size
+  require parts[0].span.start <= parts[parts.size - 1].span.end
+  claim result.span.start == parts[0].span.start
+    and result.span.end == parts[parts.size - 1].span.end
+  claim result.is_estimated == any k, part in parts {
+    part.is_estimated or partner_of(first + k, aligned) != partner_of(first, aligned) + k
+  }
 
   if parts.size == 1 { return parts[0] }
   (start, end) = (parts[0].span.start, parts[parts.size - 1].span.end)
@@ -171,6 +177,15 @@ pub proof fn never_runs_backward(word: Int, aligned: Alignment, spans: Spans) {
   }
 
   if word + 1 < run.start.book + run.size { has_one_run(aligned, index, word + 1) }
+}
+
+pub proof fn never_runs_backward_over(first: Int, last: Int, aligned: Alignment, spans: Spans) {
+  require 0 <= first <= last < aligned.book_size
+  claim start_of(first, aligned, spans) <= end_of(last, aligned, spans)
+  decreases last - first
+
+  never_runs_backward(first, aligned, spans)
+  if first < last { never_runs_backward_over(first + 1, last, aligned, spans) }
 }
 
 spec fn has_match(run: Run, word: Int, book: [WordId], heard: [WordId]) -> Bool {
