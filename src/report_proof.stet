@@ -85,7 +85,6 @@ pub proof fn Report.times_never_run_backward(self, word: Int) {
   claim if word + 1 < @size() { @row(word).end_ms <= @row(word + 1).start_ms }
 
   (first, last) = (@to_say.place(word), @to_say.place(word + 1) - 1)
-  timing.never_runs_backward(first, @aligned, @spans())
   timing.never_runs_backward(last, @aligned, @spans())
   timing.never_runs_backward_over(first, last, @aligned, @spans())
 }

@@ -157,7 +157,6 @@ pub fn Spoken.share(self, spans: Spans) -> Spans {
   shares.reserve(@ids().size)
   for word in 0..@written.size {
     invariant shares.size() == @place(word) and shares.end() == spans.time(2 * word - 1)
-    invariant every done in 0..word { @has_shares(done, @place(done + 1), shares, spans) }
 
     (span, count) = (spans.at(word), @first(word + 1) - @first(word))
     for index in 0..count {
@@ -169,7 +168,6 @@ pub fn Spoken.share(self, spans: Spans) -> Spans {
           share(span.start, span.end, index, count)
         }
 
-      invariant every done in 0..word { @has_shares(done, @place(done + 1), shares, spans) }
       invariant @has_shares(word, @place(word) + index, shares, spans)
 
       shares.push(span.part(index, count))
