@@ -6,15 +6,16 @@ each word, and which passages a person should check: skips, retakes, misheard wo
     stet build -o tmp/readalong
     tmp/readalong demo/book.txt demo/transcript.txt
     tmp/readalong --threads 2 --min-passage 5 demo/book.txt demo/transcript.txt > tmp/report.json
+    tmp/readalong --numbers --spoken spoken.txt book.txt transcript.txt
 
-It uses every core unless `--threads` says fewer. It exits with 1 for a bad line in the transcript,
-with 2 for a wrong option or a file that can't be read as UTF-8, and with 3 if output was lost.
-If the reader of its output goes away, it ends quietly with 141.
+It uses every core unless `--threads` says fewer. It exits with 1 for a bad line in the transcript or
+the list, with 2 for a wrong option or a file that can't be read as UTF-8, and with 3 if output was
+lost. If the reader of its output goes away, it ends quietly with 141.
 
 ## Input
 **The book** is plain text. A word is a run of letters and digits, such as `don't` or `1,000`. A hyphen
 splits words, and each Chinese or Japanese character is a word. Two words match if they differ only in
-case, apostrophes, commas or Unicode form. Numbers aren't spelled out, so `2` doesn't match `two`.
+case, apostrophes, commas or Unicode form. Without `--numbers`, `2` doesn't match `two`.
 
 One set of word rules serves all languages. So Turkish `İ` and `ı` don't match `i` and `I`, Thai isn't
 split into words, and only ASCII digits join across a point or a comma. Such words come out as
@@ -27,6 +28,39 @@ estimated. The other way round, `1,5` matches `15`, and `2²` matches `22`.
 
 If a line has several words, they share its time equally. A line can't start before the one above it.
 If the two overlap, the first is cut short.
+
+## Spoken forms
+Two options, alone or together, give a word a *spoken form* of one or more words.
+
+**`--spoken FILE`** reads a list, with an entry on each line. The usual word rules split both sides, and
+an entry serves every word that matches its left side. Blank lines, CR LF and a byte-order mark are fine.
+
+    Mr. = mister
+    goodnight = good night
+
+**`--numbers`** speaks each word that matches a whole number from 0 to 999999 in English, without "and",
+so `105` is "one hundred five". From 1100 to 1999 it's a year, comma or not: "nineteen eighty four",
+"nineteen oh five", "nineteen hundred". `007`, `3.5` and `21st` get no form. A number's own entry wins.
+
+Forms replace their words in both the book and the transcript, and a heard word's time is shared equally
+among its spoken words. It's these *spoken texts* that are aligned. The score, the ties, and which
+passages are listed, with their kinds and times, are all theirs, so `--min-passage` counts spoken words.
+
+The report still gives the words as they're written:
+- A book word lasts from the start of its first spoken word to the end of its last.
+- It's estimated unless all its spoken words are paired with matching words that were heard one straight
+  after another. So `105`, read as "one hundred and five", lights for all four words and is estimated.
+- A passage's edge that falls inside a word's form moves outward to take in that word. So two passages
+  may share a word.
+
+A list is refused, with the number of a bad line, if:
+- a line hasn't exactly one `=`, exactly one word before it, and at least one after it;
+- its left side matches an earlier line's;
+- its right side has a word with a spoken form, as `R2 = r 2` does with `--numbers`;
+- `--numbers` is on, and its left side is a word that numbers are spoken with, such as `one` or `oh`.
+
+There are two limits. A word has one spoken form, so "St" can't be both "saint" and "street". And the
+year rule is a guess, so `1,250` sheep are "twelve fifty" unless the list has an entry for that number.
 
 ## Output
 The report is JSON. These are some lines of [the demo's](demo/report.json):
@@ -82,6 +116,7 @@ thread each. A good reading leaves only small ones. With no pins, the whole tabl
 | chunks.stet, book.stet, transcript.stet, time_fields.stet, timeline.stet | Read the input in chunks, on every core |
 | words.stet, vocabulary.stet | Split text into words, and give matching words one id |
 | wording.stet, packed.stet | Keep each word's spelling, offset and times in a few bytes, without the text |
+| forms.stet, numbers.stet, spoken.stet | Read the list, say numbers, and make the spoken texts |
 | landmarks.stet, phrases.stet, pins.stet | Guess where the draft goes, and find its pins |
 | aligner.stet | Cuts the table into pieces, and shares them among the threads |
 | cell.stet | Holds differences between scores, which fit in a byte however long the book is |
@@ -107,30 +142,38 @@ with the report written to a file. The inputs are synthetic, from bench/make_loa
 | 600,000 | 30% misheard, which leaves too few pins | 5 s | | 103 MB |
 | 600,000 | one text printed twice, which does too | 6 s | | 103 MB |
 | 600,000 | its halves read in the wrong order, which does too | 7 s | | 104 MB |
+| 600,000 | 4% misheard, 5% numbers, with `--numbers` | 150 ms | 290 ms | 36 MB |
+| 600,000 | the same, with half of the words numbers | 410 ms | 1 s | 54 MB |
+| 600,000 | the same, with nothing but numbers, which leaves too few pins | 125 s | | 420 MB |
 
-About 20 of the 64 ms is what the system takes to accept the 56 MB report.
+About 20 of the 64 ms is what the system takes to accept the 56 MB report. With spoken forms, it's the
+spoken words that count. The last book is about 2 million of them, and only 31 different ones.
 
 ## How sure it is
 The proofs cover the runs that finish, and not whether a run could stop with a panic.
 
 **Proved:**
-- **No other alignment has a better score,** and the report's score is that of the alignment that it
-  uses. One step is checked on every run instead: that the walk back through a piece reaches its
-  table's score. The rest is proved:
+- **No other alignment of the spoken texts has a better score,** and the report's score is that of the
+  alignment that it uses. One step is checked on every run instead: that the walk back through a piece
+  reaches its table's score. The rest is proved:
   - Every best alignment has every pin, whatever the draft.
   - The vector code and the wavefront give the edges that a plain loop does, however the table is cut.
   - A table's bytes never wrap, and no alignment beats its score.
-- **When the score allows a choice, the transcript's last word goes to the earliest place in the book.**
+- **When the score allows a choice, the last spoken word goes to the earliest place in the book.**
   If any best alignment pairs that word, the report's does too, and with no later book word.
 - **The report has a line for each word that was found in the book, once and in the order found,**
   with that word's text, offset and timing, down to the bytes of the line. The text is what the word's
   chunk of the book has at that offset.
 - **Times never run backward,** within the report's parts or across them. No word ends before it starts,
   starts before the one before it has ended, or ends after the last heard word does.
-- **A word is marked as estimated unless it's paired with a heard word that has the same key,** and then
-  it isn't marked. A key is a word without the differences that can't be heard. A paired word has
-  exactly the times that were stored for its partner.
-- A book word and a heard word have the same id just if they have the same key.
+- **A word is marked as estimated unless all its spoken words are paired with heard ones that have the
+  same ids, one straight after another,** and then it isn't marked. Such a word has exactly the times
+  that were stored for those, from the first one's start to the last one's end.
+- A book word and a heard word, as written, have the same id just if they have the same key. A key is a
+  word without the differences that can't be heard.
+- The spoken texts have each word's stored entry, or else its number's words, or else the word itself,
+  in order. A number's words follow the rule above. A heard word's time is shared equally among its
+  spoken words. Reading the list, and telling which number a word is, are only tested.
 - Adding a chunk to the transcript loses none of its words, and forgets no bad line.
 - Between them, the report's parts find each passage that's large enough once, and in order.
 - The schedule hands out a tile only after its upper and left neighbors were reported finished, and
@@ -142,19 +185,22 @@ The proofs cover the runs that finish, and not whether a run could stop with a p
 pairs are in order, and every tile of each piece was filled, from its own words and edges.
 
 **Only tested.** The proofs stop at these. Reading and printing are compared with the plain versions in
-src/plain_input.tests and src/plain_report.tests.
+src/plain_input.tests, src/plain_spoken.tests and src/plain_report.tests.
 - Cutting the files into chunks, finding the words in them, and making their keys. So it's only tested
   that each word of the book and of the transcript is found, just once and in order, and that words
   have the same key just if they match.
 - Reading a line's times, refusing a bad line, and that each heard word is stored with its own line's
   times.
+- Reading the list, refusing a bad one, and that the words of entries and numbers get the ids of the
+  words that they match. Also which number a word is, if any.
 - That the lines reach the output whole. It's proved that the writer gets them all in order, and that
   each of its calls writes what it gets or keeps it pending. That the threads' writes keep that order,
   that the last block is written, and that no word needs escaping in JSON are tested.
 - That the other ties follow the rule. They're compared with a search of every alignment on short inputs,
   and with a whole table on longer ones, for many ways of cutting tiles.
 - That the output is the same at any thread count. test/whole_book.py runs real threads on books with
-  pins and on books that are full of ties, and checks the word rules on one of 600,000 words.
+  pins and on books that are full of ties, and checks the word rules on 600,000 words, with and without
+  spoken forms.
 - A passage's kind, line, times and words, and printing the passages.
 - That memory stays small. test/whole_book.py allows 48 MB for a reading of 600,000 words, and 80 MB for
-  200,000 words with no pins. Each is about twice what was measured.
+  one with spoken forms or for 200,000 words with no pins. Each is about twice what was measured.
