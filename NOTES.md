@@ -2,7 +2,7 @@
 
 ## Open questions
 - Does a book of nothing but numbers have to be fast with `--numbers`? It's taken not to. Its spoken text
-  has so few different words that the whole table is filled, which takes two minutes for 600,000 numbers.
+  has so few different words that the whole table is filled, which takes 90 s for 600,000 numbers.
   A book that's 70% numbers still takes under a second.
 
 ## Rules that must always hold

@@ -144,10 +144,10 @@ with the report written to a file. The inputs are synthetic, from bench/make_loa
 | 600,000 | its halves read in the wrong order, which does too | 7 s | | 104 MB |
 | 600,000 | 4% misheard, 5% numbers, with `--numbers` | 150 ms | 290 ms | 36 MB |
 | 600,000 | the same, with half of the words numbers | 410 ms | 1 s | 54 MB |
-| 600,000 | the same, with nothing but numbers, which leaves too few pins | 125 s | | 420 MB |
+| 600,000 | the same, with nothing but numbers, which leaves too few pins | 90 s | | 420 MB |
 
 About 20 of the 64 ms is what the system takes to accept the 56 MB report. With spoken forms, it's the
-spoken words that count. The last book is about 2 million of them, and only 31 different ones.
+spoken words that count. The last book is about 2.5 million of them, and only 31 different ones.
 
 ## How sure it is
 The proofs cover the runs that finish, and not whether a run could stop with a panic.

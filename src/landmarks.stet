@@ -123,26 +123,28 @@ inline fn Index.slot_of(self, phrase: [WordId]) -> Int {
   phrases.scale(hash, u32(@slots.size))
 }
 
-// Keeps as many of the runs as can be, such that their ends rise in the book (patience sorting).
+// Runs whose ends rise in the book. `last` is the index of the last one.
+data Chain { end: Size, words: Size, last: Size }
+
+// Returns the chain that has the most words. Counting runs wouldn't do: spoken numbers share long
+// phrases, so a few dozen short wrong runs could outvote the few long ones of a perfect reading.
 fn longest_rising(runs: [Run]) -> List<Run> {
-  // `ends[n]` is the lowest book word that ends a chain of n + 1 runs, and `places` has each
-  // run's place in the longest chain that it ends.
-  var ends = List<Size>(), places = List<Size>()
-  for run in runs {
-    word = run.end().book
-    if ends.last() is some(last) and word <= last {
-      place = ends.partition_point(end => end < word)
-      ends[place] = word
-      places.push(place)
-    } else {
-      places.push(ends.size)
-      ends.push(word)
-    }
+  // Each chain in `best` has more words than any that ends earlier. `before` has the run before
+  // each one, in the best chain that it ends.
+  var best = List<Chain>(), before = List<Size?>()
+  for last, run in runs {
+    end = run.end().book
+    place = best.partition_point(chain => chain.end < end)
+    words = (best.get(place - 1)?.words else 0) + run.size
+    before.push(best.get(place - 1)?.last)
+    best.remove_range(place, place + best[place..].partition_point(chain => chain.words <= words))
+    best.insert(place, Chain { end, words, last })
   }
 
-  var chain = List<Run>()
-  for i, place in reverse places {
-    if place == ends.size - 1 - chain.size { chain.push(runs[i]) }
+  var chain = List<Run>(), next = best.last()?.last
+  while next is some(index) {
+    chain.push(runs[index])
+    next = before[index]
   }
 
   chain.reverse()

@@ -37,3 +37,8 @@ test "the longest rising chain is kept" {
   runs = [5, 1, 9, 2, 2, 3, 0].list().map(book => Run { start: Pair { book, heard: 0 }, size: 1 })
   expect longest_rising(runs).map(run => run.start.book) == [1, 2, 3]
 }
+
+test "one long run counts for more than many short ones" {
+  short = List.filled_by(20, k => counting(1500 + 8 * k, 1507 + 8 * k)).flatten()
+  expect shown(short + counting(0, 1000)) == [(0, 140, 1000)]
+}

@@ -251,6 +251,16 @@ def test_a_long_book_with_spoken_forms(rng):
         ), word
 
 
+def test_a_perfect_reading_of_numbered_lines(rng):
+    # Spoken numbers share long phrases, which mustn't lead the draft astray. If they do, the whole
+    # table is filled, which takes far more time and memory.
+    book = make_book(600_000, 20_000, rng)
+    book[::10] = map(str, range(0, len(book), 10))
+    write_inputs(book, [" ".join(say_number(int(w))) if w.isdigit() else w for w in book])
+    assert b'"estimated":true' not in run("--numbers")
+    check_memory(80, "--numbers")
+
+
 def test_memory_when_the_whole_table_is_filled(rng):
     # The texts are unrelated, so there are no pins. One bit for each cell would take 5 GB.
     write_inputs(make_book(200_000, 2000, rng), make_book(200_000, 2000, rng))
@@ -267,6 +277,7 @@ if __name__ == "__main__":
         test_more_words_than_two_bytes_can_number,
         test_a_book_as_long_as_war_and_peace,
         test_a_long_book_with_spoken_forms,
+        test_a_perfect_reading_of_numbered_lines,
         test_memory_when_the_whole_table_is_filled,
     ]:
         test(random.Random(1))
