@@ -1,9 +1,9 @@
 # Notes
 
 ## Open questions
-- Does a book of nothing but numbers have to be fast with `--numbers`? It's taken not to. Its spoken text
-  has so few different words that the whole table is filled, which takes 90 s for 600,000 numbers.
-  A book that's 70% numbers still takes under a second.
+- Should `--min-highlight` hold a word after the next one has started? It's taken not to, since rule 4
+  forbids it and rule 8 forbids starting the next one later. So a short word with no pause after it
+  still flickers. Mending that would take two words lit at once, or a change to rule 8.
 
 ## Rules that must always hold
 A word's *spoken form* comes from `--spoken` or `--numbers`. The *spoken texts* are the book and the
@@ -16,10 +16,14 @@ transcript with each such word replaced by its form. With neither option, they'r
    before it has ended.
 5. A word is marked as estimated unless the narrator was heard to say that very word at that time, in
    the spoken transcript. A word with a spoken form is marked unless all of that form was heard,
-   unbroken, at just that time.
+   unbroken, at just that time. For a word that `--min-highlight` holds, that's its time before it's held.
 6. A whole book fits in a small memory, because the table itself is never kept.
 7. When the score allows a choice, the last spoken word of my recording goes to the earliest place in
    the book.
+8. Holding a word never changes when it lights up, and never shortens it.
+9. No word is held past the end of the transcript's last word.
+10. The score, the passages and which words are estimated are the same with `--min-highlight` as
+    without it.
 
 ## Other rules
 - A transcript's times are rounded to the nearest millisecond, and can't be over 9 trillion seconds,
