@@ -2,9 +2,12 @@
 must only panic explicitly
 
 import ./alignment { Alignment, Run, WordId, has_one_run, is_run_of, partner_of, run_of }
-import ./span { Span, Spans, share }
+import ./span { Millis, Span, Spans, share }
 
 pub data Timing { span: Span, is_estimated: Bool }
+
+// The milliseconds that a short word is held for.
+pub type MinHighlight = Int where 0 <= it <= 10_000
 
 // Times the book words from `first` up to `end`. A paired word gets its partner's span. Skipped
 // words share the time between the pairs around them.
@@ -100,6 +103,16 @@ pub fn join(parts: [Timing], first: Size, aligned: Alignment) -> Timing {
   }
 
   Timing { span: Span { start, end }, is_estimated: is_broken }
+}
+
+// Keeps each word lit for `least` in all, but only until the next one starts. The last of them is
+// held no later than `limit`.
+pub fn hold(edit timings: [Timing], least: MinHighlight, limit: Millis) {
+  for i in 0..timings.size {
+    Span { start, end } = timings[i].span
+    next = timings.get(i + 1)?.span.start else limit
+    timings[i].span = Span { start, end: max(end, min(start + least, next)) }
+  }
 }
 
 // The book words from `first` up to `end` are paired with matching words that were heard one
