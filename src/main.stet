@@ -10,6 +10,7 @@ import ./chunks { Cuts }
 import ./forms { Forms }
 import ./output
 import ./report
+import ./timing { MinHighlight }
 import ./transcript { Lines, Transcript }
 import ./vocabulary { Vocabulary }
 
@@ -24,6 +25,8 @@ data Options {
   min_passage: Count = 3,  // list the passages that have at least N unmatched words
   spoken: cli.File?,       // match words by the spoken forms in FILE, such as Mr. = mister
   numbers: Bool,           // match numbers up to 999999 by how they're spoken in English
+  // keep a short word lit for MS milliseconds in all, unless the next one starts sooner
+  min_highlight: MinHighlight = 0,
 }
 
 Options is cli.Cli {
@@ -32,6 +35,7 @@ Options is cli.Cli {
   threads as "-j --threads N"
   min_passage as "--min-passage N"
   spoken as "--spoken FILE"
+  min_highlight as "--min-highlight MS"
 }
 
 // The ways that a run can fail. Each one holds the message for the user.
@@ -96,7 +100,9 @@ fn run(options: Options) {
   spoken_forms = read_forms(options.spoken, options.numbers)
   written = read_book(options.book, spoken_forms.vocabulary)
   narration = read_transcript(options.transcript, written.vocabulary)
-  result = report.build(written, narration, spoken_forms, threads, options.min_passage)
+  result = report.build(
+    written, narration, spoken_forms, threads, options.min_passage, options.min_highlight,
+  )
   output.print(result) catch e {
     fail Failure.write_failed("the output is incomplete: {e.text()}")
   }

@@ -13,7 +13,7 @@ import ./passages { Passage, Reading }
 import ./paths { Texts }
 import ./span { Millis, Spans }
 import ./spoken { Spoken }
-import ./timing { Timing }
+import ./timing { MinHighlight, Timing }
 import ./transcript { Transcript }
 import ./vocabulary { not_in_book }
 import ./walk { Tiling }
@@ -44,6 +44,7 @@ pub type Report {
   aligned: Alignment,
   score: Int,
   min_passage: Int,
+  min_highlight: MinHighlight,
 }
   claim @to_say.written == @book.ids and @said.written == @narration.ids
   claim @to_say.follows(@forms, @book.vocabulary.names)
@@ -70,6 +71,7 @@ pub fn build(
   forms: Forms,
   threads: Int,
   min_passage: Int,
+  min_highlight: MinHighlight,
 ) -> Report {
   require threads > 0
   proved require book.is_numbered_from(forms.vocabulary.names)
@@ -80,7 +82,18 @@ pub fn build(
   aligned = aligner.align(to_say.ids(), said.ids(), Tiling { threads })
   score = add_up(aligned, to_say.ids(), said.ids())
   shares = if said.is_as_written() { none } else { some(said.share(narration.spans)) }
-  Report { book, narration, forms, to_say, said, shares, aligned, score, min_passage }
+  Report {
+    book,
+    narration,
+    forms,
+    to_say,
+    said,
+    shares,
+    aligned,
+    score,
+    min_passage,
+    min_highlight,
+  }
 }
 
 fn add_up(aligned: Alignment, book: [WordId], heard: [WordId]) -> Int {
@@ -163,7 +176,7 @@ pub fn write_ending<E>(all_passages: [u8], add: fn([u8]) fails E) {
 fn Report.time_words(self, first: Size, end: Size) -> List<Timing> {
   require first <= end <= @book.ids.size
   claim result.size == end - first
-  claim every i, timed in result { @row(first + i).has_timing(timed) }
+  claim every i, timed in result { @unheld_row(first + i).has_timing(timed) }
 
   (start, stop) = (@to_say.first(first), @to_say.first(end))
   timings = timing.time_words(@aligned, @to_say.ids(), @said.ids(), @spans(), start, stop)
@@ -172,6 +185,23 @@ fn Report.time_words(self, first: Size, end: Size) -> List<Timing> {
     (from, to) = (@to_say.first(first + i), @to_say.first(first + i + 1))
     timing.join(timings[from - start..to - start], from, @aligned)
   })
+}
+
+// Times those words as they're lit, with the short ones held.
+fn Report.light_words(self, first: Size, end: Size) -> List<Timing> {
+  require first <= end <= @book.ids.size
+  claim result.size == end - first
+  claim every i, timed in result { @row(first + i).has_timing(timed) }
+
+  var timings = @time_words(first, end)
+  limit = if end < @book.ids.size {
+    @time_words(end, end + 1)[0].span.start
+  } else {
+    @narration.spans.last_end()
+  }
+
+  timing.hold(edit timings, @min_highlight, limit)
+  timings
 }
 
 // Most lines are a little shorter than this.
@@ -184,7 +214,7 @@ const after_word = 64 + 3 * decimals.max_size + 16
 simd fn Report.write_words(self, first: Size, end: Size, edit out: List<u8>) {
   claim out == old out + @lines(first, end)
 
-  timings = @time_words(first, end)
+  timings = @light_words(first, end)
   offsets = @book.offsets.unpack(first, end)
   var speller = @book.speller(first), bytes = Decimals.new(), millis = Decimals.new(), at = out.size
   out.grow_by(line_size * timings.size, 0)

@@ -9,11 +9,12 @@ fn text_of(
   part_size: Size = usual_part_size,
   list: Str = "",
   with_numbers: Bool = false,
+  min_highlight: MinHighlight = 0,
 ) -> Text {
   all = forms.parse(list, with_numbers)
   book = samples.book_of(book_text, known: all.vocabulary)
   narration = samples.transcript_of(heard, book.vocabulary)
-  report = build(book, narration, all, 2, 1)
+  report = build(book, narration, all, 2, 1, min_highlight)
   parts = report.parts(part_size)
   var text = parts.flat_map(((first, end)) => report.words(first, end))
   held = parts.flat_map(((first, end)) => report.passages(first, end))

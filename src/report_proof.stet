@@ -7,6 +7,13 @@ pub spec data Row { text: List<u8>, offset: Int, start_ms: Int, end_ms: Int, is_
 pub spec fn Report.size(self) -> Int { @book.ids.size }
 
 pub spec fn Report.row(self, word: Int) -> Row {
+  unheld = @unheld_row(word)
+  limit = if word + 1 < @size() { @unheld_row(word + 1).start_ms } else { @narration.spans.end() }
+  Row { ..unheld, end_ms: max(unheld.end_ms, min(unheld.start_ms + @min_highlight, limit)) }
+}
+
+// What it would say without `--min-highlight`.
+pub spec fn Report.unheld_row(self, word: Int) -> Row {
   (first, end) = (@to_say.place(word), @to_say.place(word + 1))
   Row {
     text: @book.spellings.words.get(word)?.text else [],
@@ -97,7 +104,7 @@ pub proof fn Report.ids_follow_names(self, word: Int, heard: Int) {
 }
 
 // A word that isn't marked was really said: all of its spoken form, unbroken, and at exactly the
-// time that the report gives.
+// time that the report gives, before any hold.
 pub proof fn Report.unmarked_words_were_said(self, word: Int) {
   require 0 <= word < @size(), not @row(word).is_estimated
 
@@ -106,14 +113,14 @@ pub proof fn Report.unmarked_words_were_said(self, word: Int) {
     j + form.size <= @said.ids().size
       and (every k, id in form { id != not_in_book and @said.ids()[j + k] == id })
       and @spans().time(2 * j) == @row(word).start_ms
-      and @spans().time(2 * (j + form.size) - 1) == @row(word).end_ms
+      and @spans().time(2 * (j + form.size) - 1) == @unheld_row(word).end_ms
   }
 
   claim if @forms.is_empty() {
     any j, said in @narration.words() {
       said.name == @book.spellings.words[word].name
         and @narration.spans.time(2 * j) == @row(word).start_ms
-        and @narration.spans.time(2 * j + 1) == @row(word).end_ms
+        and @narration.spans.time(2 * j + 1) == @unheld_row(word).end_ms
     }
   }
 }

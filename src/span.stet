@@ -110,6 +110,13 @@ pub fn Spans.between(self, first: Size, end: Size) -> Span {
   }
 }
 
+// Returns the end of the last word, or 0 if there's none.
+pub fn Spans.last_end(self) -> Millis {
+  claim result == @end()
+
+  @between(@size(), @size()).end
+}
+
 pub spec fn Spans.has(self, index: Int, span: Span) -> Bool {
   0 <= index < @size() and @time(2 * index) == span.start and @time(2 * index + 1) == span.end
 }
