@@ -71,6 +71,7 @@ pub fn report(
   min_passage: Int,
   list: Str = "",
   with_numbers: Bool = false,
+  min_highlight: Int = 0,
 ) -> Text {
   (book, narration) = (plain_input.split(book_text), plain_input.parse(transcript_text))
   to_say = say_all(book.map(word => word.text), list, with_numbers)
@@ -85,7 +86,7 @@ pub fn report(
   aligned = walk.align_last(book_ids, heard_ids, Tiling { threads: 1 })
   pairs = models.pairs_of(aligned)
   timings = time_words(pairs, book_ids, heard_ids, spans)
-  timed_words = List.filled_by(book.size, i => {
+  var timed_words = List.filled_by(book.size, i => {
     (first, end) = (to_say.count(said => said.word < i), to_say.count(said => said.word <= i))
     matches = pairs.filter(pair => {
       to_say[pair.book].word == i and to_say[pair.book].key == heard[pair.heard].key
@@ -100,6 +101,15 @@ pub fn report(
         or matches[matches.size - 1].heard - matches[0].heard >= matches.size,
     }
   })
+
+  // A short word stays lit, but not once a later word is, or the recording has stopped.
+  for i in 0..book.size {
+    (start, end) = (timed_words[i].start_ms, timed_words[i].end_ms)
+    if end - start >= min_highlight { continue }
+    stops = timed_words[i + 1..].map(later => later.start_ms) + [recording_end(narration.spans)]
+    timed_words[i].end_ms =
+      stops.first_where(stop => stop < start + min_highlight) else (start + min_highlight)
+  }
 
   to_check = passages.find(aligned, book_ids, heard_ids, min_passage, 0, to_say.size)
     .map(passage => {

@@ -156,3 +156,40 @@ test "two passages may share a word" {
 test "a skip inside a heard number takes in that number" {
   expect passages_with_numbers("one hundred and five geese", "105 geese") == [(2, 1, "and", "105")]
 }
+
+test "with short words held, the parts make up the plain version's report" (
+  seed: u64,
+  size: u8,
+  least: MinHighlight,
+  with_numbers: Bool,
+) {
+  var rng = random.new(seed)
+  book = samples.book(rng.below(30), edit rng)
+  heard = samples.transcript(rng.below(30), 1_000_000_000, edit rng)
+  expect text_of(book, heard, size % 8 + 1, "", with_numbers, least)
+    == plain_report.report(book, heard, 1, "", with_numbers, least)
+}
+
+test "holding words changes nothing but their ends, and no two are lit at once" (
+  seed: u64,
+  size: u8,
+  least: MinHighlight,
+) {
+  var rng = random.new(seed)
+  (words, heard) = reading_with_forms(edit rng)
+  book = words.join("\n")
+  text = text_of(book, heard, size % 8 + 1, short_list, true, least)
+  expect text == plain_report.report(book, heard, 1, short_list, true, least)
+
+  held = json.decode<Decoded>(text)
+  unheld = json.decode<Decoded>(text_of(book, heard, usual_part_size, short_list, true))
+  expect held.score == unheld.score and held.passages == unheld.passages
+  expect held.words.size == unheld.words.size
+  recording_end = max(1000 * (heard.lines().size - 1) + 701, 0)
+  for i, word in held.words {
+    expect Word { ..word, end_ms: unheld.words[i].end_ms } == unheld.words[i]
+    expect unheld.words[i].end_ms
+      <= word.end_ms
+      <= (held.words.get(i + 1)?.start_ms else recording_end)
+  }
+}
