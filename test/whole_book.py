@@ -95,6 +95,20 @@ def check_passages(report, book, heard):
     assert not any(all(to_check[i : i + 3]) for i in range(len(book) - 2))
 
 
+def check_holding(report, heard, least, *options):
+    """Only the ends differ from those of the report that was made with no word held."""
+    options = ["--min-highlight", str(least), *options]
+    output = run(*options)
+    assert run("--threads", "1", *options) == output
+    held = json.loads(output)
+    assert (held["score"], held["passages"]) == (report["score"], report["passages"])
+    assert len(held["words"]) == len(report["words"])
+    stops = [word["start_ms"] for word in report["words"][1:]] + [400 * len(heard) - 100]
+    for word, unheld, stop in zip(held["words"], report["words"], stops):
+        end = max(unheld["end_ms"], min(unheld["start_ms"] + least, stop))
+        assert word == dict(unheld, end_ms=end), word
+
+
 def best_score(book, heard):
     """Gotoh's algorithm as it's usually written, on whole scores."""
     best = [0] + [-5] * len(heard)
@@ -180,6 +194,8 @@ def test_a_book_as_long_as_war_and_peace(rng):
     words = report["words"]
     check_rules(words, book, heard)
     check_passages(report, book, heard)
+    check_holding(report, heard, 10_000)
+    check_memory(48, "--min-highlight", "10000")
 
     # A tie may give the start of a retake to an earlier take, so only nearly all will be exact.
     exact = sum(words[at]["start_ms"] == 400 * j for at, j in takes.items())
@@ -229,10 +245,12 @@ def test_a_long_book_with_spoken_forms(rng):
     print(f"with spoken forms, that took {time.monotonic() - start:.2f} s")
     assert run("--threads", "1", *options) == output
     check_memory(80, *options)
+    report = json.loads(output)
+    check_holding(report, heard, 350, *options)
 
     # The same texts, spelled out here, need neither option.
     write_inputs([part for word in book for part in say(word)], [" ".join(say(w)) for w in heard])
-    report, spelled = json.loads(output), json.loads(run())
+    spelled = json.loads(run())
     assert report["score"] == spelled["score"]
     assert [(each["kind"], each["start_ms"], each["end_ms"]) for each in report["passages"]] == [
         (each["kind"], each["start_ms"], each["end_ms"]) for each in spelled["passages"]
