@@ -76,6 +76,7 @@ pub fn build(
   require threads > 0
   proved require book.is_numbered_from(forms.vocabulary.names)
     and narration.is_from(book.vocabulary)
+  claim result.min_highlight == min_highlight
 
   to_say = Spoken.new(book.ids, book.spellings, book.vocabulary, forms)
   said = Spoken.new(narration.ids, narration.spellings, book.vocabulary, forms)

@@ -96,6 +96,38 @@ pub proof fn Report.times_never_run_backward(self, word: Int) {
   timing.never_runs_backward_over(first, last, @aligned, @spans())
 }
 
+// Holding changes nothing of a word but its end, and never shortens it.
+pub proof fn Report.holding_only_delays_ends(self, word: Int) {
+  require 0 <= word < @size()
+
+  (held, without) = (@row(word), Report { ..self, min_highlight: 0 }.row(word))
+  claim without == @unheld_row(word)
+  claim held == Row { ..without, end_ms: held.end_ms } and without.end_ms <= held.end_ms
+
+  timing.never_runs_backward_over(
+    @to_say.place(word),
+    @to_say.place(word + 1) - 1,
+    @aligned,
+    @spans(),
+  )
+}
+
+// A word that lasts long enough is left alone. Any other is lit for just that long, unless the
+// next word starts sooner or the recording ends.
+pub proof fn Report.short_words_are_held(self, word: Int) {
+  require 0 <= word < @size()
+
+  (held, unheld) = (@row(word), @unheld_row(word))
+  stop = if word + 1 < @size() { @row(word + 1).start_ms } else { @narration.spans.end() }
+  claim if unheld.end_ms - unheld.start_ms >= @min_highlight {
+    held == unheld
+  } else {
+    held.end_ms == min(held.start_ms + @min_highlight, stop)
+  }
+
+  @times_never_run_backward(word)
+}
+
 // A book word and a heard word have the same id just if they have the same name.
 pub proof fn Report.ids_follow_names(self, word: Int, heard: Int) {
   require 0 <= word < @size(), 0 <= heard < @narration.ids.size

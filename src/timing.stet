@@ -108,11 +108,24 @@ pub fn join(parts: [Timing], first: Size, aligned: Alignment) -> Timing {
 // Keeps each word lit for `least` in all, but only until the next one starts. The last of them is
 // held no later than `limit`.
 pub fn hold(edit timings: [Timing], least: MinHighlight, limit: Millis) {
+  claim every i, timing in timings { timing == held(old timings, i, least, limit) }
+
   for i in 0..timings.size {
+    invariant timings[i..] == (old timings)[i..]
+    invariant every done in 0..i { timings[done] == held(old timings, done, least, limit) }
+
     Span { start, end } = timings[i].span
     next = timings.get(i + 1)?.span.start else limit
     timings[i].span = Span { start, end: max(end, min(start + least, next)) }
   }
+}
+
+spec fn held(timings: [Timing], i: Size, least: MinHighlight, limit: Millis) -> Timing {
+  require i < timings.size
+
+  Span { start, end } = timings[i].span
+  next = if i + 1 < timings.size { timings[i + 1].span.start } else { limit }
+  Timing { ..timings[i], span: Span { start, end: max(end, min(start + least, next)) } }
 }
 
 // The book words from `first` up to `end` are paired with matching words that were heard one
