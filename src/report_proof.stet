@@ -190,3 +190,9 @@ proof fn Report.parts_are_ranges(self, parts: [(Size, Size)], ranges: [(Size, Si
     @parts_are_ranges(parts[..parts.size - 1], ranges[..parts.size - 1])
   }
 }
+
+// Holding words doesn't change a byte of the passages.
+pub proof fn Report.holding_leaves_passages(self, first: Size, end: Size) {
+  require first <= end <= @size()
+  claim @passages(first, end) == Report { ..self, min_highlight: 0 }.passages(first, end)
+}
