@@ -111,9 +111,6 @@ pub fn hold(edit timings: [Timing], least: MinHighlight, limit: Millis) {
   claim every i, timing in timings { timing == held(old timings, i, least, limit) }
 
   for i in 0..timings.size {
-    invariant timings[i..] == (old timings)[i..]
-    invariant every done in 0..i { timings[done] == held(old timings, done, least, limit) }
-
     Span { start, end } = timings[i].span
     next = timings.get(i + 1)?.span.start else limit
     timings[i].span = Span { start, end: max(end, min(start + least, next)) }
