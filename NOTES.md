@@ -35,6 +35,8 @@ transcript with each such word replaced by its form. With neither option, they'r
 - A transcript's blank lines are ignored, and so are the times of a line whose text has no word, such
   as `♪`. A line with no text at all is refused.
 - Chapters whose clocks each start at zero are refused like any times that run backward, and not repaired.
+- A word may be held on through extra speech or a retake. Only the book's next word, or the transcript's
+  end, stops it early.
 - If an earlier take of a retake gets the highlight, the highlight waits through the later ones.
 - Two transcript lines may start at the same time. The first one then lasts no time.
 - Soft hyphens, joiners and other invisible characters don't split a word, and don't count in a match.

@@ -7,6 +7,7 @@ each word, and which passages a person should check: skips, retakes, misheard wo
     tmp/readalong demo/book.txt demo/transcript.txt
     tmp/readalong --threads 2 --min-passage 5 demo/book.txt demo/transcript.txt > tmp/report.json
     tmp/readalong --numbers --spoken spoken.txt book.txt transcript.txt
+    tmp/readalong --min-highlight 200 demo/book.txt demo/transcript.txt
 
 It uses every core unless `--threads` says fewer. It exits with 1 for a bad line in the transcript or
 the list, with 2 for a wrong option or a file that can't be read as UTF-8, and with 3 if output was
@@ -83,6 +84,21 @@ that index is one past the last word, and the line is the last word's. Its times
 before it to the match after it. Three matches in a row end a passage, and it's listed if it has at
 least `--min-passage` unmatched words in the book or in the transcript, which is 3 by default.
 
+## Holding short words
+A narrator says "a" in about 70 ms, which is too quick for a child to find. With **`--min-highlight MS`**,
+a word that would be lit for less than MS milliseconds is *held*: its `end_ms` moves later, up to MS
+after its `start_ms`. So with 200, an "a" heard from 1000 to 1070 is lit from 1000 to 1200. MS is a
+whole number from 0 to 10000, and the default of 0 holds nothing.
+
+- A hold stops where the book's next word starts, since only one word is lit at a time. So a word with
+  no pause after it gains nothing. Nor does one just before a skipped word, which has that pause.
+- No word is held past the end of the transcript's last word.
+- Estimated words are held too, and so is a word that lasts no time.
+- A word with a spoken form is measured and held as a whole.
+
+Nothing else changes. The starts, the score, which words are estimated, and the passages with their
+times are the same as without the option.
+
 ## The best alignment
 | | Score |
 |-|-:|
@@ -148,6 +164,7 @@ with the report written to a file. The inputs are synthetic, from bench/make_loa
 
 About 20 of the 64 ms is what the system takes to accept the 56 MB report. With spoken forms, it's the
 spoken words that count. The last book is about 2.5 million of them, and only 31 different ones.
+`--min-highlight` makes no measurable difference to time or memory.
 
 ## How sure it is
 The proofs cover the runs that finish, and not whether a run could stop with a panic.
@@ -165,10 +182,14 @@ The proofs cover the runs that finish, and not whether a run could stop with a p
   with that word's text, offset and timing, down to the bytes of the line. The text is what the word's
   chunk of the book has at that offset.
 - **Times never run backward,** within the report's parts or across them. No word ends before it starts,
-  starts before the one before it has ended, or ends after the last heard word does.
+  starts before the one before it has ended, or ends after the last heard word does, even if it's held.
+- **A short word is lit for just `--min-highlight`,** unless the next word starts or the recording ends
+  sooner, and then it's lit until that. A word that lasts long enough is left alone.
+- **Holding never changes when a word lights up, and never shortens it.** Given the alignment, it
+  doesn't change the passages or which words are estimated either.
 - **A word is marked as estimated unless all its spoken words are paired with heard ones that have the
   same ids, one straight after another,** and then it isn't marked. Such a word has exactly the times
-  that were stored for those, from the first one's start to the last one's end.
+  that were stored for those, from the first one's start to the last one's end, before any hold.
 - A book word and a heard word, as written, have the same id just if they have the same key. A key is a
   word without the differences that can't be heard.
 - The spoken texts have each word's stored entry, or else its number's words, or else the word itself,
@@ -201,6 +222,8 @@ src/plain_input.tests, src/plain_spoken.tests and src/plain_report.tests.
 - That the output is the same at any thread count. test/whole_book.py runs real threads on books with
   pins and on books that are full of ties, and checks the word rules on 600,000 words, with and without
   spoken forms.
+- Reading `--min-highlight`, and that the aligner, which isn't told of it, settles ties the same way
+  with it as without.
 - A passage's kind, line, times and words, and printing the passages.
 - That memory stays small. test/whole_book.py allows 48 MB for a reading of 600,000 words, and 80 MB for
   one with spoken forms or for 200,000 words with no pins. Each is about twice what was measured.
