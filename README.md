@@ -109,14 +109,18 @@ times are the same as without the option.
 
 The score comes first. Among the alignments with the best score, ties are settled in two steps:
 1. If any of them pairs the transcript's last word, as a match or as a misheard word, it's paired with
-   the earliest book word that any of them pairs it with. So a recording of one chapter ends in that
-   chapter, even if the book ends with the same words.
+   the earliest book word that any of them pairs it with. So a clean recording of one chapter ends in
+   that chapter, even if the book ends with the same words.
 2. The rest is settled from the end backward. At each step a pair comes before a skipped word, and that
    before an extra word. So when the narrator repeats a phrase, the last take gets the highlight, unless
    an earlier one was heard better.
 
 The words alone can't show which copy of a refrain was read, so the first step is a guess. A recording
 of just the refrain goes to the earliest copy that scores best, whichever one the narrator meant.
+
+That step only settles ties. If a word is dropped near a chapter's end, and the book ends with the words
+that follow it, one long skip scores better than two. Those words then light up on the book's last page,
+and aren't marked as estimated. A chapter's first words can go to the first page in the same way.
 
 ## How it works
 Most of the table can't matter, and is left out. A quick draft follows the narrator through the book.
@@ -167,63 +171,56 @@ spoken words that count. The last book is about 2.5 million of them, and only 31
 `--min-highlight` makes no measurable difference to time or memory.
 
 ## How sure it is
-The proofs cover the runs that finish, and not whether a run could stop with a panic.
+The proofs cover the runs that finish, and not whether a run could stop with a panic. They start from
+the words and times as they were read. Reading the files and the options is only tested, and so is
+deciding which words match.
 
 **Proved:**
-- **No other alignment of the spoken texts has a better score,** and the report's score is that of the
-  alignment that it uses. One step is checked on every run instead: that the walk back through a piece
-  reaches its table's score. The rest is proved:
-  - Every best alignment has every pin, whatever the draft.
-  - The vector code and the wavefront give the edges that a plain loop does, however the table is cut.
-  - A table's bytes never wrap, and no alignment beats its score.
+- **No other alignment of the spoken texts has a better score,** and the report gives the score of the
+  alignment that it uses. Leaving out parts of the table, and cutting the rest into tiles, can't change
+  that. This rests on three things that are checked on every run, which are listed below.
 - **When the score allows a choice, the last spoken word goes to the earliest place in the book.**
   If any best alignment pairs that word, the report's does too, and with no later book word.
-- **The report has a line for each word that was found in the book, once and in the order found,**
-  with that word's text, offset and timing, down to the bytes of the line. The text is what the word's
-  chunk of the book has at that offset.
-- **Times never run backward,** within the report's parts or across them. No word ends before it starts,
-  starts before the one before it has ended, or ends after the last heard word does, even if it's held.
-- **A short word is lit for just `--min-highlight`,** unless the next word starts or the recording ends
-  sooner, and then it's lit until that. A word that lasts long enough is left alone.
-- **Holding never changes when a word lights up, and never shortens it.** Given the alignment, it
+- **Every word that was read from the book has one line in the report,** in order and as written, with
+  its offset and its times.
+- **Times never run backward.** No word ends before it starts, starts before the one before it has
+  ended, or ends after the transcript's last word does, even if it's held.
+- **A short word is lit for just `--min-highlight`,** unless the book's next word starts or the
+  transcript's last word ends sooner, and then it's lit until that. A long enough word is left alone.
+- **Holding never changes when a word lights up, and never shortens it.** For the same alignment, it
   doesn't change the passages or which words are estimated either.
-- **A word is marked as estimated unless all its spoken words are paired with heard ones that have the
-  same ids, one straight after another,** and then it isn't marked. Such a word has exactly the times
-  that were stored for those, from the first one's start to the last one's end, before any hold.
-- A book word and a heard word, as written, have the same id just if they have the same key. A key is a
-  word without the differences that can't be heard.
-- The spoken texts have each word's stored entry, or else its number's words, or else the word itself,
-  in order. A number's words follow the rule above. A heard word's time is shared equally among its
-  spoken words. Reading the list, and telling which number a word is, are only tested.
-- Adding a chunk to the transcript loses none of its words, and forgets no bad line.
-- Between them, the report's parts find each passage that's large enough once, and in order.
-- The schedule hands out a tile only after its upper and left neighbors were reported finished, and
-  never says to wait while a tile is ready.
-- span.stet, timeline.stet, timing.stet and transcript.stet have no index or sum of their own that can
-  fail, apart from counts.
+- **A word is marked as estimated unless all its spoken words are paired with matching ones that were
+  heard one straight after another.** If they are, it isn't marked, and it lasts from the first one's
+  start to the last one's end, before any hold.
+- **Spoken forms replace their words, in order,** and a word's own entry wins over the rule for numbers.
+  Numbers are put into words by the rule above. A heard word's time is shared equally among its spoken
+  words.
+- **Each passage that's large enough is found once, and in order.**
+- The transcript is read in chunks, and joining one to the rest loses no word and forgets no bad line.
+- A tile is handed out only after its upper and left neighbors have finished, and a thread that asks for
+  one is never told to wait while one is ready.
+- No index or sum in span.stet, timeline.stet, timing.stet or transcript.stet can go out of range, apart
+  from counters.
 
-**Checked on every run:** each piece's score, added up afresh, equals the best score in its table. The
-pairs are in order, and every tile of each piece was filled, from its own words and edges.
+**Checked on every run,** which stops with a panic if one fails:
+- Each piece's alignment, scored afresh, has the best score in that piece's table.
+- Its pairs are in order.
+- Every tile of the piece was filled, from its own words and edges.
 
-**Only tested.** The proofs stop at these. Reading and printing are compared with the plain versions in
-src/plain_input.tests, src/plain_spoken.tests and src/plain_report.tests.
-- Cutting the files into chunks, finding the words in them, and making their keys. So it's only tested
-  that each word of the book and of the transcript is found, just once and in order, and that words
-  have the same key just if they match.
-- Reading a line's times, refusing a bad line, and that each heard word is stored with its own line's
-  times.
-- Reading the list, refusing a bad one, and that the words of entries and numbers get the ids of the
-  words that they match. Also which number a word is, if any.
-- That the lines reach the output whole. It's proved that the writer gets them all in order, and that
-  each of its calls writes what it gets or keeps it pending. That the threads' writes keep that order,
-  that the last block is written, and that no word needs escaping in JSON are tested.
+**Only tested.** Reading and printing are compared with the plain versions in src/plain_input.tests,
+src/plain_spoken.tests and src/plain_report.tests.
+- That each word of the book and of the transcript is found, just once and in order, and that words
+  match just when the rules under Input say so.
+- Reading a line's times, refusing a bad line, and that each heard word gets its own line's times.
+- Reading the list, refusing a bad one, and which words an entry serves.
+- Which number a word is, if any, and the English names that numbers are built from, such as "six".
+- That the report reaches the output whole and in order, and that no word needs escaping in JSON.
 - That the other ties follow the rule. They're compared with a search of every alignment on short inputs,
   and with a whole table on longer ones, for many ways of cutting tiles.
 - That the output is the same at any thread count. test/whole_book.py runs real threads on books with
   pins and on books that are full of ties, and checks the word rules on 600,000 words, with and without
   spoken forms.
-- Reading `--min-highlight`, and that the aligner, which isn't told of it, settles ties the same way
-  with it as without.
+- That ties are settled the same way with `--min-highlight` as without it. The aligner isn't told of it.
 - A passage's kind, line, times and words, and printing the passages.
 - That memory stays small. test/whole_book.py allows 48 MB for a reading of 600,000 words, and 80 MB for
   one with spoken forms or for 200,000 words with no pins. Each is about twice what was measured.
