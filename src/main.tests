@@ -536,3 +536,42 @@ test "a --min-highlight that isn't a whole number from 0 to 10000 exits with 2" 
     expect ran.exit_code == 2 and ran.stdout == "" and ran.stderr.contains("min-highlight")
   })
 }
+
+test "a <sil> after each word isn't speech" with scenarios {
+  lines = """
+    0.0 0.4 pip
+    0.4 0.5 <sil>
+    0.5 0.9 heard
+    0.9 1.0 <sil>
+    1.0 1.4 music
+    1.4 1.5 <sil>
+    1.5 1.9 and
+    1.9 2.0 <sil>
+    2.0 2.4 ran
+    2.4 2.5 <sil>
+    2.5 2.9 home
+    2.9 3.0 <sil>
+    """
+  expected = """
+    score 24
+    Pip 0-400 heard 500-900 music 1000-1400 and 1500-1900 ran 2000-2400 home 2500-2900
+    """
+  check_lines("Pip heard music and ran home.\n", lines, expected, "")
+}
+
+test "a tag counts as a space, unless it's unk or is in the book" with scenarios {
+  lines = """
+    0 0.8 she loved
+    1 3 [music]
+    3 3.4 <breath>then [door slams]
+    3.5 3.9 <UNK>
+    4 5.2 ran[noise]far <away
+    """
+  expected = """
+    score 17
+    She 0-400 loved 400-800 music~ 800-3000 Then 3000-3400 Pip~ 3500-3900 ran 4000-4400
+    far 4400-4800 away 4800-5200
+    misheard line 1 800-4000 music Then Pip/then UNK
+    """
+  check_lines("She loved music. [Then] Pip ran far away.\n", lines, expected, "--min-passage 1")
+}
