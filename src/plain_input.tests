@@ -138,7 +138,30 @@ fn parse_entry(line: Str) -> Entry {
     if not unicode.trim(after else "").is_empty() { fail Problem.odd_line_end }
   }
 
-  Entry { span: Span { start, end }, words: split(said).map(word => word.text) }
+  heard = between_tags(said).flat_map(part => split(part).map(word => word.text))
+  Entry { span: Span { start, end }, words: heard }
+}
+
+// Returns the parts of a line's text that its tags leave. An `unk` stays in.
+fn between_tags(said: Str) -> List<Str> {
+  var parts = List<Str>(), from: Size = 0, at: Size = 0
+  while at < said.size {
+    closer = match said[at] {
+      '<' => said.bytes[at..].find('>')
+      '[' => said.bytes[at..].find(']')
+      else => none
+    }
+
+    end = at + (closer else 0) + 1
+    if closer is not none and said[at + 1..end - 1].lower_ascii() != "unk" {
+      parts.push(said[from..at])
+      from = end
+    }
+
+    at = end
+  }
+
+  parts + [said[from..]]
 }
 
 const other_line_ends: List<Text> = ["\r", "\u{b}", "\u{c}", "\u{85}", "\u{2028}", "\u{2029}"]

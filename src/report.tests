@@ -193,3 +193,22 @@ test "holding words changes nothing but their ends, and no two are lit at once" 
       <= (held.words.get(i + 1)?.start_ms else recording_end)
   }
 }
+
+test "a line of only tags changes nothing, wherever it's added" (
+  seed: u64,
+  start: u16,
+  length: u16,
+  with_numbers: Bool,
+) {
+  var rng = random.new(seed)
+  book = samples.book(rng.below(30), edit rng)
+  heard = samples.transcript(rng.below(30), 1_000_000_000, edit rng).replace("\u{feff}", "")
+  var lines = heard.split('\n').map(line => copy line)
+  lines.insert(
+    rng.below(lines.size + 1),
+    "{start}.0 {Int(start) + length}.0 {samples.only_tags(edit rng)}",
+  )
+
+  expect text_of(book, lines.join("\n"), 8, "", with_numbers, 10_000)
+    == text_of(book, heard, 8, "", with_numbers, 10_000)
+}

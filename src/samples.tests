@@ -74,6 +74,39 @@ const marks: List<Text> = [
   "\r",
 ]
 
+const tags: List<Text> = [
+  "<sil>",
+  "</s>",
+  "[cat]",
+  "[The cat]",
+  "<7>",
+  "<>",
+  "[♪ 小猫]",
+  "<a [cat>",
+  "[a> cat]",
+  "<<unk>",
+  "[<unk>]",
+  "<unknown>",
+  "[ unk ]",
+]
+
+// Returns a line's text that has only tags, none of which is `unk`.
+pub fn only_tags(edit rng: random.Rng) -> Text {
+  List.filled_by(1 + rng.below(3), _ => copy pick(tags, edit rng)).join(" ".repeat(rng.below(2)))
+}
+
+const bracket_parts: List<Text> = ["<", ">", "[", "]", "<unk>", "[UNK]", "unk", " ", "'", "\u{301}"]
+
+// Returns a line's text whose brackets may nest, cross or be left open.
+pub fn with_brackets(edit rng: random.Rng) -> Text {
+  var text = ""
+  for _ in 0..rng.below(12) {
+    text.add(pick(if rng.below(3) == 0 { words } else { bracket_parts }, edit rng))
+  }
+
+  text + pick(words, edit rng)
+}
+
 const odd_lines: List<Text> = ["", " \t", "\u{a0}", "\r", "9 9 ♪"]
 
 const bad_lines: List<Text> = [
@@ -143,6 +176,8 @@ pub fn transcript(size: Int, bad_odds: Int, edit rng: random.Rng) -> Text {
       1 => " {start}  {end} \t{word(edit rng)} "
       2 => "{start}\t{end}\t{word(edit rng)}"
       3 => "{start} {end} {word(edit rng).trim_suffix("\r")} {word(edit rng)}"
+      4 => "{start} {end} {only_tags(edit rng)}"
+      5 => "{start} {end} {with_brackets(edit rng)}"
       else => "{start} {end} {word(edit rng)}"
     })
 
