@@ -24,6 +24,8 @@ transcript with each such word replaced by its form. With neither option, they'r
 9. No word is held past the end of the transcript's last word.
 10. The score, the passages and which words are estimated are the same with `--min-highlight` as
     without it.
+11. A transcript line with valid times and only tags, other than `unk`, never changes the report,
+    wherever I add it.
 
 ## Other rules
 - A transcript's times are rounded to the nearest millisecond, and can't be over 9 trillion seconds,
@@ -31,7 +33,9 @@ transcript with each such word replaced by its form. With neither option, they'r
   trillion seconds may be a millisecond out.
 - Both files may have a byte-order mark and CR LF line ends. A word's `offset` counts those bytes.
 - A transcript is refused if a line ends in any other way, such as with CR alone, and more text follows.
-  In a book those only part words, and a passage's `line` counts LFs.
+  That holds inside a tag too. In a book those only part words, and a passage's `line` counts LFs.
+- `<unk>` and `[unk]` may mix cases, as in `<Unk>`, but `<unk >` is an ordinary tag. They match a book's
+  "unk", and a list's entry for it.
 - A transcript's blank lines are ignored, and so are the times of a line whose text has no word, such
   as `♪`. A line with no text at all is refused.
 - Chapters whose clocks each start at zero are refused like any times that run backward, and not repaired.

@@ -30,6 +30,14 @@ estimated. The other way round, `1,5` matches `15`, and `2²` matches `22`.
 If a line has several words, they share its time equally. A line can't start before the one above it.
 If the two overlap, the first is cut short.
 
+**A recognizer's tags,** such as `<sil>` and `[door slams]`, aren't speech. In a line's text, read from
+left to right, a tag runs from `<` to the next `>`, or from `[` to the next `]`. It counts as a space, so
+it takes no share of the line's time and is in no passage. Only `<unk>` and `[unk]`, in upper or lower
+case, are read as a heard word, `unk`. Books and lists have no tags.
+
+Tags don't nest or span lines, and a bracket that isn't closed on its line is punctuation. Other marks,
+as in `(music)` or `{noise}`, make no tag, so those are speech. And real speech in brackets is dropped.
+
 ## Spoken forms
 Two options, alone or together, give a word a *spoken form* of one or more words.
 
@@ -134,6 +142,7 @@ thread each. A good reading leaves only small ones. With no pins, the whole tabl
 | In src/ | |
 |-|-|
 | chunks.stet, book.stet, transcript.stet, time_fields.stet, timeline.stet | Read the input in chunks, on every core |
+| tags.stet | Finds a recognizer's tags in a line |
 | words.stet, vocabulary.stet | Split text into words, and give matching words one id |
 | wording.stet, packed.stet | Keep each word's spelling, offset and times in a few bytes, without the text |
 | forms.stet, numbers.stet, spoken.stet | Read the list, say numbers, and make the spoken texts |
@@ -211,6 +220,7 @@ deciding which words match.
 src/plain_spoken.tests and src/plain_report.tests.
 - That each word of the book and of the transcript is found, just once and in order, and that words
   match just when the rules under Input say so.
+- Finding tags, and that a line of only tags never changes the report.
 - Reading a line's times, refusing a bad line, and that each heard word gets its own line's times.
 - Reading the list, refusing a bad one, and which words an entry serves.
 - Which number a word is, if any, and the English names that numbers are built from, such as "six".

@@ -18,6 +18,7 @@ test form_of {
   "Mr. = mister", false, "Mrs"              => none
   "\u{feff}\r\nGOODNIGHT=good-night\r\n", false, "goodnight" => "good night"
   "\u{feff}a = b\n \t\n\nc = d", false, "a" => "b"
+  "[Mr] = <mister>", false, "mr"            => "mister"
   "", false, "21"                           => none
   "", true, "21"                            => "twenty one"
   "", true, "1,905"                         => "nineteen oh five"

@@ -5,6 +5,7 @@ must only panic explicitly
 import unicode
 import ./alignment { WordId }
 import ./span { Span, Spans }
+import ./tags { Tags }
 import ./time_fields { Problem }
 import ./timeline { Entry, Timeline }
 import ./vocabulary { Name, Vocabulary, batch_size, is_id_of, not_in_book }
@@ -132,9 +133,10 @@ inline fn scan_line(
     found.push(word)
     at = line_end
   } else {
-    at = find_words(text, fields.rest, edit found)
+    at = fields.rest + text.bytes[fields.rest..].find_or_end('\n')
     said = text.slice(fields.rest, at) else panic("fields and lines end between characters")
     if has_another_line(said) { fail Problem.odd_line_end }
+    find_words(text, fields.rest, at, edit found)
   }
 
   count = found.size - before
@@ -148,17 +150,17 @@ fn has_another_line(said: Str) -> Bool {
   trimmed.chars.any(char => char is '\u{b}'..='\r' | '\u{85}' | '\u{2028}' | '\u{2029}')
 }
 
-// Adds the words from `start` on, and returns where their line ends.
-fn find_words(text: Str, start: Size, edit found: List<Found>) -> Size {
-  require start <= text.size
+// Adds the words from `start` up to the line's `end`, apart from those that are in tags.
+fn find_words(text: Str, start: Size, end: Size, edit found: List<Found>) {
+  require start <= end <= text.size
   proved require are_in(found, text)
   claim are_in(found, text)
-  claim start <= result <= text.size and found.size >= old found.size
+  claim found.size >= old found.size
 
-  var at = start
-  while words.next(text, edit at) is some(word) { found.push(word) }
-
-  at
+  var at = start, in_line = Tags.new(text, start, end)
+  while words.next(text, edit at) is some(word) {
+    if not in_line.hide(word.start) { found.push(word) }
+  }
 }
 
 // Adds a chunk's lines, after making room for `count` chunks like it.

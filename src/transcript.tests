@@ -28,6 +28,33 @@ test shown {
   "0 9e12 a"                                 => "a 0-9000000000000000"
 }
 
+fn heard_in(said: Str) -> Text {
+  parsed = parse("0 1 {said}\n1 2 ]>")
+  parsed.speller(Vocabulary.new(), 0).join(parsed.ids.size)
+}
+
+test heard_in {
+  "<sil> [door slams]"   => ""
+  "a<b>c[d]e"            => "a c e"
+  "don<sil>'t 1,[x]000"  => "don t 1 000"
+  "<a [b> c]"            => "c"
+  "[a <b] c>"            => "c"
+  "<a <b> c>"            => "c"
+  "<a [b] c"             => "a c"
+  "a> b] <c [d"          => "a b c d"
+  "<unk>[UNK]a<Unk>"     => "unk UNK a Unk"
+  "<unks> [ unk ] <unk]" => "unk"
+  "<<unk> [<unk>]"       => ""
+  "(music) \{noise}"     => "music noise"
+}
+
+test "a tag doesn't hide a line's odd end" {
+  expect parse(each("0 1 <sil>\r1 2 a", "0 1 <a\r1 2 b>")) fails BadLine {
+    line: 1,
+    problem: :odd_line_end,
+  }
+}
+
 test "a bad line is refused, with its number" {
   expect parse(each("cat", "0 cat", "0 1 ")) fails BadLine { line: 1, problem: :missing_field }
   expect parse("2 1 a") fails BadLine { line: 1, problem: :ends_early }

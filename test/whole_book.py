@@ -1,7 +1,7 @@
 #!/usr/bin/env python3
 """Runs the built program on long books, with real threads and real vector instructions.
 
-It takes about 30 seconds on an optimized build, and runs out of time on any other.
+It takes about 40 seconds on an optimized build, and runs out of time on any other.
 """
 import itertools
 import json
@@ -203,6 +203,27 @@ def test_a_book_as_long_as_war_and_peace(rng):
     assert exact >= 0.99 * len(takes)
 
 
+def test_a_tag_after_each_word(rng):
+    book = make_book(600_000, 20_000, rng)
+    write_inputs(book, narrate(book, rng)[0])
+    output = run()
+    with open("heard") as file:
+        lines = file.readlines()
+    with open("heard", "w") as file:
+        for line in lines:
+            end = line.split()[1]
+            file.write(f"{line}{end} {end} {rng.choice(['<sil>', '[w0 w1]'])}\n")
+    assert run() == output
+    check_memory(48)
+
+
+def test_a_line_of_brackets_that_are_never_closed(rng):
+    # A search to the line's end for each of these would run out of time.
+    book = make_book(600_000, 20_000, rng)
+    write_inputs(book, [" ".join("<[" * 20 + word for word in book)])
+    assert b'"estimated":true' not in run()
+
+
 SMALL = """zero one two three four five six seven eight nine ten eleven twelve thirteen fourteen
 fifteen sixteen seventeen eighteen nineteen""".split()
 TENS = "- - twenty thirty forty fifty sixty seventy eighty ninety".split()
@@ -294,6 +315,8 @@ if __name__ == "__main__":
         test_ties_in_a_long_book,
         test_more_words_than_two_bytes_can_number,
         test_a_book_as_long_as_war_and_peace,
+        test_a_tag_after_each_word,
+        test_a_line_of_brackets_that_are_never_closed,
         test_a_long_book_with_spoken_forms,
         test_a_perfect_reading_of_numbered_lines,
         test_memory_when_the_whole_table_is_filled,
