@@ -575,3 +575,28 @@ test "a tag counts as a space, unless it's unk or is in the book" with scenarios
     """
   check_lines("She loved music. [Then] Pip ran far away.\n", lines, expected, "--min-passage 1")
 }
+
+test "a column of confidences exits with 1, and prints no report" with scenarios {
+  with_tool(() => {
+    write_file("book", "The dog ran off.\n")
+    write_file("bad", "0 0.4 the\n0.5 0.9 dog\t0.98\n1 1.4 ran 1.00\n1.5 1.9 off 0.87\n")
+    ran = run_command("book bad")
+    expect ran.exit_code == 1 and ran.stdout == ""
+    expect ran.stderr.contains("line 2 of the transcript") and ran.stderr.contains("confidence")
+  })
+}
+
+test "other lines that end in a number are speech" with scenarios {
+  lines = """
+    0 0.9 it weighs 0.5
+    1 1.8 or 1.5
+    2 2.8 and 1
+    3 3.4 more
+    """
+  expected = """
+    score 32
+    It 0-300 weighs 300-600 0.5 600-900 or 1000-1400 1.5 1400-1800 and 2000-2400 1 2400-2800
+    more 3000-3400
+    """
+  check_lines("It weighs 0.5 or 1.5 and 1 more.\n", lines, expected, "")
+}
