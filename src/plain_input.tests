@@ -138,8 +138,21 @@ fn parse_entry(line: Str) -> Entry {
     if not unicode.trim(after else "").is_empty() { fail Problem.odd_line_end }
   }
 
+  fields = line.split_in(blank).map(field => without_line_ends(field)).filter(field => field != "")
+  if fields.size == 4 and is_from_0_to_1(fields[3]) { fail Problem.confidence }
   heard = between_tags(said).flat_map(part => split(part).map(word => word.text))
   Entry { span: Span { start, end }, words: heard }
+}
+
+fn without_line_ends(field: Str) -> Str {
+  unicode.split_suffix_where(field, char => other_line_ends.has("{char}")).0
+}
+
+fn is_from_0_to_1(field: Str) -> Bool {
+  [whole, places] = field.split('.').list() else return false
+  one = "1".pad_start(whole.size, '0') + "." + "0".repeat(places.size)
+  [whole, places].all(part => part != "" and part.chars.all(char => char.is_digit()))
+    and field <= one
 }
 
 // Returns the parts of a line's text that its tags leave. An `unk` stays in.

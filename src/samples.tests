@@ -121,6 +121,8 @@ const bad_lines: List<Text> = [
   "1..0 2.0 a",
   ". . a",
   "1.0\u{c}2.0 a",
+  "1.0 2.0 a 0.98",
+  " 1 2\t<sil>\t1.0 \u{2028}",
   "1.0 2.0 a\r b",
   "1.0 2.0 \rb",
   "1.0 2.0 a\u{2028}3.0 4.0 b",

@@ -6,6 +6,7 @@ pub table Problem | message: Str {
   missing_field   | "expected START END WORD"
   bad_time        | "a time must be a number of seconds, from 0 to 9 trillion"
   odd_line_end    | "a line must end with LF or CR LF"
+  confidence      | "expected START END WORD, with no column of confidences after the word"
   ends_early      | "the word ends before it starts"
   starts_early    | "the word starts before the one above it does"
 }

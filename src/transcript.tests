@@ -118,6 +118,47 @@ test "however its lines end, no word gets the times of another line" (
   expect words == shown(with_lf.replace(" \n", " ♪\n"))
 }
 
+table Gap | written: Str {
+  space   | " "
+  tab     | "\t"
+  both    | " \t "
+}
+
+table Field | written: Str {
+  word      | "cat"
+  two       | "ice-cream"
+  number    | "0.5"
+  music     | "♪"
+  tag       | "<sil>"
+}
+
+type Hundredths = Int where 0 <= it <= 200
+
+test "a number after a line's only word is a confidence if it's from 0 to 1, and else is speech" (
+  fields: (Field?, Field?),
+  number: Hundredths,
+  gap: Gap,
+  end: LineEnd,
+  is_padded: Bool,
+) {
+  said = [fields.0, fields.1].filter_map(field => field?.written)
+  last = "{number / 100}.{(number % 100).zero_pad(2)}"
+  edge = if is_padded { gap.written } else { "" }
+  line = edge
+    + ["1.0", "2.0"].join(gap.written)
+    + gap.written
+    + said.map(field => field + gap.written).join("")
+    + last
+    + edge
+    + end.written
+  text = "0.0 1.0 a\n{line}\n" + "\n".repeat(each(0, 48))
+  if said.size == 1 and number <= 100 {
+    expect parse(text) fails BadLine { line: 2, problem: :confidence }
+  } else {
+    expect shown(text).contains(", {last} ")
+  }
+}
+
 test "it reads or refuses what the plain version does, however it's cut" (
   seed: u64,
   chunk_size: u8,
