@@ -36,6 +36,8 @@ transcript with each such word replaced by its form. With neither option, they'r
   That holds inside a tag too. In a book those only part words, and a passage's `line` counts LFs.
 - `<unk>` and `[unk]` may mix cases, as in `<Unk>`, but `<unk >` is an ordinary tag. They match a book's
   "unk", and a list's entry for it.
+- To spot a confidence, a line's fields are counted as they're written, tags and all. So `0 1 <sil> 0.9`
+  is refused, and in `0 1 the <sil> 0.9` the number is speech.
 - A transcript's blank lines are ignored, and so are the times of a line whose text has no word, such
   as `♪`. A line with no text at all is refused.
 - Chapters whose clocks each start at zero are refused like any times that run backward, and not repaired.

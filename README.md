@@ -38,6 +38,13 @@ case, are read as a heard word, `unk`. Books and lists have no tags.
 Tags don't nest or span lines, and a bracket that isn't closed on its line is punctuation. Other marks,
 as in `(music)` or `{noise}`, make no tag, so those are speech. And real speech in brackets is dropped.
 
+**A column of confidences** is refused. That's any line of exactly four fields, parted by spaces or tabs,
+whose fourth is digits, a point and digits, from 0 to 1, as in `0 0.4 the 0.98`. Remove the column first.
+
+Other lines that end in a number are speech. So a confidence isn't noticed if it's written as `1`, `.98`
+or `98.5`, or if its line has more fields. And speech that looks like one, such as `0 1 about 0.5`, is
+refused too, so give each of those words a line of its own.
+
 ## Spoken forms
 Two options, alone or together, give a word a *spoken form* of one or more words.
 
@@ -221,7 +228,8 @@ src/plain_spoken.tests and src/plain_report.tests.
 - That each word of the book and of the transcript is found, just once and in order, and that words
   match just when the rules under Input say so.
 - Finding tags, and that a line of only tags never changes the report.
-- Reading a line's times, refusing a bad line, and that each heard word gets its own line's times.
+- Reading a line's times, refusing a bad line, such as one with a confidence, and that each heard word
+  gets its own line's times.
 - Reading the list, refusing a bad one, and which words an entry serves.
 - Which number a word is, if any, and the English names that numbers are built from, such as "six".
 - That the report reaches the output whole and in order, and that no word needs escaping in JSON.

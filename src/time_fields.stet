@@ -34,7 +34,7 @@ fn read_any(text: Str, at: Size) -> Fields? {
   }
 }
 
-const blank = ascii_set(" \t")
+pub const blank = ascii_set(" \t")
 
 fn cut_field(line: Str) -> (Str, Str) {
   end = line.find_in(blank) else fail Problem.missing_field

@@ -6,7 +6,7 @@ import unicode
 import ./alignment { WordId }
 import ./span { Span, Spans }
 import ./tags { Tags }
-import ./time_fields { Problem }
+import ./time_fields { Problem, blank }
 import ./timeline { Entry, Timeline }
 import ./vocabulary { Name, Vocabulary, batch_size, is_id_of, not_in_book }
 import ./wording { Speller, Spellings, room_for }
@@ -136,6 +136,7 @@ inline fn scan_line(
     at = fields.rest + text.bytes[fields.rest..].find_or_end('\n')
     said = text.slice(fields.rest, at) else panic("fields and lines end between characters")
     if has_another_line(said) { fail Problem.odd_line_end }
+    if has_confidence(said) { fail Problem.confidence }
     find_words(text, fields.rest, at, edit found)
   }
 
@@ -147,8 +148,23 @@ inline fn scan_line(
 // Returns true if more text follows a line end other than LF. Its times would be taken for words.
 fn has_another_line(said: Str) -> Bool {
   (trimmed, _) = unicode.split_suffix_where(said, char => char.is_space())
-  trimmed.chars.any(char => char is '\u{b}'..='\r' | '\u{85}' | '\u{2028}' | '\u{2029}')
+  trimmed.chars.any(is_line_end)
 }
+
+fn is_line_end(char: Char) -> Bool { char is '\u{b}'..='\r' | '\u{85}' | '\u{2028}' | '\u{2029}' }
+
+// Returns true if the text is just two fields, and the second is like 0.98, from 0 to 1. It goes by
+// the digits, since a float would round a number that's a little over 1.
+fn has_confidence(said: Str) -> Bool {
+  (fields, _) = unicode.split_suffix_where(said, char => char is ' ' | '\t' or is_line_end(char))
+  second = fields.bytes[fields.bytes.find_in_or_end(blank)..].trim_start_chars(blank)
+  (whole, some(places)) = second.cut('.') else return false
+  if not (is_digits(whole) and is_digits(places)) { return false }
+  units = whole.trim_start_chars("0")
+  units.is_empty() or (units == "1" and places.all(digit => digit == '0'))
+}
+
+fn is_digits(field: [u8]) -> Bool { not field.is_empty() and field.all(byte => byte.is_digit()) }
 
 // Adds the words from `start` up to the line's `end`, apart from those that are in tags.
 fn find_words(text: Str, start: Size, end: Size, edit found: List<Found>) {
