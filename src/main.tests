@@ -600,3 +600,37 @@ test "other lines that end in a number are speech" with scenarios {
     """
   check_lines("It weighs 0.5 or 1.5 and 1 more.\n", lines, expected, "")
 }
+
+test "a number that's only part of the one that was heard is estimated" with scenarios {
+  text = "He had 20 sheep and 5 cows and twenty-five hens and 30 pigs.\n"
+  said = "he had 25 sheep and 45 cows and 25 hens and thirty two pigs"
+  expected = """
+    score 41
+    He 0-400 had 500-900 20~ 1000-1200 sheep 1500-1900 and 2000-2400 5~ 2700-2900 cows 3000-3400
+    and 3500-3900 twenty 4000-4200 five 4200-4400 hens 4500-4900 and 5000-5400 30 5500-5900
+    pigs 6500-6900
+    """
+  check_recording(text, said, expected, "--numbers --min-passage 5")
+}
+
+test "so is a word that's only part of a heard word's form, from a list too" with scenarios {
+  expected = """
+    score 6
+    A 0-400 good~ 500-700 twenty~ 1500-1700 sheep 2000-2400
+    """
+  check_recording(
+    "A good twenty sheep.\n",
+    "a goodnight um 25 sheep",
+    expected,
+    "--numbers --spoken list --min-passage 9",
+    "goodnight = good night\n",
+  )
+}
+
+test "a heard word that all matches marks nothing, even around a skipped word" with scenarios {
+  expected = """
+    score 11
+    one 0-133 hundred 133-266 and~ 266-266 five 266-400 geese 500-900
+    """
+  check_recording("one hundred and five geese\n", "105 geese", expected, "--numbers")
+}
