@@ -180,3 +180,11 @@ pub spec fn partner_of(word: Int, aligned: Alignment) -> Int {
   next = aligned.run(run_of(aligned, word, aligned.runs.size)).start
   next.heard + word - next.book
 }
+
+// A heard word is paired with a book word that matches it.
+pub spec fn Alignment.is_matched(self, word: Int, book: [WordId], heard: [WordId]) -> Bool {
+  any run in @runs {
+    run.start.heard <= word < run.start.heard + run.size
+      and book.get(run.start.book + word - run.start.heard) == heard.get(word)
+  }
+}

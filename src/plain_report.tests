@@ -86,19 +86,23 @@ pub fn report(
   aligned = walk.align_last(book_ids, heard_ids, Tiling { threads: 1 })
   pairs = models.pairs_of(aligned)
   timings = time_words(pairs, book_ids, heard_ids, spans)
+  all_matches = pairs.filter(pair => to_say[pair.book].key == heard[pair.heard].key)
+  var partly_matched = Set<Size>()
+  for place, said in heard {
+    if not all_matches.any(pair => pair.heard == place) { partly_matched.add(said.word) }
+  }
+
   var timed_words = List.filled_by(book.size, i => {
     (first, end) = (to_say.count(said => said.word < i), to_say.count(said => said.word <= i))
-    matches = pairs.filter(pair => {
-      to_say[pair.book].word == i and to_say[pair.book].key == heard[pair.heard].key
-    })
-
+    matches = all_matches.filter(pair => to_say[pair.book].word == i)
     TimedWord {
       text: book[i].text,
       offset: book[i].offset,
       start_ms: timings[first].span.start,
       end_ms: timings[end - 1].span.end,
       estimated: matches.size < end - first
-        or matches[matches.size - 1].heard - matches[0].heard >= matches.size,
+        or matches[matches.size - 1].heard - matches[0].heard >= matches.size
+        or matches.any(pair => partly_matched.has(heard[pair.heard].word)),
     }
   })
 

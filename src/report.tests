@@ -141,6 +141,12 @@ test "a word is estimated unless all of its form was heard, unbroken, at that ti
   }
 }
 
+test "a number that's heard as another is estimated" (written: u8, said: u8) {
+  heard = "0 1 he had\n1 2 {said}\n2 3 fat sheep"
+  text = text_of("He had {written} fat sheep.", heard, with_numbers: true)
+  expect json.decode<Decoded>(text).words[2].estimated == (written != said)
+}
+
 fn passages_with_numbers(book: Str, said: Str) -> List<(Size, Size, Text, Text)> {
   json.decode<Decoded>(text_of(book, "0 9 {said}", with_numbers: true)).passages.map(found => {
     (found.first_word, found.word_count, found.book, found.heard)

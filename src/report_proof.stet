@@ -157,6 +157,20 @@ pub proof fn Report.unmarked_words_were_said(self, word: Int) {
   }
 }
 
+// A word is marked if only part of a transcript word that it was paired with matches the book.
+pub proof fn Report.partly_matched_words_are_marked(self, word: Int, heard: Int) {
+  require 0 <= word < @size(), 0 <= heard < @narration.ids.size
+
+  (first, end) = (@said.place(heard), @said.place(heard + 1))
+  is_paired = any spoken in @to_say.place(word)..@to_say.place(word + 1) {
+    first <= alignment.partner_of(spoken, @aligned) < end
+  }
+
+  claim if is_paired and not @row(word).is_estimated {
+    every part in first..end { @aligned.is_matched(part, @to_say.ids(), @said.ids()) }
+  }
+}
+
 spec fn Report.reading(self) -> Reading {
   Reading { aligned: @aligned, book: @to_say.ids(), heard: @said.ids() }
 }

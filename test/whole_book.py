@@ -3,6 +3,7 @@
 
 It takes about 40 seconds on an optimized build, and runs out of time on any other.
 """
+import collections
 import itertools
 import json
 import os
@@ -280,6 +281,8 @@ def test_a_long_book_with_spoken_forms(rng):
     forms = map(say, heard)
     starts = (400 * j + 300 * k // len(f) for j, f in enumerate(forms) for k in range(len(f)))
     places, rest = {start: place for place, start in enumerate(starts)}, iter(spelled["words"])
+    matches = (part["start_ms"] for part in spelled["words"] if not part["estimated"])
+    matched = collections.Counter(start // 400 for start in matches)
     assert [word["text"] for word in report["words"]] == book
     for word in report["words"]:
         parts = [next(rest) for _ in say(word["text"])]
@@ -287,6 +290,7 @@ def test_a_long_book_with_spoken_forms(rng):
         assert word["estimated"] == (
             any(part["estimated"] for part in parts)
             or places[parts[-1]["start_ms"]] - places[parts[0]["start_ms"]] >= len(parts)
+            or any(matched[j] < len(say(heard[j])) for j in (p["start_ms"] // 400 for p in parts))
         ), word
 
 
