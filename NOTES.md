@@ -26,6 +26,8 @@ transcript with each such word replaced by its form. With neither option, they'r
     without it.
 11. A transcript line with valid times and only tags, other than `unk`, never changes the report,
     wherever I add it.
+12. A word is marked as estimated if only part of a transcript word that it was paired with matches the
+    book.
 
 ## Other rules
 - A transcript's times are rounded to the nearest millisecond, and can't be over 9 trillion seconds,

@@ -66,6 +66,9 @@ The report still gives the words as they're written:
 - A book word lasts from the start of its first spoken word to the end of its last.
 - It's estimated unless all its spoken words are paired with matching words that were heard one straight
   after another. So `105`, read as "one hundred and five", lights for all four words and is estimated.
+- It's also estimated if it's paired with a transcript word whose form isn't all paired with matching
+  words. So `20`, `5` and "twenty" are estimated if they're heard as `25`, but "twenty-five" isn't.
+  Nor is `20` heard as the two words "twenty five" or "twenty-five", where "five" is just extra speech.
 - A passage's edge that falls inside a word's form moves outward to take in that word. So two passages
   may share a word.
 
@@ -160,6 +163,7 @@ thread each. A good reading leaves only small ones. With no pins, the whole tabl
 | schedule.stet, wavefront.stet | Start each of up to 32 by 32 tiles when its upper and left neighbors finish, and keep only the edges |
 | ending.stet | Chooses the place of the transcript's last word, where the last piece's walk starts |
 | walk.stet | Walks back from a piece's end, refilling each tile on its path as a smaller grid |
+| matches.stet | Finds the transcript's words whose whole spoken form matches the book |
 | timing.stet, passages.stet, report.stet, decimals.stet, output.stet | Make the report in parts, on every core, and write them in order |
 | paths.stet, scores.stet, detours.stet, *_proof.stet | Say what a best alignment is, and hold the proofs. None of this is built |
 
@@ -206,8 +210,10 @@ deciding which words match.
 - **Holding never changes when a word lights up, and never shortens it.** For the same alignment, it
   doesn't change the passages or which words are estimated either.
 - **A word is marked as estimated unless all its spoken words are paired with matching ones that were
-  heard one straight after another.** If they are, it isn't marked, and it lasts from the first one's
-  start to the last one's end, before any hold.
+  heard one straight after another.** If they are, it lasts from the first one's start to the last
+  one's end, before any hold.
+- **A word is also marked if only part of a transcript word that it's paired with matches the book.**
+  No word is marked for any reason but these two.
 - **Spoken forms replace their words, in order,** and a word's own entry wins over the rule for numbers.
   Numbers are put into words by the rule above. A heard word's time is shared equally among its spoken
   words.

@@ -5,10 +5,11 @@ part report_proof
 import json { Json }
 import parallel
 import ./aligner
-import ./alignment { Alignment, WordId }
+import ./alignment { Alignment, WordId, partner_of }
 import ./book { Book }
 import ./decimals { Decimals }
 import ./forms { Forms }
+import ./matches
 import ./passages { Passage, Reading }
 import ./paths { Texts }
 import ./span { Millis, Spans }
@@ -33,7 +34,8 @@ data TimedPassage {
 TimedPassage is Json
 
 // It's the spoken texts that are aligned. `shares` has the spans of the spoken transcript's words,
-// unless those are the words as written.
+// unless those are the words as written. `in_whole_match` then says which of them come from a
+// written word that all matches the book.
 pub type Report {
   book: read Book,
   narration: read Transcript,
@@ -42,6 +44,7 @@ pub type Report {
   said: Spoken,
   shares: Spans?,
   aligned: Alignment,
+  in_whole_match: List<Bool>,
   score: Int,
   min_passage: Int,
   min_highlight: MinHighlight,
@@ -56,6 +59,8 @@ pub type Report {
     @said.is_as_written()
   }
   claim @aligned.book_size == @to_say.ids().size and @aligned.heard_size == @said.ids().size
+  claim @said.is_as_written()
+    or matches.are_in_whole(@in_whole_match, @aligned, @to_say.ids(), @said)
   // The alignment is a best one, and the score is its own.
   claim Texts { book: @to_say.ids(), heard: @said.ids() }.is_best_alignment(@aligned)
   claim @score == Texts { book: @to_say.ids(), heard: @said.ids() }.score_of(@aligned)
@@ -83,6 +88,12 @@ pub fn build(
   aligned = aligner.align(to_say.ids(), said.ids(), Tiling { threads })
   score = add_up(aligned, to_say.ids(), said.ids())
   shares = if said.is_as_written() { none } else { some(said.share(narration.spans)) }
+  in_whole_match: List<Bool> = if said.is_as_written() {
+    []
+  } else {
+    matches.in_whole(aligned, to_say.ids(), said)
+  }
+
   Report {
     book,
     narration,
@@ -91,6 +102,7 @@ pub fn build(
     said,
     shares,
     aligned,
+    in_whole_match,
     score,
     min_passage,
     min_highlight,
@@ -184,7 +196,7 @@ fn Report.time_words(self, first: Size, end: Size) -> List<Timing> {
   if @to_say.is_as_written() { return timings }
   List.filled_by(end - first, i => {
     (from, to) = (@to_say.first(first + i), @to_say.first(first + i + 1))
-    timing.join(timings[from - start..to - start], from, @aligned)
+    timing.join(timings[from - start..to - start], from, @aligned, @in_whole_match)
   })
 }
 

@@ -20,7 +20,10 @@ pub spec fn Report.unheld_row(self, word: Int) -> Row {
     offset: @book.offsets.numbers.get(word) else 0,
     start_ms: timing.start_of(first, @aligned, @spans()),
     end_ms: timing.end_of(end - 1, @aligned, @spans()),
-    is_estimated: not timing.is_unbroken(first, end, @aligned, @to_say.ids(), @said.ids()),
+    is_estimated: not timing.is_unbroken(first, end, @aligned, @to_say.ids(), @said.ids())
+      or any spoken in first..end {
+        not matches.is_in_whole(partner_of(spoken, @aligned), @aligned, @to_say.ids(), @said)
+      },
   }
 }
 
@@ -163,7 +166,7 @@ pub proof fn Report.partly_matched_words_are_marked(self, word: Int, heard: Int)
 
   (first, end) = (@said.place(heard), @said.place(heard + 1))
   is_paired = any spoken in @to_say.place(word)..@to_say.place(word + 1) {
-    first <= alignment.partner_of(spoken, @aligned) < end
+    first <= partner_of(spoken, @aligned) < end
   }
 
   claim if is_paired and not @row(word).is_estimated {
