@@ -634,3 +634,20 @@ test "a heard word that all matches marks nothing, even around a skipped word" w
     """
   check_recording("one hundred and five geese\n", "105 geese", expected, "--numbers")
 }
+
+test "a list with a comment exits with 1, and prints no report" with scenarios {
+  stderr = "of the spoken list \"list\": a list can't have a comment, or any # or //\n"
+  with_tool(() => {
+    write_file("book", "In 1250 he left.\n")
+    write_file("heard", "0.0 0.4 in\n0.5 0.9 twelve\n1.0 1.4 fifty\n1.5 1.9 he\n2.0 2.4 left\n")
+    write_file("list", "# 1250 = one thousand two hundred fifty\n")
+    expect run_command("--numbers --spoken list book heard")
+      == CommandResult { exit_code: 1, stderr: "readalong: line 1 {stderr}" }
+
+    write_file("book", "Mr. Fox met Dr. Owl.\n")
+    write_file("heard", "0.0 0.4 mister\n0.5 0.9 fox\n1.0 1.4 met\n1.5 1.9 doctor\n2.0 2.4 owl\n")
+    write_file("list", "Dr. = doctor\nMr. = mister {each("//", "#")} the title\n")
+    expect run_command("--spoken list book heard")
+      == CommandResult { exit_code: 1, stderr: "readalong: line 2 {stderr}" }
+  })
+}
