@@ -61,3 +61,16 @@ test "a list is refused just if it has a bad line, and one of those is named" (
   bad = plain_spoken.bad_lines(list, with_numbers)
   expect if refusal(list, with_numbers) is some((line, _)) { bad.has(line) } else { bad.is_empty() }
 }
+
+test "a good list is refused at any line that's given a # or a //, anywhere" (
+  seed: u64,
+  with_numbers: Bool,
+) {
+  var rng = random.new(seed)
+  good = samples.good_spoken_list(with_numbers, edit rng).char_list()
+  at = rng.below(good.size + 1)
+  (before, after) = (text_of(good[..at]), text_of(good[at..]))
+  expect refusal(before + each("#", "//") + after, with_numbers)?.0 == before.count("\n") + 1
+}
+
+fn text_of(chars: [Char]) -> Text { chars.map(char => "{char}").join("") }

@@ -43,7 +43,7 @@ fn entries(list: Str) -> List<Entry> {
   var found = List<Entry>()
   for index, line in list.split('\n').list() {
     [left, right] = line.split('=').map(side => keys(side)) else continue
-    if left.size == 1 and right.size > 0 {
+    if left.size == 1 and right.size > 0 and line.count("#") + line.count("//") == 0 {
       found.push(Entry { line: index + 1, key: left[0], form: right })
     }
   }

@@ -191,6 +191,7 @@ pub fn transcript(size: Int, bad_odds: Int, edit rng: random.Rng) -> Text {
 
 const odd_entries: List<Text> = [
   "", " \t", "=", "cat", "a = b = c", "Oh = o", "one = won", "7 = seven", "I = one", "a = 1,000",
+  "# cat = the", "cat = the // a", "cat / = / the",
 ]
 
 // Many of these lists have a bad line.
