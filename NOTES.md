@@ -55,7 +55,7 @@ transcript with each such word replaced by its form. With neither option, they'r
   extra, and otherwise `misheard`. It's a `retake` if at least half of its heard words are next to a
   word that they're also next to in the nearby part of the book.
 - In a `--spoken` list, only LF ends a line, and a line is blank only if it has nothing but white space.
-  So a line of punctuation, or a comment, is refused.
+  So a line of punctuation is refused.
 - An entry whose right side has its own left side, such as `no = no no`, is refused like any other
   whose right side has a word with a spoken form. The line that's named is the one with that right side.
 - The list is read first, so its fault is the one that's reported if another file has one too.

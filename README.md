@@ -73,12 +73,16 @@ The report still gives the words as they're written:
   may share a word.
 
 A list is refused, with the number of a bad line, if:
+- a line has `#` or `//` anywhere, since a list has no comments;
 - a line hasn't exactly one `=`, exactly one word before it, and at least one after it;
 - its left side matches an earlier line's;
 - its right side has a word with a spoken form, as `R2 = r 2` does with `--numbers`;
 - `--numbers` is on, and its left side is a word that numbers are spoken with, such as `one` or `oh`.
 
-There are two limits. A word has one spoken form, so "St" can't be both "saint" and "street". And the
+The rule for comments refuses `C# = c sharp` too. Other marks, such as `;` or `--`, are only punctuation,
+so an entry that starts with one is still used. To turn an entry off, delete its line.
+
+Forms have two limits. A word has one spoken form, so "St" can't be both "saint" and "street". And the
 year rule is a guess, so `1,250` sheep are "twelve fifty" unless the list has an entry for that number.
 
 ## Output
@@ -236,7 +240,7 @@ src/plain_spoken.tests and src/plain_report.tests.
 - Finding tags, and that a line of only tags never changes the report.
 - Reading a line's times, refusing a bad line, such as one with a confidence, and that each heard word
   gets its own line's times.
-- Reading the list, refusing a bad one, and which words an entry serves.
+- Reading the list, refusing a bad one, such as one with a comment, and which words an entry serves.
 - Which number a word is, if any, and the English names that numbers are built from, such as "six".
 - That the report reaches the output whole and in order, and that no word needs escaping in JSON.
 - That the other ties follow the rule. They're compared with a search of every alignment on short inputs,

@@ -5,6 +5,7 @@ import ./vocabulary { Key, Vocabulary, not_in_book }
 import ./words
 
 pub table Problem | message: Str {
+  comment         | "a list can't have a comment, or any # or //"
   equals_signs    | "expected WORD = WORDS, with exactly one ="
   left_side       | "expected exactly one word before the ="
   right_side      | "expected at least one word after the ="
@@ -74,6 +75,7 @@ fn parse_entry(line: Str, edit known: Vocabulary) -> (WordId, List<WordId>) {
     result.1.size > 0 and every id in result.1 { id != not_in_book }
   }
 
+  if line.has('#') or line.contains("//") { fail Problem.comment }
   (left, some(right)) = line.cut('=') else fail Problem.equals_signs
   if right.has('=') { fail Problem.equals_signs }
   [word] = add_words(left, edit known) else fail Problem.left_side
