@@ -651,3 +651,8 @@ test "a list with a comment exits with 1, and prints no report" with scenarios {
       == CommandResult { exit_code: 1, stderr: "readalong: line 2 {stderr}" }
   })
 }
+
+test "a line with no word may end before it starts" with scenarios {
+  lines = "5 4 ♪\n6 7 hello\n6.5 2 [applause]\n7.5 8 there\n"
+  check_lines("Hello there\n", lines, "score 8 Hello 6000-7000 there 7500-8000", "")
+}
