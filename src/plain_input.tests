@@ -116,8 +116,8 @@ fn parse_entries(text: Str) -> List<Entry> {
   var entries = List<Entry>()
   for index, line in text.trim_prefix("\u{feff}").lines() {
     if line.is_blank() { continue }
-    entry = parse_entry(line) catch problem { fail BadLine { line: index + 1, problem } }
-    if entry.words.is_empty() { continue }
+    parsed = parse_entry(line) catch problem { fail BadLine { line: index + 1, problem } }
+    entry = parsed else continue
     if entries.last() is some(last) and entry.span.start < last.span.start {
       fail BadLine { line: index + 1, problem: :starts_early }
     }
@@ -128,11 +128,11 @@ fn parse_entries(text: Str) -> List<Entry> {
   entries
 }
 
-fn parse_entry(line: Str) -> Entry {
+// Returns none for a line that has no word.
+fn parse_entry(line: Str) -> Entry? {
   (start_field, after_start) = cut_field(line.trim())
   (end_field, said) = cut_field(after_start)
   (start, end) = (parse_time(start_field), parse_time(end_field))
-  if end < start { fail Problem.ends_early }
   for line_end in other_line_ends {
     (_, after) = said.cut_text(line_end)
     if not unicode.trim(after else "").is_empty() { fail Problem.odd_line_end }
@@ -141,6 +141,8 @@ fn parse_entry(line: Str) -> Entry {
   fields = line.split_in(blank).map(field => without_line_ends(field)).filter(field => field != "")
   if fields.size == 4 and is_from_0_to_1(fields[3]) { fail Problem.confidence }
   heard = between_tags(said).flat_map(part => split(part).map(word => word.text))
+  if heard.is_empty() { return none }
+  if end < start { fail Problem.ends_early }
   Entry { span: Span { start, end }, words: heard }
 }
 

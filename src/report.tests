@@ -200,21 +200,19 @@ test "holding words changes nothing but their ends, and no two are lit at once" 
   }
 }
 
-test "a line of only tags changes nothing, wherever it's added" (
+test "a line with no word changes nothing, wherever it's added and whatever its times" (
   seed: u64,
   start: u16,
-  length: u16,
+  end: u16,
   with_numbers: Bool,
 ) {
   var rng = random.new(seed)
   book = samples.book(rng.below(30), edit rng)
   heard = samples.transcript(rng.below(30), 1_000_000_000, edit rng).replace("\u{feff}", "")
   var lines = heard.split('\n').map(line => copy line)
-  lines.insert(
-    rng.below(lines.size + 1),
-    "{start}.0 {Int(start) + length}.0 {samples.only_tags(edit rng)}",
-  )
-
+  tags = samples.only_tags(edit rng)
+  said = each(tags, "♪", "... {tags}")
+  lines.insert(rng.below(lines.size + 1), "{start}.0 {end}.0 {said}")
   expect text_of(book, lines.join("\n"), 8, "", with_numbers, 10_000)
     == text_of(book, heard, 8, "", with_numbers, 10_000)
 }

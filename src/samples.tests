@@ -107,7 +107,7 @@ pub fn with_brackets(edit rng: random.Rng) -> Text {
   text + pick(words, edit rng)
 }
 
-const odd_lines: List<Text> = ["", " \t", "\u{a0}", "\r", "9 9 ♪"]
+const odd_lines: List<Text> = ["", " \t", "\u{a0}", "\r", "9 9 ♪", "5 4 ♪", "6.5 2.0 [applause]"]
 
 const bad_lines: List<Text> = [
   "cat",
@@ -118,6 +118,8 @@ const bad_lines: List<Text> = [
   "0.0 0.0 a",
   "1.0 2.0a b",
   "1.0 x.0 a",
+  "1.0 x.0 <sil>",
+  "2.5 1.5 <unk>",
   "1..0 2.0 a",
   ". . a",
   "1.0\u{c}2.0 a",
