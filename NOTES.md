@@ -40,8 +40,7 @@ transcript with each such word replaced by its form. With neither option, they'r
   "unk", and a list's entry for it.
 - To spot a confidence, a line's fields are counted as they're written, tags and all. So `0 1 <sil> 0.9`
   is refused, and in `0 1 the <sil> 0.9` the number is speech.
-- A transcript's blank lines are ignored, and so are the times of a line whose text has no word, such
-  as `♪`. A line with no text at all is refused.
+- A transcript's blank lines are ignored. A line with times and no text at all is refused.
 - Chapters whose clocks each start at zero are refused like any times that run backward, and not repaired.
 - A word may be held on through extra speech or a retake. Only the book's next word, or the transcript's
   end, stops it early.

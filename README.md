@@ -28,7 +28,8 @@ estimated. The other way round, `1,5` matches `15`, and `2²` matches `22`.
     2.96 3.23 the
 
 If a line has several words, they share its time equally. A line can't start before the one above it.
-If the two overlap, the first is cut short.
+If the two overlap, the first is cut short. A line with no word, such as `♪` or one of only tags, must
+begin with two valid times, but they may be in any order and are then ignored.
 
 **A recognizer's tags,** such as `<sil>` and `[door slams]`, aren't speech. In a line's text, read from
 left to right, a tag runs from `<` to the next `>`, or from `[` to the next `]`. It counts as a space, so
@@ -237,7 +238,7 @@ deciding which words match.
 src/plain_spoken.tests and src/plain_report.tests.
 - That each word of the book and of the transcript is found, just once and in order, and that words
   match just when the rules under Input say so.
-- Finding tags, and that a line of only tags never changes the report.
+- Finding tags, and that a line with valid times and no word never changes the report.
 - Reading a line's times, refusing a bad line, such as one with a confidence, and that each heard word
   gets its own line's times.
 - Reading the list, refusing a bad one, such as one with a comment, and which words an entry serves.

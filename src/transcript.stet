@@ -127,7 +127,6 @@ inline fn scan_line(
     return
   }
 
-  if fields.end < fields.start { fail Problem.ends_early }
   before = found.size
   if words.last_on_line(text, fields.rest) is some((word, line_end)) {
     found.push(word)
@@ -142,6 +141,7 @@ inline fn scan_line(
 
   count = found.size - before
   if count == 0 { return }
+  if fields.end < fields.start { fail Problem.ends_early }
   times.push(Entry { line, span: Span { start: fields.start, end: fields.end }, words: count })
 }
 
