@@ -1,9 +1,7 @@
 # Notes
 
 ## Open questions
-- Should `--min-highlight` hold a word after the next one has started? It's taken not to, since rule 4
-  forbids it and rule 8 forbids starting the next one later. So a short word with no pause after it
-  still flickers. Mending that would take two words lit at once, or a change to rule 8.
+None.
 
 ## Rules that must always hold
 A word's *spoken form* comes from `--spoken` or `--numbers`. The *spoken texts* are the book and the
