@@ -34,8 +34,8 @@ data TimedPassage {
 TimedPassage is Json
 
 // It's the spoken texts that are aligned. `shares` has the spans of the spoken transcript's words,
-// unless those are the words as written. `in_whole_match` then says which of them come from a
-// written word that all matches the book.
+// unless those are the words as written. `in_whole_match` then says which of the book's spoken
+// words are paired with part of a transcript word that all matches.
 pub type Report {
   book: read Book,
   narration: read Transcript,
@@ -59,8 +59,7 @@ pub type Report {
     @said.is_as_written()
   }
   claim @aligned.book_size == @to_say.ids().size and @aligned.heard_size == @said.ids().size
-  claim @said.is_as_written()
-    or matches.are_in_whole(@in_whole_match, @aligned, @to_say.ids(), @said)
+  claim @said.is_as_written() or matches.are_flags(@in_whole_match, @aligned, @to_say.ids(), @said)
   // The alignment is a best one, and the score is its own.
   claim Texts { book: @to_say.ids(), heard: @said.ids() }.is_best_alignment(@aligned)
   claim @score == Texts { book: @to_say.ids(), heard: @said.ids() }.score_of(@aligned)
@@ -91,7 +90,7 @@ pub fn build(
   in_whole_match: List<Bool> = if said.is_as_written() {
     []
   } else {
-    matches.in_whole(aligned, to_say.ids(), said)
+    matches.flag_book(aligned, to_say.ids(), said)
   }
 
   Report {
@@ -193,11 +192,33 @@ fn Report.time_words(self, first: Size, end: Size) -> List<Timing> {
 
   (start, stop) = (@to_say.first(first), @to_say.first(end))
   timings = timing.time_words(@aligned, @to_say.ids(), @said.ids(), @spans(), start, stop)
-  if @to_say.is_as_written() { return timings }
+  if @to_say.is_as_written() {
+    prove every i, timed in timings {
+      timed.is_estimated or not @is_partly_matched(first + i, first + i + 1)
+    }
+
+    return timings
+  }
+
   List.filled_by(end - first, i => {
     (from, to) = (@to_say.first(first + i), @to_say.first(first + i + 1))
-    timing.join(timings[from - start..to - start], from, @aligned, @in_whole_match)
+    joined = timing.join(timings[from - start..to - start], from, @aligned)
+    prove joined.is_estimated
+      == not timing.is_unbroken(from, to, @aligned, @to_say.ids(), @said.ids())
+    Timing { ..joined, is_estimated: joined.is_estimated or @has_partial_match(from, to) }
   })
+}
+
+// Returns true if only part of a transcript word matches, among those that the book's spoken words
+// from `first` up to `end` are paired with.
+fn Report.has_partial_match(self, first: Size, end: Size) -> Bool {
+  require first <= end <= @in_whole_match.size
+  claim if not @said.is_as_written()
+      and timing.is_unbroken(first, end, @aligned, @to_say.ids(), @said.ids()) {
+    result == @is_partly_matched(first, end)
+  }
+
+  @in_whole_match[first..end].has(false)
 }
 
 // Times those words as they're lit, with the short ones held.

@@ -21,9 +21,13 @@ pub spec fn Report.unheld_row(self, word: Int) -> Row {
     start_ms: timing.start_of(first, @aligned, @spans()),
     end_ms: timing.end_of(end - 1, @aligned, @spans()),
     is_estimated: not timing.is_unbroken(first, end, @aligned, @to_say.ids(), @said.ids())
-      or any spoken in first..end {
-        not matches.is_in_whole(partner_of(spoken, @aligned), @aligned, @to_say.ids(), @said)
-      },
+      or @is_partly_matched(first, end),
+  }
+}
+
+spec fn Report.is_partly_matched(self, first: Int, end: Int) -> Bool {
+  any spoken in first..end {
+    not matches.is_in_whole(partner_of(spoken, @aligned), @aligned, @to_say.ids(), @said)
   }
 }
 

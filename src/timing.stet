@@ -85,28 +85,21 @@ pub fn time_words(
 }
 
 // Times a word as a whole, given the timings of its spoken words, which start at book word `first`.
-// `in_whole_match` says which heard words come from a written word that all matches the book.
-pub fn join(parts: [Timing], first: Size, aligned: Alignment, in_whole_match: [Bool]) -> Timing {
+pub fn join(parts: [Timing], first: Size, aligned: Alignment) -> Timing {
   require parts.size > 0, first + parts.size <= aligned.book_size
   require parts[0].span.start <= parts[parts.size - 1].span.end
-  proved require every k, part in parts {
-    part.is_estimated or 0 <= partner_of(first + k, aligned) < in_whole_match.size
-  }
-
   claim result.span.start == parts[0].span.start
     and result.span.end == parts[parts.size - 1].span.end
   claim result.is_estimated == any k, part in parts {
-    part.is_estimated
-      or partner_of(first + k, aligned) != partner_of(first, aligned) + k
-      or not in_whole_match[partner_of(first + k, aligned)]
+    part.is_estimated or partner_of(first + k, aligned) != partner_of(first, aligned) + k
   }
 
+  if parts.size == 1 { return parts[0] }
   (start, end) = (parts[0].span.start, parts[parts.size - 1].span.end)
   var is_broken = false
   partner = aligned.partner(first)
   for k, part in parts {
-    is_in_step = k == 0 or aligned.partner(first + k) == partner + k
-    if part.is_estimated or not is_in_step or not in_whole_match[partner + k] { is_broken = true }
+    if part.is_estimated or aligned.partner(first + k) != partner + k { is_broken = true }
   }
 
   Timing { span: Span { start, end }, is_estimated: is_broken }
