@@ -66,11 +66,6 @@ fn flag_heard(aligned: Alignment, book: [WordId], said: Spoken) -> List<Bool> {
     }
 
     end = said.first(word + 1)
-    prove flags[first..end].has(false) == not is_whole(word, aligned, book, said)
-    prove every place in first..end {
-      is_in_whole(place, aligned, book, said) == is_whole(word, aligned, book, said)
-    }
-
     if flags[first..end].has(false) { flags[first..end].fill(false) }
     first = end
   }

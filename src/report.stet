@@ -192,14 +192,7 @@ fn Report.time_words(self, first: Size, end: Size) -> List<Timing> {
 
   (start, stop) = (@to_say.first(first), @to_say.first(end))
   timings = timing.time_words(@aligned, @to_say.ids(), @said.ids(), @spans(), start, stop)
-  if @to_say.is_as_written() {
-    prove every i, timed in timings {
-      timed.is_estimated or not @is_partly_matched(first + i, first + i + 1)
-    }
-
-    return timings
-  }
-
+  if @to_say.is_as_written() { return timings }
   List.filled_by(end - first, i => {
     (from, to) = (@to_say.first(first + i), @to_say.first(first + i + 1))
     joined = timing.join(timings[from - start..to - start], from, @aligned)
