@@ -12,26 +12,23 @@ transcript with each such word replaced by its form. With neither option, they'r
 3. Every word of my book appears once, in order and as written.
 4. The highlight never goes back in time: no word ends before it starts, or starts before the word
    before it has ended.
-5. A word is marked as estimated unless the narrator was heard to say that very word at that time, in
-   the spoken transcript. A word with a spoken form is marked unless all of that form was heard,
-   unbroken, at just that time. For a word that `--min-highlight` holds, that's its time before it's held.
+5. A word is marked as estimated unless the narrator was heard to say all of it, unbroken, at just its
+   time before any hold. That means its spoken form, if it has one. It's also marked if only part of a
+   transcript word that it was paired with matches the book.
 6. A whole book fits in a small memory, because the table itself is never kept.
 7. When the score allows a choice, the last spoken word of my recording goes to the earliest place in
    the book.
-8. Holding a word never changes when it lights up, and never shortens it.
-9. No word is held past the end of the transcript's last word.
-10. The score, the passages and which words are estimated are the same with `--min-highlight` as
-    without it.
-11. A transcript line with valid times and only tags, other than `unk`, never changes the report,
-    wherever I add it.
-12. A word is marked as estimated if only part of a transcript word that it was paired with matches the
-    book.
+8. `--min-highlight` changes nothing in the report but the ends of words. It never shortens a word, or
+   holds one past the end of the transcript's last word.
+9. A transcript line with valid times and only tags, other than `unk`, never changes the report,
+   wherever I add it.
 
 ## Other rules
 - A transcript's times are rounded to the nearest millisecond, and can't be over 9 trillion seconds,
   so that any JSON reader gets the report's exactly. They're read to about 15 digits, so one of over a
   trillion seconds may be a millisecond out.
-- Both files may have a byte-order mark and CR LF line ends. A word's `offset` counts those bytes.
+- Both files may have a byte-order mark and CR LF line ends. A word's `offset` counts those bytes. A
+  transcript may begin with two such marks.
 - A transcript is refused if a line ends in any other way, such as with CR alone, and more text follows.
   That holds inside a tag too. In a book those only part words, and a passage's `line` counts LFs.
 - `<unk>` and `[unk]` may mix cases, as in `<Unk>`, but `<unk >` is an ordinary tag. They match a book's
@@ -39,9 +36,6 @@ transcript with each such word replaced by its form. With neither option, they'r
 - To spot a confidence, a line's fields are counted as they're written, tags and all. So `0 1 <sil> 0.9`
   is refused, and in `0 1 the <sil> 0.9` the number is speech.
 - A transcript's blank lines are ignored. A line with times and no text at all is refused.
-- Chapters whose clocks each start at zero are refused like any times that run backward, and not repaired.
-- A word may be held on through extra speech or a retake. Only the book's next word, or the transcript's
-  end, stops it early.
 - If an earlier take of a retake gets the highlight, the highlight waits through the later ones.
 - Two transcript lines may start at the same time. The first one then lasts no time.
 - Soft hyphens, joiners and other invisible characters don't split a word, and don't count in a match.
@@ -53,6 +47,6 @@ transcript with each such word replaced by its form. With neither option, they'r
   word that they're also next to in the nearby part of the book.
 - In a `--spoken` list, only LF ends a line, and a line is blank only if it has nothing but white space.
   So a line of punctuation is refused.
-- An entry whose right side has its own left side, such as `no = no no`, is refused like any other
-  whose right side has a word with a spoken form. The line that's named is the one with that right side.
+- If an entry's right side has a word with a spoken form, the line that's named is that entry's. That
+  word may be the entry's own left side, as in `no = no no`.
 - The list is read first, so its fault is the one that's reported if another file has one too.
