@@ -656,3 +656,113 @@ test "a line with no word may end before it starts" with scenarios {
   lines = "5 4 ♪\n6 7 hello\n6.5 2 [applause]\n7.5 8 there\n"
   check_lines("Hello there\n", lines, "score 8 Hello 6000-7000 there 7500-8000", "")
 }
+
+test "a hold gains nothing with no pause after it, or just before a skipped word" with scenarios {
+  lines = """
+    0.00 0.08 i
+    0.08 0.30 saw
+    0.40 0.46 a
+    0.90 1.00 red
+    1.15 1.50 bird
+    1.60 1.70 go
+    2.00 2.40 by
+    """
+  expected = """
+    score 23
+    I 0-80 saw 80-300 a 400-460 tiny~ 460-900 red 900-1100 bird 1150-1500 go 1600-1800 by 2000-2400
+    """
+  check_lines("I saw a tiny red bird go by.\n", lines, expected, "--min-highlight 200")
+}
+
+test "an announcement is extra, and a repeated phrase is a retake" with scenarios {
+  text = "Pip ran to the gate.\nShe saw a big brown cow.\nIt was eating grass.\n"
+  said = """
+    chapter one begins pip ran to the gate she saw a she saw a big brown cow it was eating grass
+    """
+  expected = """
+    score 50
+    Pip 1500-1900 ran 2000-2400 to 2500-2900 the 3000-3400 gate 3500-3900 She 5500-5900
+    saw 6000-6400 a 6500-6900 big 7000-7400 brown 7500-7900 cow 8000-8400 It 8500-8900
+    was 9000-9400 eating 9500-9900 grass 10000-10400
+    extra line 1 0-1500 /chapter one begins
+    retake line 2 3900-5500 /she saw a
+    """
+  check_recording(text, said, expected)
+}
+
+test "the first take gets the highlight if an extra word follows the last" with scenarios {
+  said = "we saw the big dog the big dog um run away"
+  expected = """
+    score 23
+    We 0-400 saw 500-900 the 1000-1400 big 1500-1900 dog 2000-2400 run 4500-4900 away 5000-5400
+    retake line 1 2400-4500 /the big dog um
+    """
+  check_recording("We saw the big dog run away.\n", said, expected)
+}
+
+test "both files may have a byte-order mark and CR LF, and lines may overlap" with scenarios {
+  text = "\u{feff}“Don’t, Zoë!”\r\nSTRASSE ice-cream 小猫\r\n"
+  lines = "\u{feff}0 0.7 dont\r\n0.5 0.9 ZOË\r\n\r\n1\t1.4\tstraße\r\n1.5 2.1 ice cream\r\n"
+    + "2.2 2.3 小\r\n2.2 2.6 猫\r\n"
+  expected = """
+    score 28
+    Don’t 0-500 Zoë 500-900 STRASSE 1000-1400 ice 1500-1800 cream 1800-2100 小 2200-2200
+    猫 2200-2600
+    """
+  check_lines(text, lines, expected, "")
+}
+
+test "an entry serves every word that matches it, whatever its case or sign" with scenarios {
+  said = "the united states paid us five dollars for five days"
+  expected = """
+    score 39
+    The 0-400 US 500-1400 paid 1500-1900 us 2000-2400 5 2500-3400 for 3500-3900 5~ 4000-4500
+    days 4500-4900
+    skipped line 1 4400-4500 5/
+    """
+  list = "US = united states\n$5 = five dollars\n"
+  text = "The US paid us $5 for 5 days.\n"
+  check_recording(text, said, expected, "--min-passage 1 --spoken list", list)
+}
+
+test "a transcript of only tags has no time to hold a word for" with scenarios {
+  expected = """
+    score -5
+    Nobody~ 0-0 read~ 0-0 this~ 0-0 page~ 0-0
+    skipped line 1 0-0 Nobody read this page/
+    """
+  lines = "0 3 [music]\n3 4 <sil>\n"
+  check_lines("Nobody read\nthis page.\n", lines, expected, "--min-highlight 200")
+}
+
+test "chapters whose clocks each start at zero are refused" with scenarios {
+  with_tool(() => {
+    write_file("book", "One fox.\nTwo owls.\n")
+    write_file("heard", "0.0 0.4 one\n0.5 0.9 fox\n\n0.0 0.4 two\n0.5 0.9 owls\n")
+    stderr = "readalong: line 4 of the transcript: the word starts before the one above it does\n"
+    expect run_command("book heard") == CommandResult { exit_code: 1, stderr }
+  })
+}
+
+test "only the last --spoken counts" with scenarios {
+  stdout = """
+    \{"score":14,
+    "words":[
+    \{"text":"Dr","offset":0,"start_ms":0,"end_ms":400,"estimated":true},
+    \{"text":"Owl","offset":4,"start_ms":500,"end_ms":900,"estimated":false},
+    \{"text":"met","offset":8,"start_ms":1000,"end_ms":1400,"estimated":false},
+    \{"text":"Mr","offset":12,"start_ms":1500,"end_ms":1900,"estimated":false},
+    \{"text":"Fox","offset":16,"start_ms":2000,"end_ms":2400,"estimated":false}
+    ],
+    "passages":[
+    ]}
+
+    """
+  with_tool(() => {
+    write_file("book", "Dr. Owl met Mr. Fox.\n")
+    write_file("heard", "0.0 0.4 doctor\n0.5 0.9 owl\n1.0 1.4 met\n1.5 1.9 mister\n2.0 2.4 fox\n")
+    write_file("first", "Dr. = doctor\n")
+    write_file("last", "Mr. = mister\n")
+    expect run_command("--spoken first --spoken last book heard") == CommandResult { stdout }
+  })
+}
