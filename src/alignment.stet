@@ -23,6 +23,10 @@ pub data Run { start: Pair, size: Size }
 
 pub fn Run.end(self) -> Pair { @start.plus(@size) }
 
+pub spec fn Run.has(self, book_word: Int) -> Bool { @start.book <= book_word < @start.book + @size }
+
+pub spec fn Run.partner(self, book_word: Int) -> Int { @start.heard + book_word - @start.book }
+
 // Book words that are in no run were skipped, and heard words that are in none are extra.
 pub data Alignment { book_size: Size, heard_size: Size, runs: List<Run> }
   where every run in runs {

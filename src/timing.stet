@@ -1,7 +1,7 @@
 // Gives each book word its time in the recording.
 must only panic explicitly
 
-import ./alignment { Alignment, Run, WordId, has_one_run, is_run_of, partner_of, run_of }
+import ./alignment { Alignment, WordId, has_one_run, is_run_of, partner_of, run_of }
 import ./span { Millis, Span, Spans, share }
 
 pub data Timing { span: Span, is_estimated: Bool }
@@ -25,23 +25,23 @@ pub fn time_words(
     first <= end <= book.size
   claim result.size == end - first
 
-  // A word's timing doesn't depend on the range that it's asked for in.
+  // This gives each timing exactly, whatever the range that it's asked for in.
   claim every i, timing in result { is_timing_of(timing, first + i, aligned, book, heard, spans) }
 
-  // A word that isn't marked was really said, and at exactly that time.
+  // That claim finds a word's run much as the code does, so the two could share a slip. These two
+  // read the runs directly. A skipped word is marked.
   claim every i, timing in result {
-    timing.is_estimated
-      or any j, word in heard { word == book[first + i] and spans.has(j, timing.span) }
+    timing.is_estimated or any run in aligned.runs { run.has(first + i) }
   }
 
-  // A word is marked unless the alignment pairs it with the same word.
+  // A paired word has its partner's times, and is marked just if it was misheard.
   claim every i, timing in result {
-    timing.is_estimated or any run in aligned.runs { has_match(run, first + i, book, heard) }
-  }
-
-  // A paired word has its partner's times, and is marked only if it was misheard.
-  claim every i, timing in result {
-    every run in aligned.runs { follows_run(timing, run, first + i, book, heard, spans) }
+    every run in aligned.runs {
+      if run.has(first + i) {
+        spans.has(run.partner(first + i), timing.span)
+          and timing.is_estimated == (book[first + i] != heard.get(run.partner(first + i)))
+      }
+    }
   }
 
   var timings = List<Timing>(), index = aligned.runs.size - aligned.runs_from(first).size
@@ -75,12 +75,7 @@ pub fn time_words(
     }
   }
 
-  prove every i, timing in timings {
-    every run in aligned.runs { follows_run(timing, run, first + i, book, heard, spans) }
-  } by {
-    aligned.runs_are_apart()
-  }
-
+  proof aligned.runs_are_apart()
   timings
 }
 
@@ -209,24 +204,4 @@ pub proof fn never_runs_backward_over(first: Int, last: Int, aligned: Alignment,
 
   never_runs_backward(first, aligned, spans)
   if first < last { never_runs_backward_over(first + 1, last, aligned, spans) }
-}
-
-spec fn has_match(run: Run, word: Int, book: [WordId], heard: [WordId]) -> Bool {
-  run.start.book <= word < run.start.book + run.size
-    and book.get(word) == heard.get(run.start.heard + word - run.start.book)
-}
-
-spec fn follows_run(
-  timing: Timing,
-  run: Run,
-  word: Int,
-  book: [WordId],
-  heard: [WordId],
-  spans: Spans,
-) -> Bool {
-  partner = run.start.heard + word - run.start.book
-  if run.start.book <= word < run.start.book + run.size {
-    spans.has(partner, timing.span)
-      and timing.is_estimated == (book.get(word) != heard.get(partner))
-  }
 }
