@@ -5,11 +5,12 @@ import cli
 import cores
 import io
 import system
+import ./aligned_book
 import ./book { Book }
 import ./chunks { Cuts }
 import ./forms { Forms }
 import ./output
-import ./report
+import ./report { Report }
 import ./timing { MinHighlight }
 import ./transcript { Lines, Transcript }
 import ./vocabulary { Vocabulary }
@@ -100,10 +101,9 @@ fn run(options: Options) {
   spoken_forms = read_forms(options.spoken, options.numbers)
   written = read_book(options.book, spoken_forms.vocabulary)
   narration = read_transcript(options.transcript, written.vocabulary)
-  result = report.build(
-    written, narration, spoken_forms, threads, options.min_passage, options.min_highlight,
-  )
-  output.print(result) catch e {
+  whole = aligned_book.build(written, narration, spoken_forms, threads)
+  report = Report { whole, min_passage: options.min_passage, min_highlight: options.min_highlight }
+  output.print(report) catch e {
     fail Failure.write_failed("the output is incomplete: {e.text()}")
   }
 }

@@ -1,4 +1,5 @@
 import random
+import ./forms
 import ./plain_report
 import ./plain_spoken
 import ./samples
@@ -14,7 +15,12 @@ fn text_of(
   all = forms.parse(list, with_numbers)
   book = samples.book_of(book_text, known: all.vocabulary)
   narration = samples.transcript_of(heard, book.vocabulary)
-  report = build(book, narration, all, 2, 1, min_highlight)
+  report = Report {
+    whole: aligned_book.build(book, narration, all, 2),
+    min_passage: 1,
+    min_highlight,
+  }
+
   parts = report.parts(part_size)
   var text = parts.flat_map(((first, end)) => report.words(first, end))
   held = parts.flat_map(((first, end)) => report.passages(first, end))

@@ -4,30 +4,45 @@ part of report
 // What the report says of a word.
 pub spec data Row { text: List<u8>, offset: Int, start_ms: Int, end_ms: Int, is_estimated: Bool }
 
-pub spec fn Report.size(self) -> Int { @book.ids.size }
+pub spec fn Report.size(self) -> Int { @whole.book.ids.size }
 
 pub spec fn Report.row(self, word: Int) -> Row {
   unheld = @unheld_row(word)
-  limit = if word + 1 < @size() { @unheld_row(word + 1).start_ms } else { @narration.spans.end() }
+  limit = if word + 1 < @size() {
+    @unheld_row(word + 1).start_ms
+  } else {
+    @whole.narration.spans.end()
+  }
+
   Row { ..unheld, end_ms: max(unheld.end_ms, min(unheld.start_ms + @min_highlight, limit)) }
 }
 
 // What it would say without `--min-highlight`.
 pub spec fn Report.unheld_row(self, word: Int) -> Row {
-  (first, end) = (@to_say.place(word), @to_say.place(word + 1))
+  (first, end) = (@whole.to_say.place(word), @whole.to_say.place(word + 1))
   Row {
-    text: @book.spellings.words.get(word)?.text else [],
-    offset: @book.offsets.numbers.get(word) else 0,
-    start_ms: timing.start_of(first, @aligned, @spans()),
-    end_ms: timing.end_of(end - 1, @aligned, @spans()),
-    is_estimated: not timing.is_unbroken(first, end, @aligned, @to_say.ids(), @said.ids())
-      or @is_partly_matched(first, end),
+    text: @whole.book.spellings.words.get(word)?.text else [],
+    offset: @whole.book.offsets.numbers.get(word) else 0,
+    start_ms: timing.start_of(first, @whole.aligned, @whole.spans()),
+    end_ms: timing.end_of(end - 1, @whole.aligned, @whole.spans()),
+    is_estimated: not timing.is_unbroken(
+      first,
+      end,
+      @whole.aligned,
+      @whole.to_say.ids(),
+      @whole.said.ids(),
+    ) or @is_partly_matched(first, end),
   }
 }
 
 spec fn Report.is_partly_matched(self, first: Int, end: Int) -> Bool {
   any spoken in first..end {
-    not matches.is_in_whole(partner_of(spoken, @aligned), @aligned, @to_say.ids(), @said)
+    not matches.is_in_whole(
+      partner_of(spoken, @whole.aligned),
+      @whole.aligned,
+      @whole.to_say.ids(),
+      @whole.said,
+    )
   }
 }
 
@@ -63,7 +78,7 @@ pub spec fn Report.lines(self, first: Int, end: Int) -> [u8] {
 }
 
 pub spec fn Report.opening(self) -> [u8] {
-  "\{\"score\":".bytes + signed_decimal(@score) + ",\n\"words\":[".bytes
+  "\{\"score\":".bytes + signed_decimal(@whole.score) + ",\n\"words\":[".bytes
 }
 
 pub spec fn Report.part_text(self, first: Int, end: Int) -> [u8] {
@@ -95,12 +110,12 @@ proof fn Report.lines_join(self, first: Int, middle: Int, end: Int) {
 // has ended.
 pub proof fn Report.times_never_run_backward(self, word: Int) {
   require 0 <= word < @size()
-  claim 0 <= @row(word).start_ms <= @row(word).end_ms <= @narration.spans.end()
+  claim 0 <= @row(word).start_ms <= @row(word).end_ms <= @whole.narration.spans.end()
   claim if word + 1 < @size() { @row(word).end_ms <= @row(word + 1).start_ms }
 
-  (first, last) = (@to_say.place(word), @to_say.place(word + 1) - 1)
-  timing.never_runs_backward(last, @aligned, @spans())
-  timing.never_runs_backward_over(first, last, @aligned, @spans())
+  (first, last) = (@whole.to_say.place(word), @whole.to_say.place(word + 1) - 1)
+  timing.never_runs_backward(last, @whole.aligned, @whole.spans())
+  timing.never_runs_backward_over(first, last, @whole.aligned, @whole.spans())
 }
 
 // Holding changes nothing of a word but its end, and never shortens it.
@@ -112,10 +127,10 @@ pub proof fn Report.holding_only_delays_ends(self, word: Int) {
   claim held == Row { ..without, end_ms: held.end_ms } and without.end_ms <= held.end_ms
 
   timing.never_runs_backward_over(
-    @to_say.place(word),
-    @to_say.place(word + 1) - 1,
-    @aligned,
-    @spans(),
+    @whole.to_say.place(word),
+    @whole.to_say.place(word + 1) - 1,
+    @whole.aligned,
+    @whole.spans(),
   )
 }
 
@@ -125,7 +140,7 @@ pub proof fn Report.short_words_are_held(self, word: Int) {
   require 0 <= word < @size()
 
   (held, unheld) = (@row(word), @unheld_row(word))
-  stop = if word + 1 < @size() { @row(word + 1).start_ms } else { @narration.spans.end() }
+  stop = if word + 1 < @size() { @row(word + 1).start_ms } else { @whole.narration.spans.end() }
   claim if unheld.end_ms - unheld.start_ms >= @min_highlight {
     held == unheld
   } else {
@@ -137,9 +152,9 @@ pub proof fn Report.short_words_are_held(self, word: Int) {
 
 // A book word and a heard word have the same id just if they have the same name.
 pub proof fn Report.ids_follow_names(self, word: Int, heard: Int) {
-  require 0 <= word < @size(), 0 <= heard < @narration.ids.size
-  claim (@book.ids[word] == @narration.ids[heard])
-    == (@book.spellings.words[word].name == @narration.words()[heard].name)
+  require 0 <= word < @size(), 0 <= heard < @whole.narration.ids.size
+  claim (@whole.book.ids[word] == @whole.narration.ids[heard])
+    == (@whole.book.spellings.words[word].name == @whole.narration.words()[heard].name)
 }
 
 // A word that isn't marked was really said: all of its spoken form, unbroken, and at exactly the
@@ -147,43 +162,45 @@ pub proof fn Report.ids_follow_names(self, word: Int, heard: Int) {
 pub proof fn Report.unmarked_words_were_said(self, word: Int) {
   require 0 <= word < @size(), not @row(word).is_estimated
 
-  form = @forms.spoken(@book.ids[word], @book.spellings.words[word].name.key)
-  claim any j in 0..@said.ids().size {
-    j + form.size <= @said.ids().size
-      and (every k, id in form { id != not_in_book and @said.ids()[j + k] == id })
-      and @spans().time(2 * j) == @row(word).start_ms
-      and @spans().time(2 * (j + form.size) - 1) == @unheld_row(word).end_ms
+  form = @whole.forms.spoken(@whole.book.ids[word], @whole.book.spellings.words[word].name.key)
+  claim any j in 0..@whole.said.ids().size {
+    j + form.size <= @whole.said.ids().size
+      and (every k, id in form { id != not_in_book and @whole.said.ids()[j + k] == id })
+      and @whole.spans().time(2 * j) == @row(word).start_ms
+      and @whole.spans().time(2 * (j + form.size) - 1) == @unheld_row(word).end_ms
   }
 
-  claim if @forms.is_empty() {
-    any j, said in @narration.words() {
-      said.name == @book.spellings.words[word].name
-        and @narration.spans.time(2 * j) == @row(word).start_ms
-        and @narration.spans.time(2 * j + 1) == @unheld_row(word).end_ms
+  claim if @whole.forms.is_empty() {
+    any j, said in @whole.narration.words() {
+      said.name == @whole.book.spellings.words[word].name
+        and @whole.narration.spans.time(2 * j) == @row(word).start_ms
+        and @whole.narration.spans.time(2 * j + 1) == @unheld_row(word).end_ms
     }
   }
 }
 
 // A word is marked if only part of a transcript word that it was paired with matches the book.
 pub proof fn Report.partly_matched_words_are_marked(self, word: Int, heard: Int) {
-  require 0 <= word < @size(), 0 <= heard < @narration.ids.size
+  require 0 <= word < @size(), 0 <= heard < @whole.narration.ids.size
 
-  (first, end) = (@said.place(heard), @said.place(heard + 1))
-  is_paired = any spoken in @to_say.place(word)..@to_say.place(word + 1) {
-    first <= partner_of(spoken, @aligned) < end
+  (first, end) = (@whole.said.place(heard), @whole.said.place(heard + 1))
+  is_paired = any spoken in @whole.to_say.place(word)..@whole.to_say.place(word + 1) {
+    first <= partner_of(spoken, @whole.aligned) < end
   }
 
   claim if is_paired and not @row(word).is_estimated {
-    every part in first..end { @aligned.is_matched(part, @to_say.ids(), @said.ids()) }
+    every part in first..end {
+      @whole.aligned.is_matched(part, @whole.to_say.ids(), @whole.said.ids())
+    }
   }
 }
 
 spec fn Report.reading(self) -> Reading {
-  Reading { aligned: @aligned, book: @to_say.ids(), heard: @said.ids() }
+  Reading { aligned: @whole.aligned, book: @whole.to_say.ids(), heard: @whole.said.ids() }
 }
 
 spec fn Report.listed_by_part(self, first: Int, end: Int) -> [passages.Outline] {
-  @reading().listed_by_range(@min_passage, @to_say.place(first), @to_say.place(end))
+  @reading().listed_by_range(@min_passage, @whole.to_say.place(first), @whole.to_say.place(end))
 }
 
 // Between them, the parts find each of the book's passages once, and in order.
@@ -192,7 +209,7 @@ pub proof fn Report.parts_list_each_passage_once(self, size: Size) {
   claim @parts(size).flat_map(part => @listed_by_part(part.0, part.1))
     == @reading().listed(@min_passage)
 
-  ranges = @parts(size).map(part => (@to_say.first(part.0), @to_say.first(part.1)))
+  ranges = @parts(size).map(part => (@whole.to_say.first(part.0), @whole.to_say.first(part.1)))
   @reading().ranges_list_each_once(@min_passage, ranges)
   @parts_are_ranges(@parts(size), ranges)
 }
@@ -200,7 +217,7 @@ pub proof fn Report.parts_list_each_passage_once(self, size: Size) {
 proof fn Report.parts_are_ranges(self, parts: [(Size, Size)], ranges: [(Size, Size)]) {
   require parts.size == ranges.size
   require every i, part in parts {
-    ranges[i].0 == @to_say.place(part.0) and ranges[i].1 == @to_say.place(part.1)
+    ranges[i].0 == @whole.to_say.place(part.0) and ranges[i].1 == @whole.to_say.place(part.1)
   }
 
   claim parts.flat_map(part => @listed_by_part(part.0, part.1))
