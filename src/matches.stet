@@ -6,9 +6,7 @@ import ./timing
 
 // All of a transcript word's spoken form is paired with matching words.
 spec fn is_whole(word: Int, aligned: Alignment, book: [WordId], said: Spoken) -> Bool {
-  every part in said.place(word)..said.place(word + 1) {
-    aligned.is_matched(part, book, said.ids())
-  }
+  every part in said.place(word)..said.place(word + 1) { aligned.is_matched(part, book, said.ids) }
 }
 
 // The spoken word at `place` comes from such a word.
@@ -22,21 +20,21 @@ pub spec fn is_in_whole(place: Int, aligned: Alignment, book: [WordId], said: Sp
 // says whether its partner comes from such a word.
 pub spec fn are_flags(flags: [Bool], aligned: Alignment, book: [WordId], said: Spoken) -> Bool {
   flags.size == book.size and every word, flag in flags {
-    timing.is_estimated(word, aligned, book, said.ids())
+    timing.is_estimated(word, aligned, book, said.ids)
       or flag == is_in_whole(partner_of(word, aligned), aligned, book, said)
   }
 }
 
 // The flags go by the book's words, so that the report needn't search for each word's partner.
 pub fn flag_book(aligned: Alignment, book: [WordId], said: Spoken) -> List<Bool> {
-  require book.size == aligned.book_size, said.ids().size == aligned.heard_size
+  require book.size == aligned.book_size, said.ids.size == aligned.heard_size
   claim are_flags(result, aligned, book, said)
 
   heard_flags = flag_heard(aligned, book, said)
   var flags = List.filled(book.size, false)
   for index, run in aligned.runs {
     invariant flags.size == book.size and every word in 0..aligned.end_before(index).book {
-      timing.is_estimated(word, aligned, book, said.ids())
+      timing.is_estimated(word, aligned, book, said.ids)
         or flags[word] == heard_flags.get(partner_of(word, aligned))
     }
 
@@ -53,16 +51,16 @@ pub fn flag_book(aligned: Alignment, book: [WordId], said: Spoken) -> List<Bool>
 }
 
 fn flag_heard(aligned: Alignment, book: [WordId], said: Spoken) -> List<Bool> {
-  require book.size == aligned.book_size, said.ids().size == aligned.heard_size
-  claim result.size == said.ids().size
+  require book.size == aligned.book_size, said.ids.size == aligned.heard_size
+  claim result.size == said.ids.size
   claim every place, flag in result { flag == is_in_whole(place, aligned, book, said) }
 
-  var flags = matched(aligned, book, said.ids()), first: Size = 0
+  var flags = matched(aligned, book, said.ids), first: Size = 0
   for word in 0..said.written.size {
-    invariant first == said.place(word) and flags.size == said.ids().size
+    invariant first == said.place(word) and flags.size == said.ids.size
     invariant every place in 0..first { flags[place] == is_in_whole(place, aligned, book, said) }
     invariant every place in first..flags.size {
-      flags[place] == aligned.is_matched(place, book, said.ids())
+      flags[place] == aligned.is_matched(place, book, said.ids)
     }
 
     end = said.first(word + 1)

@@ -59,8 +59,8 @@ fn Report.find_passages(self, first: Size, end: Size) -> List<Passage> {
   require first <= end <= @whole.book.ids.size
   claim passages.outlines(result) == @listed_by_part(first, end)
 
-  (start, stop) = (@whole.to_say.first(first), @whole.to_say.first(end))
-  passages.find(@whole.aligned, @whole.to_say.ids(), @whole.said.ids(), @min_passage, start, stop)
+  (start, stop) = @whole.spoken_range(first, end)
+  passages.find(@whole.aligned, @whole.book_ids(), @whole.heard_ids(), @min_passage, start, stop)
 }
 
 pub fn Report.passages(self, first: Size, end: Size) -> List<u8> {
@@ -85,35 +85,25 @@ fn Report.time_words(self, first: Size, end: Size) -> List<Timing> {
   claim result.size == end - first
   claim every i, timed in result { @unheld_row(first + i).has_timing(timed) }
 
-  (start, stop) = (@whole.to_say.first(first), @whole.to_say.first(end))
+  (start, stop) = @whole.spoken_range(first, end)
   timings = timing.time_words(
     @whole.aligned,
-    @whole.to_say.ids(),
-    @whole.said.ids(),
+    @whole.book_ids(),
+    @whole.heard_ids(),
     @whole.spans(),
     start,
     stop,
   )
-  if @whole.to_say.is_as_written() { return timings }
+  spoken = @whole.spoken else return timings
   List.filled_by(end - first, i => {
-    (from, to) = (@whole.to_say.first(first + i), @whole.to_say.first(first + i + 1))
+    (from, to) = @whole.spoken_range(first + i, first + i + 1)
     joined = timing.join(timings[from - start..to - start], from, @whole.aligned)
     prove joined.is_estimated
-      == not timing.is_unbroken(from, to, @whole.aligned, @whole.to_say.ids(), @whole.said.ids())
-    Timing { ..joined, is_estimated: joined.is_estimated or @has_partial_match(from, to) }
+      == not timing.is_unbroken(from, to, @whole.aligned, @whole.book_ids(), @whole.heard_ids())
+    is_partly_matched = spoken.in_whole_match[from..to].has(false)
+    prove joined.is_estimated or is_partly_matched == @is_partly_matched(from, to)
+    Timing { ..joined, is_estimated: joined.is_estimated or is_partly_matched }
   })
-}
-
-// Returns true if only part of a transcript word matches, among those that the book's spoken words
-// from `first` up to `end` are paired with.
-fn Report.has_partial_match(self, first: Size, end: Size) -> Bool {
-  require first <= end <= @whole.in_whole_match.size
-  claim if not @whole.said.is_as_written()
-      and timing.is_unbroken(first, end, @whole.aligned, @whole.to_say.ids(), @whole.said.ids()) {
-    result == @is_partly_matched(first, end)
-  }
-
-  @whole.in_whole_match[first..end].has(false)
 }
 
 // Times those words as they're lit, with the short ones held.
@@ -213,23 +203,17 @@ inline fn put(text: [u8], edit out: [u8], at: Size) -> Size {
 
 // A passage lasts from the match before it to the match after it, which is the part to listen to.
 fn Report.timed_passage(self, passage: Passage) -> TimedPassage {
-  (start, end) = (passage.start, passage.end)
-  span = @whole.spans().between(start.heard, end.heard)
-  (first_word, end_word) = @whole.to_say.written_around(start.book, end.book)
-  (first_heard, end_heard) = @whole.said.written_around(start.heard, end.heard)
+  span = @whole.spans().between(passage.start.heard, passage.end.heard)
+  (start, end) = @whole.written_around(passage.start, passage.end)
+  book = @whole.book
   TimedPassage {
-    kind: passage.kind(@whole.to_say.ids(), @whole.said.ids()),
-    line: if @whole.book.ids.is_empty() {
-      1
-    } else {
-      @whole.book.line_of(min(first_word, @whole.book.ids.size - 1))
-    },
-    first_word,
-    word_count: end_word - first_word,
+    kind: passage.kind(@whole.book_ids(), @whole.heard_ids()),
+    line: if book.ids.is_empty() { 1 } else { book.line_of(min(start.book, book.ids.size - 1)) },
+    first_word: start.book,
+    word_count: end.book - start.book,
     start_ms: span.start,
     end_ms: span.end,
-    book: @whole.book.speller(first_word).join(end_word - first_word),
-    heard: @whole.narration.speller(@whole.book.vocabulary, first_heard)
-      .join(end_heard - first_heard),
+    book: book.speller(start.book).join(end.book - start.book),
+    heard: @whole.narration.speller(book.vocabulary, start.heard).join(end.heard - start.heard),
   }
 }

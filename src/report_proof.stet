@@ -19,7 +19,7 @@ pub spec fn Report.row(self, word: Int) -> Row {
 
 // What it would say without `--min-highlight`.
 pub spec fn Report.unheld_row(self, word: Int) -> Row {
-  (first, end) = (@whole.to_say.place(word), @whole.to_say.place(word + 1))
+  (first, end) = (@whole.book_place(word), @whole.book_place(word + 1))
   Row {
     text: @whole.book.spellings.words.get(word)?.text else [],
     offset: @whole.book.offsets.numbers.get(word) else 0,
@@ -29,19 +29,19 @@ pub spec fn Report.unheld_row(self, word: Int) -> Row {
       first,
       end,
       @whole.aligned,
-      @whole.to_say.ids(),
-      @whole.said.ids(),
+      @whole.book_ids(),
+      @whole.heard_ids(),
     ) or @is_partly_matched(first, end),
   }
 }
 
 spec fn Report.is_partly_matched(self, first: Int, end: Int) -> Bool {
-  any spoken in first..end {
+  @whole.spoken is some(spoken) and any word in first..end {
     not matches.is_in_whole(
-      partner_of(spoken, @whole.aligned),
+      partner_of(word, @whole.aligned),
       @whole.aligned,
-      @whole.to_say.ids(),
-      @whole.said,
+      spoken.to_say.ids,
+      spoken.said,
     )
   }
 }
@@ -113,7 +113,7 @@ pub proof fn Report.times_never_run_backward(self, word: Int) {
   claim 0 <= @row(word).start_ms <= @row(word).end_ms <= @whole.narration.spans.end()
   claim if word + 1 < @size() { @row(word).end_ms <= @row(word + 1).start_ms }
 
-  (first, last) = (@whole.to_say.place(word), @whole.to_say.place(word + 1) - 1)
+  (first, last) = (@whole.book_place(word), @whole.book_place(word + 1) - 1)
   timing.never_runs_backward(last, @whole.aligned, @whole.spans())
   timing.never_runs_backward_over(first, last, @whole.aligned, @whole.spans())
 }
@@ -127,8 +127,8 @@ pub proof fn Report.holding_only_delays_ends(self, word: Int) {
   claim held == Row { ..without, end_ms: held.end_ms } and without.end_ms <= held.end_ms
 
   timing.never_runs_backward_over(
-    @whole.to_say.place(word),
-    @whole.to_say.place(word + 1) - 1,
+    @whole.book_place(word),
+    @whole.book_place(word + 1) - 1,
     @whole.aligned,
     @whole.spans(),
   )
@@ -163,9 +163,9 @@ pub proof fn Report.unmarked_words_were_said(self, word: Int) {
   require 0 <= word < @size(), not @row(word).is_estimated
 
   form = @whole.forms.spoken(@whole.book.ids[word], @whole.book.spellings.words[word].name.key)
-  claim any j in 0..@whole.said.ids().size {
-    j + form.size <= @whole.said.ids().size
-      and (every k, id in form { id != not_in_book and @whole.said.ids()[j + k] == id })
+  claim any j in 0..@whole.heard_ids().size {
+    j + form.size <= @whole.heard_ids().size
+      and (every k, id in form { id != not_in_book and @whole.heard_ids()[j + k] == id })
       and @whole.spans().time(2 * j) == @row(word).start_ms
       and @whole.spans().time(2 * (j + form.size) - 1) == @unheld_row(word).end_ms
   }
@@ -177,30 +177,38 @@ pub proof fn Report.unmarked_words_were_said(self, word: Int) {
         and @whole.narration.spans.time(2 * j + 1) == @unheld_row(word).end_ms
     }
   }
+
+  (first, end) = (@whole.book_place(word), @whole.book_place(word + 1))
+  prove @whole.book_ids()[first..end] == form
+  heard = partner_of(first, @whole.aligned)
+  prove 0 <= heard and heard + form.size <= @whole.heard_ids().size
+  prove every k, id in form { id != not_in_book and @whole.heard_ids()[heard + k] == id }
+  prove @whole.spans().time(2 * heard) == @row(word).start_ms
+  prove @whole.spans().time(2 * (heard + form.size) - 1) == @unheld_row(word).end_ms
 }
 
 // A word is marked if only part of a transcript word that it was paired with matches the book.
 pub proof fn Report.partly_matched_words_are_marked(self, word: Int, heard: Int) {
   require 0 <= word < @size(), 0 <= heard < @whole.narration.ids.size
 
-  (first, end) = (@whole.said.place(heard), @whole.said.place(heard + 1))
-  is_paired = any spoken in @whole.to_say.place(word)..@whole.to_say.place(word + 1) {
+  (first, end) = (@whole.heard_place(heard), @whole.heard_place(heard + 1))
+  is_paired = any spoken in @whole.book_place(word)..@whole.book_place(word + 1) {
     first <= partner_of(spoken, @whole.aligned) < end
   }
 
   claim if is_paired and not @row(word).is_estimated {
     every part in first..end {
-      @whole.aligned.is_matched(part, @whole.to_say.ids(), @whole.said.ids())
+      @whole.aligned.is_matched(part, @whole.book_ids(), @whole.heard_ids())
     }
   }
 }
 
 spec fn Report.reading(self) -> Reading {
-  Reading { aligned: @whole.aligned, book: @whole.to_say.ids(), heard: @whole.said.ids() }
+  Reading { aligned: @whole.aligned, book: @whole.book_ids(), heard: @whole.heard_ids() }
 }
 
 spec fn Report.listed_by_part(self, first: Int, end: Int) -> [passages.Outline] {
-  @reading().listed_by_range(@min_passage, @whole.to_say.place(first), @whole.to_say.place(end))
+  @reading().listed_by_range(@min_passage, @whole.book_place(first), @whole.book_place(end))
 }
 
 // Between them, the parts find each of the book's passages once, and in order.
@@ -209,7 +217,7 @@ pub proof fn Report.parts_list_each_passage_once(self, size: Size) {
   claim @parts(size).flat_map(part => @listed_by_part(part.0, part.1))
     == @reading().listed(@min_passage)
 
-  ranges = @parts(size).map(part => (@whole.to_say.first(part.0), @whole.to_say.first(part.1)))
+  ranges = @parts(size).map(part => @whole.spoken_range(part.0, part.1))
   @reading().ranges_list_each_once(@min_passage, ranges)
   @parts_are_ranges(@parts(size), ranges)
 }
@@ -217,7 +225,7 @@ pub proof fn Report.parts_list_each_passage_once(self, size: Size) {
 proof fn Report.parts_are_ranges(self, parts: [(Size, Size)], ranges: [(Size, Size)]) {
   require parts.size == ranges.size
   require every i, part in parts {
-    ranges[i].0 == @whole.to_say.place(part.0) and ranges[i].1 == @whole.to_say.place(part.1)
+    ranges[i].0 == @whole.book_place(part.0) and ranges[i].1 == @whole.book_place(part.1)
   }
 
   claim parts.flat_map(part => @listed_by_part(part.0, part.1))

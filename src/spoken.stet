@@ -8,14 +8,8 @@ import ./wording { Speller, Spellings }
 import ./words
 
 // `firsts` has the place in `ids` of each written word's first spoken word, and then their count.
-type Replaced { ids: List<WordId>, firsts: Packed }
-
-// If there are no forms, nothing is replaced, and so nothing is copied.
-pub type Spoken { pub readonly written: [WordId], replaced: Replaced? }
-  claim if @replaced is some(replaced) {
-    replaced.firsts.numbers.size == @written.size + 1
-      and are_firsts(replaced.firsts.numbers, replaced.ids.size)
-  }
+pub type Spoken { pub readonly written: [WordId], pub readonly ids: List<WordId>, firsts: Packed }
+  claim @firsts.numbers.size == @written.size + 1 and are_firsts(@firsts.numbers, @ids.size)
 
 // Each written word has at least one spoken word, and they're in order.
 spec fn are_firsts(firsts: [Size], count: Int) -> Bool {
@@ -46,8 +40,8 @@ spec fn is_spoken_at(
 }
 
 pub spec fn Spoken.follows(self, forms: Forms, names: [Name]) -> Bool {
-  @is_as_written() == forms.is_empty() and every word, id in @written {
-    is_spoken_at(@ids(), @place(word), @place(word + 1), id, forms, names)
+  every word, id in @written {
+    is_spoken_at(@ids, @place(word), @place(word + 1), id, forms, names)
   }
 }
 
@@ -62,7 +56,6 @@ pub fn Spoken.new(
   proved require every id in written { id < vocabulary.names.size }
   claim result.written == written and result.follows(forms, vocabulary.names)
 
-  if forms.is_empty() { return Spoken { written, replaced: none } }
   var ids = List<WordId>(), firsts = Packed.new()
   ids.reserve(written.size)
   firsts.reserve(written.size + 1)
@@ -90,7 +83,7 @@ pub fn Spoken.new(
     firsts.push(ids.size)
   }
 
-  Spoken { written, replaced: Replaced { ids, firsts } }
+  Spoken { written, ids, firsts }
 }
 
 // A heard word that has no id may still be a number, and only its letters were kept.
@@ -99,28 +92,20 @@ fn key_of(word: Str) -> Key {
   if key.size > max_key_size { Key.too_long() } else { Key.of(key) }
 }
 
-pub fn Spoken.is_as_written(self) -> Bool { @replaced is none }
-
-pub fn Spoken.ids(self) -> [WordId] {
-  if @replaced is some(replaced) { replaced.ids } else { @written }
-}
-
-pub spec fn Spoken.place(self, word: Int) -> Int {
-  if @replaced is some(replaced) { replaced.firsts.numbers.get(word) else 0 } else { word }
-}
+pub spec fn Spoken.place(self, word: Int) -> Int { @firsts.numbers.get(word) else 0 }
 
 // Returns the place of a written word's first spoken word. Past the last word, it's their count.
 pub fn Spoken.first(self, word: Size) -> Size {
   require word <= @written.size
   claim result == @place(word)
 
-  if @replaced is some(replaced) { replaced.firsts.at(word) } else { word }
+  @firsts.at(word)
 }
 
 // Returns the written words that have the spoken ones from `start` up to `end`. An edge that's
 // inside a word's form moves outward.
 pub fn Spoken.written_around(self, start: Size, end: Size) -> (Size, Size) {
-  require start <= end <= @ids().size
+  require start <= end <= @ids.size
   claim result.0 <= result.1 <= @written.size
   claim @place(result.0) <= start and end <= @place(result.1)
 
@@ -134,11 +119,10 @@ pub fn Spoken.written_around(self, start: Size, end: Size) -> (Size, Size) {
 
 // Returns the written word that has a spoken one. Past the last of those, it's past the last word.
 fn Spoken.word_at(self, place: Size) -> Size {
-  require place <= @ids().size
+  require place <= @ids.size
   claim result <= @written.size and @place(result) <= place
   claim result == @written.size or place < @place(result + 1)
 
-  if @is_as_written() { return place }
   var low: Size = 0, high = @written.size
   while low < high {
     middle = (low + high + 1) / 2
@@ -154,7 +138,7 @@ pub fn Spoken.share(self, spans: Spans) -> Spans {
   claim @are_shares(result, spans)
 
   var shares = Spans.new()
-  shares.reserve(@ids().size)
+  shares.reserve(@ids.size)
   for word in 0..@written.size {
     invariant shares.size() == @place(word) and shares.end() == spans.time(2 * word - 1)
 
@@ -178,7 +162,7 @@ pub fn Spoken.share(self, spans: Spans) -> Spans {
 }
 
 pub spec fn Spoken.are_shares(self, shares: Spans, spans: Spans) -> Bool {
-  shares.size() == @ids().size
+  shares.size() == @ids.size
     and shares.end() == spans.end()
     and every word in 0..@written.size { @has_shares(word, @place(word + 1), shares, spans) }
 }

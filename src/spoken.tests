@@ -37,7 +37,7 @@ test "spoken words match just where the plain version's do" (seed: u64, with_num
   )
   spoken_book = Spoken.new(book.ids, book.spellings, book.vocabulary, all)
   spoken_heard = Spoken.new(heard.ids, heard.spellings, book.vocabulary, all)
-  (book_ids, heard_ids) = (spoken_book.ids(), spoken_heard.ids())
+  (book_ids, heard_ids) = (spoken_book.ids, spoken_heard.ids)
 
   book_keys = spoken_keys(book_text, good_list, with_numbers)
   heard_keys = spoken_keys("a {heard_text}", good_list, with_numbers)
