@@ -3,8 +3,8 @@ import parallel
 import ./aligner
 import ./alignment { Alignment, Pair, WordId }
 import ./book { Book }
+import ./estimates
 import ./forms { Forms }
-import ./matches
 import ./paths { Texts }
 import ./span { Spans }
 import ./spoken { Spoken }
@@ -12,9 +12,8 @@ import ./transcript { Transcript }
 import ./walk { Tiling }
 
 // The book and the transcript as they're spoken. `spans` has the times of the words of `said`.
-// `in_whole_match` says which words of `to_say` are paired with part of a transcript word that all
-// matches.
-pub data SpokenTexts { to_say: Spoken, said: Spoken, spans: Spans, in_whole_match: List<Bool> }
+// `partly_matched` has a flag for each word of `to_say`, which estimates.stet explains.
+pub data SpokenTexts { to_say: Spoken, said: Spoken, spans: Spans, partly_matched: List<Bool> }
 
 // It's the spoken texts that are aligned. If there are no spoken forms, `spoken` is none, and the
 // texts as they're written serve instead, so that nothing is copied.
@@ -28,13 +27,13 @@ pub type AlignedBook {
 }
   claim @book.is_numbered_from(@forms.vocabulary.names) and @narration.is_from(@book.vocabulary)
   claim (@spoken is none) == @forms.is_empty()
-  claim if @spoken is some(SpokenTexts { to_say, said, spans, in_whole_match }) {
+  claim if @spoken is some(SpokenTexts { to_say, said, spans, partly_matched }) {
     to_say.written == @book.ids
       and said.written == @narration.ids
       and to_say.follows(@forms, @book.vocabulary.names)
       and said.follows(@forms, @book.vocabulary.names)
       and said.are_shares(spans, @narration.spans)
-      and matches.are_flags(in_whole_match, @aligned, to_say.ids, said)
+      and estimates.are_partly_matched(partly_matched, @aligned, to_say.ids, said)
   }
   claim @aligned.book_size == @book_ids().size and @aligned.heard_size == @heard_ids().size
   // The alignment is a best one, and the score is its own.
@@ -59,8 +58,8 @@ pub fn build(book: Book, narration: Transcript, forms: Forms, threads: Int) -> A
   aligned = aligner.align(to_say.ids, said.ids, Tiling { threads })
   score = add_up(aligned, to_say.ids, said.ids)
   spans = said.share(narration.spans)
-  in_whole_match = matches.flag_book(aligned, to_say.ids, said)
-  spoken = SpokenTexts { to_say, said, spans, in_whole_match }
+  partly_matched = estimates.find_partly_matched(aligned, to_say.ids, said)
+  spoken = SpokenTexts { to_say, said, spans, partly_matched }
   AlignedBook { book, narration, forms, spoken, aligned, score }
 }
 

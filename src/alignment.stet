@@ -185,8 +185,25 @@ pub spec fn partner_of(word: Int, aligned: Alignment) -> Int {
   next.heard + word - next.book
 }
 
+// A book word is paired with a heard word that matches it.
+pub spec fn Alignment.is_book_matched(self, word: Int, book: [WordId], heard: [WordId]) -> Bool {
+  next = @run(run_of(self, word, @runs.size)).start
+  next.book <= word and book.get(word) == heard.get(partner_of(word, self))
+}
+
+// That finds a word's run much as the code does, so the two could share a slip. This reads the runs
+// directly: a skipped or misheard word has no match, and any other has one.
+pub proof fn Alignment.matches_are_in_runs(self, word: Int, book: [WordId], heard: [WordId]) {
+  require 0 <= word < @book_size
+  claim @is_book_matched(word, book, heard) == any run in @runs {
+    run.has(word) and book.get(word) == heard.get(run.partner(word))
+  }
+
+  @runs_are_apart()
+}
+
 // A heard word is paired with a book word that matches it.
-pub spec fn Alignment.is_matched(self, word: Int, book: [WordId], heard: [WordId]) -> Bool {
+pub spec fn Alignment.is_heard_matched(self, word: Int, book: [WordId], heard: [WordId]) -> Bool {
   any run in @runs {
     run.start.heard <= word < run.start.heard + run.size
       and book.get(run.start.book + word - run.start.heard) == heard.get(word)

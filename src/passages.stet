@@ -4,7 +4,6 @@ part passages_proof
 import json { Json }
 import ./alignment { Alignment, Pair, WordId, has_one_run, partner_of, run_of }
 import ./paths { Point, origin, point }
-import ./timing
 
 pub type Kind = skipped | retake | extra | misheard
 

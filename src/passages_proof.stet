@@ -22,7 +22,7 @@ spec fn Reading.fits(self) -> Bool {
 
 // One more match is taken to come after both texts.
 spec fn Reading.is_match(self, word: Int) -> Bool {
-  word == @book.size or not timing.is_estimated(word, @aligned, @book, @heard)
+  word == @book.size or @aligned.is_book_matched(word, @book, @heard)
 }
 
 spec fn Reading.pair_of(self, word: Int) -> Point {

@@ -5,10 +5,10 @@ import json { Json }
 import ./aligned_book { AlignedBook }
 import ./alignment { partner_of }
 import ./decimals { Decimals }
-import ./matches
+import ./estimates
 import ./passages { Passage, Reading }
-import ./span { Millis }
-import ./timing { MinHighlight, Timing }
+import ./span { Millis, Span }
+import ./timing { MinHighlight }
 import ./vocabulary { not_in_book }
 
 // `first_word` is a position in the report's words, and `line` is that word's line in the book.
@@ -80,47 +80,35 @@ pub fn write_ending<E>(all_passages: [u8], add: fn([u8]) fails E) {
 }
 
 // Times the book's words as they're written, from `first` up to `end`.
-fn Report.time_words(self, first: Size, end: Size) -> List<Timing> {
+fn Report.time_words(self, first: Size, end: Size) -> List<Span> {
   require first <= end <= @whole.book.ids.size
   claim result.size == end - first
-  claim every i, timed in result { @unheld_row(first + i).has_timing(timed) }
+  claim every i, span in result { @unheld_row(first + i).has_span(span) }
 
   (start, stop) = @whole.spoken_range(first, end)
-  timings = timing.time_words(
-    @whole.aligned,
-    @whole.book_ids(),
-    @whole.heard_ids(),
-    @whole.spans(),
-    start,
-    stop,
-  )
-  spoken = @whole.spoken else return timings
+  spans = timing.time_words(@whole.aligned, @whole.spans(), start, stop)
+  spoken = @whole.spoken else return spans
   List.filled_by(end - first, i => {
-    (from, to) = @whole.spoken_range(first + i, first + i + 1)
-    joined = timing.join(timings[from - start..to - start], from, @whole.aligned)
-    prove joined.is_estimated
-      == not timing.is_unbroken(from, to, @whole.aligned, @whole.book_ids(), @whole.heard_ids())
-    is_partly_matched = spoken.in_whole_match[from..to].has(false)
-    prove joined.is_estimated or is_partly_matched == @is_partly_matched(from, to)
-    Timing { ..joined, is_estimated: joined.is_estimated or is_partly_matched }
+    (from, to) = (spoken.to_say.first(first + i), spoken.to_say.first(first + i + 1))
+    Span { start: spans[from - start].start, end: spans[to - 1 - start].end }
   })
 }
 
 // Times those words as they're lit, with the short ones held.
-fn Report.light_words(self, first: Size, end: Size) -> List<Timing> {
+fn Report.light_words(self, first: Size, end: Size) -> List<Span> {
   require first <= end <= @whole.book.ids.size
   claim result.size == end - first
-  claim every i, timed in result { @row(first + i).has_timing(timed) }
+  claim every i, span in result { @row(first + i).has_span(span) }
 
-  var timings = @time_words(first, end)
+  var spans = @time_words(first, end)
   limit = if end < @whole.book.ids.size {
-    @time_words(end, end + 1)[0].span.start
+    @time_words(end, end + 1)[0].start
   } else {
     @whole.narration.spans.last_end()
   }
 
-  timing.hold(edit timings, @min_highlight, limit)
-  timings
+  timing.hold(edit spans, @min_highlight, limit)
+  spans
 }
 
 // Most lines are a little shorter than this.
@@ -133,21 +121,29 @@ const after_word = 64 + 3 * decimals.max_size + 16
 simd fn Report.write_words(self, first: Size, end: Size, edit out: List<u8>) {
   claim out == old out + @lines(first, end)
 
-  timings = @light_words(first, end)
+  spans = @light_words(first, end)
+  marks = estimates.mark(@whole, first, end)
   offsets = @whole.book.offsets.unpack(first, end)
   var speller = @whole.book.speller(first)
   var bytes = Decimals.new()
   var millis = Decimals.new()
   var at = out.size
-  out.grow_by(line_size * timings.size, 0)
-  for i, timed in timings {
+  out.grow_by(line_size * spans.size, 0)
+  for i, span in spans {
     invariant at <= out.size and out[..at] == old out + @lines(first, first + i)
 
     spec before = out[..at]
     if first + i > 0 { at = put(",", edit out, at) }
     at = put("\n\{\"text\":\"", edit out, at)
     at = speller.write_next(edit out, at, spare: after_word)
-    at += write_fields(offsets[i], timed, edit bytes, edit millis, edit out[at..at + after_word])
+    at += write_fields(
+      offsets[i],
+      span,
+      marks[i],
+      edit bytes,
+      edit millis,
+      edit out[at..at + after_word],
+    )
     prove out[..at] == before + @line(first + i)
   }
 
@@ -157,29 +153,24 @@ simd fn Report.write_words(self, first: Size, end: Size, edit out: List<u8>) {
 // Writes what comes after a word's text, and returns its size.
 inline fn write_fields(
   offset: Size,
-  timed: Timing,
+  span: Span,
+  is_estimated: Bool,
   edit bytes: Decimals,
   edit millis: Decimals,
   edit line: [u8],
 ) -> Size {
   claim result <= line.size
     and line[..result]
-      == Row {
-        text: [],
-        offset,
-        start_ms: timed.span.start,
-        end_ms: timed.span.end,
-        is_estimated: timed.is_estimated,
-      }.fields()
+      == Row { text: [], offset, start_ms: span.start, end_ms: span.end, is_estimated }.fields()
 
   var size = put(`","offset":`, edit line, 0)
   size = bytes.write(offset, edit line, size)
   size = put(`,"start_ms":`, edit line, size)
-  size = millis.write(timed.span.start, edit line, size)
+  size = millis.write(span.start, edit line, size)
   size = put(`,"end_ms":`, edit line, size)
-  size = millis.write(timed.span.end, edit line, size)
+  size = millis.write(span.end, edit line, size)
   size = put(`,"estimated":`, edit line, size)
-  put_ending(timed.is_estimated, edit line, size)
+  put_ending(is_estimated, edit line, size)
 }
 
 // That takes no branch.

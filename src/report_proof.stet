@@ -25,32 +25,11 @@ pub spec fn Report.unheld_row(self, word: Int) -> Row {
     offset: @whole.book.offsets.numbers.get(word) else 0,
     start_ms: timing.start_of(first, @whole.aligned, @whole.spans()),
     end_ms: timing.end_of(end - 1, @whole.aligned, @whole.spans()),
-    is_estimated: not timing.is_unbroken(
-      first,
-      end,
-      @whole.aligned,
-      @whole.book_ids(),
-      @whole.heard_ids(),
-    ) or @is_partly_matched(first, end),
+    is_estimated: estimates.is_estimated(word, @whole),
   }
 }
 
-spec fn Report.is_partly_matched(self, first: Int, end: Int) -> Bool {
-  @whole.spoken is some(spoken) and any word in first..end {
-    not matches.is_in_whole(
-      partner_of(word, @whole.aligned),
-      @whole.aligned,
-      spoken.to_say.ids,
-      spoken.said,
-    )
-  }
-}
-
-spec fn Row.has_timing(self, timed: Timing) -> Bool {
-  @start_ms == timed.span.start
-    and @end_ms == timed.span.end
-    and @is_estimated == timed.is_estimated
-}
+spec fn Row.has_span(self, span: Span) -> Bool { @start_ms == span.start and @end_ms == span.end }
 
 spec fn Row.fields(self) -> [u8] {
   `","offset":`.bytes
@@ -198,7 +177,7 @@ pub proof fn Report.partly_matched_words_are_marked(self, word: Int, heard: Int)
 
   claim if is_paired and not @row(word).is_estimated {
     every part in first..end {
-      @whole.aligned.is_matched(part, @whole.book_ids(), @whole.heard_ids())
+      @whole.aligned.is_heard_matched(part, @whole.book_ids(), @whole.heard_ids())
     }
   }
 }

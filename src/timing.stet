@@ -1,74 +1,51 @@
 // Gives each book word its time in the recording.
 must only panic explicitly
 
-import ./alignment { Alignment, WordId, has_one_run, is_run_of, partner_of, run_of }
+import ./alignment { Alignment, has_one_run, is_run_of, run_of }
 import ./span { Millis, Span, Spans, share }
-
-pub data Timing { span: Span, is_estimated: Bool }
 
 // The milliseconds that a short word is held for.
 pub type MinHighlight = Int where 0 <= it <= 10_000
 
 // Times the book words from `first` up to `end`. A paired word gets its partner's span. Skipped
 // words share the time between the pairs around them.
-pub fn time_words(
-  aligned: Alignment,
-  book: [WordId],
-  heard: [WordId],
-  spans: Spans,
-  first: Size,
-  end: Size,
-) -> List<Timing> {
-  require book.size == aligned.book_size,
-    heard.size == aligned.heard_size,
-    heard.size == spans.size(),
-    first <= end <= book.size
+pub fn time_words(aligned: Alignment, spans: Spans, first: Size, end: Size) -> List<Span> {
+  require spans.size() == aligned.heard_size, first <= end <= aligned.book_size
   claim result.size == end - first
 
-  // This gives each timing exactly, whatever the range that it's asked for in.
-  claim every i, timing in result { is_timing_of(timing, first + i, aligned, book, heard, spans) }
+  // This gives each word's times exactly, whatever the range that it's asked for in.
+  claim every i, span in result { is_span_of(span, first + i, aligned, spans) }
 
-  // That claim finds a word's run much as the code does, so the two could share a slip. These two
-  // read the runs directly. A skipped word is marked.
-  claim every i, timing in result {
-    timing.is_estimated or any run in aligned.runs { run.has(first + i) }
-  }
-
-  // A paired word has its partner's times, and is marked just if it was misheard.
-  claim every i, timing in result {
+  // That claim finds a word's run much as the code does, so the two could share a slip. This one
+  // reads the runs directly: a paired word has its partner's times, even if it was misheard.
+  claim every i, span in result {
     every run in aligned.runs {
-      if run.has(first + i) {
-        spans.has(run.partner(first + i), timing.span)
-          and timing.is_estimated == (book[first + i] != heard.get(run.partner(first + i)))
-      }
+      if run.has(first + i) { spans.has(run.partner(first + i), span) }
     }
   }
 
-  var timings = List<Timing>(), index = aligned.runs.size - aligned.runs_from(first).size
-  timings.reserve(end - first)
-  while first + timings.size < end {
-    invariant first + timings.size == end or is_run_of(aligned, index, first + timings.size)
-    invariant every i, timing in timings {
-      is_timing_of(timing, first + i, aligned, book, heard, spans)
-    }
+  var timed = List<Span>(), index = aligned.runs.size - aligned.runs_from(first).size
+  timed.reserve(end - first)
+  while first + timed.size < end {
+    invariant first + timed.size == end or is_run_of(aligned, index, first + timed.size)
+    invariant every i, span in timed { is_span_of(span, first + i, aligned, spans) }
 
-    word = first + timings.size
+    word = first + timed.size
     (previous, run) = (aligned.end_before(index), aligned.run(index))
     next = run.start
     if word < next.book {
       pause = spans.between(previous.heard, next.heard)
       for skipped in word..min(next.book, end) {
         proof has_one_run(aligned, index, skipped)
-        span = pause.part(skipped - previous.book, next.book - previous.book)
-        timings.push(Timing { span, is_estimated: true })
+        timed.push(pause.part(skipped - previous.book, next.book - previous.book))
       }
     } else {
       (partner, count) = (next.heard + word - next.book, min(run.end().book, end) - word)
       for i, span in spans.unpack(partner, partner + count) {
-        invariant first + timings.size == word + i
+        invariant first + timed.size == word + i
 
         proof has_one_run(aligned, index, word + i)
-        timings.push(Timing { span, is_estimated: book[word + i] != heard[partner + i] })
+        timed.push(span)
       }
 
       index += 1
@@ -76,63 +53,27 @@ pub fn time_words(
   }
 
   proof aligned.runs_are_apart()
-  timings
-}
-
-// Times a word as a whole, given the timings of its spoken words, which start at book word `first`.
-pub fn join(parts: [Timing], first: Size, aligned: Alignment) -> Timing {
-  require parts.size > 0, first + parts.size <= aligned.book_size
-  require parts[0].span.start <= parts[parts.size - 1].span.end
-  claim result.span.start == parts[0].span.start
-    and result.span.end == parts[parts.size - 1].span.end
-  claim result.is_estimated == any k, part in parts {
-    part.is_estimated or partner_of(first + k, aligned) != partner_of(first, aligned) + k
-  }
-
-  if parts.size == 1 { return parts[0] }
-  (start, end) = (parts[0].span.start, parts[parts.size - 1].span.end)
-  var is_broken = false
-  partner = aligned.partner(first)
-  for k, part in parts {
-    if part.is_estimated or aligned.partner(first + k) != partner + k { is_broken = true }
-  }
-
-  Timing { span: Span { start, end }, is_estimated: is_broken }
+  timed
 }
 
 // Keeps each word lit for `least` in all, but only until the next one starts. The last of them is
 // held no later than `limit`.
-pub fn hold(edit timings: [Timing], least: MinHighlight, limit: Millis) {
-  claim every i, timing in timings { timing == held(old timings, i, least, limit) }
+pub fn hold(edit spans: [Span], least: MinHighlight, limit: Millis) {
+  claim every i, span in spans { span == held(old spans, i, least, limit) }
 
-  for i in 0..timings.size {
-    Span { start, end } = timings[i].span
-    next = timings.get(i + 1)?.span.start else limit
-    timings[i].span = Span { start, end: max(end, min(start + least, next)) }
+  for i in 0..spans.size {
+    Span { start, end } = spans[i]
+    next = spans.get(i + 1)?.start else limit
+    spans[i] = Span { start, end: max(end, min(start + least, next)) }
   }
 }
 
-spec fn held(timings: [Timing], i: Size, least: MinHighlight, limit: Millis) -> Timing {
-  require i < timings.size
+spec fn held(spans: [Span], i: Size, least: MinHighlight, limit: Millis) -> Span {
+  require i < spans.size
 
-  Span { start, end } = timings[i].span
-  next = if i + 1 < timings.size { timings[i + 1].span.start } else { limit }
-  Timing { ..timings[i], span: Span { start, end: max(end, min(start + least, next)) } }
-}
-
-// The book words from `first` up to `end` are paired with matching words that were heard one
-// straight after another.
-pub spec fn is_unbroken(
-  first: Int,
-  end: Int,
-  aligned: Alignment,
-  book: [WordId],
-  heard: [WordId],
-) -> Bool {
-  every word in first..end {
-    not is_estimated(word, aligned, book, heard)
-      and partner_of(word, aligned) == partner_of(first, aligned) + word - first
-  }
+  Span { start, end } = spans[i]
+  next = if i + 1 < spans.size { spans[i + 1].start } else { limit }
+  Span { start, end: max(end, min(start + least, next)) }
 }
 
 // When a book word starts, if `side` is 0, or ends, if it's 1.
@@ -155,22 +96,8 @@ pub spec fn end_of(word: Int, aligned: Alignment, spans: Spans) -> Int {
   time_of(word, 1, aligned, spans)
 }
 
-pub spec fn is_estimated(word: Int, aligned: Alignment, book: [WordId], heard: [WordId]) -> Bool {
-  next = aligned.run(run_of(aligned, word, aligned.runs.size)).start
-  word < next.book or book.get(word) != heard.get(partner_of(word, aligned))
-}
-
-pub spec fn is_timing_of(
-  timing: Timing,
-  word: Int,
-  aligned: Alignment,
-  book: [WordId],
-  heard: [WordId],
-  spans: Spans,
-) -> Bool {
-  timing.span.start == start_of(word, aligned, spans)
-    and timing.span.end == end_of(word, aligned, spans)
-    and timing.is_estimated == is_estimated(word, aligned, book, heard)
+spec fn is_span_of(span: Span, word: Int, aligned: Alignment, spans: Spans) -> Bool {
+  span.start == start_of(word, aligned, spans) and span.end == end_of(word, aligned, spans)
 }
 
 // No word ends before it starts, after the recording does, or after the next word starts.

@@ -1,5 +1,7 @@
+import ./alignment { WordId }
+import ./estimates
 import ./models { FewWords }
-import ./plain_report
+import ./plain_report { Timing }
 
 fn packed(spans: [Span]) -> Spans {
   var all = Spans.new()
@@ -7,17 +9,25 @@ fn packed(spans: [Span]) -> Spans {
   all
 }
 
+// Gives each word its times and its mark, as a report with no spoken forms does.
+fn timings_of(
+  aligned: Alignment,
+  book: [WordId],
+  heard: [WordId],
+  spans: [Span],
+  first: Size,
+  end: Size,
+) -> List<Timing> {
+  timed = time_words(aligned, packed(spans), first, end)
+  marks = estimates.find_unmatched(aligned, book, heard, first, end)
+  List.filled_by(timed.size, i => Timing { span: timed[i], is_estimated: marks[i] })
+}
+
 // Heard word j lasts from 100j + 10 to 100j + 70. An estimate is shown with a tilde.
 fn shown(book: [WordId], heard: [WordId], positions: [(Size, Size)]) -> Text {
   spans = List.filled_by(heard.size, j => Span { start: 100 * j + 10, end: 100 * j + 70 })
-  time_words(
-    models.alignment_of(book.size, heard.size, positions),
-    book,
-    heard,
-    packed(spans),
-    0,
-    book.size,
-  )
+  aligned = models.alignment_of(book.size, heard.size, positions)
+  timings_of(aligned, book, heard, spans, 0, book.size)
     .map(
       timing => "{if timing.is_estimated { "~" } else { "" }}{timing.span.start}-{timing.span.end}"
     )
@@ -43,10 +53,9 @@ test "either text may be empty" {
 }
 
 fn ends_when_held(times: [(Millis, Millis)], least: MinHighlight, limit: Millis) -> List<Millis> {
-  var timings =
-    times.map(((start, end)) => Timing { span: Span { start, end }, is_estimated: false })
-  hold(edit timings, least, limit)
-  timings.map(timing => timing.span.end)
+  var spans = times.map(((start, end)) => Span { start, end })
+  hold(edit spans, least, limit)
+  spans.map(span => span.end)
 }
 
 test "only a word that's too short is held" {
@@ -85,12 +94,10 @@ test "words get the plain version's times, in batches of any size" (
   var timings = List<Timing>()
   while timings.size < book.size {
     end = min(timings.size + batch_size % 8 + 1, book.size)
-    timings.append(time_words(aligned, book, heard, packed(spans), timings.size, end))
+    timings.append(timings_of(aligned, book, heard, spans, timings.size, end))
   }
 
-  plain = plain_report.time_words(models.pairs_of(aligned), book, heard, spans)
-  expect timings
-    == plain.map(timing => Timing { span: timing.span, is_estimated: timing.is_estimated })
+  expect timings == plain_report.time_words(models.pairs_of(aligned), book, heard, spans)
 
   // The highlight never goes back or outlasts the narrator, and an unmarked word was said just
   // then.
