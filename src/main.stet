@@ -9,9 +9,9 @@ import ./aligned_book
 import ./book { Book }
 import ./chunks { Cuts }
 import ./forms { Forms }
+import ./highlights { MinHighlight }
 import ./output
 import ./report { Report }
-import ./timing { MinHighlight }
 import ./transcript { Lines, Transcript }
 import ./vocabulary { Vocabulary }
 

@@ -6,9 +6,10 @@ import ./aligned_book { AlignedBook }
 import ./alignment { partner_of }
 import ./decimals { Decimals }
 import ./estimates
+import ./highlights { MinHighlight }
 import ./passages { Passage, Reading }
 import ./span { Millis, Span }
-import ./timing { MinHighlight }
+import ./timing
 import ./vocabulary { not_in_book }
 
 // `first_word` is a position in the report's words, and `line` is that word's line in the book.
@@ -79,38 +80,6 @@ pub fn write_ending<E>(all_passages: [u8], add: fn([u8]) fails E) {
   add("\n]}\n")
 }
 
-// Times the book's words as they're written, from `first` up to `end`.
-fn Report.time_words(self, first: Size, end: Size) -> List<Span> {
-  require first <= end <= @whole.book.ids.size
-  claim result.size == end - first
-  claim every i, span in result { @unheld_row(first + i).has_span(span) }
-
-  (start, stop) = @whole.spoken_range(first, end)
-  spans = timing.time_words(@whole.aligned, @whole.spans(), start, stop)
-  spoken = @whole.spoken else return spans
-  List.filled_by(end - first, i => {
-    (from, to) = (spoken.to_say.first(first + i), spoken.to_say.first(first + i + 1))
-    Span { start: spans[from - start].start, end: spans[to - 1 - start].end }
-  })
-}
-
-// Times those words as they're lit, with the short ones held.
-fn Report.light_words(self, first: Size, end: Size) -> List<Span> {
-  require first <= end <= @whole.book.ids.size
-  claim result.size == end - first
-  claim every i, span in result { @row(first + i).has_span(span) }
-
-  var spans = @time_words(first, end)
-  limit = if end < @whole.book.ids.size {
-    @time_words(end, end + 1)[0].start
-  } else {
-    @whole.narration.spans.last_end()
-  }
-
-  timing.hold(edit spans, @min_highlight, limit)
-  spans
-}
-
 // Most lines are a little shorter than this.
 const line_size = 100
 
@@ -121,13 +90,11 @@ const after_word = 64 + 3 * decimals.max_size + 16
 simd fn Report.write_words(self, first: Size, end: Size, edit out: List<u8>) {
   claim out == old out + @lines(first, end)
 
-  spans = @light_words(first, end)
+  spans = highlights.light(@whole, @min_highlight, first, end)
   marks = estimates.mark(@whole, first, end)
   offsets = @whole.book.offsets.unpack(first, end)
-  var speller = @whole.book.speller(first)
-  var bytes = Decimals.new()
-  var millis = Decimals.new()
-  var at = out.size
+  var speller = @whole.book.speller(first), at = out.size
+  var bytes = Decimals.new(), millis = Decimals.new()
   out.grow_by(line_size * spans.size, 0)
   for i, span in spans {
     invariant at <= out.size and out[..at] == old out + @lines(first, first + i)
@@ -136,14 +103,8 @@ simd fn Report.write_words(self, first: Size, end: Size, edit out: List<u8>) {
     if first + i > 0 { at = put(",", edit out, at) }
     at = put("\n\{\"text\":\"", edit out, at)
     at = speller.write_next(edit out, at, spare: after_word)
-    at += write_fields(
-      offsets[i],
-      span,
-      marks[i],
-      edit bytes,
-      edit millis,
-      edit out[at..at + after_word],
-    )
+    edit rest = out[at..at + after_word]
+    at += write_fields(offsets[i], span, marks[i], edit bytes, edit millis, edit rest)
     prove out[..at] == before + @line(first + i)
   }
 

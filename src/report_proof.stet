@@ -7,29 +7,19 @@ pub spec data Row { text: List<u8>, offset: Int, start_ms: Int, end_ms: Int, is_
 pub spec fn Report.size(self) -> Int { @whole.book.ids.size }
 
 pub spec fn Report.row(self, word: Int) -> Row {
-  unheld = @unheld_row(word)
-  limit = if word + 1 < @size() {
-    @unheld_row(word + 1).start_ms
-  } else {
-    @whole.narration.spans.end()
-  }
-
-  Row { ..unheld, end_ms: max(unheld.end_ms, min(unheld.start_ms + @min_highlight, limit)) }
+  Row { ..@unheld_row(word), end_ms: highlights.end_of(word, @whole, @min_highlight) }
 }
 
 // What it would say without `--min-highlight`.
 pub spec fn Report.unheld_row(self, word: Int) -> Row {
-  (first, end) = (@whole.book_place(word), @whole.book_place(word + 1))
   Row {
     text: @whole.book.spellings.words.get(word)?.text else [],
     offset: @whole.book.offsets.numbers.get(word) else 0,
-    start_ms: timing.start_of(first, @whole.aligned, @whole.spans()),
-    end_ms: timing.end_of(end - 1, @whole.aligned, @whole.spans()),
+    start_ms: highlights.start_of(word, @whole),
+    end_ms: highlights.unheld_end_of(word, @whole),
     is_estimated: estimates.is_estimated(word, @whole),
   }
 }
-
-spec fn Row.has_span(self, span: Span) -> Bool { @start_ms == span.start and @end_ms == span.end }
 
 spec fn Row.fields(self) -> [u8] {
   `","offset":`.bytes

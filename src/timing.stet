@@ -1,11 +1,8 @@
-// Gives each book word its time in the recording.
+// Gives each of the book's spoken words its time in the recording.
 must only panic explicitly
 
 import ./alignment { Alignment, has_one_run, is_run_of, run_of }
-import ./span { Millis, Span, Spans, share }
-
-// The milliseconds that a short word is held for.
-pub type MinHighlight = Int where 0 <= it <= 10_000
+import ./span { Span, Spans, share }
 
 // Times the book words from `first` up to `end`. A paired word gets its partner's span. Skipped
 // words share the time between the pairs around them.
@@ -54,26 +51,6 @@ pub fn time_words(aligned: Alignment, spans: Spans, first: Size, end: Size) -> L
 
   proof aligned.runs_are_apart()
   timed
-}
-
-// Keeps each word lit for `least` in all, but only until the next one starts. The last of them is
-// held no later than `limit`.
-pub fn hold(edit spans: [Span], least: MinHighlight, limit: Millis) {
-  claim every i, span in spans { span == held(old spans, i, least, limit) }
-
-  for i in 0..spans.size {
-    Span { start, end } = spans[i]
-    next = spans.get(i + 1)?.start else limit
-    spans[i] = Span { start, end: max(end, min(start + least, next)) }
-  }
-}
-
-spec fn held(spans: [Span], i: Size, least: MinHighlight, limit: Millis) -> Span {
-  require i < spans.size
-
-  Span { start, end } = spans[i]
-  next = if i + 1 < spans.size { spans[i + 1].start } else { limit }
-  Span { start, end: max(end, min(start + least, next)) }
 }
 
 // When a book word starts, if `side` is 0, or ends, if it's 1.
