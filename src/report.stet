@@ -1,30 +1,17 @@
 // Writes an aligned book as JSON, in parts that can be made at the same time.
 part report_proof
 
-import json { Json }
+import json
 import ./aligned_book { AlignedBook }
 import ./alignment { partner_of }
 import ./decimals { Decimals }
 import ./estimates
 import ./highlights { MinHighlight }
 import ./passages { Passage, Reading }
-import ./span { Millis, Span }
+import ./span { Span }
+import ./timed_passage { TimedPassage }
 import ./timing
 import ./vocabulary { not_in_book }
-
-// `first_word` is a position in the report's words, and `line` is that word's line in the book.
-data TimedPassage {
-  kind: passages.Kind,
-  line: Size,
-  first_word: Size,
-  word_count: Size,
-  start_ms: Millis,
-  end_ms: Millis,
-  book: Text,
-  heard: Text,
-}
-
-TimedPassage is Json
 
 pub data Report { whole: AlignedBook, min_passage: Int, min_highlight: MinHighlight }
 
@@ -68,7 +55,7 @@ pub fn Report.passages(self, first: Size, end: Size) -> List<u8> {
   var out = List<u8>()
   for passage in @find_passages(first, end) {
     out.extend(",\n")
-    out.extend(json.encode(@timed_passage(passage)))
+    out.extend(json.encode(TimedPassage.of(passage, @whole)))
   }
 
   out
@@ -151,21 +138,4 @@ inline fn put(text: [u8], edit out: [u8], at: Size) -> Size {
 
   out[at..at + text.size].copy_from(text)
   at + text.size
-}
-
-// A passage lasts from the match before it to the match after it, which is the part to listen to.
-fn Report.timed_passage(self, passage: Passage) -> TimedPassage {
-  span = @whole.spans().between(passage.start.heard, passage.end.heard)
-  (start, end) = @whole.written_around(passage.start, passage.end)
-  book = @whole.book
-  TimedPassage {
-    kind: passage.kind(@whole.book_ids(), @whole.heard_ids()),
-    line: if book.ids.is_empty() { 1 } else { book.line_of(min(start.book, book.ids.size - 1)) },
-    first_word: start.book,
-    word_count: end.book - start.book,
-    start_ms: span.start,
-    end_ms: span.end,
-    book: book.speller(start.book).join(end.book - start.book),
-    heard: @whole.narration.speller(book.vocabulary, start.heard).join(end.heard - start.heard),
-  }
 }

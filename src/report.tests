@@ -1,8 +1,10 @@
+import json { Json }
 import random
 import ./forms
 import ./plain_report
 import ./plain_spoken
 import ./samples
+import ./span { Millis }
 
 fn text_of(
   book_text: Str,
