@@ -34,8 +34,9 @@ pub fn mark(whole: AlignedBook, first: Size, end: Size) -> List<Bool> {
 
   // It takes a spoken form for a word to be broken or partly matched.
   spoken = whole.spoken else return unmatched
+  places = spoken.to_say.places(first, end)
   List.filled_by(end - first, i => {
-    (from, to) = (spoken.to_say.first(first + i), spoken.to_say.first(first + i + 1))
+    (from, to) = (places[i], places[i + 1])
     unmatched[from - start..to - start].has(true)
       or is_broken(whole.aligned, from, to)
       or spoken.partly_matched[from..to].has(true)

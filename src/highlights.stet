@@ -53,8 +53,9 @@ fn unheld_spans(whole: AlignedBook, first: Size, end: Size) -> List<Span> {
   (start, stop) = whole.spoken_range(first, end)
   spans = timing.time_words(whole.aligned, whole.spans(), start, stop)
   spoken = whole.spoken else return spans
+  places = spoken.to_say.places(first, end)
   List.filled_by(end - first, i => {
-    (from, to) = (spoken.to_say.first(first + i), spoken.to_say.first(first + i + 1))
+    (from, to) = (places[i], places[i + 1])
     proof timing.never_runs_backward_over(from, to - 1, whole.aligned, whole.spans())
     Span { start: spans[from - start].start, end: spans[to - 1 - start].end }
   })

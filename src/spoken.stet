@@ -102,6 +102,15 @@ pub fn Spoken.first(self, word: Size) -> Size {
   @firsts.at(word)
 }
 
+// Returns that for each word from `first` to `end` inclusive, with one search and not one for each.
+pub fn Spoken.places(self, first: Size, end: Size) -> List<Int> {
+  require first <= end <= @written.size
+  claim result.size == end - first + 1
+  claim every i, place in result { place == @place(first + i) }
+
+  @firsts.unpack(first, end + 1)
+}
+
 // Returns the written words that have the spoken ones from `start` up to `end`. An edge that's
 // inside a word's form moves outward.
 pub fn Spoken.written_around(self, start: Size, end: Size) -> (Size, Size) {
