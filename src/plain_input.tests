@@ -1,8 +1,8 @@
 // Plain and slow readers of the two files, for the fast ones to be compared with.
 import unicode
 import ./alignment { WordId }
+import ./line_rules { Problem }
 import ./span { Millis, Span, max_millis }
-import ./time_fields { Problem }
 import ./transcript { BadLine }
 
 // `offset` counts bytes from 0, and `line` counts from 1.

@@ -1,8 +1,8 @@
 // Turns the times of a transcript's lines into a span for each word.
 must only panic explicitly
 
+import ./line_rules { Problem }
 import ./span { Millis, Span, Spans }
-import ./time_fields { Problem }
 
 // A line that has words.
 pub data Entry { line: Size, span: Span, words: Size }

@@ -1,16 +1,14 @@
-// Reads a timed transcript, whose lines are START END WORD. It's put together from chunks that can
-// be scanned at the same time.
+// Puts a timed transcript together from chunks that can be scanned at the same time, and looks up
+// its words. line_rules.stet reads each line.
 must only panic explicitly
 
-import unicode
 import ./alignment { WordId }
-import ./span { Span, Spans }
-import ./tags { Tags }
-import ./time_fields { Problem, blank }
+import ./line_rules { Problem }
+import ./span { Spans }
 import ./timeline { Entry, Timeline }
 import ./vocabulary { Name, Vocabulary, batch_size, is_id_of, not_in_book }
 import ./wording { Speller, Spellings, room_for }
-import ./words { Found, Word }
+import ./words { Found, Word, are_in }
 
 pub const chunk_ends = ascii_set("\n")
 
@@ -55,10 +53,7 @@ pub simd fn scan(text: Str, offset: Size, vocabulary: Vocabulary) -> Lines {
   ids.reserve(room)
   spellings.reserve(room)
   times.reserve(room)
-  if offset == 0 {
-    at = text.size - text.trim_prefix("\u{feff}").trim_prefix("\u{feff}").size
-  }
-
+  if offset == 0 { at = line_rules.first_line_start(text) }
   while at < text.size {
     invariant ids.size + found.size == times.words() and bad is none and count <= at
 
@@ -76,10 +71,6 @@ pub simd fn scan(text: Str, offset: Size, vocabulary: Vocabulary) -> Lines {
 
   add_words(text, edit found, vocabulary, edit ids, edit spellings)
   Lines { ids, spellings, times, count, bad }
-}
-
-spec fn are_in(found: [Found], text: Str) -> Bool {
-  every word in found { word.is_in(text) }
 }
 
 // Empties `found`.
@@ -105,7 +96,7 @@ simd fn add_words(
   found.clear()
 }
 
-// Moves `at` from a line's start to its end, and leaves its words in `found`.
+// Moves `at` from a line's start to its end, and adds the line to `found` and `times`.
 inline fn scan_line(
   text: Str,
   line: Size,
@@ -122,61 +113,9 @@ inline fn scan_line(
 
   claim if succeeds { old at <= at <= text.size }
 
-  fields = time_fields.read(text, at) else {
-    at += text.bytes[at..].find_or_end('\n')
-    return
-  }
-
   before = found.size
-  if words.last_on_line(text, fields.rest) is some((word, line_end)) {
-    found.push(word)
-    at = line_end
-  } else {
-    at = fields.rest + text.bytes[fields.rest..].find_or_end('\n')
-    said = text.slice(fields.rest, at) else panic("fields and lines end between characters")
-    if has_another_line(said) { fail Problem.odd_line_end }
-    if has_confidence(said) { fail Problem.confidence }
-    find_words(text, fields.rest, at, edit found)
-  }
-
-  count = found.size - before
-  if count == 0 { return }
-  if fields.end < fields.start { fail Problem.ends_early }
-  times.push(Entry { line, span: Span { start: fields.start, end: fields.end }, words: count })
-}
-
-// Returns true if more text follows a line end other than LF. Its times would be taken for words.
-fn has_another_line(said: Str) -> Bool {
-  (trimmed, _) = unicode.split_suffix_where(said, char => char.is_space())
-  trimmed.chars.any(is_line_end)
-}
-
-fn is_line_end(char: Char) -> Bool { char is '\u{b}'..='\r' | '\u{85}' | '\u{2028}' | '\u{2029}' }
-
-// Returns true if the text is just two fields, and the second is like 0.98, from 0 to 1. It goes by
-// the digits, since a float would round a number that's a little over 1.
-fn has_confidence(said: Str) -> Bool {
-  (fields, _) = unicode.split_suffix_where(said, char => char is ' ' | '\t' or is_line_end(char))
-  second = fields.bytes[fields.bytes.find_in_or_end(blank)..].trim_start_chars(blank)
-  (whole, some(places)) = second.cut('.') else return false
-  if not (is_digits(whole) and is_digits(places)) { return false }
-  units = whole.trim_start_chars("0")
-  units.is_empty() or (units == "1" and places.all(digit => digit == '0'))
-}
-
-fn is_digits(field: [u8]) -> Bool { not field.is_empty() and field.all(byte => byte.is_digit()) }
-
-// Adds the words from `start` up to the line's `end`, apart from those that are in tags.
-fn find_words(text: Str, start: Size, end: Size, edit found: List<Found>) {
-  require start <= end <= text.size
-  proved require are_in(found, text)
-  claim are_in(found, text)
-  claim found.size >= old found.size
-
-  var at = start, in_line = Tags.new(text, start, end)
-  while words.next(text, edit at) is some(word) {
-    if not in_line.hide(word.start) { found.push(word) }
-  }
+  span = line_rules.read(text, edit at, edit found) else return
+  times.push(Entry { line, span, words: found.size - before })
 }
 
 // Adds a chunk's lines, after making room for `count` chunks like it.

@@ -1,6 +1,7 @@
 import random
 import ./plain_input
 import ./samples
+import ./span { Span }
 
 fn parse(text: Str) -> Transcript { samples.transcript_of(text, Vocabulary.new()) }
 
@@ -116,26 +117,6 @@ test "however its lines end, no word gets the times of another line" (
 
   // A line with no text has no word to give times to.
   expect words == shown(with_lf.replace(" \n", " ♪\n"))
-}
-
-test has_confidence {
-  "a 0.0"                    => true
-  "a 001.000"                => true
-  "a 0.99999999999999999999" => true
-  "<sil> 0.5 \r"             => true
-  "a 1.00000000000000000001" => false
-  "a 10.0"                   => false
-  "a 1"                      => false
-  "a 1."                     => false
-  "a .5"                     => false
-  "a -0.5"                   => false
-  "a 0,5"                    => false
-  "a 0.5."                   => false
-  "a 1.0e-3"                 => false
-  "a\u{a0}0.5"               => false
-  "0.5"                      => false
-  "a 0.5 b"                  => false
-  "a <sil> 0.5"              => false
 }
 
 table Gap | written: Str {

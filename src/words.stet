@@ -28,6 +28,10 @@ pub spec fn Found.is_in(self, text: [u8]) -> Bool {
     and (@form == irregular or (not @key.is_too_long() and spells(@key, @form, text[@start..@end])))
 }
 
+pub spec fn are_in(found: [Found], text: Str) -> Bool {
+  every word in found { word.is_in(text) }
+}
+
 // Returns the text of a key that's too long for a `Key`, and nothing for any other.
 pub inline fn Found.long_key(self, text: Str) -> Text {
   if @key.is_too_long() { key_text(text[@start..@end]) } else { "" }
