@@ -120,6 +120,6 @@ fn find_words(text: Str, start: Size, end: Size, edit found: List<Found>) {
 
   var at = start, in_line = Tags.new(text, start, end)
   while words.next(text, edit at) is some(word) {
-    if not in_line.hide(word.start) { found.push(word) }
+    if not in_line.is_in_tag(word.start) { found.push(word) }
   }
 }

@@ -4,8 +4,9 @@ must only panic explicitly
 const openers = ascii_set("<[")
 
 // Reads one line of `text` from left to right, and has got as far as `at`. It knows the line's last
-// `>` and `]`, so that it needn't search to the end again for each bracket that isn't closed.
-pub type Tags { pub readonly text: [u8], at: Size, last_angle: Int, last_square: Int }
+// `>` and `]`, if any, so that it needn't search to the end again for each bracket that isn't
+// closed.
+pub type Tags { pub readonly text: [u8], at: Size, last_angle: Int?, last_square: Int? }
 
 pub fn Tags.new(text: [u8], start: Size, end: Size) -> Tags {
   require start <= end <= text.size
@@ -14,14 +15,14 @@ pub fn Tags.new(text: [u8], start: Size, end: Size) -> Tags {
   Tags {
     text,
     at: start,
-    last_angle: start + (line.find_last('>') else 0),
-    last_square: start + (line.find_last(']') else 0),
+    last_angle: line.find_last('>').map(place => start + place),
+    last_square: line.find_last(']').map(place => start + place),
   }
 }
 
 // Returns true if the word that starts at `place` is in a tag other than `unk`. Words have to be
 // asked about in order.
-pub fn Tags.hide(edit self, place: Size) -> Bool {
+pub fn Tags.is_in_tag(edit self, place: Size) -> Bool {
   require place <= @text.size
 
   while @at < place {
@@ -38,7 +39,8 @@ fn Tags.tag_at(self, open: Size) -> [u8]? {
   require open < @text.size
 
   (closer, last) = if @text[open] == '<' { (u8('>'), @last_angle) } else { (u8(']'), @last_square) }
-  if last <= open { return none }
+  last_closer = try last
+  if last_closer < open { return none }
   rest = @text[open..]
   rest[..=rest.find(closer) else panic("the line closes this bracket")]
 }
