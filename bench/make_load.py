@@ -1,4 +1,6 @@
-"""Writes NAME.book and NAME.heard, to time the program on. With no options they're TICKET.md's load.
+"""Writes NAME.book and NAME.heard, to time the program on.
+
+With no options, they're a book of 600,000 words and a reading of it with 4% misheard.
 
     python3 bench/make_load.py tmp/load
     time tmp/readalong tmp/load.book tmp/load.heard > tmp/load.json

@@ -1,8 +1,9 @@
 // The book's words, which are put together from chunks that can be scanned at the same time.
 import ./alignment { WordId }
+import ./chunks
 import ./packed { Packed }
 import ./vocabulary { Key, Name, Vocabulary, batch_size, long_name, not_in_book }
-import ./wording { Speller, Spellings, room_for }
+import ./wording { Speller, Spellings }
 import ./words { Word }
 
 // A chunk can end with any of these, since no word has one.
@@ -161,7 +162,7 @@ pub simd fn Book.add(edit self, take chunk: Chunk, count: Size) {
   claim @spellings.words == old @spellings.words + old chunk.spellings.words
   claim @offsets.numbers == old @offsets.numbers + old chunk.offsets.numbers
 
-  room = room_for(count, chunk.ids.size)
+  room = chunks.room_for(count, chunk.ids.size)
   @ids.reserve(room)
   @offsets.reserve(room)
   @spellings.reserve(room)

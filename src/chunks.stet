@@ -23,6 +23,12 @@ pub fn fold<S: Owned + Copy, R: Owned + Copy>(
   fold_by(path, bytes.size, (start, end) => copy bytes[start..end], cuts, initial, scan, add)
 }
 
+// Returns how many words to expect in `count` chunks that are like one. Far too much room isn't
+// free, since a long list gets its memory 2 MB at a time.
+pub fn room_for(count: Size, words_in_one: Size) -> Size {
+  words_in_one + (count - 1) * words_in_one * 9 / 8
+}
+
 // Returns the start of a file that's several times as long, and otherwise nothing. That includes a
 // file that can't be read, which is left for `fold` to report.
 pub fn sample(path: Path, size: Size) -> Text {

@@ -47,7 +47,7 @@ pub spec fn Forms.spoken(self, id: WordId, key: Key) -> [WordId] {
 pub fn parse(list: Str, with_numbers: Bool) -> Forms {
   var known = Vocabulary.new(), entries = Map<WordId, Entry>(), number_ids = List<WordId>()
   if with_numbers {
-    for word in NumberWord.all { number_ids.push(add_words(word.name, edit known)[0]) }
+    for word in NumberWord.all { number_ids.push(add_to_vocabulary(word.name, edit known)[0]) }
   }
 
   for index, text in list.lines() {
@@ -78,14 +78,14 @@ fn parse_entry(line: Str, edit known: Vocabulary) -> (WordId, List<WordId>) {
   if line.has('#') or line.contains("//") { fail Problem.comment }
   (left, some(right)) = line.cut('=') else fail Problem.equals_signs
   if right.has('=') { fail Problem.equals_signs }
-  [word] = add_words(left, edit known) else fail Problem.left_side
-  form = add_words(right, edit known)
+  [word] = add_to_vocabulary(left, edit known) else fail Problem.left_side
+  form = add_to_vocabulary(right, edit known)
   if form.is_empty() { fail Problem.right_side }
   (word, form)
 }
 
 // Returns the ids of a text's words.
-fn add_words(text: Str, edit known: Vocabulary) -> List<WordId> {
+fn add_to_vocabulary(text: Str, edit known: Vocabulary) -> List<WordId> {
   claim every id in result { id != not_in_book }
 
   var ids = List<WordId>()

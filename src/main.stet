@@ -63,6 +63,8 @@ fn read_book(file: cli.File, known: Vocabulary) -> Book {
   read_book_with(file, book.common_words(chunks.sample(file.path(), sample_size), known))
 }
 
+// This is apart from `read_book` for the proof's sake. The prover follows the book through the fold
+// when the claim names the very vocabulary that the chunks are scanned with.
 fn read_book_with(file: cli.File, common: Vocabulary) -> Book {
   claim if succeeds { result.is_numbered_from(common.names) }
 

@@ -1,47 +1,47 @@
 // Makes the parts of the report on every core, and writes them in order.
 import cores
 import io
-import ./report { Report }
+import ./report { Report, write_ending }
 
 // A file's cache takes about a sixth less time to fill if each write is a multiple of this.
 const block_size = 1 << 16
 
-// `pending` is the start of a block, and `held` is the parts' passages, which come last. `given` is
-// all of the parts' words so far, for claims.
+// `pending` is the start of a block, and `passages` has those of all the parts, which come last.
+// `given` is all of the parts' words so far, for claims.
 type Writer {
   pending: List<u8> = [],
-  held: List<u8> = [],
+  passages: List<u8> = [],
   given: ProofOnly<List<u8>> = proof_only([]),
 }
   claim @pending.size < block_size
 
 // Fails if any of the output was lost.
-pub fn print(whole: Report) {
+pub fn print(report: Report) {
   io.with_stdout(add => {
-    writer = write_parts(whole)
+    writer = write_parts(report)
     add(writer.pending)
-    report.write_ending(writer.held, add)
+    write_ending(writer.passages, add)
   })
 }
 
 // The writer is given a line for each word of the book, once and in order. A proof can't tell what
 // order tasks write in, so that its writes keep that order is only tested.
-fn write_parts(whole: Report) -> Writer {
-  claim result.given == whole.opening() + whole.lines(0, whole.size())
+fn write_parts(report: Report) -> Writer {
+  claim result.given == report.opening() + report.lines(0, report.size())
 
-  parts = whole.parts()
-  proof whole.parts_join(parts)
-  write_each(whole, parts)
+  parts = report.parts()
+  proof report.parts_join(parts)
+  write_each(report, parts)
 }
 
-fn write_each(whole: Report, parts: [(Size, Size)]) -> Writer {
-  claim result.given == parts.flat_map(part => whole.part_text(part.0, part.1))
+fn write_each(report: Report, parts: [(Size, Size)]) -> Writer {
+  claim result.given == parts.flat_map(part => report.part_text(part.0, part.1))
 
   cores.fold(
     parts,
     :in_order,
     Writer {},
-    ((first, end)) => (whole.words(first, end), whole.passages(first, end)),
+    ((first, end)) => (report.words(first, end), report.passages(first, end)),
     (edit writer, take part) => writer.add(part.0, part.1),
   )
 }
@@ -53,7 +53,7 @@ fn Writer.add(edit self, words: [u8], passages: [u8]) {
   claim io.printed() is some(out) and out + @pending == old @pending + words
 
   pass_blocks(edit @pending, words, block_size, blocks => Stdout.write(blocks))
-  @held.extend(passages)
+  @passages.extend(passages)
   @given = proof_only(@given + words)
 }
 

@@ -25,8 +25,8 @@ fn text_of(
 
   parts = report.parts(part_size)
   var text = parts.flat_map(((first, end)) => report.words(first, end))
-  held = parts.flat_map(((first, end)) => report.passages(first, end))
-  write_ending(held, piece => text.extend(piece))
+  listed = parts.flat_map(((first, end)) => report.passages(first, end))
+  write_ending(listed, piece => text.extend(piece))
   text.utf8_lossy()
 }
 

@@ -3,11 +3,12 @@
 must only panic explicitly
 
 import ./alignment { WordId }
+import ./chunks
 import ./line_rules { Problem }
 import ./span { Spans }
 import ./timeline { Entry, Timeline }
 import ./vocabulary { Name, Vocabulary, batch_size, is_id_of, not_in_book }
-import ./wording { Speller, Spellings, room_for }
+import ./wording { Speller, Spellings }
 import ./words { Found, Word, are_in }
 
 pub const chunk_ends = ascii_set("\n")
@@ -65,16 +66,16 @@ pub simd fn scan(text: Str, offset: Size, vocabulary: Vocabulary) -> Lines {
 
     at += 1
     if found.size >= batch_size {
-      add_words(text, edit found, vocabulary, edit ids, edit spellings)
+      look_up_words(text, edit found, vocabulary, edit ids, edit spellings)
     }
   }
 
-  add_words(text, edit found, vocabulary, edit ids, edit spellings)
+  look_up_words(text, edit found, vocabulary, edit ids, edit spellings)
   Lines { ids, spellings, times, count, bad }
 }
 
 // Empties `found`.
-simd fn add_words(
+simd fn look_up_words(
   text: Str,
   edit found: List<Found>,
   vocabulary: Vocabulary,
@@ -134,7 +135,7 @@ pub fn Lines.add(edit self, take more: Lines, count: Size) {
 
   if @bad is not none { return }
   if more.times.first is some(first) {
-    room = room_for(count, more.ids.size)
+    room = chunks.room_for(count, more.ids.size)
     @ids.reserve(room)
     @spellings.reserve(room)
     @times.reserve(room)

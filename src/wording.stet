@@ -1,33 +1,33 @@
 // Keeps the words of a text, without the text. Nearly all can be spelled again from their keys.
 import ./alignment { WordId }
 import ./vocabulary { Vocabulary, max_key_size }
-import ./words { Form, Found, Word, capital, irregular, spells }
+import ./words { Shape, Found, Word, capital, irregular, spells }
 
 // An irregular word, and where its letters end. They start where the previous one's end.
 data Irregular { word: Size, end: Size }
 
 // All that the words' ids leave out. `words` has the words themselves, for claims.
 pub type Spellings {
-  forms: List<Form>,
+  shapes: List<Shape>,
   irregulars: List<Irregular>,
   letters: List<u8>,
   pub readonly words: ProofOnly<List<Word>>,
 }
-  claim @forms.size == @words.size and every i, form in @forms {
-    form == irregular or spells(@words[i].name.key, form, @words[i].text)
+  claim @shapes.size == @words.size and every i, shape in @shapes {
+    shape == irregular or spells(@words[i].name.key, shape, @words[i].text)
   }
   claim letters_before(@irregulars, @irregulars.size) == @letters.size
   claim every k, each in @irregulars {
     each.word < @words.size
-      and @forms.get(each.word) == irregular
+      and @shapes.get(each.word) == irregular
       and letters_before(@irregulars, k) <= each.end <= @letters.size
       and @letters[letters_before(@irregulars, k)..each.end] == @words[each.word].text
   }
   claim every k, later in @irregulars {
     every j in 0..k { @irregulars[j].word < later.word }
   }
-  claim every word, form in @forms {
-    form != irregular or any each in @irregulars { each.word == word }
+  claim every word, shape in @shapes {
+    shape != irregular or any each in @irregulars { each.word == word }
   }
 
 spec fn letters_before(irregulars: [Irregular], index: Int) -> Int {
@@ -37,19 +37,13 @@ spec fn letters_before(irregulars: [Irregular], index: Int) -> Int {
 pub fn Spellings.new() -> Spellings {
   claim result.words.size == 0
 
-  Spellings { forms: [], irregulars: [], letters: [], words: proof_only([]) }
+  Spellings { shapes: [], irregulars: [], letters: [], words: proof_only([]) }
 }
 
 pub fn Spellings.reserve(edit self, more: Size) {
   claim @words == old @words
 
-  @forms.reserve(more)
-}
-
-// Returns how many words to expect in some chunks that are like one. Far too much room isn't free,
-// since a long list gets its memory 2 MB at a time.
-pub fn room_for(chunks: Size, words_in_one: Size) -> Size {
-  words_in_one + (chunks - 1) * words_in_one * 9 / 8
+  @shapes.reserve(more)
 }
 
 // Adds a word that was found in `text`. Its letters are kept if it's irregular, or if `has_id` is
@@ -59,12 +53,12 @@ pub inline fn Spellings.push(edit self, word: Found, text: [u8], long_key: Str, 
   proved require word.is_in(text)
   claim @words == old @words + [whole]
 
-  form = if has_id { word.form } else { irregular }
-  if form == irregular {
-    keep_letters(edit @letters, edit @irregulars, @forms.size, text[word.start..word.end])
+  shape = if has_id { word.shape } else { irregular }
+  if shape == irregular {
+    keep_letters(edit @letters, edit @irregulars, @shapes.size, text[word.start..word.end])
   }
 
-  @forms.push(form)
+  @shapes.push(shape)
   @words = proof_only(@words + [whole])
 }
 
@@ -76,13 +70,13 @@ fn keep_letters(edit letters: List<u8>, edit irregulars: List<Irregular>, word: 
 pub fn Spellings.append(edit self, more: Spellings) {
   claim @words == old @words + more.words
 
-  (words, letters) = (@forms.size, @letters.size)
+  (words, letters) = (@shapes.size, @letters.size)
   @irregulars.append(more.irregulars.map(each => Irregular {
     word: words + each.word,
     end: letters + each.end,
   }))
 
-  @forms.extend(more.forms)
+  @shapes.extend(more.shapes)
   @letters.extend(more.letters)
   @words = proof_only(@words + more.words)
 }
@@ -136,9 +130,9 @@ pub inline fn Speller.write_next(edit self, edit out: List<u8>, at: Size, spare:
     }
 
   if @ids.get(@word + lookahead) is some(id) { @vocabulary.prefetch_key(id) }
-  (form, id) = (@spellings.forms[@word], @ids[@word])
+  (shape, id) = (@spellings.shapes[@word], @ids[@word])
   @word += 1
-  if form == irregular {
+  if shape == irregular {
     start = if @next_irregular == 0 { 0 } else { @spellings.irregulars[@next_irregular - 1].end }
     letters = @spellings.letters[start..@spellings.irregulars[@next_irregular].end]
     @next_irregular += 1
@@ -149,15 +143,15 @@ pub inline fn Speller.write_next(edit self, edit out: List<u8>, at: Size, spare:
 
   if out.size < at + max_key_size + spare { out.grow_by(max(out.size / 8, 256) + spare, 0) }
   key = @vocabulary.key(id)
-  out.store_le64(at, key.low ^ u64(form & capital))
+  out.store_le64(at, key.low ^ u64(shape & capital))
   out.store_le64(at + 8, key.high)
   prove every k in 0..max_key_size {
-    out[at + k] == key.byte(k) ^ if k == 0 { form & capital } else { 0 }
+    out[at + k] == key.byte(k) ^ if k == 0 { shape & capital } else { 0 }
   } by {
     cases k
   }
 
-  at + (form & ~capital)
+  at + (shape & ~capital)
 }
 
 // Returns the next `count` words, with spaces between them.

@@ -5,27 +5,28 @@ import ./vocabulary { Key, Name, long_name, max_key_size }
 
 // How to spell a word, given its key. It's the word's size, plus `capital` if its first letter is
 // one and the rest is as in the key. Any other word is `irregular`.
-pub type Form = u8
+pub type Shape = u8
 
-pub const capital: Form = 'a' - 'A'
-pub const irregular: Form = 0
+pub const capital: Shape = 'a' - 'A'
+pub const irregular: Shape = 0
 
 // A word's place in a text, in bytes. `key` is `Key.too_long()` if `key_text` doesn't fit in one.
-pub data Found { start: Size, end: Size, key: Key, form: Form }
+pub data Found { start: Size, end: Size, key: Key, shape: Shape }
 
 // A word as claims see it. Which letters make a word, and which name they get, is only tested.
 pub spec data Word { text: List<u8>, name: Name }
 
-pub spec fn spells(key: Key, form: Form, letters: [u8]) -> Bool {
-  letters.size == Int(form & ~capital) <= max_key_size and every k, letter in letters {
-    letter == key.byte(k) ^ if k == 0 { form & capital } else { 0 }
+pub spec fn spells(key: Key, shape: Shape, letters: [u8]) -> Bool {
+  letters.size == Int(shape & ~capital) <= max_key_size and every k, letter in letters {
+    letter == key.byte(k) ^ if k == 0 { shape & capital } else { 0 }
   }
 }
 
-// The word's key and form give back the very bytes that it was found in.
+// The word's key and shape give back the very bytes that it was found in.
 pub spec fn Found.is_in(self, text: [u8]) -> Bool {
   @start <= @end <= text.size
-    and (@form == irregular or (not @key.is_too_long() and spells(@key, @form, text[@start..@end])))
+    and (@shape == irregular
+      or (not @key.is_too_long() and spells(@key, @shape, text[@start..@end])))
 }
 
 pub spec fn are_in(found: [Found], text: Str) -> Bool {
@@ -126,17 +127,17 @@ inline fn simple_word(bytes: [u8], start: Size) -> Found? {
   size = (~masks.bitmask_x16(k => is_simple(window[k]))).trailing_zeros()
   if joins_to[window[size]] & joins_from[window[max(size - 1, 0)]] != 0 { return none }
 
-  (key, form) = key_and_form(window.load_le64(0), window.load_le64(8), size)
+  (key, shape) = key_and_shape(window.load_le64(0), window.load_le64(8), size)
   prove every k in 0..max_key_size {
     Key { low: window.load_le64(0), high: window.load_le64(8) }.byte(k) == window[k]
   }
 
   prove size < max_key_size or is_simple(window[15])
-  Found { start, end: start + size, key, form }
+  Found { start, end: start + size, key, shape }
 }
 
-// Returns the key and the form of a simple word, from the 16 bytes that it starts.
-inline fn key_and_form(low: u64, high: u64, size: Size) -> (Key, Form) {
+// Returns the key and the shape of a simple word, from the 16 bytes that it starts.
+inline fn key_and_shape(low: u64, high: u64, size: Size) -> (Key, Shape) {
   require size <= max_key_size
   claim result.1 == irregular or Int(result.1 & ~capital) == size
   claim every k in 0..size {
@@ -187,12 +188,12 @@ fn any_word(text: Str, start: Size) -> Found {
   end = word_end(text, start, char_at(text, start) else panic("a word has a first character"))
   word_key = key_text(text[start..end])
   if word_key.size > max_key_size {
-    return Found { start, end, key: Key.too_long(), form: irregular }
+    return Found { start, end, key: Key.too_long(), shape: irregular }
   }
 
   prove word_key.bytes.get(15) != 0xff
-  form = if word_key == text[start..end] { u8(word_key.size) } else { irregular }
-  Found { start, end, key: Key.of(word_key), form }
+  shape = if word_key == text[start..end] { u8(word_key.size) } else { irregular }
+  Found { start, end, key: Key.of(word_key), shape }
 }
 
 fn word_end(text: Str, start: Size, first: Char) -> Size {
