@@ -1,8 +1,8 @@
 // These tests run the real main on a simulated machine.
-import json { Json }
 import random
 import server/scenarios { CommandResult, run_command, start_command, write_file }
 import ./plain_report
+import ./printed
 import ./samples
 
 const sample_book = "“The big cat sat,”\nsaid Zoë."
@@ -110,23 +110,6 @@ test "it prints what the plain version does" (seed: u64) with scenarios {
   })
 }
 
-data PrintedWord { text: Text, offset: Size, start_ms: Int, end_ms: Int, estimated: Bool }
-
-data PrintedPassage {
-  kind: Text,
-  line: Int,
-  first_word: Size,
-  word_count: Size,
-  start_ms: Int,
-  end_ms: Int,
-  book: Text,
-  heard: Text,
-}
-
-data Printed { score: Int, words: List<PrintedWord>, passages: List<PrintedPassage> }
-
-Printed is Json
-
 // Aligns a recording that has a word every 500 ms.
 fn check_recording(book_text: Str, said: Str, expected: Str, options: Str = "", list: Str = "") {
   var lines = ""
@@ -145,15 +128,15 @@ fn check_lines(book_text: Str, lines: Str, expected: Str, options: Str, list: St
     write_file("heard", lines)
     ran = run_command("{options} book heard")
     expect ran.exit_code == 0
-    printed = json.decode<Printed>(ran.stdout)
-    var short = "score {printed.score}"
-    for word in printed.words {
+    decoded = printed.decode(ran.stdout)
+    var short = "score {decoded.score}"
+    for word in decoded.words {
       expect book_text[word.offset..].starts_with(word.text)
       short.add(" {word.text}{if word.estimated { "~" } else { "" }} {word.start_ms}-{word.end_ms}")
     }
 
-    for found in printed.passages {
-      covered = printed.words[found.first_word..][..found.word_count]
+    for found in decoded.passages {
+      covered = decoded.words[found.first_word..][..found.word_count]
       expect covered.map(word => word.text).join(" ") == found.book
       short.add(
         " {found.kind} line {found.line} {found.start_ms}-{found.end_ms} {found.book}/{found.heard}"

@@ -1,8 +1,8 @@
-import json { Json }
 import random
 import ./forms
 import ./plain_report
 import ./plain_spoken
+import ./printed
 import ./samples
 import ./span { Millis }
 
@@ -30,12 +30,7 @@ fn text_of(
   text.utf8_lossy()
 }
 
-data Word { text: Text, offset: Size, start_ms: Millis, end_ms: Millis, estimated: Bool }
-data Decoded { score: Int, words: List<Word>, passages: List<TimedPassage> }
-
-Decoded is Json
-
-fn decoded(book: Str, heard: Str) -> Decoded { json.decode<Decoded>(text_of(book, heard)) }
+fn decoded(book: Str, heard: Str) -> printed.Report { printed.decode(text_of(book, heard)) }
 
 fn report_on(book: Str, heard: Str) -> List<(Size, Size, Millis, Millis)> {
   decoded(book, heard).passages.map(passage => {
@@ -137,7 +132,7 @@ test "a word is estimated unless all of its form was heard, unbroken, at that ti
     }
   }
 
-  timed = json.decode<Decoded>(text_of(book.join(" "), heard, 3, short_list, true)).words
+  timed = printed.decode(text_of(book.join(" "), heard, 3, short_list, true)).words
   expect timed.map(word => word.text) == book
   for word in timed {
     expect now <= word.start_ms <= word.end_ms
@@ -152,11 +147,11 @@ test "a word is estimated unless all of its form was heard, unbroken, at that ti
 test "a number that's heard as another is estimated" (written: u8, said: u8) {
   heard = "0 1 he had\n1 2 {said}\n2 3 fat sheep"
   text = text_of("He had {written} fat sheep.", heard, with_numbers: true)
-  expect json.decode<Decoded>(text).words[2].estimated == (written != said)
+  expect printed.decode(text).words[2].estimated == (written != said)
 }
 
 fn passages_with_numbers(book: Str, said: Str) -> List<(Size, Size, Text, Text)> {
-  json.decode<Decoded>(text_of(book, "0 9 {said}", with_numbers: true)).passages.map(found => {
+  printed.decode(text_of(book, "0 9 {said}", with_numbers: true)).passages.map(found => {
     (found.first_word, found.word_count, found.book, found.heard)
   })
 }
@@ -195,13 +190,13 @@ test "holding words changes nothing but their ends, and no two are lit at once" 
   text = text_of(book, heard, size % 8 + 1, short_list, true, least)
   expect text == plain_report.report(book, heard, 1, short_list, true, least)
 
-  held = json.decode<Decoded>(text)
-  unheld = json.decode<Decoded>(text_of(book, heard, usual_part_size, short_list, true))
+  held = printed.decode(text)
+  unheld = printed.decode(text_of(book, heard, usual_part_size, short_list, true))
   expect held.score == unheld.score and held.passages == unheld.passages
   expect held.words.size == unheld.words.size
   recording_end = max(1000 * (heard.lines().size - 1) + 701, 0)
   for i, word in held.words {
-    expect Word { ..word, end_ms: unheld.words[i].end_ms } == unheld.words[i]
+    expect printed.Word { ..word, end_ms: unheld.words[i].end_ms } == unheld.words[i]
     expect unheld.words[i].end_ms
       <= word.end_ms
       <= (held.words.get(i + 1)?.start_ms else recording_end)
