@@ -1,5 +1,5 @@
 import random
-import ./models { Answer, FewWords, Phrase, ids }
+import ./models { Answer, FewWords, Phrase, ids, letter_ids }
 
 const usual = Tiling { threads: 4 }
 
@@ -11,8 +11,7 @@ fn answer(book: [WordId], heard: [WordId], tiling: Tiling = usual) -> Answer {
 // Each letter is a word. Returns the book's letters, each replaced by its partner's position, or by
 // a hyphen if it was skipped.
 fn partners(book: Str, heard: Str) -> Text {
-  found =
-    answer(book.bytes.map(letter => WordId(letter)), heard.bytes.map(letter => WordId(letter)))
+  found = answer(letter_ids(book), letter_ids(heard))
   var shown = List<Text>.filled(book.size, "-")
   for pair in found.pairs { shown[pair.book] = "{pair.heard}" }
   shown.join("")

@@ -101,7 +101,7 @@ test "it prints what the plain version does" (seed: u64) with scenarios {
   set_time_limit(120s)
   var rng = random.new(seed)
   book_text = samples.book(rng.below(60), edit rng)
-  heard_text = samples.transcript(rng.below(60), 1_000_000_000, edit rng)
+  heard_text = samples.transcript(rng.below(60), edit rng)
   stdout = plain_report.report(book_text, heard_text, 1)
   with_tool(() => {
     write_file("book", book_text)

@@ -120,6 +120,9 @@ pub type Phrase = List<FewWords> where it.size <= 6
 
 pub fn ids(words: [FewWords]) -> List<WordId> { words.map(word => WordId(word)) }
 
+// Takes each letter as a word.
+pub fn letter_ids(letters: Str) -> List<WordId> { letters.bytes.map(letter => WordId(letter)) }
+
 test "the table gives the answer that trying every alignment does" (book: Phrase, heard: Phrase) {
   expect by_table(ids(book), ids(heard)) == by_search(ids(book), ids(heard))
 }

@@ -1,12 +1,11 @@
 import random
 import ./aligner
-import ./models { FewWords, ids }
+import ./models { FewWords, ids, letter_ids }
 import ./walk { Tiling }
 
 // Each letter is a word. A passage is shown as its kind, its book words and its heard words.
 fn shown(book: Str, heard: Str, min_words: Int) -> Text {
-  book_ids = book.bytes.map(letter => WordId(letter))
-  heard_ids = heard.bytes.map(letter => WordId(letter))
+  (book_ids, heard_ids) = (letter_ids(book), letter_ids(heard))
   aligned = aligner.align(book_ids, heard_ids, Tiling { threads: 1 })
   find(aligned, book_ids, heard_ids, min_words, 0, book.size)
     .map(found => {
@@ -43,10 +42,7 @@ test "a passage is named for what more than half of its unmatched words are" {
 fn kind_of_added(added: Str) -> Kind {
   (book, heard) = ("abcdefghijklmnop", "abcdefgh{added}ijklmnop")
   (start, end) = (Pair { book: 8, heard: 8 }, Pair { book: 8, heard: 8 + added.size })
-  Passage { start, end, misheard: 0 }.kind(
-    book.bytes.map(letter => WordId(letter)),
-    heard.bytes.map(letter => WordId(letter)),
-  )
+  Passage { start, end, misheard: 0 }.kind(letter_ids(book), letter_ids(heard))
 }
 
 test kind_of_added {

@@ -1,5 +1,5 @@
 import random
-import ./models
+import ./models { letter_ids }
 
 fn pins_of(draft: Alignment, book: [WordId], heard: [WordId], rule: Rule) -> List<Pair> {
   phrases = Phrases.of(book, rule.phrase_size)
@@ -16,7 +16,7 @@ fn best_alignment(book: [WordId], heard: [WordId]) -> Alignment {
 
 // Each letter is a word. Returns the book, with a dot for each word that isn't in a pin.
 fn pinned(book: Str, heard: Str) -> Text {
-  (book_ids, heard_ids) = (book.bytes.map(c => WordId(c)), heard.bytes.map(c => WordId(c)))
+  (book_ids, heard_ids) = (letter_ids(book), letter_ids(heard))
   var shown = List<u8>.filled(book.size, '.')
   for pin in pins_of(best_alignment(book_ids, heard_ids), book_ids, heard_ids, :usual) {
     shown[pin.book] = book[pin.book]

@@ -77,7 +77,7 @@ test "from text to report, a word is estimated unless it was said at that time" 
 test "the parts make up the plain version's report, whatever their size" (seed: u64, size: u8) {
   var rng = random.new(seed)
   book = samples.book(rng.below(60), edit rng)
-  heard = samples.transcript(rng.below(60), 1_000_000_000, edit rng)
+  heard = samples.transcript(rng.below(60), edit rng)
   expect text_of(book, heard, size % 40 + 1) == plain_report.report(book, heard, 1)
 }
 
@@ -89,7 +89,7 @@ test "with any list, the parts make up the plain version's report" (
   var rng = random.new(seed)
   list = samples.good_spoken_list(with_numbers, edit rng)
   book = samples.book(rng.below(30), edit rng)
-  heard = samples.transcript(rng.below(30), 1_000_000_000, edit rng)
+  heard = samples.transcript(rng.below(30), edit rng)
   expect text_of(book, heard, size % 20 + 1, list, with_numbers)
     == plain_report.report(book, heard, 1, list, with_numbers)
 }
@@ -174,7 +174,7 @@ test "with short words held, the parts make up the plain version's report" (
 ) {
   var rng = random.new(seed)
   book = samples.book(rng.below(30), edit rng)
-  heard = samples.transcript(rng.below(30), 1_000_000_000, edit rng)
+  heard = samples.transcript(rng.below(30), edit rng)
   expect text_of(book, heard, size % 8 + 1, "", with_numbers, least)
     == plain_report.report(book, heard, 1, "", with_numbers, least)
 }
@@ -211,7 +211,7 @@ test "a line with no word changes nothing, wherever it's added and whatever its 
 ) {
   var rng = random.new(seed)
   book = samples.book(rng.below(30), edit rng)
-  heard = samples.transcript(rng.below(30), 1_000_000_000, edit rng).replace("\u{feff}", "")
+  heard = samples.transcript(rng.below(30), edit rng).replace("\u{feff}", "")
   var lines = heard.split('\n').map(line => copy line)
   tags = samples.only_tags(edit rng)
   said = each(tags, "♪", "... {tags}")

@@ -166,8 +166,8 @@ fn seconds(millis: Int, edit rng: random.Rng) -> Text {
   }
 }
 
-// About one line in `bad_odds` is one that's refused.
-pub fn transcript(size: Int, bad_odds: Int, edit rng: random.Rng) -> Text {
+// No line is one that's refused, unless `bad_odds` is given. Then about one in that many is.
+pub fn transcript(size: Int, edit rng: random.Rng, bad_odds: Int? = none) -> Text {
   var text = "\u{feff}".repeat(rng.below(6) / 4 * (1 + rng.below(2)))
   var now = max(Int(10).pow(rng.below(14)) - 2000, 0)
   line_end = if rng.below(4) == 0 { "\r\n" } else { "\n" }
@@ -175,7 +175,7 @@ pub fn transcript(size: Int, bad_odds: Int, edit rng: random.Rng) -> Text {
     now += rng.below(9) * Int(10).pow(rng.below(5))
     (start, end) = (seconds(now, edit rng), seconds(now + rng.below(900), edit rng))
     text.add(match rng.below(16) {
-      _ if rng.below(bad_odds) == 0 => pick(bad_lines, edit rng)
+      _ if bad_odds is some(odds) and rng.below(odds) == 0 => pick(bad_lines, edit rng)
       0 => pick(odd_lines, edit rng)
       1 => " {start}  {end} \t{word(edit rng)} "
       2 => "{start}\t{end}\t{word(edit rng)}"

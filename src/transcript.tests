@@ -166,7 +166,7 @@ test "it reads or refuses what the plain version does, however it's cut" (
 ) {
   var rng = random.new(seed)
   book_text = samples.book(20, edit rng)
-  text = samples.transcript(rng.below(40), 60, edit rng)
+  text = samples.transcript(rng.below(40), edit rng, bad_odds: 60)
   known = samples.book_of(book_text).vocabulary
   plain = plain_input.parse(text) catch bad {
     _ = samples.transcript_of(text, known, chunk_size) catch refusal {
