@@ -100,12 +100,11 @@ test "a reader that goes away ends the tool with 141" with scenarios {
 test "it prints what the plain version does" (seed: u64) with scenarios {
   set_time_limit(120s)
   var rng = random.new(seed)
-  book_text = samples.book(rng.below(60), edit rng)
-  heard_text = samples.transcript(rng.below(60), edit rng)
-  stdout = plain_report.report(book_text, heard_text, 1)
+  inputs = samples.inputs(edit rng, size_limit: 60)
+  stdout = plain_report.report(inputs)
   with_tool(() => {
-    write_file("book", book_text)
-    write_file("heard", heard_text)
+    write_file("book", inputs.book)
+    write_file("heard", inputs.heard)
     expect run_command("--min-passage 1 book heard") == CommandResult { stdout }
   })
 }

@@ -65,15 +65,18 @@ fn written_around(all: [Said], start: Size, end: Size) -> (Size, Size) {
   (all.get(start)?.word else count, Set.of(all[..end].map(said => said.word)).size)
 }
 
-pub fn report(
-  book_text: Str,
-  transcript_text: Str,
-  min_passage: Int,
-  list: Str = "",
+// What a run is given: the texts of its files, and its options. Every passage is listed.
+pub data Inputs {
+  book: Text,
+  heard: Text,
+  list: Text = "",
   with_numbers: Bool = false,
   min_highlight: Int = 0,
-) -> Text {
-  (book, narration) = (plain_input.split(book_text), plain_input.parse(transcript_text))
+}
+
+pub fn report(inputs: Inputs) -> Text {
+  Inputs { list, with_numbers, min_highlight, .. } = inputs
+  (book, narration) = (plain_input.split(inputs.book), plain_input.parse(inputs.heard))
   to_say = say_all(book.map(word => word.text), list, with_numbers)
   heard = say_all(narration.words, list, with_numbers)
   (book_ids, heard_ids) =
@@ -115,7 +118,7 @@ pub fn report(
       stops.first_where(stop => stop < start + min_highlight) else (start + min_highlight)
   }
 
-  to_check = passages.find(aligned, book_ids, heard_ids, min_passage, 0, to_say.size)
+  to_check = passages.find(aligned, book_ids, heard_ids, min_words: 1, first: 0, end: to_say.size)
     .map(passage => {
       (start, end) = (passage.start, passage.end)
       (first_word, end_word) = written_around(to_say, start.book, end.book)

@@ -1,6 +1,7 @@
 // Makes books and transcripts that have all that the readers treat specially.
 import random
 import ./book as books
+import ./plain_report { Inputs }
 import ./plain_spoken
 import ./transcript as transcripts
 import ./vocabulary { Vocabulary }
@@ -189,6 +190,14 @@ pub fn transcript(size: Int, edit rng: random.Rng, bad_odds: Int? = none) -> Tex
   }
 
   if rng.below(2) == 0 { text.trim_suffix(line_end) } else { text }
+}
+
+// Returns a book and a transcript that have fewer words and lines than the limit, with no options.
+pub fn inputs(edit rng: random.Rng, size_limit: Int = 30) -> Inputs {
+  Inputs {
+    book: book(rng.below(size_limit), edit rng),
+    heard: transcript(rng.below(size_limit), edit rng),
+  }
 }
 
 const odd_entries: List<Text> = [
