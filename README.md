@@ -6,7 +6,7 @@ each word, and which passages a person should check: skips, retakes, misheard wo
     stet build -o tmp/readalong
     tmp/readalong demo/book.txt demo/transcript.txt
     tmp/readalong --threads 2 --min-passage 5 demo/book.txt demo/transcript.txt > tmp/report.json
-    tmp/readalong --numbers --spoken spoken.txt book.txt transcript.txt
+    tmp/readalong --numbers --spoken demo/forms/spoken.txt demo/forms/book.txt demo/forms/transcript.txt
     tmp/readalong --min-highlight 200 demo/book.txt demo/transcript.txt
 
 It uses every core unless `--threads` says fewer. It exits with 1 for a bad line in the transcript or

@@ -13,6 +13,19 @@ test "a title, a number and a year light for all of their spoken words" with sce
   check_recording(text, said, expected, "--numbers --spoken list", "Mr. = mister\n")
 }
 
+const demo_book: [u8] = embed "../../demo/forms/book.txt"
+const demo_transcript: [u8] = embed "../../demo/forms/transcript.txt"
+const demo_list: [u8] = embed "../../demo/forms/spoken.txt"
+
+test "no word of the demo of spoken forms is estimated" with scenarios {
+  expected = """
+    score 40
+    Mr 0-400 Fox 500-900 had 1000-1400 21 1500-2400 hens 2500-2900 in 3000-3400 1984 3500-4900
+    """
+  (text, lines) = (demo_book.utf8_lossy(), demo_transcript.utf8_lossy())
+  check_lines(text, lines, expected, "--numbers --spoken list", demo_list.utf8_lossy())
+}
+
 test "numbers are spoken by the rules, unless they have an entry" with scenarios {
   text = "0 13 40 1,000 1099 1100 1,905 2000 911 007 3.5 21st 999,999 1000000\n"
   said = """

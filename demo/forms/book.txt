@@ -1,0 +1,1 @@
+Mr. Fox had 21 hens in 1984.

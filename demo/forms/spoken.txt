@@ -1,0 +1,2 @@
+Mr. = mister
+goodnight = good night
