@@ -36,7 +36,6 @@ transcript with each such word replaced by its form. With neither option, they'r
 - To spot a confidence, a line's fields are counted as they're written, tags and all. So `0 1 <sil> 0.9`
   is refused, and in `0 1 the <sil> 0.9` the number is speech.
 - A transcript's blank lines are ignored. A line with times and no text at all is refused.
-- If an earlier take of a retake gets the highlight, the highlight waits through the later ones.
 - Two transcript lines may start at the same time. The first one then lasts no time.
 - Soft hyphens, joiners and other invisible characters don't split a word, and don't count in a match.
   A zero-width space does split one.
