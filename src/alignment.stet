@@ -198,8 +198,6 @@ pub proof fn Alignment.matches_are_in_runs(self, word: Int, book: [WordId], hear
   claim @is_book_matched(word, book, heard) == any run in @runs {
     run.has(word) and book.get(word) == heard.get(run.partner(word))
   }
-
-  @runs_are_apart()
 }
 
 // A heard word is paired with a book word that matches it.

@@ -25,6 +25,8 @@ pub fn time_words(aligned: Alignment, spans: Spans, first: Size, end: Size) -> L
   timed.reserve(end - first)
   while first + timed.size < end {
     invariant first + timed.size == end or is_run_of(aligned, index, first + timed.size)
+
+    // The words that are done have their exact times.
     invariant every i, span in timed { is_span_of(span, first + i, aligned, spans) }
 
     word = first + timed.size
